@@ -1,0 +1,15 @@
+# Notes
+
+## Open questions
+- **Can one part be loaded twice on a machine?** The spec's count of moves only makes sense if each part has one place, so a report or a plan that names a part twice is refused. Two reels of one component need two names, such as `R10K/1` and `R10K/2`.
+- **What if the plan needs a part that the machine didn't report?** It's taken to be in the holding area, which stands for anywhere off the machine. It counts as misplaced, and gets one move from there. The service doesn't know what's in stock.
+- **Is the spare holding slot the holding area?** Here it isn't. The spare slot takes one part and has to end up empty. The holding area takes any number.
+
+## Rules that must always hold
+1. If I make the moves in order, the machine ends up with exactly the planned layout.
+2. I make one move for each misplaced part and one more for each cycle, and there's no shorter way.
+3. I'm never told to put a part into an occupied slot, or to take one from where it isn't.
+4. A part that the job doesn't need goes to the holding area, and nowhere else.
+5. A move that I confirm counts once and in its turn, however often I send it and whoever else is working on the machine.
+6. A machine is only shown as ready when its own latest report matches the plan.
+7. Only a machine's own current key can report its slots, and that key can do nothing else.
