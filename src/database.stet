@@ -1,0 +1,29 @@
+// The tables, and how people's accounts work.
+import server/db
+import server/idempotency_sql
+import server/members
+import server/members_sql
+import server/session_sql
+
+// A session lasts for a long shift.
+pub const accounts: members_sql.Accounts = members_sql.Accounts {
+  options: members.Options { lifetime: 16h },
+}
+
+pub type Migrations {}
+
+// At startup the server runs any of these that it hasn't run before. To change a table, add a step
+// at the end, and never edit one that has run.
+pub Migrations is db.Schema {
+  steps = [
+    // Another app has another id, so neither starts on the other's database.
+    db.app_id("904b3c2f6c2ae2c8"),
+    members_sql.create_table,
+    session_sql.create_table,
+    idempotency_sql.create_table,
+    db.step(
+      "create_machine",
+      "create table machine (id bigserial primary key, name text not null unique)",
+    ),
+  ]
+}

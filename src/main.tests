@@ -1,0 +1,32 @@
+// These tests run the real server beside an empty database, on a simulated network and clock.
+import json
+import server/db { Schema }
+import server/scenarios { Reply, TestClient, anonymous, as_user }
+import server/test_db
+
+with scenarios
+
+pub fn with_server(scene: fn()) {
+  settings: [Str] = ["ADMIN_NAME=boss", "ADMIN_PASSWORD={password_of("boss")}"]
+  test_db.run(main, database.Migrations.steps, settings: settings, scene)
+}
+
+pub fn password_of(name: Str) -> Text { "the password of {name}" }
+
+pub fn try_login(name: Str, password: Str) -> Reply {
+  anonymous().post("/login", json.object().put("name", name).put("password", password).finish())
+}
+
+pub fn log_in(name: Str) -> TestClient {
+  as_user(name).with_login(try_login(name, password_of(name)))
+}
+
+test "an admin registers machines, each under its own name" {
+  with_server(() => {
+    boss = log_in("boss")
+    expect anonymous().post("/machines", `{"name":"Line 1"}`).status() == 401
+    expect boss.post("/machines", `{"name":"Line 1"}`).body == `{"id":1,"name":"Line 1"}`
+    expect boss.post("/machines", `{"name":"Line 1"}`).status() == 409
+    expect boss.post("/machines", `{"name":" "}`).status() == 400
+  })
+}
