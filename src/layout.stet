@@ -1,0 +1,59 @@
+// Where each part is, and what a move does to that.
+import json { Json }
+
+// The spare slot and each feeder slot take one part. The holding area is everywhere off the
+// machine, and takes any number.
+pub type Place = slot(Int) | spare | holding
+pub Place is Json
+
+pub data Move is Json { part: Text, from: Place, to: Place }
+
+// The parts on a machine. Every other part is in the holding area.
+pub type Layout { places: Map<Text, Place> = Map(), parts: Map<Place, Text> = Map() }
+  // Each map is the other's inverse, so no part is in two slots and no slot has two parts.
+  claim every part, place in @places { @parts.get(place) == part }
+  claim every place, part in @parts { @places.get(part) == place }
+  claim not @parts.has(:holding)
+
+pub fn Layout.new() -> Layout { Layout {} }
+
+pub fn Layout.place_of(self, part: Text) -> Place { @places.get(part) else :holding }
+
+// This is none for an empty slot, and for the holding area, which always has room.
+pub fn Layout.part_in(self, place: Place) -> Text? { @parts.get(place) }
+
+// The parts on the machine: the spare slot's first, and then by slot number.
+pub fn Layout.loaded_parts(self) -> List<Text> {
+  claim every part: Text { result.has(part) == (@place_of(part) != :holding) }
+  claim result.all_distinct(part => part)
+
+  @places.keys().sorted_by(part => @place_of(part).rank())
+}
+
+fn Place.rank(self) -> (Int, Int) {
+  match self {
+    :spare => (0, 0)
+    :slot(number) => (1, number)
+    :holding => (2, 0)
+  }
+}
+
+pub fn Layout.allows(self, move: Move) -> Bool {
+  @place_of(move.part) == move.from and @part_in(move.to) is none
+}
+
+pub fn Layout.make(edit self, move: Move) {
+  require @allows(move)
+
+  claim @place_of(move.part) == move.to
+  claim every other: Text {
+    other == move.part or @place_of(other) == (old self).place_of(other)
+  }
+
+  @parts.swap_remove(move.from)
+  @places.swap_remove(move.part)
+  if move.to != :holding {
+    @parts[move.to] = move.part
+    @places[move.part] = move.to
+  }
+}

@@ -1,0 +1,33 @@
+// Makes a layout from a letter for each slot, starting at slot 1. A dot is an empty slot.
+pub fn drawn(slots: Str, spare: Str? = none) -> Layout {
+  var layout = Layout()
+  for index, letter in slots.char_list() {
+    if letter != '.' {
+      layout.make(Move { part: "{letter}", from: :holding, to: :slot(index + 1) })
+    }
+  }
+
+  if spare is some(part) { layout.make(Move { part, from: :holding, to: :spare }) }
+  layout
+}
+
+test "a move frees the slot that it leaves" {
+  var layout = drawn("AB")
+  layout.make(Move { part: "A", from: :slot(1), to: :slot(3) })
+  expect layout == drawn(".BA") and layout.loaded_parts() == ["B", "A"]
+
+  layout.make(Move { part: "B", from: :slot(2), to: :holding })
+  expect layout == drawn("..A") and layout.place_of("B") == :holding
+}
+
+test "a move needs its part to be there, and room to put it" {
+  layout = drawn("AB", spare: "C")
+  expect not layout.allows(Move { part: "A", from: :slot(1), to: :slot(2) })
+  expect not layout.allows(Move { part: "A", from: :slot(1), to: :spare })
+  expect not layout.allows(Move { part: "A", from: :slot(2), to: :slot(3) })
+  expect not layout.allows(Move { part: "A", from: :holding, to: :slot(3) })
+  expect layout.allows(Move { part: "D", from: :holding, to: :slot(3) })
+}
+
+expect json.encode(Move { part: "A", from: :slot(3), to: :spare })
+  == `{"part":"A","from":{"slot":3},"to":"spare"}`
