@@ -1,5 +1,6 @@
 // Plans the moves that turn one layout into another.
 import ./layout { Layout, Move, Place }
+import ./rules { are_possible, lead_to }
 
 pub data Changeover {
   moves: List<Move> = [],
@@ -14,60 +15,154 @@ pub data Changeover {
 pub fn between(start: Layout, plan: Layout) -> Changeover {
   require plan.part_in(:spare) is none
 
-  var work = Work { layout: start }
-  work.remove_unneeded(plan)
-  work.fill_empty_slots(plan)
-  work.rotate_cycles(plan)
+  claim are_possible(start, result.moves)
+  claim lead_to(start, result.moves, plan)
+  claim every move in result.moves {
+    if plan.place_of(move.part) == :holding { move.to == :holding }
+  }
+
+  var work = Work { start, plan, layout: start }
+  work.remove_unneeded()
+  work.fill_empty_slots()
+  proof full_slots_hold_every_part(work.layout, plan)
+  work.rotate_cycles()
   work.done
 }
 
 // The moves so far, and the layout that they leave.
-type Work { layout: Layout, done: Changeover = Changeover {} }
+type Work { start: Layout, plan: Layout, layout: Layout, done: Changeover = Changeover {} }
+  claim @plan.part_in(:spare) is none
+  claim are_possible(@start, @done.moves) and lead_to(@start, @done.moves, @layout)
+  claim every move in @done.moves {
+    if @plan.place_of(move.part) == :holding { move.to == :holding }
+  }
+  claim every method {
+    identical(@start, old @start) and identical(@plan, old @plan)
+  }
 
-fn Work.remove_unneeded(edit self, plan: Layout) {
-  for part in @layout.loaded_parts() {
-    if plan.place_of(part) == :holding { @settle(part, plan) }
+spec fn has_nothing_unneeded(layout: Layout, plan: Layout) -> Bool {
+  every part: Text {
+    if plan.place_of(part) == :holding { layout.place_of(part) == :holding }
+  }
+}
+
+spec fn has_no_empty_slot(layout: Layout, plan: Layout) -> Bool {
+  every part: Text {
+    if plan.place_of(part) != :holding { layout.part_in(plan.place_of(part)) is not none }
+  }
+}
+
+// The planned parts are in the planned slots, in some order, and no other part is loaded.
+spec fn is_shuffled(layout: Layout, plan: Layout) -> Bool {
+  has_nothing_unneeded(layout, plan) and every part: Text {
+    if plan.place_of(part) != :holding { plan.part_in(layout.place_of(part)) is not none }
+  }
+}
+
+// There are as many planned parts as planned slots, so none is left over to be anywhere else.
+proof fn full_slots_hold_every_part(layout: Layout, plan: Layout) {
+  require has_nothing_unneeded(layout, plan), has_no_empty_slot(layout, plan)
+  claim is_shuffled(layout, plan)
+
+  needed = plan.loaded_parts()
+  pigeonhole(needed, part => layout.part_in(plan.place_of(part)) else part, needed)
+}
+
+fn Work.remove_unneeded(edit self) {
+  claim has_nothing_unneeded(@layout, @plan)
+
+  loaded = @layout.loaded_parts()
+  for at, part in loaded {
+    invariant every other: Text {
+      if @plan.place_of(other) == :holding {
+        (@layout.place_of(other) != :holding) == loaded[at..].has(other)
+      }
+    }
+
+    if @plan.place_of(part) == :holding { @settle(part) }
   }
 }
 
 // Filling one slot may empty another. Once none is empty, only cycles are left.
-fn Work.fill_empty_slots(edit self, plan: Layout) {
-  needed = plan.loaded_parts()
+fn Work.fill_empty_slots(edit self) {
+  proved require has_nothing_unneeded(@layout, @plan)
+  claim has_nothing_unneeded(@layout, @plan) and has_no_empty_slot(@layout, @plan)
+
+  needed = @plan.loaded_parts()
   loop {
-    part = needed.first_where(each => @layout.part_in(plan.place_of(each)) is none) else return
-    @settle(part, plan)
+    invariant has_nothing_unneeded(@layout, @plan)
+
+    part = needed.first_where(each => @layout.part_in(@plan.place_of(each)) is none) else return
+    @settle(part)
   }
 }
 
-fn Work.rotate_cycles(edit self, plan: Layout) {
-  for part in plan.loaded_parts() {
-    if @layout.place_of(part) != plan.place_of(part) { @rotate(part, plan) }
+fn Work.rotate_cycles(edit self) {
+  proved require is_shuffled(@layout, @plan)
+  claim every part: Text { @layout.place_of(part) == @plan.place_of(part) }
+
+  needed = @plan.loaded_parts()
+  for at, part in needed {
+    invariant is_shuffled(@layout, @plan)
+    invariant every i in 0..at { @layout.place_of(needed[i]) == @plan.place_of(needed[i]) }
+
+    if @layout.place_of(part) != @plan.place_of(part) { @rotate(part) }
   }
 }
 
 // `first` waits in the spare slot while the rest of its cycle moves up.
-fn Work.rotate(edit self, first: Text, plan: Layout) {
+fn Work.rotate(edit self, first: Text) {
+  proved require is_shuffled(@layout, @plan), @layout.place_of(first) != @plan.place_of(first)
+  claim is_shuffled(@layout, @plan) and @layout.place_of(first) == @plan.place_of(first)
+  claim every part: Text {
+    @layout.place_of(part) == (old @layout).place_of(part)
+      or @layout.place_of(part) == @plan.place_of(part)
+  }
+
   var cycle: List<Text> = [first], gap = @layout.place_of(first)
-  @move(first, :spare)
-  while gap != plan.place_of(first) {
-    part = plan.part_in(gap) else panic("only planned slots have parts by now")
+  @park(first)
+  while gap != @plan.place_of(first) {
+    invariant @layout.place_of(first) == :spare
+    invariant @layout.part_in(gap) is none and @plan.part_in(gap) is not none
+    invariant every part: Text {
+      part == first
+        or @layout.place_of(part) == (old @layout).place_of(part)
+        or @layout.place_of(part) == @plan.place_of(part)
+    }
+
+    part = @plan.part_in(gap) else panic("only planned slots have parts by now")
     gap = @layout.place_of(part)
-    @settle(part, plan)
+    @settle(part)
     cycle.push(part)
   }
 
-  @settle(first, plan)
+  @settle(first)
   @done.cycles.push(cycle)
 }
 
 // Moves a part to where the plan wants it.
-fn Work.settle(edit self, part: Text, plan: Layout) {
-  @move(part, plan.place_of(part))
+fn Work.settle(edit self, part: Text) {
+  proved require @layout.place_of(part) != @plan.place_of(part)
+  proved require @layout.part_in(@plan.place_of(part)) is none
+  claim @layout.place_of(part) == @plan.place_of(part)
+  claim every other: Text {
+    other == part or @layout.place_of(other) == (old @layout).place_of(other)
+  }
+
+  move = Move { part, from: @layout.place_of(part), to: @plan.place_of(part) }
+  @layout.make(move)
+  @done.moves.push(move)
   @done.misplaced.push(part)
 }
 
-fn Work.move(edit self, part: Text, to: Place) {
-  move = Move { part, from: @layout.place_of(part), to }
+fn Work.park(edit self, part: Text) {
+  proved require @plan.place_of(part) != :holding and @layout.part_in(:spare) is none
+  claim @layout.place_of(part) == :spare
+  claim every other: Text {
+    other == part or @layout.place_of(other) == (old @layout).place_of(other)
+  }
+
+  move = Move { part, from: @layout.place_of(part), to: :spare }
   @layout.make(move)
   @done.moves.push(move)
 }
