@@ -1,6 +1,6 @@
 // Plans the moves that turn one layout into another.
 import ./layout { Layout, Move, Place }
-import ./rules { are_possible, lead_to }
+import ./rules { are_cycles, are_possible, are_the_misplaced, blocks, is_cycle, lead_to }
 
 pub data Changeover {
   moves: List<Move> = [],
@@ -21,6 +21,26 @@ pub fn between(start: Layout, plan: Layout) -> Changeover {
     if plan.place_of(move.part) == :holding { move.to == :holding }
   }
 
+  claim are_the_misplaced(start, plan, result.misplaced) and are_cycles(start, plan, result.cycles)
+  claim result.moves.size == result.misplaced.size + result.cycles.size
+
+  // There's no shorter way, and no cycle is left out.
+  claim every other: List<Move> {
+    if are_possible(start, other) and lead_to(start, other, plan) {
+      other.size >= result.moves.size
+    }
+  } by {
+    rules.moves_needed(start, plan, result.misplaced, result.cycles, other)
+  }
+
+  claim every cycles: List<List<Text>> {
+    if are_cycles(start, plan, cycles) { cycles.size <= result.cycles.size }
+  } by {
+    rules.moves_needed(start, plan, result.misplaced, cycles, result.moves)
+  }
+
+  claim terminates
+
   var work = Work { start, plan, layout: start }
   work.remove_unneeded()
   work.fill_empty_slots()
@@ -36,9 +56,35 @@ type Work { start: Layout, plan: Layout, layout: Layout, done: Changeover = Chan
   claim every move in @done.moves {
     if @plan.place_of(move.part) == :holding { move.to == :holding }
   }
+  // A part is listed as misplaced once it has been moved to its planned place.
+  claim @done.misplaced.all_distinct(part => part)
+  claim every part: Text {
+    @done.misplaced.has(part)
+      == (@start.place_of(part) != @plan.place_of(part)
+        and @layout.place_of(part) == @plan.place_of(part))
+  }
+  // Any other part is where it started, unless it's waiting in the spare slot.
+  claim every part: Text {
+    @done.misplaced.has(part)
+      or @layout.place_of(part) == @start.place_of(part)
+      or (@layout.place_of(part) == :spare and @start.place_of(part) != @plan.place_of(part))
+  }
+  claim are_cycles(@start, @plan, @done.cycles)
+  claim every cycle in @done.cycles {
+    every part in cycle { @done.misplaced.has(part) }
+  }
   claim every method {
     identical(@start, old @start) and identical(@plan, old @plan)
   }
+
+// How many of the moves so far are neither a part's last move nor owed to a finished cycle.
+spec fn Work.extra_moves(self) -> Int {
+  @done.moves.size - @done.misplaced.size - @done.cycles.size
+}
+
+spec fn Work.unsettled(self, parts: [Text]) -> Int {
+  parts.count(part => @layout.place_of(part) != @plan.place_of(part))
+}
 
 spec fn has_nothing_unneeded(layout: Layout, plan: Layout) -> Bool {
   every part: Text {
@@ -68,8 +114,16 @@ proof fn full_slots_hold_every_part(layout: Layout, plan: Layout) {
   pigeonhole(needed, part => layout.part_in(plan.place_of(part)) else part, needed)
 }
 
+proof fn spare_is_free(layout: Layout, plan: Layout) {
+  require is_shuffled(layout, plan), plan.part_in(:spare) is none
+  claim layout.part_in(:spare) is none
+
+  if layout.part_in(:spare) is some(part) { prove layout.place_of(part) == :spare }
+}
+
 fn Work.remove_unneeded(edit self) {
   claim has_nothing_unneeded(@layout, @plan)
+  claim @extra_moves() == (old self).extra_moves()
 
   loaded = @layout.loaded_parts()
   for at, part in loaded {
@@ -87,9 +141,11 @@ fn Work.remove_unneeded(edit self) {
 fn Work.fill_empty_slots(edit self) {
   proved require has_nothing_unneeded(@layout, @plan)
   claim has_nothing_unneeded(@layout, @plan) and has_no_empty_slot(@layout, @plan)
+  claim @extra_moves() == (old self).extra_moves()
 
   needed = @plan.loaded_parts()
   loop {
+    decreases @unsettled(needed)
     invariant has_nothing_unneeded(@layout, @plan)
 
     part = needed.first_where(each => @layout.part_in(@plan.place_of(each)) is none) else return
@@ -100,6 +156,7 @@ fn Work.fill_empty_slots(edit self) {
 fn Work.rotate_cycles(edit self) {
   proved require is_shuffled(@layout, @plan)
   claim every part: Text { @layout.place_of(part) == @plan.place_of(part) }
+  claim @extra_moves() == (old self).extra_moves()
 
   needed = @plan.loaded_parts()
   for at, part in needed {
@@ -119,10 +176,33 @@ fn Work.rotate(edit self, first: Text) {
       or @layout.place_of(part) == @plan.place_of(part)
   }
 
+  claim @extra_moves() == (old self).extra_moves()
+
   var cycle: List<Text> = [first], gap = @layout.place_of(first)
+  spec needed = @plan.loaded_parts()
+  prove @layout.part_in(:spare) is none by { spare_is_free(@layout, @plan) }
   @park(first)
+  prove @layout.part_in(gap) is none
   while gap != @plan.place_of(first) {
+    decreases @unsettled(needed)
     invariant @layout.place_of(first) == :spare
+    invariant has_nothing_unneeded(@layout, @plan)
+    invariant every part: Text {
+      part == first
+        or @plan.place_of(part) == :holding
+        or @plan.part_in(@layout.place_of(part)) is not none
+    }
+
+    invariant @extra_moves() == (old self).extra_moves() + 1 and @done.cycles == (old @done).cycles
+    invariant cycle.size >= 1
+      and cycle[0] == first
+      and gap == @start.place_of(cycle[cycle.size - 1])
+    invariant cycle.all_distinct(part => part)
+    invariant every i in 1..cycle.size {
+      blocks(@start, @plan, cycle[i - 1], cycle[i]) and @done.misplaced.has(cycle[i])
+    }
+
+    invariant every part in cycle { not (old @done).misplaced.has(part) }
     invariant @layout.part_in(gap) is none and @plan.part_in(gap) is not none
     invariant every part: Text {
       part == first
@@ -137,6 +217,7 @@ fn Work.rotate(edit self, first: Text) {
   }
 
   @settle(first)
+  prove is_cycle(@start, @plan, cycle)
   @done.cycles.push(cycle)
 }
 
@@ -145,6 +226,11 @@ fn Work.settle(edit self, part: Text) {
   proved require @layout.place_of(part) != @plan.place_of(part)
   proved require @layout.part_in(@plan.place_of(part)) is none
   claim @layout.place_of(part) == @plan.place_of(part)
+  claim @layout.part_in((old @layout).place_of(part)) is none
+  claim every parts: List<Text> {
+    if parts.has(part) { @unsettled(parts) < (old self).unsettled(parts) }
+  }
+
   claim every other: Text {
     other == part or @layout.place_of(other) == (old @layout).place_of(other)
   }
@@ -157,7 +243,9 @@ fn Work.settle(edit self, part: Text) {
 
 fn Work.park(edit self, part: Text) {
   proved require @plan.place_of(part) != :holding and @layout.part_in(:spare) is none
+  proved require @layout.place_of(part) != @plan.place_of(part)
   claim @layout.place_of(part) == :spare
+  claim @layout.part_in((old @layout).place_of(part)) is none
   claim every other: Text {
     other == part or @layout.place_of(other) == (old @layout).place_of(other)
   }
