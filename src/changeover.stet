@@ -40,6 +40,7 @@ pub fn between(start: Layout, plan: Layout) -> Changeover {
   }
 
   claim terminates
+  claim never panics
 
   var work = Work { start, plan, layout: start }
   work.remove_unneeded()
