@@ -17,13 +17,19 @@ pub fn try_login(name: Str, password: Str) -> Reply {
   anonymous().post("/login", json.object().put("name", name).put("password", password).finish())
 }
 
-pub fn log_in(name: Str) -> TestClient {
+pub fn signed_in(name: Str) -> TestClient {
   as_user(name).with_login(try_login(name, password_of(name)))
+}
+
+pub fn new_operator(boss: TestClient, name: Str) -> TestClient {
+  body = json.object().put("name", name).put("password", password_of(name)).finish()
+  expect boss.post("/operators", body).status() == 201
+  signed_in(name)
 }
 
 test "an admin registers machines, each under its own name" {
   with_server(() => {
-    boss = log_in("boss")
+    boss = signed_in("boss")
     expect anonymous().post("/machines", `{"name":"Line 1"}`).status() == 401
     expect boss.post("/machines", `{"name":"Line 1"}`).body == `{"id":1,"name":"Line 1"}`
     expect boss.post("/machines", `{"name":"Line 1"}`).status() == 409
