@@ -31,3 +31,21 @@ test "a move needs its part to be there, and room to put it" {
 
 expect json.encode(Move { part: "A", from: :slot(3), to: :spare })
   == `{"part":"A","from":{"slot":3},"to":"spare"}`
+
+expect json.encode(drawn(".BA"))
+  == `{"slots":[{"slot":2,"part":"B"},{"slot":3,"part":"A"}],"spare":null}`
+
+expect json.try_decode<Layout>(`{"slots":[{"slot":2,"part":"B"}],"spare":"B"}`) is none
+
+expect Layout.of([Reel { slot: 1, part: "A" }, Reel { slot: 1, part: "B" }]) fails :same_slot(1)
+expect Layout.of([Reel { slot: 1, part: "A" }, Reel { slot: 2, part: "A" }]) fails :same_part(1)
+
+test "a layout reads back from its JSON" (moves: List<(Text, Place)>) {
+  var layout = Layout()
+  for (part, to) in moves {
+    move = Move { part, from: layout.place_of(part), to }
+    if layout.allows(move) { layout.make(move) }
+  }
+
+  expect json.decode<Layout>(json.encode(layout)) == layout
+}
