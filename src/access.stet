@@ -24,6 +24,9 @@ pub Machines is row_ids.Table {
   fn column() -> row_ids.Column { Machines.whole().ids_in("id") }
 }
 
+// Everyone who works on the line sees every machine.
+pub fn machines() -> sql.Rows<Machines> { Machines.rows().read_only() }
+
 pub fn machines_for_admin(_: Staff<Text>) -> sql.Writable<Machines, sql.Everyone> {
   Machines.rows()
 }

@@ -1,5 +1,6 @@
 // The tables, and how people's accounts work.
 import server/db
+import server/db_group
 import server/idempotency_sql
 import server/members
 import server/members_sql
@@ -24,6 +25,17 @@ pub Migrations is db.Schema {
     db.step(
       "create_machine",
       "create table machine (id bigserial primary key, name text not null unique)",
+    ),
+    db_group.create_table,
+    // A layout is always read and replaced whole, so it's one JSON value.
+    db.step(
+      "create_plan",
+      """
+        create table plan (
+          machine_id bigint primary key references machine,
+          job text not null,
+          layout jsonb not null)
+        """,
     ),
   ]
 }

@@ -14,10 +14,12 @@ import ./access { Role }
 import ./database
 import ./machines
 import ./people
+import ./reconcile
 
 fn add_routes(edit router: http.Router<Text>) {
   people.add_routes(edit router)
   machines.add_routes(edit router)
+  reconcile.add_routes(edit router)
   router.health("/healthz", () => true)
 }
 
@@ -31,7 +33,8 @@ fn main() {
   // Check the settings first, since a migration can't be undone.
   http_config.validate(host)
 
-  var opened = db.open_from_settings(db.all_serializable())
+  // Each write locks its machine, so different machines never get in each other's way.
+  var opened = db.open_from_settings(db.all_read_committed())
   opened.migrate<database.Migrations>()
   with Db = opened {
     members.add_admin_from_env("ADMIN_NAME", "ADMIN_PASSWORD", database.accounts, Int(Role.admin))

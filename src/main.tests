@@ -27,6 +27,10 @@ pub fn new_operator(boss: TestClient, name: Str) -> TestClient {
   signed_in(name)
 }
 
+pub fn new_machine(boss: TestClient, name: Str) -> Int {
+  boss.post("/machines", json.object().put("name", name).finish()).int_at("id")
+}
+
 test "an admin registers machines, each under its own name" {
   with_server(() => {
     boss = signed_in("boss")
@@ -34,5 +38,6 @@ test "an admin registers machines, each under its own name" {
     expect boss.post("/machines", `{"name":"Line 1"}`).body == `{"id":1,"name":"Line 1"}`
     expect boss.post("/machines", `{"name":"Line 1"}`).status() == 409
     expect boss.post("/machines", `{"name":" "}`).status() == 400
+    expect new_operator(boss, "ann").get("/machines").text_at("items.0.name") == "Line 1"
   })
 }

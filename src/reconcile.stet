@@ -1,0 +1,76 @@
+// The routes that take a machine from its reported layout to the planned one.
+import error
+import json { AsText, Json }
+import server/db { Tx }
+import server/http { Noted, SignedIn, Staff }
+import server/verbs { Verbs }
+import ./layout { Layout, Reel }
+import ./state { Plan, State }
+import ./stored
+
+pub fn add_routes(edit router: http.Router<Text>) {
+  router.query("GET /machines/:id", show_machine)
+  router.with(http.Options { max_body: 2 << 20 }, group => {
+    group.change_then("PUT /machines/:id/plan", set_plan, show_changed)
+  })
+}
+
+// ## Requests
+
+const max_reels = 1_000
+
+type Name = Text
+  where not it.is_blank() and it.char_count() <= 100 and not it.bytes.has(0),
+    "must have 1 to 100 characters, and no NUL"
+
+type SlotNumber = Int where 0 <= it <= 999_999_999
+
+data SentReel is Json { slot: SlotNumber, part: Name }
+type SentReels = List<SentReel> where it.size <= max_reels, "can't have over 1,000 reels"
+
+fn layout_of(sent: SentReels) -> Layout {
+  Layout.of(sent.map(reel => Reel { slot: reel.slot, part: reel.part })) catch clash {
+    fail match clash {
+      :same_slot(at) => error.bad_request("slots[{at}] repeats a slot.", code: "duplicate_slot")
+      :same_part(at) => error.bad_request("slots[{at}] repeats a part.", code: "duplicate_part")
+    }
+  }
+}
+
+// ## Replies
+
+data View { id: Int, name: Text, job: Text?, plan: List<Reel>? }
+View is Json { writes_null = true }
+
+fn view(id: Int, state: State) -> View {
+  View {
+    id,
+    name: state.machine.name,
+    job: state.plan?.job,
+    plan: state.plan.map(plan => plan.layout.value.stand_in().slots),
+  }
+}
+
+// ## Handlers
+
+fn show_machine(_: SignedIn<Text>, edit tx: Tx, id: Int) -> View {
+  view(id, stored.load(edit tx, id))
+}
+
+// A change returns its machine's id, and the reply shows that machine as it is by then. So a
+// repeat under the same idempotency key never gets an old list of moves.
+type Changed = Noted<db.NoNote, Int>
+
+fn changed(id: Int) -> Changed { Noted { note: (), reply: id } }
+
+fn show_changed<Caller>(_: Caller, edit tx: Tx, id: Int) -> View? {
+  view(id, stored.load(edit tx, id))
+}
+
+data NewPlan is Json { job: Name, slots: SentReels }
+
+fn set_plan(_: Staff<Text>, edit tx: Tx, id: Int, new: NewPlan) -> Changed {
+  plan = Plan { job: new.job, layout: AsText(layout_of(new.slots)) }
+  stored.update(edit tx, id, state => state.set_plan(plan))
+  changed(id)
+}

@@ -1,0 +1,48 @@
+import server/scenarios { Reply, TestClient }
+import ./layout { drawn }
+import ./main { new_machine, new_operator, signed_in, with_server }
+
+with scenarios
+
+fn reels(letters: Str) -> List<Reel> { drawn(letters).stand_in().slots }
+
+pub fn put_plan(client: TestClient, id: Int, letters: Str) -> Reply {
+  body = json.object().put("job", "job {letters}").put("slots", reels(letters)).finish()
+  client.put("/machines/{id}/plan", body)
+}
+
+test "the admin sets one machine's plan, and operators see it" {
+  with_server(() => {
+    boss = signed_in("boss")
+    (id, other) = (new_machine(boss, "One"), new_machine(boss, "Two"))
+    ann = new_operator(boss, "ann")
+    expect put_plan(ann, id, "AB").status() == 403
+    expect put_plan(boss, 99, "AB").status() == 404 and ann.get("/machines/99").status() == 404
+
+    expect put_plan(boss, id, "AB").status() == 200
+    expect put_plan(boss, id, ".C").status() == 200
+    expect ann.get("/machines/{id}").text_at("job") == "job .C"
+    expect ann.get("/machines/{id}").json_at("plan") == `[{"slot":2,"part":"C"}]`
+    expect ann.get("/machines/{other}").json_at("plan") == "null"
+  })
+}
+
+test "a plan that no machine could hold is refused" {
+  with_server(() => {
+    boss = signed_in("boss")
+    path = "/machines/{new_machine(boss, "One")}"
+    refused: [(Str, Str)] = [
+      (`{"slot":1,"part":"A"},{"slot":1,"part":"B"}`, "slots[1] repeats a slot"),
+      (`{"slot":1,"part":"A"},{"slot":2,"part":"A"}`, "slots[1] repeats a part"),
+      (`{"slot":-1,"part":"A"}`, "slots[0].slot"),
+      (`{"slot":1,"part":" "}`, "slots[0].part"),
+      (`{"slot":1,"part":"A\u0000"}`, "NUL"),
+    ]
+    for (slots, reason) in refused {
+      reply = boss.put("{path}/plan", "\{\"job\":\"J\",\"slots\":[{slots}]}")
+      expect reply.status() == 400 and reply.contains(reason)
+    }
+
+    expect boss.get(path).json_at("plan") == "null"
+  })
+}

@@ -1,0 +1,30 @@
+// Loads and saves a machine's State. No other module can reach its tables.
+import error
+import server/db { Tx }
+import server/db_group
+import server/tables
+import ./access
+import ./state { Machine, Plan, State }
+
+fn add_tables(edit state: State, edit group: db_group.Tables) {
+  group.required_row("machine (id)", edit state.machine)
+  group.row("plan (machine_id)", edit state.plan)
+}
+
+// Changes to one machine take turns, across all copies of the server. This fails with 404 if
+// there's no such machine, and saves nothing if `change` fails.
+pub fn update(edit tx: Tx, id: Int, change: pure fn(edit State) fails error.Error) {
+  key = db_group.key(["{id}"])
+  _ = db_group.update(edit tx, key, State {}, add_tables, _ => true, change)
+}
+
+type Plans {}
+Plans is tables.Shared { name = "plan" }
+
+// This takes no lock, so call it in a snapshot.
+pub fn load(edit tx: Tx, id: Int) -> State {
+  State {
+    machine: error.found(tx.one<Machine>("select * from {access.machines()} where id = {id}")),
+    plan: tx.one<Plan>("select * from {Plans.rows()} where machine_id = {id}"),
+  }
+}
