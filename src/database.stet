@@ -1,4 +1,5 @@
 // The tables, and how people's accounts work.
+import server/api_keys_sql
 import server/db
 import server/db_group
 import server/idempotency_sql
@@ -35,6 +36,16 @@ pub Migrations is db.Schema {
           machine_id bigint primary key references machine,
           job text not null,
           layout jsonb not null)
+        """,
+    ),
+    api_keys_sql.create_table,
+    db.step(
+      "create_loading",
+      """
+        create table loading (
+          machine_id bigint primary key references machine,
+          layout jsonb not null,
+          reported_at timestamptz not null)
         """,
     ),
   ]

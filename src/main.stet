@@ -12,6 +12,7 @@ import server/session
 import server/session_sql
 import ./access { Role }
 import ./database
+import ./machine_keys
 import ./machines
 import ./people
 import ./reconcile
@@ -19,6 +20,7 @@ import ./reconcile
 fn add_routes(edit router: http.Router<Text>) {
   people.add_routes(edit router)
   machines.add_routes(edit router)
+  machine_keys.add_routes(edit router)
   reconcile.add_routes(edit router)
   router.health("/healthz", () => true)
 }

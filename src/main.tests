@@ -31,6 +31,18 @@ pub fn new_machine(boss: TestClient, name: Str) -> Int {
   boss.post("/machines", json.object().put("name", name).finish()).int_at("id")
 }
 
+pub fn ask_for_key(boss: TestClient, id: Int) -> Reply {
+  boss.post("/machines/{id}/key", json.object().put("password", password_of("boss")).finish())
+}
+
+pub fn with_key(key: Str) -> TestClient {
+  as_user("machine").with_header("authorization", "Bearer {key}")
+}
+
+pub fn new_key(boss: TestClient, id: Int) -> TestClient {
+  with_key(ask_for_key(boss, id).text_at("key"))
+}
+
 test "an admin registers machines, each under its own name" {
   with_server(() => {
     boss = signed_in("boss")

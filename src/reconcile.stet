@@ -4,14 +4,16 @@ import json { AsText, Json }
 import server/db { Tx }
 import server/http { Noted, SignedIn, Staff }
 import server/verbs { Verbs }
+import ./access
 import ./layout { Layout, Reel }
-import ./state { Plan, State }
+import ./state { Plan, Report, Spare, State }
 import ./stored
 
 pub fn add_routes(edit router: http.Router<Text>) {
   router.query("GET /machines/:id", show_machine)
   router.with(http.Options { max_body: 2 << 20 }, group => {
     group.change_then("PUT /machines/:id/plan", set_plan, show_changed)
+    group.with(access.machines_only, own => own.change_then("PUT /report", report, show_changed))
   })
 }
 
@@ -39,7 +41,15 @@ fn layout_of(sent: SentReels) -> Layout {
 
 // ## Replies
 
-data View { id: Int, name: Text, job: Text?, plan: List<Reel>? }
+data View {
+  id: Int,
+  name: Text,
+  job: Text?,
+  plan: List<Reel>?,
+  layout: Layout?,
+  reported_at: Moment?,
+}
+
 View is Json { writes_null = true }
 
 fn view(id: Int, state: State) -> View {
@@ -48,6 +58,8 @@ fn view(id: Int, state: State) -> View {
     name: state.machine.name,
     job: state.plan?.job,
     plan: state.plan.map(plan => plan.layout.value.stand_in().slots),
+    layout: state.loading?.layout.value,
+    reported_at: state.loading?.reported_at,
   }
 }
 
@@ -72,5 +84,30 @@ data NewPlan is Json { job: Name, slots: SentReels }
 fn set_plan(_: Staff<Text>, edit tx: Tx, id: Int, new: NewPlan) -> Changed {
   plan = Plan { job: new.job, layout: AsText(layout_of(new.slots)) }
   stored.update(edit tx, id, state => state.set_plan(plan))
+  changed(id)
+}
+
+// `spare` is null if the spare slot is empty, and left out if the machine can't see it.
+data NewReport is Json { slots: SentReels, spare: Name?? }
+
+fn NewReport.checked(self) -> Report {
+  slots = layout_of(@slots)
+  spare: Spare = match @spare {
+    none => :unseen
+    some(none) => :empty
+    some(some(part)) => :holds(part)
+  }
+
+  if spare is :holds(part) and slots.place_of(part) != :holding {
+    fail error.bad_request("The spare slot's part is in a feeder too.", code: "duplicate_part")
+  }
+
+  Report { slots, spare }
+}
+
+fn report(machine: SignedIn<Text>, edit tx: Tx, new: NewReport) -> Changed {
+  id = access.lock_own_machine(edit tx, machine)
+  (checked, now) = (new.checked(), Clock.now())
+  stored.update(edit tx, id, state => state.report(checked, now))
   changed(id)
 }

@@ -1,6 +1,6 @@
 import server/scenarios { Reply, TestClient }
 import ./layout { drawn }
-import ./main { new_machine, new_operator, signed_in, with_server }
+import ./main { new_key, new_machine, new_operator, signed_in, with_server }
 
 with scenarios
 
@@ -9,6 +9,10 @@ fn reels(letters: Str) -> List<Reel> { drawn(letters).stand_in().slots }
 pub fn put_plan(client: TestClient, id: Int, letters: Str) -> Reply {
   body = json.object().put("job", "job {letters}").put("slots", reels(letters)).finish()
   client.put("/machines/{id}/plan", body)
+}
+
+pub fn put_report(client: TestClient, letters: Str) -> Reply {
+  client.put("/report", json.object().put("slots", reels(letters)).finish())
 }
 
 test "the admin sets one machine's plan, and operators see it" {
@@ -44,5 +48,25 @@ test "a plan that no machine could hold is refused" {
     }
 
     expect boss.get(path).json_at("plan") == "null"
+  })
+}
+
+test "a report replaces the layout, and the spare slot's part is remembered if it can't be seen" {
+  with_server(() => {
+    boss = signed_in("boss")
+    machine = new_key(boss, new_machine(boss, "One"))
+    full = `{"slots":[{"slot":1,"part":"A"}],"spare":"S"}`
+    expect machine.put("/report", full).json_at("layout") == full
+    expect put_report(machine, ".B").json_at("layout") == json.encode(drawn(".B", spare: "S"))
+    expect put_report(machine, "SB").json_at("layout") == json.encode(drawn("SB"))
+
+    expect machine.put("/report", full).status() == 200
+    empty = `{"slots":[],"spare":null}`
+    expect machine.put("/report", empty).json_at("layout") == empty
+
+    twice = machine.put("/report", `{"slots":[{"slot":1,"part":"A"}],"spare":"A"}`)
+    expect twice.status() == 400 and twice.text_at("code") == "duplicate_part"
+    expect machine.put("/report", "\{}").status() == 400
+    expect boss.get("/machines/1").json_at("layout") == empty
   })
 }

@@ -4,11 +4,12 @@ import server/db { Tx }
 import server/db_group
 import server/tables
 import ./access
-import ./state { Machine, Plan, State }
+import ./state { Loading, Machine, Plan, State }
 
 fn add_tables(edit state: State, edit group: db_group.Tables) {
   group.required_row("machine (id)", edit state.machine)
   group.row("plan (machine_id)", edit state.plan)
+  group.row("loading (machine_id)", edit state.loading)
 }
 
 // Changes to one machine take turns, across all copies of the server. This fails with 404 if
@@ -21,10 +22,14 @@ pub fn update(edit tx: Tx, id: Int, change: pure fn(edit State) fails error.Erro
 type Plans {}
 Plans is tables.Shared { name = "plan" }
 
+type Loadings {}
+Loadings is tables.Shared { name = "loading" }
+
 // This takes no lock, so call it in a snapshot.
 pub fn load(edit tx: Tx, id: Int) -> State {
   State {
     machine: error.found(tx.one<Machine>("select * from {access.machines()} where id = {id}")),
     plan: tx.one<Plan>("select * from {Plans.rows()} where machine_id = {id}"),
+    loading: tx.one<Loading>("select * from {Loadings.rows()} where machine_id = {id}"),
   }
 }
