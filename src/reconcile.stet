@@ -5,8 +5,8 @@ import server/db { Tx }
 import server/http { Noted, SignedIn, Staff }
 import server/verbs { Verbs }
 import ./access
-import ./layout { Layout, Reel }
-import ./state { Plan, Report, Spare, State }
+import ./layout { Layout, Move, Reel }
+import ./state { Plan, Report, Spare, State, Status }
 import ./stored
 
 pub fn add_routes(edit router: http.Router<Text>) {
@@ -44,22 +44,32 @@ fn layout_of(sent: SentReels) -> Layout {
 data View {
   id: Int,
   name: Text,
+  status: Status,
   job: Text?,
   plan: List<Reel>?,
   layout: Layout?,
   reported_at: Moment?,
+  // These are null, and not empty, until there's both a report and a plan.
+  moves: List<Move>?,
+  misplaced: List<Text>?,
+  cycles: List<List<Text>>?,
 }
 
 View is Json { writes_null = true }
 
 fn view(id: Int, state: State) -> View {
+  changeover = state.changeover()
   View {
     id,
     name: state.machine.name,
+    status: state.status(),
     job: state.plan?.job,
     plan: state.plan.map(plan => plan.layout.value.stand_in().slots),
     layout: state.loading?.layout.value,
     reported_at: state.loading?.reported_at,
+    moves: changeover?.moves,
+    misplaced: changeover?.misplaced,
+    cycles: changeover?.cycles,
   }
 }
 

@@ -15,6 +15,8 @@ pub fn put_report(client: TestClient, letters: Str) -> Reply {
   client.put("/report", json.object().put("slots", reels(letters)).finish())
 }
 
+fn moves_in(reply: Reply) -> List<Move> { json.decode<List<Move>>(reply.json_at("moves")) }
+
 test "the admin sets one machine's plan, and operators see it" {
   with_server(() => {
     boss = signed_in("boss")
@@ -68,5 +70,33 @@ test "a report replaces the layout, and the spare slot's part is remembered if i
     expect twice.status() == 400 and twice.text_at("code") == "duplicate_part"
     expect machine.put("/report", "\{}").status() == 400
     expect boss.get("/machines/1").json_at("layout") == empty
+  })
+}
+
+test "there are moves once there's a report and a plan, and none once they match" {
+  with_server(() => {
+    boss = signed_in("boss")
+    id = new_machine(boss, "One")
+    machine = new_key(boss, id)
+    expect boss.get("/machines/{id}").text_at("status") == "needs_report"
+    unplanned = put_report(machine, "ABX")
+    expect unplanned.text_at("status") == "needs_plan" and unplanned.json_at("moves") == "null"
+
+    planned = put_plan(boss, id, "BAN")
+    expect planned.text_at("status") == "needs_moves"
+    expect planned.json_at("misplaced") == `["X","N","A","B"]`
+    expect planned.json_at("cycles") == `[["B","A"]]`
+    expect moves_in(planned) == [
+      Move { part: "X", from: :slot(3), to: :holding },
+      Move { part: "N", from: :holding, to: :slot(3) },
+      Move { part: "B", from: :slot(2), to: :spare },
+      Move { part: "A", from: :slot(1), to: :slot(2) },
+      Move { part: "B", from: :spare, to: :slot(1) },
+    ]
+
+    expect moves_in(put_report(machine, "ABN")) == moves_in(planned)[2..]
+    done = put_report(machine, "BAN")
+    expect done.text_at("status") == "ready" and moves_in(done).is_empty()
+    expect put_plan(boss, id, "").text_at("status") == "needs_moves"
   })
 }

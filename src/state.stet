@@ -1,7 +1,9 @@
 // All that's known about one machine, and each way in which that can change.
-import json { AsText }
+import json { AsText, Json }
 import sql { Row }
+import ./changeover { Changeover }
 import ./layout { Layout, Move }
+import ./rules { are_possible, lead_to }
 
 pub data Machine is Row { name: Text }
 
@@ -15,6 +17,37 @@ pub data State {
   machine: Machine = Machine { name: "" },
   plan: Plan? = none,
   loading: Loading? = none,
+}
+
+// This is none until there's both a report and a plan.
+pub fn State.changeover(self) -> Changeover? {
+  claim if @loading is some(loading) and @plan is some(plan) {
+    result is some(found)
+      and are_possible(loading.layout.value, found.moves)
+      and lead_to(loading.layout.value, found.moves, plan.layout.value)
+  } else {
+    result is none
+  }
+
+  changeover.between((try @loading).layout.value, (try @plan).layout.value)
+}
+
+pub type Status = needs_report | needs_plan | needs_moves | ready
+pub Status is Json
+
+pub fn State.status(self) -> Status {
+  claim (result == :ready)
+    == (@loading is some(loading)
+      and @plan is some(plan)
+      and same_places(loading.layout.value, plan.layout.value))
+
+  loading = @loading else return :needs_report
+  plan = @plan else return :needs_plan
+  if loading.layout.value == plan.layout.value { :ready } else { :needs_moves }
+}
+
+spec fn same_places(a: Layout, b: Layout) -> Bool {
+  every part: Text { a.place_of(part) == b.place_of(part) }
 }
 
 pub fn State.set_plan(edit self, take plan: Plan) { @plan = plan }
