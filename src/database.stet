@@ -48,5 +48,15 @@ pub Migrations is db.Schema {
           reported_at timestamptz not null)
         """,
     ),
+    db.step(
+      "create_confirmed_move",
+      """
+        create table confirmed_move (
+          id bigserial primary key,
+          machine_id bigint not null references machine,
+          move jsonb not null);
+        create index confirmed_move_by_machine on confirmed_move (machine_id, id)
+        """,
+    ),
   ]
 }

@@ -11,6 +11,7 @@ import ./stored
 
 pub fn add_routes(edit router: http.Router<Text>) {
   router.query("GET /machines/:id", show_machine)
+  router.change_then("POST /machines/:id/confirmations", confirm, show_changed)
   router.with(http.Options { max_body: 2 << 20 }, group => {
     group.change_then("PUT /machines/:id/plan", set_plan, show_changed)
     group.with(access.machines_only, own => own.change_then("PUT /report", report, show_changed))
@@ -49,6 +50,7 @@ data View {
   plan: List<Reel>?,
   layout: Layout?,
   reported_at: Moment?,
+  confirmed: List<Move>,
   // These are null, and not empty, until there's both a report and a plan.
   moves: List<Move>?,
   misplaced: List<Text>?,
@@ -67,6 +69,7 @@ fn view(id: Int, state: State) -> View {
     plan: state.plan.map(plan => plan.layout.value.stand_in().slots),
     layout: state.loading?.layout.value,
     reported_at: state.loading?.reported_at,
+    confirmed: state.confirmed.map((_, row) => row.move.value),
     moves: changeover?.moves,
     misplaced: changeover?.misplaced,
     cycles: changeover?.cycles,
@@ -119,5 +122,18 @@ fn report(machine: SignedIn<Text>, edit tx: Tx, new: NewReport) -> Changed {
   id = access.lock_own_machine(edit tx, machine)
   (checked, now) = (new.checked(), Clock.now())
   stored.update(edit tx, id, state => state.report(checked, now))
+  changed(id)
+}
+
+// The operator names the whole move, so a screen that's out of date can't confirm a different one.
+fn confirm(_: SignedIn<Text>, edit tx: Tx, id: Int, move: Move) -> Changed {
+  stored.update(edit tx, id, state => state.confirm(move) catch refusal {
+    fail match refusal {
+      :not_next => error.conflict("That isn't the next move. Get the list again.", code: "not_next")
+      :too_many_unreported =>
+        error.conflict("The machine has to report first.", code: "report_needed")
+    }
+  })
+
   changed(id)
 }

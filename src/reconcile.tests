@@ -1,4 +1,5 @@
-import server/scenarios { Reply, TestClient }
+import tasks
+import server/scenarios { Reply, TestClient, anonymous, becomes_true, kill, start }
 import ./layout { drawn }
 import ./main { new_key, new_machine, new_operator, signed_in, with_server }
 
@@ -98,5 +99,104 @@ test "there are moves once there's a report and a plan, and none once they match
     done = put_report(machine, "BAN")
     expect done.text_at("status") == "ready" and moves_in(done).is_empty()
     expect put_plan(boss, id, "").text_at("status") == "needs_moves"
+  })
+}
+
+// Machine 1, which has reported `loaded` and needs `planned`.
+data Line { boss: TestClient, ann: TestClient, machine: TestClient, moves: List<Move> }
+
+fn set_up(loaded: Str, planned: Str) -> Line {
+  boss = signed_in("boss")
+  machine = new_key(boss, new_machine(boss, "One"))
+  expect put_report(machine, loaded).status() == 200
+  moves = moves_in(put_plan(boss, 1, planned))
+  Line { ann: new_operator(boss, "ann"), boss, machine, moves }
+}
+
+fn send(client: TestClient, move: Move) -> Reply {
+  client.post("/machines/1/confirmations", json.encode(move))
+}
+
+test "moves are confirmed in turn, across a restart, and the machine has the last word" {
+  with_server(() => {
+    Line { ann, machine, moves, .. } = set_up("ABX", "BAN")
+    expect send(ann, moves[1]).text_at("code") == "not_next"
+    expect send(machine, moves[0]).status() == 401 and send(anonymous(), moves[0]).status() == 401
+    expect ann.post("/machines/9/confirmations", json.encode(moves[0])).status() == 404
+
+    for made, move in moves {
+      reply = send(ann, move)
+      expect moves_in(reply) == moves[made + 1..]
+      expect reply.json_at("confirmed") == json.encode(moves[..=made])
+      kill()
+      start([])
+    }
+
+    expect ann.get("/machines/1").text_at("status") == "needs_report"
+    slip = put_report(machine, "BA.N")
+    expect slip.text_at("status") == "needs_moves" and slip.int_at("confirmed.size") == 0
+    expect moves_in(slip) == [Move { part: "N", from: :slot(4), to: :slot(3) }]
+    expect put_report(machine, "BAN").text_at("status") == "ready"
+  })
+}
+
+test "a move from the last plan's list is refused, and the new list starts from the moves made" {
+  with_server(() => {
+    Line { boss, ann, moves, .. } = set_up("AB", "BA")
+    expect send(ann, moves[0]).status() == 200
+    expect moves_in(put_plan(boss, 1, "AB")) == [Move { part: "B", from: :spare, to: :slot(2) }]
+    expect send(ann, moves[1]).status() == 409
+  })
+}
+
+test "a move counts once when several operators confirm it at once" {
+  with_server(() => {
+    Line { boss, ann, moves, .. } = set_up("AB", "BA")
+    simulate(only: [], () => {
+      for move in moves {
+        statuses = tasks.map_index(3, i => send(if i == 0 { boss } else { ann }, move).status())
+        expect statuses == [200, 200, 200]
+      }
+    })
+
+    expect ann.get("/machines/1").json_at("confirmed") == json.encode(moves)
+  })
+}
+
+test "a confirmation and the report that shows it may come in either order" {
+  with_server(() => {
+    Line { ann, machine, moves, .. } = set_up("AB.", ".AB")
+    simulate(only: [], () => {
+      statuses = tasks.map_index(2, i => {
+        if i == 0 { send(ann, moves[0]).status() } else { put_report(machine, "A.B").status() }
+      })
+
+      expect statuses == [200, 200]
+    })
+
+    now = ann.get("/machines/1")
+    expect moves_in(now) == moves[1..] and now.int_at("confirmed.size") == 0
+  })
+}
+
+test "a retry counts once, whatever went wrong with the first try" {
+  with_server(() => {
+    Line { ann, moves, .. } = set_up("AB", "BA")
+    _ = simulate(() => send(ann, moves[0]))
+    expect becomes_true(1m, () => send(ann, moves[0]).end is :status(200))
+
+    now = ann.get("/machines/1")
+    expect now.json_at("confirmed") == json.encode(moves[..1])
+    expect now.json_at("layout") == json.encode(drawn("A", spare: "B"))
+  })
+}
+
+test "a late retry under the same idempotency key doesn't overrule the machine" {
+  with_server(() => {
+    Line { ann, machine, moves, .. } = set_up("A.", ".A")
+    once = ann.with_header("idempotency-key", "first move")
+    expect moves_in(send(once, moves[0])).is_empty()
+    expect moves_in(put_report(machine, "A.")) == moves
+    expect moves_in(send(once, moves[0])) == moves
   })
 }

@@ -1,5 +1,6 @@
 // All that's known about one machine, and each way in which that can change.
 import json { AsText, Json }
+import maps
 import sql { Row }
 import ./changeover { Changeover }
 import ./layout { Layout, Move }
@@ -10,13 +11,17 @@ pub data Machine is Row { name: Text }
 pub data Plan { job: Text, layout: AsText<Layout> } where layout.value.part_in(:spare) is none
 pub Plan is Row
 
-// What's on the machine, and when it last reported.
+// What's on the machine: its last report, changed by each move that's been confirmed since.
 pub data Loading is Row { layout: AsText<Layout>, reported_at: Moment }
+
+pub data Confirmed is Row { move: AsText<Move> }
 
 pub data State {
   machine: Machine = Machine { name: "" },
   plan: Plan? = none,
   loading: Loading? = none,
+  // The moves since the last report, oldest first.
+  confirmed: Map<Int, Confirmed> = Map(),
 }
 
 // This is none until there's both a report and a plan.
@@ -37,25 +42,38 @@ pub Status is Json
 
 pub fn State.status(self) -> Status {
   claim (result == :ready)
-    == (@loading is some(loading)
+    == (@confirmed.is_empty()
+      and @loading is some(loading)
       and @plan is some(plan)
       and same_places(loading.layout.value, plan.layout.value))
 
   loading = @loading else return :needs_report
   plan = @plan else return :needs_plan
-  if loading.layout.value == plan.layout.value { :ready } else { :needs_moves }
+  if loading.layout.value != plan.layout.value { return :needs_moves }
+  if @confirmed.is_empty() { :ready } else { :needs_report }
 }
 
 spec fn same_places(a: Layout, b: Layout) -> Bool {
   every part: Text { a.place_of(part) == b.place_of(part) }
 }
 
-pub fn State.set_plan(edit self, take plan: Plan) { @plan = plan }
+pub fn State.set_plan(edit self, take plan: Plan) {
+  claim identical(self, State { ..old self, plan })
+
+  @plan = plan
+}
 
 // What a machine says of the spare slot, which it may not be able to see.
 pub type Spare = unseen | empty | holds(Text)
 
 pub data Report { slots: Layout, spare: Spare } where slots.part_in(:spare) is none
+
+// The part that was put in the spare slot, or the one that's about to be, since a report can get
+// here ahead of the confirmation.
+fn State.likely_in_spare(self) -> Text? {
+  if @next_move() is some(next) and next.to == :spare { return next.part }
+  @loading?.layout.value.part_in(:spare)
+}
 
 // A report replaces whatever was believed before.
 pub fn State.report(edit self, report: Report, now: Moment) {
@@ -63,17 +81,65 @@ pub fn State.report(edit self, report: Report, now: Moment) {
     loading.layout.value.part_in(:slot(slot)) == report.slots.part_in(:slot(slot))
   }
 
+  claim @confirmed.is_empty() and identical(@plan, old @plan)
+
   in_spare: Text? = match report.spare {
-    :unseen => @loading?.layout.value.part_in(:spare)
+    :unseen => @likely_in_spare()
     :empty => none
     :holds(part) => part
   }
 
-  // A part that was last known to be in the spare slot may since have turned up in a feeder.
+  // If the machine sees that part in a feeder, it isn't in the spare slot after all.
   var layout = report.slots
   if in_spare is some(part) and layout.place_of(part) == :holding {
     layout.make(Move { part, from: :holding, to: :spare })
   }
 
   @loading = Loading { layout: AsText(layout), reported_at: now }
+  @confirmed.clear()
+}
+
+pub type Refusal = not_next | too_many_unreported
+
+// This is enough for five of the largest changeovers with no report between them.
+pub const max_unreported = 10_000
+
+pub fn State.next_move(self) -> Move? { (try @changeover()).moves.first() }
+
+// Whether the part is already known to be where this move puts it. That's so when a confirmation
+// is sent twice, or the machine's report gets here first.
+pub fn State.shows(self, move: Move) -> Bool {
+  @loading is some(loading) and loading.layout.value.place_of(move.part) == move.to
+}
+
+pub fn State.confirm(edit self, move: Move) {
+  spec was = old self
+  claim succeeds
+    == (was.shows(move) or (was.next_move() == move and was.confirmed.size < max_unreported))
+
+  // A refusal or a repeat changes nothing, and a second confirmation is a repeat.
+  claim if fails or was.shows(move) { identical(self, was) }
+  claim if succeeds { @shows(move) }
+
+  // Otherwise it's recorded once, and only its part moves.
+  claim if succeeds and not was.shows(move) {
+    @confirmed.values().map(row => row.move.value)
+      == was.confirmed.values().map(row => row.move.value) + [move]
+  }
+
+  claim if succeeds and was.loading is some(before) {
+    @loading is some(after) and every part: Text {
+      part == move.part or after.layout.value.place_of(part) == before.layout.value.place_of(part)
+    }
+  }
+
+  claim identical(@plan, was.plan)
+
+  if @shows(move) { return }
+  if @next_move() != move { fail Refusal.not_next }
+  if @confirmed.size >= max_unreported { fail Refusal.too_many_unreported }
+
+  edit loading = @loading else panic("there's only a next move after a report")
+  loading.layout.value.make(move)
+  maps.add(edit @confirmed, Confirmed { move: AsText(move) })
 }
