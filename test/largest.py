@@ -1,0 +1,117 @@
+#!/usr/bin/env python3
+"""Runs two copies of the built server on one database, with the largest layouts allowed."""
+import json
+import os
+import random
+import subprocess
+import time
+import urllib.error
+import urllib.request
+from concurrent.futures import ThreadPoolExecutor
+
+PORTS = [int(os.environ["PORT"]), int(os.environ["PORT"]) + 1]
+PASSWORD = "a password for the test"
+MAX_REELS = 1000
+
+
+def call(method, path, token=None, body=None, copy=0):
+    request = urllib.request.Request(
+        f"http://127.0.0.1:{PORTS[copy]}{path}",
+        method=method,
+        data=None if body is None else json.dumps(body).encode(),
+        headers={"content-type": "application/json"},
+    )
+    if token:
+        request.add_header("authorization", f"Bearer {token}")
+    try:
+        with urllib.request.urlopen(request, timeout=60) as reply:
+            return reply.status, reply.read()
+    except urllib.error.HTTPError as refusal:
+        return refusal.code, refusal.read()
+
+
+def ok(*args, **named):
+    status, body = call(*args, **named)
+    assert status in (200, 201), (status, body[:300])
+    return json.loads(body)
+
+
+def wait_until_up(copy):
+    for _ in range(600):
+        try:
+            return call("GET", "/healthz", copy=copy)
+        except OSError:
+            time.sleep(0.1)
+    raise AssertionError("the server didn't start")
+
+
+def reels(parts):
+    return [{"slot": 999_999_999 - n, "part": part} for n, part in enumerate(parts)]
+
+
+def apply_moves(loaded, moves):
+    """Returns what the moves leave on the machine, and checks that each is possible."""
+    name = lambda place: place["slot"] if isinstance(place, dict) else place
+    now = {reel["slot"]: reel["part"] for reel in loaded}
+    for move in moves:
+        if move["from"] != "holding":
+            assert now.pop(name(move["from"])) == move["part"], move
+        if move["to"] != "holding":
+            assert name(move["to"]) not in now, move
+            now[name(move["to"])] = move["part"]
+    return now
+
+
+def check_largest_layouts(admin, key):
+    # Names of 100 characters, most of which take 12 bytes as escaped JSON.
+    parts = ["\U0001f529" * 96 + f"{n:04}" for n in range(2 * MAX_REELS)]
+    old, new = parts[:MAX_REELS], parts[MAX_REELS:]
+    cases = [
+        ("500 swaps", [old[n ^ 1] for n in range(MAX_REELS)], 1500),
+        ("one cycle", old[1:] + old[:1], 1001),
+        ("one chain", old[1:] + new[:1], 1001),
+        ("all new", new, 2000),
+    ]
+    for title, planned, count in cases:
+        began = time.monotonic()
+        ok("PUT", "/machines/1/plan", admin, {"job": title, "slots": reels(planned)})
+        moves = ok("PUT", "/report", key, {"slots": reels(old), "spare": None}, copy=1)["moves"]
+        assert len(moves) == count, (title, len(moves))
+        assert apply_moves(reels(old), moves) == apply_moves(reels(planned), []), title
+        assert ok("POST", "/machines/1/confirmations", admin, moves[0])["moves"] == moves[1:]
+        assert ok("PUT", "/report", key, {"slots": reels(planned)})["status"] == "ready"
+        print(f"{title}: {time.monotonic() - began:.2f} s")
+
+    assert call("PUT", "/report", key, {"slots": reels(parts[: MAX_REELS + 1])})[0] == 400
+
+
+def check_racing_copies(admin, key):
+    loaded = [f"part {n}" for n in range(40)]
+    planned = random.Random(1).sample(loaded[5:] + ["new 1", "new 2"], 37)
+    ok("PUT", "/machines/1/plan", admin, {"job": "race", "slots": reels(planned)})
+    moves = ok("PUT", "/report", key, {"slots": reels(loaded), "spare": None})["moves"]
+    with ThreadPoolExecutor(4) as pool:
+        for move in moves:
+            confirm = lambda n: ok("POST", "/machines/1/confirmations", admin, move, copy=n % 2)
+            list(pool.map(confirm, range(4)))
+
+    machine = ok("GET", "/machines/1", admin)
+    assert machine["confirmed"] == moves and machine["status"] == "needs_report"
+
+
+settings = dict(os.environ, ADMIN_NAME="boss", ADMIN_PASSWORD=PASSWORD)
+servers = [
+    subprocess.Popen([os.environ["PROGRAM"]], env=dict(settings, PORT=str(port))) for port in PORTS
+]
+try:
+    wait_until_up(0)
+    wait_until_up(1)
+    admin = ok("POST", "/login", body={"name": "boss", "password": PASSWORD})["token"]
+    ok("POST", "/machines", admin, {"name": "Line 1"})
+    key = ok("POST", "/machines/1/key", admin, {"password": PASSWORD})["key"]
+    check_largest_layouts(admin, key)
+    check_racing_copies(admin, key)
+finally:
+    for server in servers:
+        server.terminate()
+        server.wait()
