@@ -145,12 +145,13 @@ fn Work.fill_empty_slots(edit self) {
   claim @extra_moves() == (old self).extra_moves()
 
   needed = @plan.loaded_parts()
+  slots = needed.map(part => @plan.place_of(part))  // so that each search looks up no names
   loop {
     decreases @unsettled(needed)
     invariant has_nothing_unneeded(@layout, @plan)
 
-    part = needed.first_where(each => @layout.part_in(@plan.place_of(each)) is none) else return
-    @settle(part)
+    at = slots.find_where(slot => @layout.has_room(slot)) else return
+    @settle(needed[at])
   }
 }
 

@@ -19,8 +19,10 @@ pub fn Layout.new() -> Layout { Layout {} }
 
 pub fn Layout.place_of(self, part: Text) -> Place { @places.get(part) else :holding }
 
-// This is none for an empty slot, and for the holding area, which always has room.
+// This is none for an empty slot, and for the holding area.
 pub fn Layout.part_in(self, place: Place) -> Text? { @parts.get(place) }
+
+pub fn Layout.has_room(self, place: Place) -> Bool { not @parts.has(place) }
 
 // The parts on the machine: the spare slot's first, and then by slot number.
 pub fn Layout.loaded_parts(self) -> List<Text> {
@@ -39,7 +41,7 @@ fn Place.rank(self) -> (Int, Int) {
 }
 
 pub fn Layout.allows(self, move: Move) -> Bool {
-  @place_of(move.part) == move.from and @part_in(move.to) is none
+  @place_of(move.part) == move.from and @has_room(move.to)
 }
 
 pub fn Layout.make(edit self, move: Move) {
