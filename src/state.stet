@@ -28,6 +28,7 @@ pub data State {
 pub fn State.changeover(self) -> Changeover? {
   claim if @loading is some(loading) and @plan is some(plan) {
     result is some(found)
+      and found == changeover.between(loading.layout.value, plan.layout.value)
       and are_possible(loading.layout.value, found.moves)
       and lead_to(loading.layout.value, found.moves, plan.layout.value)
   } else {
@@ -66,7 +67,9 @@ pub fn State.set_plan(edit self, take plan: Plan) {
 // What a machine says of the spare slot, which it may not be able to see.
 pub type Spare = unseen | empty | holds(Text)
 
-pub data Report { slots: Layout, spare: Spare } where slots.part_in(:spare) is none
+pub data Report { slots: Layout, spare: Spare }
+  where slots.part_in(:spare) is none
+    and not (spare is :holds(part) and slots.place_of(part) != :holding)
 
 // The part that was put in the spare slot, or the one that's about to be, since a report can get
 // here ahead of the confirmation.
@@ -79,6 +82,12 @@ fn State.likely_in_spare(self) -> Text? {
 pub fn State.report(edit self, report: Report, now: Moment) {
   claim @loading is some(loading) and every slot: Int {
     loading.layout.value.part_in(:slot(slot)) == report.slots.part_in(:slot(slot))
+  }
+
+  claim @loading is some(loading) and match report.spare {
+    :holds(part) => loading.layout.value.part_in(:spare) == part
+    :empty => loading.layout.value.part_in(:spare) is none
+    :unseen => true
   }
 
   claim @confirmed.is_empty() and identical(@plan, old @plan)
@@ -104,7 +113,15 @@ pub type Refusal = not_next | too_many_unreported
 // This is enough for five of the largest changeovers with no report between them.
 pub const max_unreported = 10_000
 
-pub fn State.next_move(self) -> Move? { (try @changeover()).moves.first() }
+pub fn State.next_move(self) -> Move? {
+  claim if @loading is some(loading) and @plan is some(plan) {
+    result == changeover.between(loading.layout.value, plan.layout.value).moves.first()
+  } else {
+    result is none
+  }
+
+  (try @changeover()).moves.first()
+}
 
 // Whether the part is already known to be where this move puts it. That's so when a confirmation
 // is sent twice, or the machine's report gets here first.
