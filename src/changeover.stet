@@ -161,9 +161,8 @@ fn Work.rotate_cycles(edit self) {
   claim @extra_moves() == (old self).extra_moves()
 
   needed = @plan.loaded_parts()
-  for at, part in needed {
+  for part in needed {
     invariant is_shuffled(@layout, @plan)
-    invariant every i in 0..at { @layout.place_of(needed[i]) == @plan.place_of(needed[i]) }
 
     if @layout.place_of(part) != @plan.place_of(part) { @rotate(part) }
   }
@@ -213,6 +212,9 @@ fn Work.rotate(edit self, first: Text) {
     }
 
     part = @plan.part_in(gap) else panic("only planned slots have parts by now")
+
+    // The gap is where the last part started, so this one is the next in the cycle.
+    prove blocks(@start, @plan, cycle[cycle.size - 1], part) and not cycle.has(part)
     gap = @layout.place_of(part)
     @settle(part)
     cycle.push(part)

@@ -111,13 +111,10 @@ proof fn progress_is_slow(
     )
   }
 
-  prove every cycle in cycles {
-    is_broken(cycle, moves) == (is_broken(cycle, earlier) or cycle.has(last.part))
-  }
-
   if cycles.find_where(cycle => cycle.has(last.part) and not is_broken(cycle, earlier))
       is some(at) {
     unbroken_cycle_blocks(start, plan, cycles[at], earlier, last.part)
+    // The first of a cycle's parts to move can't go where it's needed.
     prove not is_settled(start, plan, moves, last.part)
     count_differs_at(
       cycles,
@@ -125,8 +122,6 @@ proof fn progress_is_slow(
       cycle => is_broken(cycle, moves),
       cycle => is_broken(cycle, earlier),
     )
-  } else {
-    count_same(cycles, cycle => is_broken(cycle, moves), cycle => is_broken(cycle, earlier))
   }
 }
 
