@@ -1,7 +1,9 @@
+import json
 import server/access_test { Customer }
 import server/scenarios
+import ./layout { drawn }
 import ./main { new_key, new_machine, new_operator, signed_in, with_server }
-import ./reconcile { put_plan, put_report }
+import ./reconcile { put_plan }
 
 with scenarios
 
@@ -9,9 +11,11 @@ fn set_up_line(name: Str) -> Customer {
   boss = signed_in("boss")
   (id, operator) = (new_machine(boss, name), new_operator(boss, name))
   machine = new_key(boss, id)
-  _ = put_report(machine, "ABX")
-  planned = put_plan(boss, id, "BAN")
-  for at in 0..planned.int_at("moves.size") {
+  _ = machine.put("/report", json.encode(drawn("ABX", spare: "S")))
+
+  // The first four moves use every kind of place, and each can be sent again afterward.
+  planned = put_plan(boss, id, "BANS")
+  for at in 0..4 {
     _ = operator.post("/machines/{id}/confirmations", planned.json_at("moves.{at}"))
   }
 

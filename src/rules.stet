@@ -114,6 +114,7 @@ proof fn progress_is_slow(
   if cycles.find_where(cycle => cycle.has(last.part) and not is_broken(cycle, earlier))
       is some(at) {
     unbroken_cycle_blocks(start, plan, cycles[at], earlier, last.part)
+
     // The first of a cycle's parts to move can't go where it's needed.
     prove not is_settled(start, plan, moves, last.part)
     count_differs_at(
