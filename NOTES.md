@@ -13,3 +13,15 @@
 5. A move that I confirm counts once and in its turn, however often I send it and whoever else is working on the machine.
 6. A machine is only shown as ready when its own latest report matches the plan.
 7. Only a machine's own current key can report its slots, and that key can do nothing else.
+
+## Other rules
+- Part names are compared exactly, so `r10k` and `R10K` are different parts.
+- Unneeded parts come out first. Then empty slots are filled, lowest first, and then cycles are turned, lowest first.
+- A report always wins. If it doesn't show a confirmed move, even because it was read before the move was made, the list is planned again from what it does show.
+- If a report leaves `spare` out, the spare slot keeps the part that was put there, unless the report shows that part in a feeder. If the next move was to the spare slot and its part has gone from the feeders, it's taken to be there.
+- Confirming a move whose part is already at its destination succeeds and records nothing. That covers a retry, a second operator, and a report that arrived first.
+- Confirmed moves are kept only until the next report. After 10,000 with no report, a confirmation gets 409 `report_needed`.
+- A machine has one plan. A new one applies at once, from wherever the parts are, and a move from the old list is refused unless it's also next in the new one.
+- The service doesn't know which slots a machine has, so it accepts a plan for any slot number.
+- Every operator sees every machine, and may confirm its moves. A session lasts 16 hours.
+- A plan, a report or a confirmation that's repeated under the same `idempotency-key` header isn't made again, and its reply shows the machine as it is now.

@@ -1,3 +1,85 @@
 # Slot reconciler
 
-An HTTP service on Postgres that plans the fewest feeder moves to take a placement machine from the layout that it reports to the one that its next job needs.
+An HTTP service on Postgres. Each placement machine reports which part is in which feeder slot, and the service lists the fewest moves that lead to its job's planned layout. Operators confirm each move as they make it, and the machine's next report shows the result.
+
+## Running it
+Postgres 14 or later has to be installed. This builds the service, and serves it at http://127.0.0.1:8080 on a development database:
+
+    ADMIN_NAME=boss ADMIN_PASSWORD='choose a password' stet run
+
+For production, `stet release` builds it into out/. It then needs `DATABASE_URL` too, and reads `HOST`, `PORT` and `HOSTS`, the names that it answers to. Several copies can share a database. The admin is added at the first start.
+
+## A changeover
+    api() { curl -s -X "$1" "127.0.0.1:8080$2" -H "Authorization: Bearer $3" ${4:+--json "$4"}; echo; }
+    field() { python3 -c "import json, sys; print(json.load(sys.stdin)['$1'])"; }
+
+    admin=$(curl -s 127.0.0.1:8080/login --json '{"name":"boss","password":"choose a password"}' | field token)
+    api POST /machines $admin '{"name":"Line 1"}'
+    key=$(api POST /machines/1/key $admin '{"password":"choose a password"}' | field key)
+
+    api PUT /machines/1/plan $admin '{"job":"board 7","slots":[{"slot":1,"part":"B"},{"slot":2,"part":"A"}]}'
+    api PUT /report $key '{"slots":[{"slot":1,"part":"A"},{"slot":2,"part":"B"},{"slot":3,"part":"X"}]}'
+
+The reply has these `moves`. A and B trade places, which costs one extra move, and X isn't needed.
+
+    {"part":"X","from":{"slot":3},"to":"holding"}
+    {"part":"B","from":{"slot":2},"to":"spare"}
+    {"part":"A","from":{"slot":1},"to":{"slot":2}}
+    {"part":"B","from":"spare","to":{"slot":1}}
+
+Confirm each by sending it back. Once a report matches the plan, the status is `ready`.
+
+    api POST /machines/1/confirmations $admin '{"part":"X","from":{"slot":3},"to":"holding"}'
+    api PUT /report $key '{"slots":[{"slot":1,"part":"B"},{"slot":2,"part":"A"}]}' | field status
+
+## Routes
+Send a session's token or a machine's key as a bearer token. The admin may do whatever an operator may.
+
+| Route | Who | Body, or what it does |
+|-|-|-|
+| `POST /login` | anyone | `name`, `password`. Replies with a `token` |
+| `POST /logout` | operator | Ends the session |
+| `PUT /password` | operator | `password`, `new_password`. Replies with a new `token` |
+| `POST /operators` | admin | `name`, `password` |
+| `GET /operators`, `DELETE /operators/:id` | admin | Lists or removes operators |
+| `POST /machines` | admin | `name` |
+| `GET /machines` | operator | Lists ids and names. Pass the reply's `next` as `?after=` for more |
+| `POST /machines/:id/key` | admin | Their `password`. Shows a new `key` once, and ends the last one |
+| `DELETE /machines/:id/key` | admin | Revokes the key |
+| `PUT /machines/:id/plan` | admin | `job`, `slots` |
+| `PUT /report` | machine | `slots`, and `spare`: a part, null if it's empty, or left out if the machine can't see it |
+| `GET /machines/:id` | operator | Shows the machine |
+| `POST /machines/:id/confirmations` | operator | The first of the `moves`. Any other gets 409 `not_next`, unless its part is already there |
+| `GET /healthz` | anyone | Says whether the service is up |
+
+A plan, a report and a confirmation each reply with the machine, as `GET /machines/:id` does:
+
+| Field | What it is |
+|-|-|
+| `id`, `name`, `job`, `plan` | The machine, and its job's planned slots |
+| `status` | `needs_report`, `needs_plan`, `needs_moves` or `ready` |
+| `layout` | The last report, changed by the moves in `confirmed` |
+| `reported_at`, `confirmed` | When that report came, and the moves confirmed since |
+| `moves` | The moves that are left, in order. It's null until there's a report and a plan |
+| `misplaced`, `cycles` | The parts that are out of place, and the cycles among them |
+
+A list of `slots` has up to 1,000 reels, with slot numbers from 0 to 999,999,999 and names of up to 100 characters. An error is JSON with an `error` message, and often a `code`.
+
+## What's proved
+For every layout and plan (src/changeover.stet, in the terms of src/rules.stet):
+- Making the moves in order gives exactly the planned layout.
+- No move puts a part into an occupied slot, or takes one from where it isn't.
+- There's one move for each misplaced part and one for each cycle, and no shorter list of moves reaches the plan.
+- A part that the plan doesn't need is only ever moved to the holding area.
+- Planning always ends, and never panics.
+
+For each change to a machine (src/state.stet):
+- A report sets every feeder slot to just what it says, and clears the confirmed moves.
+- A confirmation is only recorded if it's the next move, and then only that part moves. Sending it again straight away changes nothing, and nor does a refused one.
+- The status is `ready` exactly when the layout matches the plan and no move has been confirmed since the last report.
+
+## What's only tested
+- Who may call each route, and that a key reports only for its own machine and stops when it's replaced or revoked.
+- Reading requests, writing replies, and saving and loading. That a machine's rows read back as they were saved is also checked on every change.
+- That a move counts once when operators race, on one copy of the server or two, and when a request is retried after a crash or a lost reply.
+- That the rest of the list keeps its order after each move, and what's assumed of a spare slot that the machine can't see.
