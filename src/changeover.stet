@@ -1,5 +1,6 @@
 // Plans the moves that turn one layout into another.
 import ./layout { Layout, Move, Place }
+import ./order { are_in_order, goes_first }
 import ./rules { are_cycles, are_possible, are_the_misplaced, blocks, is_cycle, lead_to }
 
 pub data Changeover {
@@ -17,6 +18,7 @@ pub fn between(start: Layout, plan: Layout) -> Changeover {
 
   claim are_possible(start, result.moves)
   claim lead_to(start, result.moves, plan)
+  claim are_in_order(start, plan, result.moves)
   claim every move in result.moves {
     if plan.place_of(move.part) == :holding { move.to == :holding }
   }
@@ -54,6 +56,7 @@ pub fn between(start: Layout, plan: Layout) -> Changeover {
 type Work { start: Layout, plan: Layout, layout: Layout, done: Changeover = Changeover {} }
   claim @plan.part_in(:spare) is none
   claim are_possible(@start, @done.moves) and lead_to(@start, @done.moves, @layout)
+  claim are_in_order(@start, @plan, @done.moves)
   claim every move in @done.moves {
     if @plan.place_of(move.part) == :holding { move.to == :holding }
   }
@@ -99,6 +102,12 @@ spec fn has_no_empty_slot(layout: Layout, plan: Layout) -> Bool {
   }
 }
 
+spec fn is_full_except(layout: Layout, plan: Layout, gap: Place) -> Bool {
+  every place: Place {
+    place == gap or plan.has_room(place) or not layout.has_room(place)
+  }
+}
+
 // The planned parts are in the planned slots, in some order, and no other part is loaded.
 spec fn is_shuffled(layout: Layout, plan: Layout) -> Bool {
   has_nothing_unneeded(layout, plan) and every part: Text {
@@ -134,6 +143,10 @@ fn Work.remove_unneeded(edit self) {
       }
     }
 
+    invariant every other in loaded[at..] {
+      @layout.place_of(other) == (old @layout).place_of(other)
+    }
+
     if @plan.place_of(part) == :holding { @settle(part) }
   }
 }
@@ -149,6 +162,7 @@ fn Work.fill_empty_slots(edit self) {
   loop {
     decreases @unsettled(needed)
     invariant has_nothing_unneeded(@layout, @plan)
+    invariant @extra_moves() == (old self).extra_moves()
 
     at = slots.find_where(slot => @layout.has_room(slot)) else return
     @settle(needed[at])
@@ -156,13 +170,14 @@ fn Work.fill_empty_slots(edit self) {
 }
 
 fn Work.rotate_cycles(edit self) {
-  proved require is_shuffled(@layout, @plan)
+  proved require is_shuffled(@layout, @plan), has_no_empty_slot(@layout, @plan)
   claim every part: Text { @layout.place_of(part) == @plan.place_of(part) }
   claim @extra_moves() == (old self).extra_moves()
 
   needed = @plan.loaded_parts()
-  for part in needed {
-    invariant is_shuffled(@layout, @plan)
+  for at, part in needed {
+    invariant is_shuffled(@layout, @plan) and has_no_empty_slot(@layout, @plan)
+    invariant every earlier in needed[..at] { @layout.place_of(earlier) == @plan.place_of(earlier) }
 
     if @layout.place_of(part) != @plan.place_of(part) { @rotate(part) }
   }
@@ -171,7 +186,9 @@ fn Work.rotate_cycles(edit self) {
 // `first` waits in the spare slot while the rest of its cycle moves up.
 fn Work.rotate(edit self, first: Text) {
   proved require is_shuffled(@layout, @plan), @layout.place_of(first) != @plan.place_of(first)
+  proved require has_no_empty_slot(@layout, @plan), goes_first(@layout, @plan, first)
   claim is_shuffled(@layout, @plan) and @layout.place_of(first) == @plan.place_of(first)
+  claim has_no_empty_slot(@layout, @plan)
   claim every part: Text {
     @layout.place_of(part) == (old @layout).place_of(part)
       or @layout.place_of(part) == @plan.place_of(part)
@@ -187,7 +204,7 @@ fn Work.rotate(edit self, first: Text) {
   while gap != @plan.place_of(first) {
     decreases @unsettled(needed)
     invariant @layout.place_of(first) == :spare
-    invariant has_nothing_unneeded(@layout, @plan)
+    invariant has_nothing_unneeded(@layout, @plan) and is_full_except(@layout, @plan, gap)
     invariant every part: Text {
       part == first
         or @plan.place_of(part) == :holding
@@ -221,6 +238,7 @@ fn Work.rotate(edit self, first: Text) {
   }
 
   @settle(first)
+  prove has_no_empty_slot(@layout, @plan) by { prove is_full_except(@layout, @plan, :spare) }
   prove is_cycle(@start, @plan, cycle)
   @done.cycles.push(cycle)
 }
@@ -229,8 +247,14 @@ fn Work.rotate(edit self, first: Text) {
 fn Work.settle(edit self, part: Text) {
   proved require @layout.place_of(part) != @plan.place_of(part)
   proved require @layout.part_in(@plan.place_of(part)) is none
+  proved require goes_first(@layout, @plan, part)
   claim @layout.place_of(part) == @plan.place_of(part)
   claim @layout.part_in((old @layout).place_of(part)) is none
+  claim @extra_moves() == (old self).extra_moves()
+  claim if is_full_except(old @layout, @plan, @plan.place_of(part)) {
+    is_full_except(@layout, @plan, (old @layout).place_of(part))
+  }
+
   claim every parts: List<Text> {
     if parts.has(part) { @unsettled(parts) < (old self).unsettled(parts) }
   }
@@ -240,6 +264,7 @@ fn Work.settle(edit self, part: Text) {
   }
 
   move = Move { part, from: @layout.place_of(part), to: @plan.place_of(part) }
+  proof order.first_is_next(@start, @done.moves, @layout, @plan, move)
   @layout.make(move)
   @done.moves.push(move)
   @done.misplaced.push(part)
@@ -248,6 +273,7 @@ fn Work.settle(edit self, part: Text) {
 fn Work.park(edit self, part: Text) {
   proved require @plan.place_of(part) != :holding and @layout.part_in(:spare) is none
   proved require @layout.place_of(part) != @plan.place_of(part)
+  proved require goes_first(@layout, @plan, part), not @layout.has_room(@plan.place_of(part))
   claim @layout.place_of(part) == :spare
   claim @layout.part_in((old @layout).place_of(part)) is none
   claim every other: Text {
@@ -255,6 +281,7 @@ fn Work.park(edit self, part: Text) {
   }
 
   move = Move { part, from: @layout.place_of(part), to: :spare }
+  proof order.first_is_next(@start, @done.moves, @layout, @plan, move)
   @layout.make(move)
   @done.moves.push(move)
 }

@@ -24,6 +24,11 @@ expect between(drawn("ABCDEF"), drawn("BAECDF")).cycles == [["B", "A"], ["E", "D
 expect listed(drawn("AB", spare: "X"), drawn("BA")) == "X>holding B>spare A>2 B>1"
 expect listed(drawn("AB", spare: "C"), drawn("BAC")) == "C>3 B>spare A>2 B>1"
 
+// Each kind of move goes by slot number, and not by name or by how the numbers are spelled.
+expect listed(drawn(".Z.......Y", spare: "X"), drawn("")) == "X>holding Z>holding Y>holding"
+expect listed(drawn("A"), drawn("ZY.......A")) == "Y>2 A>10 Z>1"
+expect listed(drawn(".YZ......AB"), drawn(".ZY......BA")) == "Z>spare Y>3 Z>2 B>spare A>11 B>10"
+
 // A plain model of a small machine, written from the spec. Item n is the position of part n, where
 // 0 is the holding area, 1 is the spare slot and the rest are feeder slots.
 type Position = Int where 0 <= it <= 5

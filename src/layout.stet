@@ -28,8 +28,15 @@ pub fn Layout.has_room(self, place: Place) -> Bool { not @parts.has(place) }
 pub fn Layout.loaded_parts(self) -> List<Text> {
   claim every part: Text { result.has(part) == (@place_of(part) != :holding) }
   claim result.all_distinct(part => part)
+  claim every j in 0..result.size {
+    every i in 0..j { @place_of(result[i]).is_before(@place_of(result[j])) }
+  }
 
   @places.keys().sorted_by(part => @place_of(part).rank())
+}
+
+pub spec fn Place.is_before(self, other: Place) -> Bool {
+  other is :slot(later) and (self == :spare or (self is :slot(earlier) and earlier < later))
 }
 
 fn Place.rank(self) -> (Int, Int) {

@@ -1,0 +1,69 @@
+// The order that moves come in, for claims to use. Like the rules, it doesn't call the planner.
+import ./layout { Layout, Move, Place }
+import ./rules { lead_to, place_after }
+
+// When a part that's out of place gets to move. The lowest goes first.
+pub spec fn turn(now: Place, planned: Place, has_room: Bool) -> (Int, Int) {
+  if planned is :slot(needed) {
+    return (if has_room { 2 } else { 3 }, needed)
+  }
+
+  if now is :slot(taken) { (1, taken) } else { (0, 0) }
+}
+
+spec fn has_room_after(start: Layout, made: [Move], place: Place) -> Bool {
+  place == :holding or every part: Text { place_after(start, made, part) != place }
+}
+
+spec fn turn_after(start: Layout, made: [Move], plan: Layout, part: Text) -> (Int, Int) {
+  planned = plan.place_of(part)
+  turn(place_after(start, made, part), planned, has_room_after(start, made, planned))
+}
+
+// The part whose turn it is goes to its planned place, or to the spare slot if that's occupied.
+pub spec fn is_next(start: Layout, made: [Move], plan: Layout, move: Move) -> Bool {
+  opaque
+  planned = plan.place_of(move.part)
+  move.from == place_after(start, made, move.part)
+    and move.from != planned
+    and move.to == (if has_room_after(start, made, planned) { planned } else { :spare })
+    and every other: Text {
+      other == move.part
+        or place_after(start, made, other) == plan.place_of(other)
+        or turn_after(start, made, plan, move.part) < turn_after(start, made, plan, other)
+    }
+}
+
+// Unneeded parts come out first. Then empty slots are filled, and then cycles are turned, each
+// lowest first.
+pub spec fn are_in_order(start: Layout, plan: Layout, moves: [Move]) -> Bool {
+  last = moves.last() else return true
+  earlier = moves[..moves.size - 1]
+  are_in_order(start, plan, earlier) and is_next(start, earlier, plan, last)
+}
+
+spec fn turn_in(layout: Layout, plan: Layout, part: Text) -> (Int, Int) {
+  turn(layout.place_of(part), plan.place_of(part), layout.has_room(plan.place_of(part)))
+}
+
+// No other part that's out of place has an earlier turn.
+pub spec fn goes_first(layout: Layout, plan: Layout, part: Text) -> Bool {
+  opaque
+  every other: Text {
+    other == part
+      or layout.place_of(other) == plan.place_of(other)
+      or turn_in(layout, plan, part) < turn_in(layout, plan, other)
+  }
+}
+
+pub proof fn first_is_next(start: Layout, made: [Move], now: Layout, plan: Layout, move: Move) {
+  require lead_to(start, made, now), goes_first(now, plan, move.part)
+  require move.from == now.place_of(move.part), move.from != plan.place_of(move.part)
+  require move.to
+    == if now.has_room(plan.place_of(move.part)) { plan.place_of(move.part) } else { :spare }
+  claim is_next(start, made, plan, move)
+
+  prove every place: Place { has_room_after(start, made, place) == now.has_room(place) } by {
+    if now.part_in(place) is some(part) { prove place_after(start, made, part) == place }
+  }
+}
