@@ -52,6 +52,22 @@ pub fn between(start: Layout, plan: Layout) -> Changeover {
   work.done
 }
 
+// After any number of the moves, planning again gives just the ones that are left.
+pub proof fn planning_again_gives_the_rest(start: Layout, plan: Layout, made: Int, now: Layout) {
+  require plan.part_in(:spare) is none
+  claim if between(start, plan) returns first and between(now, plan) returns again {
+    if 0 <= made <= first.moves.size and lead_to(start, first.moves[..made], now) {
+      again.moves == first.moves[made..]
+    }
+  }
+
+  if between(start, plan) returns first and between(now, plan) returns again {
+    if 0 <= made <= first.moves.size and lead_to(start, first.moves[..made], now) {
+      order.order_fixes_the_rest(start, plan, first.moves, made, now, again.moves)
+    }
+  }
+}
+
 // The moves so far, and the layout that they leave.
 type Work { start: Layout, plan: Layout, layout: Layout, done: Changeover = Changeover {} }
   claim @plan.part_in(:spare) is none

@@ -105,6 +105,12 @@ test "after each move, planning again gives the rest of the list" (seed: u64) {
   plan = drawn(needed.map(letter => "{letter}").join(""))
   var layout = drawn(loaded.map(letter => "{letter}").join(""))
 
+  // The spare slot may start with a part that's needed, new or unneeded.
+  if rng.choice("AHNXZ...".char_list()) is some(letter) and letter != '.' {
+    part = "{letter}"
+    layout.make(Move { part, from: layout.place_of(part), to: :spare })
+  }
+
   moves = between(layout, plan).moves
   for made, move in moves {
     expect between(layout, plan).moves == moves[made..]

@@ -67,3 +67,91 @@ pub proof fn first_is_next(start: Layout, made: [Move], now: Layout, plan: Layou
     if now.part_in(place) is some(part) { prove place_after(start, made, part) == place }
   }
 }
+
+// The order leaves no choice, so a list that starts partway through another is the rest of it.
+pub proof fn order_fixes_the_rest(
+  start: Layout,
+  plan: Layout,
+  moves: [Move],
+  made: Int,
+  now: Layout,
+  rest: [Move],
+) {
+  require are_in_order(start, plan, moves), lead_to(start, moves, plan)
+  require 0 <= made <= moves.size, lead_to(start, moves[..made], now)
+  require are_in_order(now, plan, rest), lead_to(now, rest, plan)
+  claim rest == moves[made..]
+
+  lists_keep_step(start, plan, moves, made, now, rest)
+  done = made + rest.size
+  if done < moves.size {
+    each_is_next(start, plan, moves, done)
+    prove place_after(start, moves[..done], moves[done].part) == plan.place_of(moves[done].part)
+  }
+}
+
+proof fn lists_keep_step(
+  start: Layout,
+  plan: Layout,
+  moves: [Move],
+  made: Int,
+  now: Layout,
+  rest: [Move],
+) {
+  require are_in_order(start, plan, moves), lead_to(start, moves, plan)
+  require 0 <= made <= moves.size, lead_to(start, moves[..made], now)
+  require are_in_order(now, plan, rest)
+  claim made + rest.size <= moves.size and rest == moves[made..made + rest.size]
+  claim agree(start, moves[..made + rest.size], now, rest)
+
+  last = rest.last() else return
+  earlier = rest[..rest.size - 1]
+  lists_keep_step(start, plan, moves, made, now, earlier)
+
+  at = made + earlier.size
+  prove place_after(start, moves[..at], last.part) != plan.place_of(last.part)
+  prove at < moves.size by {
+    if at == moves.size { prove moves[..at] == moves }
+  }
+
+  each_is_next(start, plan, moves, at)
+  one_move_is_next(start, moves[..at], moves[at], now, earlier, last, plan)
+  prove moves[..at + 1][..at] == moves[..at]
+}
+
+// Both lists leave every part in the same place.
+spec fn agree(a: Layout, made_a: [Move], b: Layout, made_b: [Move]) -> Bool {
+  every part: Text { place_after(a, made_a, part) == place_after(b, made_b, part) }
+}
+
+proof fn each_is_next(start: Layout, plan: Layout, moves: [Move], at: Int) {
+  require are_in_order(start, plan, moves), 0 <= at < moves.size
+  claim is_next(start, moves[..at], plan, moves[at])
+
+  if at < moves.size - 1 {
+    each_is_next(start, plan, moves[..moves.size - 1], at)
+    prove moves[..moves.size - 1][..at] == moves[..at]
+  }
+}
+
+proof fn one_move_is_next(
+  a: Layout,
+  made_a: [Move],
+  next_a: Move,
+  b: Layout,
+  made_b: [Move],
+  next_b: Move,
+  plan: Layout,
+) {
+  require agree(a, made_a, b, made_b)
+  require is_next(a, made_a, plan, next_a), is_next(b, made_b, plan, next_b)
+  claim next_a == next_b
+
+  prove every place: Place {
+    has_room_after(a, made_a, place) == has_room_after(b, made_b, place)
+  }
+
+  prove turn_after(a, made_a, plan, next_a.part) == turn_after(b, made_b, plan, next_a.part)
+  prove turn_after(a, made_a, plan, next_b.part) == turn_after(b, made_b, plan, next_b.part)
+  prove next_a.part == next_b.part
+}

@@ -4,6 +4,7 @@ import maps
 import sql { Row }
 import ./changeover { Changeover }
 import ./layout { Layout, Move }
+import ./order { are_in_order }
 import ./rules { are_possible, lead_to }
 
 pub data Machine is Row { name: Text }
@@ -28,11 +29,15 @@ pub data State {
 pub fn State.changeover(self) -> Changeover? {
   claim if @loading is some(loading) and @plan is some(plan) {
     result is some(found)
-      and found == changeover.between(loading.layout.value, plan.layout.value)
       and are_possible(loading.layout.value, found.moves)
       and lead_to(loading.layout.value, found.moves, plan.layout.value)
+      and are_in_order(loading.layout.value, plan.layout.value, found.moves)
   } else {
     result is none
+  }
+
+  claim if @loading is some(loading) and @plan is some(plan) {
+    if changeover.between(loading.layout.value, plan.layout.value) returns found { result == found }
   }
 
   changeover.between((try @loading).layout.value, (try @plan).layout.value)
@@ -115,7 +120,9 @@ pub const max_unreported = 10_000
 
 pub fn State.next_move(self) -> Move? {
   claim if @loading is some(loading) and @plan is some(plan) {
-    result == changeover.between(loading.layout.value, plan.layout.value).moves.first()
+    if changeover.between(loading.layout.value, plan.layout.value) returns found {
+      result == found.moves.first()
+    }
   } else {
     result is none
   }
@@ -150,6 +157,13 @@ pub fn State.confirm(edit self, move: Move) {
     }
   }
 
+  // What's left is the rest of the same list.
+  claim if succeeds and not was.shows(move) {
+    if was.changeover() returns some(before) and @changeover() returns some(after) {
+      before.moves == [move] + after.moves
+    }
+  }
+
   claim identical(@plan, was.plan)
 
   if @shows(move) { return }
@@ -159,4 +173,12 @@ pub fn State.confirm(edit self, move: Move) {
   edit loading = @loading else panic("there's only a next move after a report")
   loading.layout.value.make(move)
   maps.add(edit @confirmed, Confirmed { move: AsText(move) })
+  proof if was.loading is some(before) and @loading is some(after) and @plan is some(plan) {
+    changeover.planning_again_gives_the_rest(
+      before.layout.value,
+      plan.layout.value,
+      1,
+      after.layout.value,
+    )
+  }
 }
