@@ -16,6 +16,10 @@ import ./machine_keys
 import ./machines
 import ./people
 import ./reconcile
+import ./stored
+
+// Once a machine is added, its rows change only by the rules in src/stored.stet.
+claim never uses db.Db.write except [machines.add_machine, stored.report, stored.update]
 
 fn add_routes(edit router: http.Router<Text>) {
   people.add_routes(edit router)

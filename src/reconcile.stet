@@ -119,10 +119,7 @@ fn NewReport.checked(self) -> Report {
 }
 
 fn report(machine: SignedIn<Text>, edit tx: Tx, new: NewReport) -> Changed {
-  id = access.lock_own_machine(edit tx, machine)
-  (checked, now) = (new.checked(), Clock.now())
-  stored.update(edit tx, id, state => state.report(checked, now))
-  changed(id)
+  changed(stored.report(edit tx, machine, new.checked()))
 }
 
 // The operator names the whole move, so a screen that's out of date can't confirm a different one.

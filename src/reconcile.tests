@@ -1,5 +1,6 @@
 import tasks
-import server/scenarios { Reply, TestClient, anonymous, becomes_true, kill, start }
+import time
+import server/scenarios { Reply, TestClient, anonymous, becomes_true, kill, start, wait }
 import ./layout { drawn }
 import ./main { new_key, new_machine, new_operator, signed_in, with_server }
 
@@ -198,5 +199,31 @@ test "a late retry under the same idempotency key doesn't overrule the machine" 
     expect moves_in(send(once, moves[0])).is_empty()
     expect moves_in(put_report(machine, "A.")) == moves
     expect moves_in(send(once, moves[0])) == moves
+  })
+}
+
+fn reported_at(reply: Reply) -> Moment? { time.parse(reply.text_at("reported_at")) }
+
+test "reported_at is when the last report was taken, whatever has happened since" {
+  with_server(() => {
+    Line { boss, ann, machine, moves } = set_up("AB", "BA")
+    wait(1m)
+    once = machine.with_header("idempotency-key", "a report")
+    (sent, first, answered) = (Clock.now(), reported_at(put_report(once, "AB")), Clock.now())
+    expect first is some(at) and sent <= at <= answered
+
+    wait(1m)
+    expect reported_at(send(ann, moves[0])) == first
+    expect reported_at(put_plan(boss, 1, "BA")) == first
+    expect machine.put("/report", `{"slots":[{"slot":1,"part":"A"}],"spare":"A"}`).status() == 400
+
+    // A repeat isn't a new report, so it doesn't undo the move either.
+    expect put_report(once, "AB").json_at("confirmed") == json.encode(moves[..1])
+    expect reported_at(ann.get("/machines/1")) == first
+
+    // A new one counts even if nothing has changed.
+    later = Clock.now()
+    expect reported_at(put_report(machine, "A")) is some(again) and again >= later
+    expect boss.get("/machines/{new_machine(boss, "Two")}").json_at("reported_at") == "null"
   })
 }

@@ -25,6 +25,16 @@ pub data State {
   confirmed: Map<Int, Confirmed> = Map(),
 }
 
+pub spec fn State.confirmed_moves(self) -> [Move] { @confirmed.values().map(row => row.move.value) }
+
+// The layout is `reported`, changed by just the confirmed moves. Each move says where its part was,
+// so only one layout fits, and the report needn't be saved as well.
+pub spec fn State.stems_from(self, reported: Layout) -> Bool {
+  @loading is some(loading)
+    and are_possible(reported, @confirmed_moves())
+    and lead_to(reported, @confirmed_moves(), loading.layout.value)
+}
+
 // This is none until there's both a report and a plan.
 pub fn State.changeover(self) -> Changeover? {
   claim if @loading is some(loading) and @plan is some(plan) {
@@ -52,6 +62,19 @@ pub fn State.status(self) -> Status {
       and @loading is some(loading)
       and @plan is some(plan)
       and same_places(loading.layout.value, plan.layout.value))
+
+  // No number of confirmations makes a machine ready. Its own report has to match the plan.
+  claim every reported: Layout {
+    if result == :ready and @stems_from(reported) {
+      @plan is some(plan) and same_places(reported, plan.layout.value)
+    }
+  }
+
+  claim (result == :needs_plan) == (@loading is not none and @plan is none)
+  claim (result == :needs_moves)
+    == (@loading is some(loading)
+      and @plan is some(plan)
+      and not same_places(loading.layout.value, plan.layout.value))
 
   loading = @loading else return :needs_report
   plan = @plan else return :needs_plan
@@ -96,6 +119,9 @@ pub fn State.report(edit self, report: Report, now: Moment) {
   }
 
   claim @confirmed.is_empty() and identical(@plan, old @plan)
+  claim @loading is some(loading)
+    and loading.reported_at == now
+    and @stems_from(loading.layout.value)
 
   in_spare: Text? = match report.spare {
     :unseen => @likely_in_spare()
@@ -146,10 +172,7 @@ pub fn State.confirm(edit self, move: Move) {
   claim if succeeds { @shows(move) }
 
   // Otherwise it's recorded once, and only its part moves.
-  claim if succeeds and not was.shows(move) {
-    @confirmed.values().map(row => row.move.value)
-      == was.confirmed.values().map(row => row.move.value) + [move]
-  }
+  claim if succeeds and not was.shows(move) { @confirmed_moves() == was.confirmed_moves() + [move] }
 
   claim if succeeds and was.loading is some(before) {
     @loading is some(after) and every part: Text {
@@ -164,7 +187,10 @@ pub fn State.confirm(edit self, move: Move) {
     }
   }
 
-  claim identical(@plan, was.plan)
+  claim identical(@plan, was.plan) and @loading?.reported_at == was.loading?.reported_at
+  claim every reported: Layout {
+    if was.stems_from(reported) { @stems_from(reported) }
+  }
 
   if @shows(move) { return }
   if @next_move() != move { fail Refusal.not_next }

@@ -3,9 +3,11 @@ import error
 import sql { Row }
 import server/db { Tx }
 import server/db_group
+import server/http { SignedIn }
 import server/tables
 import ./access
-import ./state { Confirmed, Loading, Machine, Plan, State }
+import ./layout { Layout }
+import ./state { Confirmed, Loading, Machine, Plan, Report, State }
 
 fn add_tables(edit state: State, edit group: db_group.Tables) {
   group.required_row("machine (id)", edit state.machine)
@@ -16,9 +18,43 @@ fn add_tables(edit state: State, edit group: db_group.Tables) {
 
 // Changes to one machine take turns, across all copies of the server. This fails with 404 if
 // there's no such machine, and saves nothing if `change` fails.
-pub fn update(edit tx: Tx, id: Int, change: pure fn(edit State) fails error.Error) {
+fn save(edit tx: Tx, id: Int, change: pure fn(edit State) fails error.Error) {
   key = db_group.key(["{id}"])
   _ = db_group.update(edit tx, key, State {}, add_tables, _ => true, change)
+}
+
+// This is the only way to replace a layout, and it takes the machine from the caller's key. Returns
+// that machine's id.
+pub fn report(edit tx: Tx, machine: SignedIn<Text>, sent: Report) -> Int {
+  id = access.lock_own_machine(edit tx, machine)
+  now = Clock.now()
+  save(edit tx, id, state => state.report(sent, now))
+  id
+}
+
+// Every other change goes through here.
+pub fn update(edit tx: Tx, id: Int, change: pure fn(edit State) fails error.Error) {
+  save(edit tx, id, state => keep_report(edit state, change))
+}
+
+// These claims are proved for each `change` that a route passes, including any that's added later.
+fn keep_report(edit state: State, change: pure fn(edit State) fails error.Error) {
+  spec was = old state
+
+  // The layout is still the last report, changed by just the confirmed moves.
+  claim every reported: Layout {
+    if succeeds and was.stems_from(reported) { state.stems_from(reported) }
+  }
+
+  // No report is made up, lost or made to look newer.
+  claim if succeeds { state.loading?.reported_at == was.loading?.reported_at }
+
+  // No confirmed move is lost or rewritten.
+  claim if succeeds { was.confirmed_moves().is_prefix_of(state.confirmed_moves()) }
+
+  // A new table won't compile until it's listed here. Decide what its rules are then.
+  State { machine: _, plan: _, loading: _, confirmed: _ } = state
+  change(edit state)
 }
 
 type Plans {}
