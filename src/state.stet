@@ -5,6 +5,7 @@ import sql { Row }
 import ./changeover { Changeover }
 import ./layout { Layout, Move }
 import ./order { are_in_order }
+import ./progress { is_parked }
 import ./rules { are_possible, lead_to }
 
 pub data Machine is Row { name: Text }
@@ -99,12 +100,9 @@ pub data Report { slots: Layout, spare: Spare }
   where slots.part_in(:spare) is none
     and not (spare is :holds(part) and slots.place_of(part) != :holding)
 
-// The part that was put in the spare slot, or the one that's about to be, since a report can get
-// here ahead of the confirmation.
-fn State.likely_in_spare(self) -> Text? {
-  if @next_move() is some(next) and next.to == :spare { return next.part }
-  @loading?.layout.value.part_in(:spare)
-}
+fn State.moves_left(self) -> List<Move> { @changeover()?.moves else [] }
+
+fn State.in_spare(self) -> Text? { @loading?.layout.value.part_in(:spare) }
 
 // A report replaces whatever was believed before.
 pub fn State.report(edit self, report: Report, now: Moment) {
@@ -112,10 +110,19 @@ pub fn State.report(edit self, report: Report, now: Moment) {
     loading.layout.value.part_in(:slot(slot)) == report.slots.part_in(:slot(slot))
   }
 
-  claim @loading is some(loading) and match report.spare {
-    :holds(part) => loading.layout.value.part_in(:spare) == part
-    :empty => loading.layout.value.part_in(:spare) is none
-    :unseen => true
+  claim if report.spare is :holds(part) { @in_spare() == part }
+  claim if report.spare is :empty { @in_spare() is none }
+
+  // A spare slot that the machine can't see has the part that the list has just put there. If
+  // there's none, it keeps the part that it had, unless that's now in a feeder.
+  claim if report.spare is :unseen and (old self).moves_left() returns moves {
+    if any part: Text { is_parked(report.slots, moves, part) } {
+      @in_spare() is some(part) and is_parked(report.slots, moves, part)
+    } else if (old self).in_spare() is some(part) and report.slots.place_of(part) == :holding {
+      @in_spare() == part
+    } else {
+      @in_spare() is none
+    }
   }
 
   claim @confirmed.is_empty() and identical(@plan, old @plan)
@@ -124,7 +131,7 @@ pub fn State.report(edit self, report: Report, now: Moment) {
     and @stems_from(loading.layout.value)
 
   in_spare: Text? = match report.spare {
-    :unseen => @likely_in_spare()
+    :unseen => progress.parked_part(report.slots, @moves_left()) else @in_spare()
     :empty => none
     :holds(part) => part
   }

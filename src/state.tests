@@ -1,5 +1,5 @@
 import random
-import ./layout { drawn }
+import ./layout { Place, drawn }
 
 fn state_with(loaded: Str, planned: Str) -> State {
   var state = State {}
@@ -45,4 +45,143 @@ test "whenever a machine reports, following the list is safe and ends at the pla
   }
 
   expect real == drawn(planned)
+}
+
+fn report_unseen(edit state: State, feeders: Str) {
+  state.report(Report { slots: drawn(feeders), spare: :unseen }, Moment.epoch())
+}
+
+test "a part is taken to be in the spare slot after several moves that aren't confirmed yet" {
+  var state = state_with("ABX", "BA")
+  report_unseen(edit state, "A")
+  expect state.loading?.layout.value == drawn("A", spare: "B")
+
+  state.confirm(Move { part: "X", from: :slot(3), to: :holding })
+  state.confirm(Move { part: "B", from: :slot(2), to: :spare })
+  expect state.next_move() == Move { part: "A", from: :slot(1), to: :slot(2) }
+}
+
+test "a part that goes missing before its turn isn't taken to be in the spare slot" {
+  var state = state_with("ABX", "BA")
+  report_unseen(edit state, "A.X")
+  expect state.loading?.layout.value == drawn("A.X")
+}
+
+test "a part stays in the spare slot until something shows that it has left" {
+  var state = state_with("AB", "BA")
+  state.report(Report { slots: drawn("AB"), spare: :holds("X") }, Moment.epoch())
+  report_unseen(edit state, "BA")
+  expect state.loading?.layout.value == drawn("BA", spare: "X") and state.status() == :needs_moves
+}
+
+// A plain model of the real machine and its operator, who may work several moves down the list
+// before confirming them.
+data Floor {
+  // A part that isn't listed is off the machine.
+  parts: Map<Place, Text> = Map(),
+  to_make: List<Move> = [],
+  to_confirm: List<Move> = [],
+}
+
+fn Floor.make_move(edit self) {
+  move = @to_make.remove(0)
+  if move.from == :holding {
+    expect not @parts.values().has(move.part)
+  } else {
+    expect @parts.swap_remove(move.from) == move.part
+  }
+
+  expect not @parts.has(move.to)
+  if move.to != :holding { @parts[move.to] = move.part }
+  @to_confirm.push(move)
+}
+
+fn as_layout(parts: Map<Place, Text>) -> Layout {
+  var layout = Layout()
+  for place, part in parts { layout.make(Move { part, from: :holding, to: place }) }
+  layout
+}
+
+fn Floor.report(self, sees_spare: Bool) -> Report {
+  var feeders = copy @parts
+  spare: Spare = if feeders.swap_remove(:spare) is some(part) { :holds(part) } else { :empty }
+  Report { slots: as_layout(feeders), spare: if sees_spare { spare } else { :unseen } }
+}
+
+fn Floor.confirm_move(edit self, edit state: State) {
+  move = @to_confirm.remove(0)
+
+  // It's too late to confirm a move to the spare slot once a report has shown the next for its
+  // part.
+  if move.to == :spare
+      and @to_confirm.first_where(later => later.part == move.part) is some(later)
+      and state.shows(later) {
+    expect state.confirm(move) fails :not_next
+    return
+  }
+
+  state.confirm(move)
+}
+
+// Deals the letters out to slots 1 and up. A dot leaves its slot empty.
+fn dealt(edit rng: random.Rng, letters: Str) -> Map<Place, Text> {
+  var shuffled = letters.char_list(), parts = Map<Place, Text>()
+  rng.shuffle(edit shuffled)
+  for index, letter in shuffled {
+    if letter != '.' { parts[:slot(index + 1)] = "{letter}" }
+  }
+
+  parts
+}
+
+const loads: [Str] = ["ABCDEF", "ABCDEF.", "ABCDEFX", "ABCDXY."]
+const needs: [Str] = ["ABCDEF", "ABCDEFN", "ABCDN.."]
+
+fn run_changeover(edit rng: random.Rng) {
+  var floor = Floor { parts: dealt(edit rng, loads[rng.below(loads.size)]) }
+  if rng.below(2) == 0 {
+    floor.parts[:spare] = if rng.below(2) == 0 { "N" } else { "S" }
+  }
+
+  planned = as_layout(dealt(edit rng, needs[rng.below(needs.size)]))
+
+  var state = State {}
+  state.set_plan(Plan { job: "job", layout: AsText(planned) })
+  state.report(floor.report(sees_spare: true), Moment.epoch())
+  var left = state.changeover()?.moves.size else panic("there's a report and a plan")
+
+  // The operator confirms after about this many moves, and the machine sees the spare slot never,
+  // sometimes or always.
+  (patience, sight) = (1 + rng.below(6), rng.below(3))
+  loop {
+    // Whenever the operator has confirmed all that they did, the service has it right.
+    if floor.to_confirm.is_empty() {
+      expect state.loading?.layout.value == as_layout(floor.parts)
+      floor.to_make = state.changeover()?.moves else []
+      expect floor.to_make.size == left
+      if left == 0 { break }
+    }
+
+    if floor.to_confirm.is_empty() or (not floor.to_make.is_empty() and rng.below(patience) > 0) {
+      floor.make_move()
+      left -= 1
+    } else {
+      floor.confirm_move(edit state)
+    }
+
+    if rng.below(3) == 0 {
+      state.report(floor.report(rng.below(2) < sight), Moment.epoch())
+    }
+
+    if state.status() == :ready { expect as_layout(floor.parts) == planned }
+  }
+
+  expect as_layout(floor.parts) == planned
+  state.report(floor.report(sees_spare: false), Moment.epoch())
+  expect state.status() == :ready
+}
+
+test "however far the operator gets ahead, reports never lead them astray" (seed: u64) {
+  var rng = random.new(seed)
+  for _ in 0..10 { run_changeover(edit rng) }
 }
