@@ -49,7 +49,7 @@ Send a session's token or a machine's key as a bearer token. The admin may do wh
 | `PUT /machines/:id/plan` | admin | `job`, `slots` |
 | `PUT /report` | machine | `slots`, and `spare`: a part, null if it's empty, or left out if the machine can't see it |
 | `GET /machines/:id` | operator | Shows the machine |
-| `POST /machines/:id/confirmations` | operator | The first of the `moves`. Any other gets 409 `not_next`, unless its part is already there |
+| `POST /machines/:id/confirmations` | operator | The first of the `moves`. Any other gets 409 `not_next`, unless its part is already there, or a report caught it halfway |
 | `GET /healthz` | anyone | Says whether the service is up |
 
 A plan, a report and a confirmation each reply with the machine, as `GET /machines/:id` does:

@@ -58,5 +58,10 @@ pub Migrations is db.Schema {
         create index confirmed_move_by_machine on confirmed_move (machine_id, id)
         """,
     ),
+    // An older build just refuses these moves, as it always has.
+    db.step(
+      "add_loading_under_way",
+      "alter table loading add column under_way jsonb not null default '[]'",
+    ).ignorable(),
   ]
 }

@@ -1,14 +1,18 @@
 // These tests run the real server beside an empty database, on a simulated network and clock.
 import json
+import sql
 import server/db { Schema }
 import server/scenarios { Reply, TestClient, anonymous, as_user }
 import server/test_db
 
 with scenarios
 
-pub fn with_server(scene: fn()) {
+pub fn with_server(scene: fn()) { with_old_rows(database.Migrations.steps, [], scene) }
+
+// The database has had these steps and inserts before the server starts.
+pub fn with_old_rows(steps: [db.Step], inserts: [Sql], scene: fn()) {
   settings: [Str] = ["ADMIN_NAME=boss", "ADMIN_PASSWORD={password_of("boss")}"]
-  test_db.run(main, database.Migrations.steps, settings: settings, scene)
+  test_db.run(main, steps, settings: settings, inserts: inserts, scene)
 }
 
 pub fn password_of(name: Str) -> Text { "the password of {name}" }

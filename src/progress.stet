@@ -47,3 +47,28 @@ pub fn parked_part(feeders: Layout, moves: [Move]) -> Text? {
       move.to == :spare and feeders.place_of(move.part) == :holding
     })?.part
 }
+
+// The move takes its part from one place on the machine to another, and that part is in no feeder.
+fn is_in_the_air(feeders: Layout, move: Move) -> Bool {
+  move.from != :holding and move.to != :holding and feeders.place_of(move.part) == :holding
+}
+
+// The list has got as far as this move.
+pub spec fn has_had_its_turn(feeders: Layout, moves: [Move], move: Move) -> Bool {
+  any at in 0..moves.size { is_reached(feeders, moves, at) and moves[at] == move }
+}
+
+// The moves whose reels may be in the operator's hand. `earlier` has those that the last report
+// found, which a list that's planned from that report no longer has.
+pub fn under_way(feeders: Layout, moves: [Move], earlier: [Move]) -> List<Move> {
+  claim every move: Move {
+    result.has(move)
+      == ((earlier.has(move) or has_had_its_turn(feeders, moves, move))
+        and move.from != :holding
+        and move.to != :holding
+        and feeders.place_of(move.part) == :holding)
+  }
+
+  kept = earlier.filter(move => is_in_the_air(feeders, move))
+  kept + reached(feeders, moves).filter(move => is_in_the_air(feeders, move) and not kept.has(move))
+}

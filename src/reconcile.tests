@@ -1,8 +1,11 @@
+import sql
 import tasks
 import time
+import server/db { Schema }
 import server/scenarios { Reply, TestClient, anonymous, becomes_true, kill, start, wait }
 import ./layout { drawn }
-import ./main { new_key, new_machine, new_operator, signed_in, with_server }
+import ./database { Migrations }
+import ./main { new_key, new_machine, new_operator, signed_in, with_server, with_old_rows }
 
 with scenarios
 
@@ -225,5 +228,29 @@ test "reported_at is when the last report was taken, whatever has happened since
     later = Clock.now()
     expect reported_at(put_report(machine, "A")) is some(again) and again >= later
     expect boss.get("/machines/{new_machine(boss, "Two")}").json_at("reported_at") == "null"
+  })
+}
+
+test "a move that a report caught halfway is confirmed, even after a restart" {
+  with_server(() => {
+    Line { ann, machine, moves, .. } = set_up("AB", ".AB")
+    expect moves_in(put_report(machine, "A")) == [moves[1], Move { ..moves[0], from: :holding }]
+    kill()
+    start([])
+
+    reply = send(ann, moves[0])
+    expect reply.json_at("layout") == json.encode(drawn("A.B")) and moves_in(reply) == moves[1..]
+  })
+}
+
+test "a machine that reported before moves under way were saved carries on" {
+  rows: [Sql] = [
+    "insert into machine (name) values ('One')",
+    `insert into loading values (1, '{"slots":[{"slot":1,"part":"A"}],"spare":null}', now())`,
+  ]
+  with_old_rows(Migrations.steps[..10], rows, () => {
+    boss = signed_in("boss")
+    moves = moves_in(put_plan(boss, 1, ".A"))
+    expect send(boss, moves[0]).json_at("layout") == json.encode(drawn(".A"))
   })
 }

@@ -5,7 +5,7 @@ import sql { Row }
 import ./changeover { Changeover }
 import ./layout { Layout, Move }
 import ./order { are_in_order }
-import ./progress { is_parked }
+import ./progress { has_had_its_turn, is_parked }
 import ./rules { are_possible, lead_to }
 
 pub data Machine is Row { name: Text }
@@ -14,7 +14,12 @@ pub data Plan { job: Text, layout: AsText<Layout> } where layout.value.part_in(:
 pub Plan is Row
 
 // What's on the machine: its last report, changed by each move that's been confirmed since.
-pub data Loading is Row { layout: AsText<Layout>, reported_at: Moment }
+pub data Loading is Row {
+  layout: AsText<Layout>,
+  reported_at: Moment,
+  // The moves that a report caught halfway, with the reel out of its slot.
+  under_way: AsText<List<Move>>,
+}
 
 pub data Confirmed is Row { move: AsText<Move> }
 
@@ -88,9 +93,12 @@ spec fn same_places(a: Layout, b: Layout) -> Bool {
 }
 
 pub fn State.set_plan(edit self, take plan: Plan) {
-  claim identical(self, State { ..old self, plan })
+  claim identical(self, State { ..old self, plan, loading: @loading })
+  claim identical(@loading?.layout, (old @loading)?.layout)
+  claim @loading?.reported_at == (old @loading)?.reported_at and @under_way().is_empty()
 
   @plan = plan
+  if edit @loading is some(loading) { loading.under_way.value.clear() }
 }
 
 // What a machine says of the spare slot, which it may not be able to see.
@@ -103,6 +111,8 @@ pub data Report { slots: Layout, spare: Spare }
 fn State.moves_left(self) -> List<Move> { @changeover()?.moves else [] }
 
 fn State.in_spare(self) -> Text? { @loading?.layout.value.part_in(:spare) }
+
+fn State.under_way(self) -> List<Move> { @loading?.under_way.value else [] }
 
 // A report replaces whatever was believed before.
 pub fn State.report(edit self, report: Report, now: Moment) {
@@ -125,13 +135,26 @@ pub fn State.report(edit self, report: Report, now: Moment) {
     }
   }
 
+  // A move is under way from when its reel goes missing in its turn until it's seen in a feeder.
+  claim if (old self).moves_left() returns moves {
+    every move: Move {
+      @under_way().has(move)
+        == (((old self).under_way().has(move) or has_had_its_turn(report.slots, moves, move))
+          and move.from != :holding
+          and move.to != :holding
+          and report.slots.place_of(move.part) == :holding)
+    }
+  }
+
   claim @confirmed.is_empty() and identical(@plan, old @plan)
   claim @loading is some(loading)
     and loading.reported_at == now
     and @stems_from(loading.layout.value)
 
+  moves = @moves_left()
+  under_way = AsText(progress.under_way(report.slots, moves, @under_way()))
   in_spare: Text? = match report.spare {
-    :unseen => progress.parked_part(report.slots, @moves_left()) else @in_spare()
+    :unseen => progress.parked_part(report.slots, moves) else @in_spare()
     :empty => none
     :holds(part) => part
   }
@@ -142,7 +165,7 @@ pub fn State.report(edit self, report: Report, now: Moment) {
     layout.make(Move { part, from: :holding, to: :spare })
   }
 
-  @loading = Loading { layout: AsText(layout), reported_at: now }
+  @loading = Loading { layout: AsText(layout), reported_at: now, under_way }
   @confirmed.clear()
 }
 
@@ -169,17 +192,39 @@ pub fn State.shows(self, move: Move) -> Bool {
   @loading is some(loading) and loading.layout.value.place_of(move.part) == move.to
 }
 
+// What to record for this move, or none if it isn't its turn. A report that caught the reel in the
+// operator's hand put it in the holding area, so that's where it comes from.
+pub fn State.in_turn(self, move: Move) -> Move? {
+  claim if @next_move() == move {
+    result == move
+  } else if @loading is some(loading)
+      and loading.under_way.value.has(move)
+      and loading.layout.value.place_of(move.part) == :holding
+      and loading.layout.value.part_in(move.to) is none {
+    result == Move { ..move, from: :holding }
+  } else {
+    result is none
+  }
+
+  if @next_move() == move { return move }
+
+  rest = Move { ..move, from: :holding }
+  if @under_way().has(move) and (try @loading).layout.value.allows(rest) { rest } else { none }
+}
+
 pub fn State.confirm(edit self, move: Move) {
   spec was = old self
   claim succeeds
-    == (was.shows(move) or (was.next_move() == move and was.confirmed.size < max_unreported))
+    == (was.shows(move) or (was.in_turn(move) is not none and was.confirmed.size < max_unreported))
 
   // A refusal or a repeat changes nothing, and a second confirmation is a repeat.
   claim if fails or was.shows(move) { identical(self, was) }
   claim if succeeds { @shows(move) }
 
   // Otherwise it's recorded once, and only its part moves.
-  claim if succeeds and not was.shows(move) { @confirmed_moves() == was.confirmed_moves() + [move] }
+  claim if succeeds and not was.shows(move) {
+    was.in_turn(move) is some(made) and @confirmed_moves() == was.confirmed_moves() + [made]
+  }
 
   claim if succeeds and was.loading is some(before) {
     @loading is some(after) and every part: Text {
@@ -188,7 +233,7 @@ pub fn State.confirm(edit self, move: Move) {
   }
 
   // What's left is the rest of the same list.
-  claim if succeeds and not was.shows(move) {
+  claim if succeeds and not was.shows(move) and was.next_move() == move {
     if was.changeover() returns some(before) and @changeover() returns some(after) {
       before.moves == [move] + after.moves
     }
@@ -200,12 +245,12 @@ pub fn State.confirm(edit self, move: Move) {
   }
 
   if @shows(move) { return }
-  if @next_move() != move { fail Refusal.not_next }
+  made = @in_turn(move) else fail Refusal.not_next
   if @confirmed.size >= max_unreported { fail Refusal.too_many_unreported }
 
-  edit loading = @loading else panic("there's only a next move after a report")
-  loading.layout.value.make(move)
-  maps.add(edit @confirmed, Confirmed { move: AsText(move) })
+  edit loading = @loading else panic("a move only has a turn after a report")
+  loading.layout.value.make(made)
+  maps.add(edit @confirmed, Confirmed { move: AsText(made) })
   proof if was.loading is some(before) and @loading is some(after) and @plan is some(plan) {
     changeover.planning_again_gives_the_rest(
       before.layout.value,

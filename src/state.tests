@@ -74,6 +74,36 @@ test "a part stays in the spare slot until something shows that it has left" {
   expect state.loading?.layout.value == drawn("BA", spare: "X") and state.status() == :needs_moves
 }
 
+test "a move still counts if a report comes while its reel is in the operator's hand" {
+  var state = state_with("AB", ".AB")
+  move = Move { part: "B", from: :slot(2), to: :slot(3) }
+  expect state.next_move() == move
+
+  // The list is planned again, and starts with another part.
+  for _ in 0..each(1, 2) { report_unseen(edit state, "A") }
+  expect state.next_move() == Move { part: "A", from: :slot(1), to: :slot(2) }
+
+  for _ in 0..2 { state.confirm(move) }
+  expect state.loading?.layout.value == drawn("A.B")
+  expect state.confirmed.map((_, row) => row.move.value) == [Move { ..move, from: :holding }]
+}
+
+test "a missing reel doesn't let a move count out of turn, into a full slot or under a new plan" {
+  move = Move { part: "B", from: :slot(2), to: :slot(3) }
+  var early = state_with("AB.X", ".AB")
+  report_unseen(edit early, "A..X")
+  expect early.confirm(move) fails :not_next
+
+  var blocked = state_with("AB", ".AB")
+  report_unseen(edit blocked, "A.X")
+  expect blocked.confirm(move) fails :not_next
+
+  var replanned = state_with("AB", ".AB")
+  report_unseen(edit replanned, "A")
+  replanned.set_plan(Plan { job: "another", layout: AsText(drawn("BA")) })
+  expect replanned.confirm(move) fails :not_next
+}
+
 // A plain model of the real machine and its operator, who may work several moves down the list
 // before confirming them.
 data Floor {
@@ -83,14 +113,17 @@ data Floor {
   to_confirm: List<Move> = [],
 }
 
-fn Floor.make_move(edit self) {
-  move = @to_make.remove(0)
+fn Floor.pick_up(edit self) {
+  move = @to_make[0]
   if move.from == :holding {
     expect not @parts.values().has(move.part)
   } else {
     expect @parts.swap_remove(move.from) == move.part
   }
+}
 
+fn Floor.put_down(edit self) {
+  move = @to_make.remove(0)
   expect not @parts.has(move.to)
   if move.to != :holding { @parts[move.to] = move.part }
   @to_confirm.push(move)
@@ -163,7 +196,12 @@ fn run_changeover(edit rng: random.Rng) {
     }
 
     if floor.to_confirm.is_empty() or (not floor.to_make.is_empty() and rng.below(patience) > 0) {
-      floor.make_move()
+      floor.pick_up()
+      while rng.below(3) == 0 {
+        state.report(floor.report(rng.below(2) < sight), Moment.epoch())
+      }
+
+      floor.put_down()
       left -= 1
     } else {
       floor.confirm_move(edit state)

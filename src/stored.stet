@@ -6,7 +6,7 @@ import server/db_group
 import server/http { SignedIn }
 import server/tables
 import ./access
-import ./layout { Layout }
+import ./layout { Layout, Move }
 import ./state { Confirmed, Loading, Machine, Plan, Report, State }
 
 fn add_tables(edit state: State, edit group: db_group.Tables) {
@@ -51,6 +51,13 @@ fn keep_report(edit state: State, change: pure fn(edit State) fails error.Error)
 
   // No confirmed move is lost or rewritten.
   claim if succeeds { was.confirmed_moves().is_prefix_of(state.confirmed_moves()) }
+
+  // One move at most is added, and only in its turn.
+  claim if succeeds and state.confirmed_moves() != was.confirmed_moves() {
+    any move: Move {
+      was.in_turn(move) is some(made) and state.confirmed_moves() == was.confirmed_moves() + [made]
+    }
+  }
 
   // A new table won't compile until it's listed here. Decide what its rules are then.
   State { machine: _, plan: _, loading: _, confirmed: _ } = state
