@@ -32,11 +32,20 @@ data SentReel is Json { slot: SlotNumber, part: Name }
 type SentReels = List<SentReel> where it.size <= max_reels, "can't have over 1,000 reels"
 
 fn layout_of(sent: SentReels) -> Layout {
+  claim succeeds == (sent.all_distinct(reel => reel.slot) and sent.all_distinct(reel => reel.part))
+  claim if succeeds { has_just(result, sent) }
+
   Layout.of(sent.map(reel => Reel { slot: reel.slot, part: reel.part })) catch clash {
     fail match clash {
       :same_slot(at) => error.bad_request("slots[{at}] repeats a slot.", code: "duplicate_slot")
       :same_part(at) => error.bad_request("slots[{at}] repeats a part.", code: "duplicate_part")
     }
+  }
+}
+
+spec fn has_just(layout: Layout, sent: [SentReel]) -> Bool {
+  (every reel in sent { layout.place_of(reel.part) == :slot(reel.slot) }) and every part: Text {
+    layout.place_of(part) == :holding or any reel in sent { reel.part == part }
   }
 }
 
@@ -60,6 +69,11 @@ data View {
 View is Json { writes_null = true }
 
 fn view(id: Int, state: State) -> View {
+  claim result.moves == state.changeover()?.moves and result.status == state.status()
+  claim identical(result.layout, state.loading?.layout.value)
+  claim result.confirmed == state.confirmed_moves()
+  claim result.reported_at == state.loading?.reported_at
+
   changeover = state.changeover()
   View {
     id,
@@ -104,6 +118,18 @@ fn set_plan(_: Staff<Text>, edit tx: Tx, id: Int, new: NewPlan) -> Changed {
 data NewReport is Json { slots: SentReels, spare: Name?? }
 
 fn NewReport.checked(self) -> Report {
+  claim succeeds
+    == (@slots.all_distinct(reel => reel.slot)
+      and @slots.all_distinct(reel => reel.part)
+      and not (@spare is some(some(part)) and @slots.any(reel => reel.part == part)))
+  claim if succeeds {
+    has_just(result.slots, @slots) and match result.spare {
+      :unseen => @spare is none
+      :empty => @spare is some(none)
+      :holds(part) => @spare is some(some(sent)) and sent == part
+    }
+  }
+
   slots = layout_of(@slots)
   spare: Spare = match @spare {
     none => :unseen

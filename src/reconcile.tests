@@ -254,3 +254,71 @@ test "a machine that reported before moves under way were saved carries on" {
     expect send(boss, moves[0]).json_at("layout") == json.encode(drawn(".A"))
   })
 }
+
+// A report may show anything, as one that's late does.
+type Step = plan(Choice) | report(Choice) | confirm_next | confirm_last | repeat
+type Choice = Int where 0 <= it <= 3
+type Steps = List<Step> where it.size <= 12
+
+const choices: [Str] = ["ABX", "BA.", ".AB", "A.."]
+
+// All that's been sent to machine 1, and accepted, since its last report.
+data History { planned: Str, reported: Str, confirmed: List<Move> = [] }
+
+fn History.check(self, reply: Reply) {
+  var feeders = Map.of(reels(@reported), reel => (reel.slot, reel.part))
+  for move in @confirmed {
+    if move.from is :slot(slot) { expect feeders.swap_remove(slot) == move.part }
+    if move.to is :slot(slot) {
+      expect not feeders.has(slot)
+      feeders[slot] = move.part
+    }
+  }
+
+  shown = json.decode<List<Reel>>(reply.json_at("layout.slots"))
+  expect Map.of(shown, reel => (reel.slot, reel.part)) == feeders
+  expect reply.json_at("confirmed") == json.encode(@confirmed)
+  expect (reply.text_at("status") == "ready") == (@reported == @planned and @confirmed.is_empty())
+}
+
+fn report_all(machine: TestClient, letters: Str) -> Reply {
+  machine.put("/report", json.encode(drawn(letters)))
+}
+
+test "a machine shows its last report, changed by just the moves confirmed since" (steps: Steps) {
+  with_server(() => {
+    Line { boss, ann, machine, .. } = set_up("ABX", "BA.")
+    var history = History { planned: "BA.", reported: "ABX" }, last: Move? = none
+    other = put_report(new_key(boss, new_machine(boss, "Two")), "ABX").body
+    for step in steps {
+      moves = moves_in(ann.get("/machines/1"))
+      match step {
+        :plan(choice) => {
+          history.planned = choices[choice]
+          last = none
+          history.check(put_plan(boss, 1, history.planned))
+        }
+        :report(choice) => {
+          history = History { planned: history.planned, reported: choices[choice] }
+          last = none
+          history.check(report_all(machine, history.reported))
+        }
+        :confirm_next => if moves.first() is some(next) {
+          history.confirmed.push(next)
+          last = next
+          reply = send(ann, next)
+          history.check(reply)
+          expect moves_in(reply) == moves[1..]
+        }
+        :confirm_last => if moves.size > 1 {
+          expect send(ann, moves[moves.size - 1]).text_at("code") == "not_next"
+        }
+        :repeat => if last is some(move) { history.check(send(boss, move)) }
+      }
+
+      history.check(ann.get("/machines/1"))
+    }
+
+    expect ann.get("/machines/2").body == other
+  })
+}
