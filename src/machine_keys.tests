@@ -1,5 +1,5 @@
 import tasks
-import server/scenarios { anonymous }
+import server/scenarios { anonymous, move_clock }
 import ./main { ask_for_key, new_key, new_machine, new_operator, signed_in, with_key, with_server }
 import ./reconcile { put_plan, put_report }
 
@@ -56,5 +56,39 @@ test "a key reports for its own machine and does nothing else, and nobody else r
     }
 
     expect put_plan(machine, id, "A").status() == 401 and ask_for_key(machine, id).status() == 401
+  })
+}
+
+test "a key outlasts the admin's session and password" {
+  with_server(() => {
+    boss = signed_in("boss")
+    machine = new_key(boss, new_machine(boss, "One"))
+    change = `{"password":"the password of boss","new_password":"only the boss knows this"}`
+    expect boss.put("/password", change).status() == 200
+    expect put_report(machine, "A").status() == 200
+
+    move_clock(400 * 24h)
+    expect put_report(machine, "A").status() == 200
+  })
+}
+
+test "a report that races its key's revocation is saved only if it's accepted" {
+  with_server(() => {
+    boss = signed_in("boss")
+    machine = new_key(boss, new_machine(boss, "One"))
+    simulate(only: [], () => {
+      layouts = tasks.map_index(2, i => {
+        if i == 0 {
+          expect boss.delete("/machines/1/key").status() == 204
+          return boss.get("/machines/1").json_at("layout")
+        }
+
+        reply = put_report(machine, "A")
+        if reply.status() == 401 { "null" } else { reply.json_at("layout") }
+      })
+
+      // Nothing is saved once the revocation has been answered.
+      expect layouts[0] == layouts[1] and boss.get("/machines/1").json_at("layout") == layouts[0]
+    })
   })
 }

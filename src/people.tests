@@ -1,4 +1,4 @@
-import server/scenarios { anonymous, as_user }
+import server/scenarios { anonymous, as_user, move_clock }
 import ./main { new_operator, signed_in, password_of, try_login, with_server }
 
 with scenarios
@@ -35,5 +35,15 @@ test "a new password or logging out ends a session" {
 
     expect changed.post("/logout", "").status() == 204
     expect changed.post("/logout", "").status() == 401
+  })
+}
+
+test "a session lasts 16 hours" {
+  with_server(() => {
+    ann = new_operator(signed_in("boss"), "ann")
+    move_clock(15h + 59m)
+    expect ann.get("/machines").status() == 200
+    move_clock(2m)
+    expect ann.get("/machines").status() == 401
   })
 }

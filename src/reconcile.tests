@@ -322,3 +322,40 @@ test "a machine shows its last report, changed by just the moves confirmed since
     expect ann.get("/machines/2").body == other
   })
 }
+
+test "a plan that's repeated under the same idempotency key doesn't replace a newer one" {
+  with_server(() => {
+    Line { boss, .. } = set_up("AB", "BA")
+    once = boss.with_header("idempotency-key", "a plan")
+    expect put_plan(once, 1, "A").text_at("job") == "job A"
+    expect put_plan(boss, 1, "B").text_at("job") == "job B"
+    expect put_plan(once, 1, "A").text_at("job") == "job B"
+  })
+}
+
+test "names that differ only in case are different parts" {
+  with_server(() => {
+    expect set_up("a", "A").moves == [
+      Move { part: "a", from: :slot(1), to: :holding },
+      Move { part: "A", from: :holding, to: :slot(1) },
+    ]
+  })
+}
+
+test "after 10,000 confirmations with no report, the next is told that one is needed" {
+  rows: [Sql] = [
+    "insert into machine (name) values ('One')",
+    `insert into loading values (1, '{"slots":[{"slot":1,"part":"A"}],"spare":null}', now())`,
+    `insert into confirmed_move (machine_id, move) select 1, '{"part":"B","from":"spare","to":"holding"}' from generate_series(1, 9999)`,
+  ]
+  with_old_rows(Migrations.steps, rows, () => {
+    boss = signed_in("boss")
+    moves = moves_in(put_plan(boss, 1, "N"))
+    expect send(boss, moves[0]).int_at("confirmed.size") == 10_000
+
+    refused = send(boss, moves[1])
+    expect refused.status() == 409 and refused.text_at("code") == "report_needed"
+    expect put_report(new_key(boss, 1), "").status() == 200
+    expect send(boss, moves[1]).int_at("confirmed.size") == 1
+  })
+}
