@@ -84,10 +84,7 @@ pub proof fn order_fixes_the_rest(
 
   lists_keep_step(start, plan, moves, made, now, rest)
   done = made + rest.size
-  if done < moves.size {
-    each_is_next(start, plan, moves, done)
-    prove place_after(start, moves[..done], moves[done].part) == plan.place_of(moves[done].part)
-  }
+  if done < moves.size { each_is_next(start, plan, moves, done) }
 }
 
 proof fn lists_keep_step(
@@ -109,14 +106,8 @@ proof fn lists_keep_step(
   lists_keep_step(start, plan, moves, made, now, earlier)
 
   at = made + earlier.size
-  prove place_after(start, moves[..at], last.part) != plan.place_of(last.part)
-  prove at < moves.size by {
-    if at == moves.size { prove moves[..at] == moves }
-  }
-
   each_is_next(start, plan, moves, at)
   one_move_is_next(start, moves[..at], moves[at], now, earlier, last, plan)
-  prove moves[..at + 1][..at] == moves[..at]
 }
 
 // Both lists leave every part in the same place.
@@ -128,12 +119,10 @@ proof fn each_is_next(start: Layout, plan: Layout, moves: [Move], at: Int) {
   require are_in_order(start, plan, moves), 0 <= at < moves.size
   claim is_next(start, moves[..at], plan, moves[at])
 
-  if at < moves.size - 1 {
-    each_is_next(start, plan, moves[..moves.size - 1], at)
-    prove moves[..moves.size - 1][..at] == moves[..at]
-  }
+  if at < moves.size - 1 { each_is_next(start, plan, moves[..moves.size - 1], at) }
 }
 
+// Two parts can't each have an earlier turn than the other.
 proof fn one_move_is_next(
   a: Layout,
   made_a: [Move],
@@ -146,12 +135,4 @@ proof fn one_move_is_next(
   require agree(a, made_a, b, made_b)
   require is_next(a, made_a, plan, next_a), is_next(b, made_b, plan, next_b)
   claim next_a == next_b
-
-  prove every place: Place {
-    has_room_after(a, made_a, place) == has_room_after(b, made_b, place)
-  }
-
-  prove turn_after(a, made_a, plan, next_a.part) == turn_after(b, made_b, plan, next_a.part)
-  prove turn_after(a, made_a, plan, next_b.part) == turn_after(b, made_b, plan, next_b.part)
-  prove next_a.part == next_b.part
 }
