@@ -108,11 +108,20 @@ pub data Report { slots: Layout, spare: Spare }
   where slots.part_in(:spare) is none
     and not (spare is :holds(part) and slots.place_of(part) != :holding)
 
-fn State.moves_left(self) -> List<Move> { @changeover()?.moves else [] }
+fn State.moves_left(self) -> List<Move> {
+  claim if @loading is some(loading) and @plan is some(plan) {
+    are_in_order(loading.layout.value, plan.layout.value, result)
+      and lead_to(loading.layout.value, result, plan.layout.value)
+  } else {
+    result.is_empty()
+  }
+
+  @changeover()?.moves else []
+}
 
 fn State.in_spare(self) -> Text? { @loading?.layout.value.part_in(:spare) }
 
-fn State.under_way(self) -> List<Move> { @loading?.under_way.value else [] }
+pub fn State.under_way(self) -> List<Move> { @loading?.under_way.value else [] }
 
 // A report replaces whatever was believed before.
 pub fn State.report(edit self, report: Report, now: Moment) {
@@ -239,6 +248,7 @@ pub fn State.confirm(edit self, move: Move) {
     }
   }
 
+  claim @under_way() == was.under_way()
   claim identical(@plan, was.plan) and @loading?.reported_at == was.loading?.reported_at
   claim every reported: Layout {
     if was.stems_from(reported) { @stems_from(reported) }

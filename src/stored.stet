@@ -59,6 +59,11 @@ fn keep_report(edit state: State, change: pure fn(edit State) fails error.Error)
     }
   }
 
+  // Only a report can put a move under way, which would give it a turn.
+  claim if succeeds {
+    every move in state.under_way() { was.under_way().has(move) }
+  }
+
   // A new table won't compile until it's listed here. Decide what its rules are then.
   State { machine: _, plan: _, loading: _, confirmed: _ } = state
   change(edit state)
