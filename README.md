@@ -66,20 +66,36 @@ A plan, a report and a confirmation each reply with the machine, as `GET /machin
 A list of `slots` has up to 1,000 reels, with slot numbers from 0 to 999,999,999 and names of up to 100 characters. An error is JSON with an `error` message, and often a `code`.
 
 ## What's proved
-For every layout and plan (src/changeover.stet, in the terms of src/rules.stet):
+The proofs are about the layout that the service holds, which is only as true as the reports and confirmations that it's sent. They cover calls that finish, so they say nothing of one that runs out of memory or time.
+
+For every layout and plan (src/changeover.stet, in the terms of src/rules.stet and src/order.stet):
 - Making the moves in order gives exactly the planned layout.
 - No move puts a part into an occupied slot, or takes one from where it isn't.
 - There's one move for each misplaced part and one for each cycle, and no shorter list of moves reaches the plan.
 - A part that the plan doesn't need is only ever moved to the holding area.
+- The moves come in the order that NOTES.md gives, and planning again after any number of them gives just the rest.
 - Planning always ends, and never panics.
 
 For each change to a machine (src/state.stet):
-- A report sets every feeder slot to just what it says, and clears the confirmed moves.
-- A confirmation is only recorded if it's the next move, and then only that part moves. Sending it again straight away changes nothing, and nor does a refused one.
+- A report sets every feeder slot to just what it says, sets `reported_at` and clears the confirmed moves. The spare slot gets what the report says, or if that's left out, just what NOTES.md says.
+- A confirmation is only recorded if it's the next move, or one that a report caught halfway in its turn, and then only that part moves. Short of the limit on unreported moves, such a one is never refused.
+- Confirming the next move leaves the rest of the same list. Sending it again straight away changes nothing, and nor does a refused one.
 - The status is `ready` exactly when the layout matches the plan and no move has been confirmed since the last report.
+
+For every route, including any that's added later (src/stored.stet):
+- A layout is the machine's last report, changed by just the moves in `confirmed`. So a machine is only `ready` if that report matches the plan. Where a report leaves `spare` out, that includes what was assumed of it.
+- Nothing but a report changes `reported_at`, or removes a confirmed move. Any other change adds one move at most, in its turn.
+- Those two rest on every change being saved by `stored.report` or `stored.update`. The compiler checks that the only other code here that writes to the database is the route that adds a machine. They don't cover a library's own writes, a migration or another program.
+
+For requests and replies (src/reconcile.stet):
+- Once its JSON is read, a list of slots becomes just that layout. It's refused only if it repeats a slot or a part.
+- A reply's `status`, `layout`, `moves`, `confirmed` and `reported_at` are those of the machine that was loaded.
+
+## What's checked at run time
+- That a machine's rows read back as they were saved, on every change.
 
 ## What's only tested
 - Who may call each route, and that a key reports only for its own machine and stops when it's replaced or revoked.
-- Reading requests, writing replies, and saving and loading. That a machine's rows read back as they were saved is also checked on every change.
+- Reading and writing JSON, the limits on a request, a reply's other fields, that each route makes the right change, and locking, saving and loading.
 - That a move counts once when operators race, on one copy of the server or two, and when a request is retried after a crash or a lost reply.
-- That the rest of the list keeps its order after each move, and what's assumed of a spare slot that the machine can't see.
+- That what's assumed of the spare slot, and of a reel in the operator's hand, is what really happened. A model of one machine and one operator tries that, with reports halfway through a move and ahead of several confirmations. Its operator follows the list and its reports are never late. For a late one, see the top of NOTES.md.
