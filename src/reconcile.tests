@@ -359,3 +359,16 @@ test "after 10,000 confirmations with no report, the next is told that one is ne
     expect send(boss, moves[1]).int_at("confirmed.size") == 1
   })
 }
+
+test "a machine that reports one part in two slots isn't ready, and gets no moves until it's put right" {
+  with_server(() => {
+    Line { boss, ann, machine, .. } = set_up("AB", "AB")
+    twice = `{"slots":[{"slot":1,"part":"A"},{"slot":2,"part":"B"},{"slot":3,"part":"A"}]}`
+    expect machine.put("/report", twice).text_at("code") == "duplicate_part"
+    expect ann.get("/machines/1").text_at("status") == "needs_report"
+
+    // The older report has slot 3 empty.
+    expect put_plan(boss, 1, "A.B").json_at("moves") == "null"
+    expect moves_in(put_report(machine, "AB")) == [Move { part: "B", from: :slot(2), to: :slot(3) }]
+  })
+}
