@@ -256,14 +256,23 @@ test "a machine that reported before moves under way were saved carries on" {
 }
 
 // A report may show anything, as one that's late does.
-type Step = plan(Choice) | report(Choice) | confirm_next | confirm_last | repeat
+type Step = plan(Choice) | report(Choice) | bad_report(Fault) | confirm_next | confirm_last | repeat
 type Choice = Int where 0 <= it <= 3
 type Steps = List<Step> where it.size <= 12
 
 const choices: [Str] = ["ABX", "BA.", ".AB", "A.."]
 
-// All that's been sent to machine 1, and accepted, since its last report.
-data History { planned: Str, reported: Str, confirmed: List<Move> = [] }
+table Fault    | body: Str {
+  part_twice   | `{"slots":[{"slot":1,"part":"A"},{"slot":2,"part":"A"}]}`
+  slot_twice   | `{"slots":[{"slot":1,"part":"A"},{"slot":1,"part":"B"}]}`
+  spare_twice  | `{"slots":[{"slot":1,"part":"A"}],"spare":"A"}`
+  unread_label | `{"slots":[{"slot":1,"part":""}]}`
+  no_such_slot | `{"slots":[{"slot":-1,"part":"A"}]}`
+  cut_short    | `{"slots":[`
+}
+
+// All that's been sent to machine 1 since the last report that was accepted.
+data History { planned: Str, reported: Str, confirmed: List<Move> = [], was_refused: Bool = false }
 
 fn History.check(self, reply: Reply) {
   var feeders = Map.of(reels(@reported), reel => (reel.slot, reel.part))
@@ -278,7 +287,15 @@ fn History.check(self, reply: Reply) {
   shown = json.decode<List<Reel>>(reply.json_at("layout.slots"))
   expect Map.of(shown, reel => (reel.slot, reel.part)) == feeders
   expect reply.json_at("confirmed") == json.encode(@confirmed)
-  expect (reply.text_at("status") == "ready") == (@reported == @planned and @confirmed.is_empty())
+
+  // Operators are only told to start the job, or to move a reel, on the machine's latest word.
+  is_ready = @reported == @planned and @confirmed.is_empty() and not @was_refused
+  expect (reply.text_at("status") == "ready") == is_ready
+  for field in ["moves", "misplaced", "cycles"] {
+    expect (reply.json_at(field) == "null") == @was_refused
+  }
+
+  if @was_refused { expect reply.text_at("status") == "needs_report" }
 }
 
 fn report_all(machine: TestClient, letters: Str) -> Reply {
@@ -290,12 +307,14 @@ test "a machine shows its last report, changed by just the moves confirmed since
     Line { boss, ann, machine, .. } = set_up("ABX", "BA.")
     var history = History { planned: "BA.", reported: "ABX" }, last: Move? = none
     other = put_report(new_key(boss, new_machine(boss, "Two")), "ABX").body
+    var moves = List<Move>()  // What's left of the last list that the operator was shown.
     for step in steps {
-      moves = moves_in(ann.get("/machines/1"))
+      if not history.was_refused { moves = moves_in(ann.get("/machines/1")) }
       match step {
         :plan(choice) => {
           history.planned = choices[choice]
           last = none
+          moves.clear()
           history.check(put_plan(boss, 1, history.planned))
         }
         :report(choice) => {
@@ -303,12 +322,17 @@ test "a machine shows its last report, changed by just the moves confirmed since
           last = none
           history.check(report_all(machine, history.reported))
         }
-        :confirm_next => if moves.first() is some(next) {
+        :bad_report(fault) => {
+          history.was_refused = true
+          expect machine.put("/report", fault.body).status() == 400
+        }
+        :confirm_next => if not moves.is_empty() {
+          next = moves.remove(0)
           history.confirmed.push(next)
           last = next
           reply = send(ann, next)
           history.check(reply)
-          expect moves_in(reply) == moves[1..]
+          if not history.was_refused { expect moves_in(reply) == moves }
         }
         :confirm_last => if moves.size > 1 {
           expect send(ann, moves[moves.size - 1]).text_at("code") == "not_next"
