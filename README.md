@@ -57,10 +57,10 @@ A plan, a report and a confirmation each reply with the machine, as `GET /machin
 | Field | What it is |
 |-|-|
 | `id`, `name`, `job`, `plan` | The machine, and its job's planned slots |
-| `status` | `needs_report`, `needs_plan`, `needs_moves` or `ready` |
-| `layout` | The last report, changed by the moves in `confirmed` |
+| `status` | `needs_report`, `needs_plan`, `needs_moves` or `ready`. A report that gets 400 makes it `needs_report` |
+| `layout` | The last report that was accepted, changed by the moves in `confirmed` |
 | `reported_at`, `confirmed` | When that report came, and the moves confirmed since |
-| `moves` | The moves that are left, in order. It's null until there's a report and a plan |
+| `moves` | The moves that are left, in order. It's null until there's a report and a plan, and from a report that gets 400 until a good one |
 | `misplaced`, `cycles` | The parts that are out of place, and the cycles among them |
 
 A list of `slots` has up to 1,000 reels, with slot numbers from 0 to 999,999,999 and names of up to 100 characters. An error is JSON with an `error` message, and often a `code`.
@@ -80,22 +80,23 @@ For each change to a machine (src/state.stet):
 - A report sets every feeder slot to just what it says, sets `reported_at` and clears the confirmed moves. The spare slot gets what the report says, or if that's left out, just what NOTES.md says.
 - A confirmation is only recorded if it's the next move, or one that a report caught halfway in its turn, and then only that part moves. Short of the limit on unreported moves, such a one is never refused.
 - Confirming the next move leaves the rest of the same list. Sending it again straight away changes nothing, and nor does a refused one.
-- The status is `ready` exactly when the layout matches the plan and no move has been confirmed since the last report.
+- The status is `ready` exactly when the layout matches the plan, and since the last good report no move has been confirmed and no refusal recorded.
 
 For every route, including any that's added later (src/stored.stet):
-- A layout is the machine's last report, changed by just the moves in `confirmed`. So a machine is only `ready` if that report matches the plan. Where a report leaves `spare` out, that includes what was assumed of it.
-- Nothing but a report changes `reported_at`, or removes a confirmed move. Any other change adds one move at most, in its turn.
+- A layout is the machine's last good report, changed by just the moves in `confirmed`. So a machine is only `ready` if that report matches the plan. Where a report leaves `spare` out, that includes what was assumed of it.
+- Nothing but a good report changes `reported_at`, or removes a confirmed move or the record of a refusal. Any other change adds one move at most, in its turn.
 - Those two rest on every change being saved by `stored.report` or `stored.update`. The compiler checks that the only other code here that writes to the database is the route that adds a machine. They don't cover a library's own writes, a migration or another program.
 
 For requests and replies (src/reconcile.stet):
 - Once its JSON is read, a list of slots becomes just that layout. It's refused only if it repeats a slot or a part.
-- A reply's `status`, `layout`, `moves`, `confirmed` and `reported_at` are those of the machine that was loaded.
+- A reply's `status`, `layout`, `moves`, `confirmed` and `reported_at` are those of the machine that was loaded. After a refusal is recorded, it has no `moves`.
 
 ## What's checked at run time
 - That a machine's rows read back as they were saved, on every change.
 
 ## What's only tested
 - Who may call each route, and that a key reports only for its own machine and stops when it's replaced or revoked.
+- That each report that gets 400 is recorded as a refusal.
 - Reading and writing JSON, the limits on a request, a reply's other fields, that each route makes the right change, and locking, saving and loading.
 - That a move counts once when operators race, on one copy of the server or two, and when a request is retried after a crash or a lost reply.
 - That what's assumed of the spare slot, and of a reel in the operator's hand, is what really happened. A model of one machine and one operator tries that, with reports halfway through a move and ahead of several confirmations. Its operator follows the list and its reports are never late. For a late one, see the top of NOTES.md.

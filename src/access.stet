@@ -35,9 +35,16 @@ pub fn sign_in(request: http.SignInRequest) -> auth.SignIn<Text> {
 // sessions.
 pub const machines_only: http.Options = http.Options { caller_kinds: ["device"] }
 
-// Returns the id of the machine whose key this is. The key can't be revoked until the commit.
+// Returns the id of the machine whose key this is.
+pub fn own_machine(caller: SignedIn<Text>) -> Int { machine_id(api_keys_sql.device_of(caller)) }
+
+// The same, for a change. The key can't be revoked until the commit.
 pub fn lock_own_machine(edit tx: Tx, caller: SignedIn<Text>) -> Int {
-  api_keys_sql.lock_device(edit tx, caller).to_int() else panic("a key's device is a machine's id")
+  machine_id(api_keys_sql.lock_device(edit tx, caller))
+}
+
+fn machine_id(device: Str) -> Int {
+  device.to_int() else panic("a key's device is a machine's id")
 }
 
 pub type Machines {}

@@ -63,5 +63,10 @@ pub Migrations is db.Schema {
       "add_loading_under_way",
       "alter table loading add column under_way jsonb not null default '[]'",
     ).ignorable(),
+    // An older build goes by the last report that it accepted, as it always has.
+    db.step(
+      "add_loading_is_outdated",
+      "alter table loading add column is_outdated boolean not null default false",
+    ).ignorable(),
   ]
 }

@@ -2,7 +2,8 @@
 import error
 import json { AsText, Json }
 import server/db { Tx }
-import server/http { Noted, SignedIn, Staff }
+import server/http { Later, Noted, Request, SignedIn, Staff }
+import server/idempotency_sql
 import server/verbs { Verbs }
 import ./access
 import ./layout { Layout, Move, Reel }
@@ -14,7 +15,7 @@ pub fn add_routes(edit router: http.Router<Text>) {
   router.change_then("POST /machines/:id/confirmations", confirm, show_changed)
   router.with(http.Options { max_body: 2 << 20 }, group => {
     group.change_then("PUT /machines/:id/plan", set_plan, show_changed)
-    group.with(access.machines_only, own => own.change_then("PUT /report", report, show_changed))
+    group.with(access.machines_only, own => own.write("PUT /report", report))
   })
 }
 
@@ -60,7 +61,7 @@ data View {
   layout: Layout?,
   reported_at: Moment?,
   confirmed: List<Move>,
-  // These are null, and not empty, until there's both a report and a plan.
+  // These are null, and not empty, unless there's both a current report and a plan.
   moves: List<Move>?,
   misplaced: List<Text>?,
   cycles: List<List<Text>>?,
@@ -69,12 +70,13 @@ data View {
 View is Json { writes_null = true }
 
 fn view(id: Int, state: State) -> View {
-  claim result.moves == state.changeover()?.moves and result.status == state.status()
+  claim result.status == state.status()
+  claim result.moves == if state.is_outdated() { none } else { state.changeover()?.moves }
   claim identical(result.layout, state.loading?.layout.value)
   claim result.confirmed == state.confirmed_moves()
   claim result.reported_at == state.loading?.reported_at
 
-  changeover = state.changeover()
+  changeover = if state.is_outdated() { none } else { state.changeover() }
   View {
     id,
     name: state.machine.name,
@@ -144,8 +146,23 @@ fn NewReport.checked(self) -> Report {
   Report { slots, spare }
 }
 
-fn report(machine: SignedIn<Text>, edit tx: Tx, new: NewReport) -> Changed {
-  changed(stored.report(edit tx, machine, new.checked()))
+// A refusal is saved too, so this can't be a `change_then`, which would roll it back.
+fn report(machine: SignedIn<Text>, request: Request, new: Later<NewReport>) -> View {
+  id = access.own_machine(machine)  // Once the report is saved, the key may have been revoked.
+  sent = new.read().checked() catch refusal {
+    db.transaction(tx => {
+      stored.update(edit tx, access.lock_own_machine(edit tx, machine), State.refuse_report)
+    })
+
+    fail refusal
+  }
+
+  _ = idempotency_sql.write(request, machine, tx => {
+    stored.report(edit tx, machine, sent)
+    http.empty(204)
+  })
+
+  db.snapshot(tx => view(id, stored.load(edit tx, id)))
 }
 
 // The operator names the whole move, so a screen that's out of date can't confirm a different one.

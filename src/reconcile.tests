@@ -396,3 +396,46 @@ test "a machine that reports one part in two slots isn't ready, and gets no move
     expect moves_in(put_report(machine, "AB")) == [Move { part: "B", from: :slot(2), to: :slot(3) }]
   })
 }
+
+test "a refusal outlasts a restart, but doesn't lose the spare slot's part or use up its key" {
+  with_server(() => {
+    Line { ann, machine, moves, .. } = set_up("AB", "BA")
+    expect anonymous().put("/report", Fault.part_twice.body).status() == 401
+    expect moves_in(send(ann, moves[0])) == moves[1..]
+
+    once = machine.with_header("idempotency-key", "a report")
+    expect once.put("/report", Fault.part_twice.body).status() == 400
+    kill()
+    start([])
+    expect ann.get("/machines/1").text_at("status") == "needs_report"
+    expect moves_in(put_report(once, "A")) == moves[1..]
+  })
+}
+
+test "a good report and a bad one may come at once, and the good one is kept" {
+  with_server(() => {
+    Line { ann, machine, .. } = set_up("AB", "BA")
+    simulate(only: [], () => {
+      statuses = tasks.map_index(2, i => {
+        if i == 0 { return put_report(machine, "BA").status() }
+        machine.put("/report", Fault.part_twice.body).status()
+      })
+
+      expect statuses == [200, 400]
+    })
+
+    expect ann.get("/machines/1").json_at("layout") == json.encode(drawn("BA"))
+  })
+}
+
+test "a report that's sent again under its key counts once, whatever went wrong with the first try" {
+  with_server(() => {
+    Line { ann, machine, .. } = set_up("AB", "BA")
+    once = machine.with_header("idempotency-key", "a report")
+    _ = simulate(() => put_report(once, "ABX"))
+    expect becomes_true(1m, () => put_report(once, "ABX").end is :status(200))
+
+    expect send(ann, Move { part: "X", from: :slot(3), to: :holding }).status() == 200
+    expect put_report(once, "ABX").json_at("layout") == json.encode(drawn("AB"))
+  })
+}

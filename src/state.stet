@@ -19,6 +19,8 @@ pub data Loading is Row {
   reported_at: Moment,
   // The moves that a report caught halfway, with the reel out of its slot.
   under_way: AsText<List<Move>>,
+  // The machine has since sent a report that was refused, so anything may have changed.
+  is_outdated: Bool,
 }
 
 pub data Confirmed is Row { move: AsText<Move> }
@@ -59,6 +61,8 @@ pub fn State.changeover(self) -> Changeover? {
   changeover.between((try @loading).layout.value, (try @plan).layout.value)
 }
 
+pub fn State.is_outdated(self) -> Bool { @loading is some(loading) and loading.is_outdated }
+
 pub type Status = needs_report | needs_plan | needs_moves | ready
 pub Status is Json
 
@@ -66,6 +70,7 @@ pub fn State.status(self) -> Status {
   claim (result == :ready)
     == (@confirmed.is_empty()
       and @loading is some(loading)
+      and not loading.is_outdated
       and @plan is some(plan)
       and same_places(loading.layout.value, plan.layout.value))
 
@@ -76,13 +81,16 @@ pub fn State.status(self) -> Status {
     }
   }
 
-  claim (result == :needs_plan) == (@loading is not none and @plan is none)
+  claim (result == :needs_plan)
+    == (@loading is some(loading) and not loading.is_outdated and @plan is none)
   claim (result == :needs_moves)
     == (@loading is some(loading)
+      and not loading.is_outdated
       and @plan is some(plan)
       and not same_places(loading.layout.value, plan.layout.value))
 
   loading = @loading else return :needs_report
+  if loading.is_outdated { return :needs_report }
   plan = @plan else return :needs_plan
   if loading.layout.value != plan.layout.value { return :needs_moves }
   if @confirmed.is_empty() { :ready } else { :needs_report }
@@ -158,6 +166,7 @@ pub fn State.report(edit self, report: Report, now: Moment) {
   claim @confirmed.is_empty() and identical(@plan, old @plan)
   claim @loading is some(loading)
     and loading.reported_at == now
+    and not loading.is_outdated
     and @stems_from(loading.layout.value)
 
   moves = @moves_left()
@@ -174,8 +183,15 @@ pub fn State.report(edit self, report: Report, now: Moment) {
     layout.make(Move { part, from: :holding, to: :spare })
   }
 
-  @loading = Loading { layout: AsText(layout), reported_at: now, under_way }
+  @loading = Loading { layout: AsText(layout), reported_at: now, under_way, is_outdated: false }
   @confirmed.clear()
+}
+
+// The layout is kept, since the next report may need it to tell what's in the spare slot.
+pub fn State.refuse_report(edit self) {
+  claim @status() == :needs_report and @is_outdated() == (@loading is not none)
+
+  if edit @loading is some(loading) { loading.is_outdated = true }
 }
 
 pub type Refusal = not_next | too_many_unreported

@@ -23,13 +23,11 @@ fn save(edit tx: Tx, id: Int, change: pure fn(edit State) fails error.Error) {
   _ = db_group.update(edit tx, key, State {}, add_tables, _ => true, change)
 }
 
-// This is the only way to replace a layout, and it takes the machine from the caller's key. Returns
-// that machine's id.
-pub fn report(edit tx: Tx, machine: SignedIn<Text>, sent: Report) -> Int {
+// This is the only way to replace a layout, and it takes the machine from the caller's key.
+pub fn report(edit tx: Tx, machine: SignedIn<Text>, sent: Report) {
   id = access.lock_own_machine(edit tx, machine)
   now = Clock.now()
   save(edit tx, id, state => state.report(sent, now))
-  id
 }
 
 // Every other change goes through here.
@@ -48,6 +46,9 @@ fn keep_report(edit state: State, change: pure fn(edit State) fails error.Error)
 
   // No report is made up, lost or made to look newer.
   claim if succeeds { state.loading?.reported_at == was.loading?.reported_at }
+
+  // After a report is refused, only a good one makes the layout current again.
+  claim if succeeds and was.is_outdated() { state.is_outdated() }
 
   // No confirmed move is lost or rewritten.
   claim if succeeds { was.confirmed_moves().is_prefix_of(state.confirmed_moves()) }
