@@ -223,3 +223,16 @@ test "however far the operator gets ahead, reports never lead them astray" (seed
   var rng = random.new(seed)
   for _ in 0..10 { run_changeover(edit rng) }
 }
+
+test "a move that a report caught halfway doesn't count again when its reel is next picked up" {
+  var state = state_with("AB", "BA")
+  park = Move { part: "B", from: :slot(2), to: :spare }
+  state.report(Report { slots: drawn("A"), spare: :empty }, Moment.epoch())
+  state.confirm(park)
+  state.confirm(Move { part: "A", from: :slot(1), to: :slot(2) })
+
+  // B is on its way out of the spare slot when the first confirmation comes again.
+  state.report(Report { slots: drawn(".A"), spare: :empty }, Moment.epoch())
+  expect state.confirm(park) fails :not_next
+  expect state.loading?.layout.value == drawn(".A")
+}
