@@ -111,6 +111,7 @@ data Floor {
   parts: Map<Place, Text> = Map(),
   to_make: List<Move> = [],
   to_confirm: List<Move> = [],
+  accepted: List<Move> = [],
 }
 
 fn Floor.pick_up(edit self) {
@@ -154,6 +155,16 @@ fn Floor.confirm_move(edit self, edit state: State) {
   }
 
   state.confirm(move)
+  @accepted.push(move)
+}
+
+// A retry or a second operator may send any earlier confirmation again, at any time.
+fn Floor.check_repeats(self, state: State) {
+  for move in @accepted {
+    var repeated = copy state
+    repeated.confirm(move) catch _ {}
+    expect repeated == state
+  }
 }
 
 // Deals the letters out to slots 1 and up. A dot leaves its slot empty.
@@ -199,6 +210,7 @@ fn run_changeover(edit rng: random.Rng) {
       floor.pick_up()
       while rng.below(3) == 0 {
         state.report(floor.report(rng.below(2) < sight), Moment.epoch())
+        floor.check_repeats(state)
       }
 
       floor.put_down()
@@ -211,6 +223,7 @@ fn run_changeover(edit rng: random.Rng) {
       state.report(floor.report(rng.below(2) < sight), Moment.epoch())
     }
 
+    floor.check_repeats(state)
     if state.status() == :ready { expect as_layout(floor.parts) == planned }
   }
 
