@@ -79,7 +79,7 @@ For every layout and plan (src/changeover.stet, in the terms of src/rules.stet a
 For each change to a machine (src/state.stet):
 - A report sets every feeder slot to just what it says, sets `reported_at` and clears the confirmed moves. The spare slot gets what the report says, or if that's left out, just what NOTES.md says.
 - A confirmation is only recorded if it's the next move, or one that a report caught halfway in its turn, and then only that part moves. Short of the limit on unreported moves, such a one is never refused.
-- Confirming the next move leaves the rest of the same list. Sending it again straight away changes nothing, and nor does a refused one.
+- Confirming the next move leaves the rest of the same list. Sending a confirmation again straight away changes nothing, and nor does a refused one. A move that was caught halfway loses that turn once it's confirmed.
 - The status is `ready` exactly when the layout matches the plan, and since the last good report no move has been confirmed and no refusal recorded.
 
 For every route, including any that's added later (src/stored.stet):
@@ -99,4 +99,4 @@ For requests and replies (src/reconcile.stet):
 - That each report that gets 400 is recorded as a refusal.
 - Reading and writing JSON, the limits on a request, a reply's other fields, that each route makes the right change, and locking, saving and loading.
 - That a move counts once when operators race, on one copy of the server or two, and when a request is retried after a crash or a lost reply.
-- That what's assumed of the spare slot, and of a reel in the operator's hand, is what really happened. A model of one machine and one operator tries that, with reports halfway through a move and ahead of several confirmations. Its operator follows the list and its reports are never late. For a late one, see the top of NOTES.md.
+- That what's assumed of the spare slot, and of a reel in the operator's hand, is what really happened. A model of one machine and one operator tries that, with reports halfway through a move and ahead of several confirmations, and with every earlier confirmation sent again. Its operator follows the list and its reports are never late. For a late one, see the top of NOTES.md.

@@ -17,7 +17,7 @@ pub Plan is Row
 pub data Loading is Row {
   layout: AsText<Layout>,
   reported_at: Moment,
-  // The moves that a report caught halfway, with the reel out of its slot.
+  // The moves that a report caught halfway, with the reel out of its slot, until they're confirmed.
   under_way: AsText<List<Move>>,
   // The machine has since sent a report that was refused, so anything may have changed.
   is_outdated: Bool,
@@ -152,7 +152,7 @@ pub fn State.report(edit self, report: Report, now: Moment) {
     }
   }
 
-  // A move is under way from when its reel goes missing in its turn until it's seen in a feeder.
+  // A move is under way once its reel goes missing in its turn, and not once that's in a feeder.
   claim if (old self).moves_left() returns moves {
     every move: Move {
       @under_way().has(move)
@@ -237,16 +237,32 @@ pub fn State.in_turn(self, move: Move) -> Move? {
   if @under_way().has(move) and (try @loading).layout.value.allows(rest) { rest } else { none }
 }
 
+spec fn State.is_repeat(self, move: Move) -> Bool {
+  @shows(move) and every other in @under_way() { other.part != move.part or other.to != move.to }
+}
+
 pub fn State.confirm(edit self, move: Move) {
   spec was = old self
   claim succeeds
     == (was.shows(move) or (was.in_turn(move) is not none and was.confirmed.size < max_unreported))
 
   // A refusal or a repeat changes nothing, and a second confirmation is a repeat.
-  claim if fails or was.shows(move) { identical(self, was) }
-  claim if succeeds { @shows(move) }
+  claim if fails or was.is_repeat(move) { identical(self, was) }
+  claim if succeeds { @is_repeat(move) }
 
-  // Otherwise it's recorded once, and only its part moves.
+  // Its turn is over, even if its reel is picked up again. Other moves stay under way.
+  claim if succeeds {
+    every other: Move {
+      @under_way().has(other)
+        == (was.under_way().has(other) and (other.part != move.part or other.to != move.to))
+    }
+  }
+
+  // Unless it's already shown, it's recorded once, and only its part moves.
+  claim if was.shows(move) {
+    identical(@confirmed, was.confirmed) and identical(@loading?.layout, was.loading?.layout)
+  }
+
   claim if succeeds and not was.shows(move) {
     was.in_turn(move) is some(made) and @confirmed_moves() == was.confirmed_moves() + [made]
   }
@@ -264,19 +280,24 @@ pub fn State.confirm(edit self, move: Move) {
     }
   }
 
-  claim @under_way() == was.under_way()
   claim identical(@plan, was.plan) and @loading?.reported_at == was.loading?.reported_at
   claim every reported: Layout {
     if was.stems_from(reported) { @stems_from(reported) }
   }
 
-  if @shows(move) { return }
-  made = @in_turn(move) else fail Refusal.not_next
-  if @confirmed.size >= max_unreported { fail Refusal.too_many_unreported }
+  if not @shows(move) {
+    made = @in_turn(move) else fail Refusal.not_next
+    if @confirmed.size >= max_unreported { fail Refusal.too_many_unreported }
 
-  edit loading = @loading else panic("a move only has a turn after a report")
-  loading.layout.value.make(made)
-  maps.add(edit @confirmed, Confirmed { move: AsText(made) })
+    edit loading = @loading else panic("a move only has a turn after a report")
+    loading.layout.value.make(made)
+    maps.add(edit @confirmed, Confirmed { move: AsText(made) })
+  }
+
+  if edit @loading is some(loading) {
+    loading.under_way.value.retain(other => other.part != move.part or other.to != move.to)
+  }
+
   proof if was.loading is some(before) and @loading is some(after) and @plan is some(plan) {
     changeover.planning_again_gives_the_rest(
       before.layout.value,
