@@ -249,3 +249,11 @@ test "a move that a report caught halfway doesn't count again when its reel is n
   expect state.confirm(park) fails :not_next
   expect state.loading?.layout.value == drawn(".A")
 }
+
+test "sending the same plan again doesn't refuse the move that's in the operator's hand" {
+  var state = state_with("AB", ".AB")
+  report_unseen(edit state, "A")
+  state.set_plan(Plan { job: each("job", "the job, renamed"), layout: AsText(drawn(".AB")) })
+  state.confirm(Move { part: "B", from: :slot(2), to: :slot(3) })
+  expect state.loading?.layout.value == drawn("A.B")
+}
