@@ -103,7 +103,14 @@ spec fn same_places(a: Layout, b: Layout) -> Bool {
 pub fn State.set_plan(edit self, take plan: Plan) {
   claim identical(self, State { ..old self, plan, loading: @loading })
   claim identical(@loading?.layout, (old @loading)?.layout)
-  claim @loading?.reported_at == (old @loading)?.reported_at and @under_way().is_empty()
+  claim @loading?.reported_at == (old @loading)?.reported_at
+
+  // Only a change to the planned slots can cost a move its turn.
+  claim if (old @plan)?.layout.value == plan.layout.value {
+    identical(@loading, old @loading)
+  } else {
+    @under_way().is_empty()
+  }
 
   @plan = plan
   if edit @loading is some(loading) { loading.under_way.value.clear() }

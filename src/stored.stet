@@ -65,6 +65,11 @@ fn keep_report(edit state: State, change: pure fn(edit State) fails error.Error)
     every move in state.under_way() { was.under_way().has(move) }
   }
 
+  // No move from one plan's list is left under way for another, which may not need its part.
+  claim if succeeds and state.plan?.layout.value != was.plan?.layout.value {
+    state.under_way().is_empty()
+  }
+
   // A new table won't compile until it's listed here. Decide what its rules are then.
   State { machine: _, plan: _, loading: _, confirmed: _ } = state
   change(edit state)
