@@ -21,7 +21,7 @@
 - A report always wins. If it doesn't show a confirmed move, even because it was read before the move was made, the list is planned again from what it does show.
 - While a machine's latest report stands refused, a move from the list that an operator already has can still be confirmed. A report that's turned away before its body is read, as for a wrong key or for being over 2 MiB, counts as never sent.
 - If a report leaves `spare` out, the spare slot keeps the part that was put there, unless the report shows that part in a feeder. If the report shows every move before one to the spare slot, confirmed or not, and that move's part has gone from the feeders, it's taken to be there.
-- A reel that a report finds in the operator's hand counts as in the holding area, so the list may change. If it went missing in its turn, the move that was under way can still be confirmed once, as long as there's room and no plan has been set since. It's recorded as coming from `holding`.
+- A reel that a report finds in the operator's hand counts as in the holding area, so the list may change. If it went missing in its turn, the move that was under way can still be confirmed once, as long as there's room and the planned slots haven't changed since. It's recorded as coming from `holding`.
 - Confirming a move whose part is already at its destination succeeds and records nothing. That covers a retry, a second operator, and a report that arrived first. But a move to the spare slot gets 409 `not_next` once its part has moved on.
 - Confirmed moves are kept only until the next report. After 10,000 with no report, a confirmation gets 409 `report_needed`.
 - A machine has one plan. A new one applies at once, from wherever the parts are, and a move from the old list is refused unless it's also next in the new one.

@@ -80,11 +80,12 @@ For each change to a machine (src/state.stet):
 - A report sets every feeder slot to just what it says, sets `reported_at` and clears the confirmed moves. The spare slot gets what the report says, or if that's left out, just what NOTES.md says.
 - A confirmation is only recorded if it's the next move, or one that a report caught halfway in its turn, and then only that part moves. Short of the limit on unreported moves, such a one is never refused.
 - Confirming the next move leaves the rest of the same list. Sending a confirmation again straight away changes nothing, and nor does a refused one. A move that was caught halfway loses that turn once it's confirmed.
+- A plan with the same slots changes only the job's name.
 - The status is `ready` exactly when the layout matches the plan, and since the last good report no move has been confirmed and no refusal recorded.
 
 For every route, including any that's added later (src/stored.stet):
 - A layout is the machine's last good report, changed by just the moves in `confirmed`. So a machine is only `ready` if that report matches the plan. Where a report leaves `spare` out, that includes what was assumed of it.
-- Nothing but a good report changes `reported_at`, or removes a confirmed move or the record of a refusal. Any other change adds one move at most, in its turn.
+- Nothing but a good report changes `reported_at`, or removes a confirmed move or the record of a refusal. Any other change adds one move at most, in its turn. A move that was caught halfway loses that turn when the planned slots change.
 - Those two rest on every change being saved by `stored.report` or `stored.update`. The compiler checks that the only other code here that writes to the database is the route that adds a machine. They don't cover a library's own writes, a migration or another program.
 
 For requests and replies (src/reconcile.stet):

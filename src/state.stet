@@ -112,8 +112,11 @@ pub fn State.set_plan(edit self, take plan: Plan) {
     @under_way().is_empty()
   }
 
+  if @plan?.layout.value != plan.layout.value and edit @loading is some(loading) {
+    loading.under_way.value.clear()
+  }
+
   @plan = plan
-  if edit @loading is some(loading) { loading.under_way.value.clear() }
 }
 
 // What a machine says of the spare slot, which it may not be able to see.
