@@ -63,7 +63,7 @@ A plan, a report and a confirmation each reply with the machine, as `GET /machin
 | `moves` | The moves that are left, in order. It's null until there's a report and a plan, and from a report that gets 400 until a good one |
 | `misplaced`, `cycles` | The parts that are out of place, and the cycles among them |
 
-A list of `slots` has up to 1,000 reels, with slot numbers from 0 to 999,999,999 and names of up to 100 characters. An error is JSON with an `error` message, and often a `code`.
+A list of `slots` has up to 1,000 reels, with slot numbers from 0 to 999,999,999 and names of up to 100 characters. An error is JSON with an `error` message, and often a `code`. A report's 400 has the header `x-partly-done`, since the refusal is recorded.
 
 ## What's proved
 The proofs are about the layout that the service holds, which is only as true as the reports and confirmations that it's sent. They cover calls that finish, so they say nothing of one that runs out of memory or time.
@@ -86,7 +86,7 @@ For each change to a machine (src/state.stet):
 For every route, including any that's added later (src/stored.stet):
 - A layout is the machine's last good report, changed by just the moves in `confirmed`. So a machine is only `ready` if that report matches the plan. Where a report leaves `spare` out, that includes what was assumed of it.
 - Nothing but a good report changes `reported_at`, or removes a confirmed move or the record of a refusal. Any other change adds one move at most, in its turn. A move that was caught halfway loses that turn when the planned slots change.
-- Those two rest on every change being saved by `stored.report` or `stored.update`. The compiler checks that the only other code here that writes to the database is the route that adds a machine. They don't cover a library's own writes, a migration or another program.
+- Those two rest on every change being saved by `stored.report` or `stored.update`. The compiler checks that the only other code here that writes to the database is the route that adds a machine. Nothing checks that `stored.update` itself applies the rules, which is one line. They don't cover a library's own writes, a migration or another program.
 
 For requests and replies (src/reconcile.stet):
 - Once its JSON is read, a list of slots becomes just that layout. It's refused only if it repeats a slot or a part.
@@ -100,4 +100,4 @@ For requests and replies (src/reconcile.stet):
 - That each report that gets 400 is recorded as a refusal.
 - Reading and writing JSON, the limits on a request, a reply's other fields, that each route makes the right change, and locking, saving and loading.
 - That a move counts once when operators race, on one copy of the server or two, and when a request is retried after a crash or a lost reply.
-- That what's assumed of the spare slot, and of a reel in the operator's hand, is what really happened. A model of one machine and one operator tries that, with reports halfway through a move and ahead of several confirmations, and with every earlier confirmation sent again. Its operator follows the list and its reports are never late. For a late one, see the top of NOTES.md.
+- That what's assumed of the spare slot, and of a reel in the operator's hand, is what really happened. A model of one machine and one operator tries that, with reports halfway through a move and ahead of several confirmations, and with every earlier confirmation sent again. Its operator follows the list, its plan never changes, no reel runs out and its reports are never late. For what can go wrong otherwise, see the top of NOTES.md.
