@@ -57,13 +57,13 @@ A plan, a report and a confirmation each reply with the machine, as `GET /machin
 | Field | What it is |
 |-|-|
 | `id`, `name`, `job`, `plan` | The machine, and its job's planned slots |
-| `status` | `needs_report`, `needs_plan`, `needs_moves` or `ready`. A report that gets 400 makes it `needs_report` |
+| `status` | `needs_report`, `needs_plan`, `needs_moves` or `ready`. A report whose body gets 400 makes it `needs_report` |
 | `layout` | The last report that was accepted, changed by the moves in `confirmed` |
 | `reported_at`, `confirmed` | When that report came, and the moves confirmed since |
-| `moves` | The moves that are left, in order. It's null until there's a report and a plan, and from a report that gets 400 until a good one |
+| `moves` | The moves that are left, in order. It's null until there's a report and a plan, and from such a report until a good one |
 | `misplaced`, `cycles` | The parts that are out of place, and the cycles among them |
 
-A list of `slots` has up to 1,000 reels, with slot numbers from 0 to 999,999,999 and names of up to 100 characters. An error is JSON with an `error` message, and often a `code`. A report's 400 has the header `x-partly-done`, since the refusal is recorded.
+A list of `slots` has up to 1,000 reels, with slot numbers from 0 to 999,999,999 and names of up to 100 characters. An error is JSON with an `error` message, and often a `code`. The 400 for a report's body has the header `x-partly-done`, since the refusal is recorded.
 
 ## What's proved
 The proofs are about the layout that the service holds, which is only as true as the reports and confirmations that it's sent. They cover calls that finish, so they say nothing of one that runs out of memory or time.
@@ -97,7 +97,7 @@ For requests and replies (src/reconcile.stet):
 
 ## What's only tested
 - Who may call each route, and that a key reports only for its own machine and stops when it's replaced or revoked.
-- That each report that gets 400 is recorded as a refusal.
+- That each report whose body gets 400 is recorded as a refusal.
 - Reading and writing JSON, the limits on a request, a reply's other fields, that each route makes the right change, and locking, saving and loading.
 - That a move counts once when operators race, on one copy of the server or two, and when a request is retried after a crash or a lost reply.
 - That what's assumed of the spare slot, and of a reel in the operator's hand, is what really happened. A model of one machine and one operator tries that, with reports halfway through a move and ahead of several confirmations, and with every earlier confirmation sent again. Its operator follows the list, its plan never changes, no reel runs out and its reports are never late. For what can go wrong otherwise, see the top of NOTES.md.
