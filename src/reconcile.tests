@@ -439,3 +439,105 @@ test "a report that's sent again under its key counts once, whatever went wrong 
     expect put_report(once, "ABX").json_at("layout") == json.encode(drawn("AB"))
   })
 }
+
+// ## A plan that changes between a move and its confirmation
+
+const park_b = Move { part: "B", from: :slot(2), to: :spare }
+
+const after_parking_b: List<Move> = [
+  Move { part: "B", from: :spare, to: :slot(2) },
+  Move { part: "D", from: :slot(4), to: :spare },
+  Move { part: "C", from: :slot(3), to: :slot(4) },
+  Move { part: "D", from: :spare, to: :slot(3) },
+]
+
+// The plan is corrected while `park_b` is next.
+fn set_up_corrected() -> Line {
+  line = set_up("ABCD", "BACD")
+  expect line.moves[0] == park_b
+  moves = moves_in(put_plan(line.boss, 1, "ABDC"))
+  Line { ..line, moves }
+}
+
+test "the move that was next when the plan changed counts, and only once" {
+  with_server(() => {
+    Line { ann, .. } = set_up_corrected()
+    for _ in 0..2 {
+      reply = send(ann, park_b)
+      expect reply.status() == 200 and moves_in(reply) == after_parking_b
+      expect reply.json_at("confirmed") == json.encode([park_b])
+    }
+  })
+}
+
+test "a move keeps its turn through a new plan, a report and a restart" {
+  with_server(() => {
+    Line { ann, machine, .. } = set_up_corrected()
+    expect put_report(machine, "A.CD").status() == 200
+    kill()
+    start([])
+
+    reply = send(ann, park_b)
+    expect reply.status() == 200 and moves_in(reply) == after_parking_b
+    expect reply.json_at("confirmed") == json.encode([Move { ..park_b, from: :holding }])
+  })
+}
+
+test "a move keeps its turn even if the new job doesn't need its part, which then comes off" {
+  with_server(() => {
+    Line { boss, ann, machine, .. } = set_up_corrected()
+    expect put_plan(boss, 1, "A.CD").status() == 200
+    take_off = Move { part: "B", from: :spare, to: :holding }
+    expect moves_in(send(ann, park_b)) == [take_off]
+
+    reported = put_report(machine, "A.CD")
+    expect moves_in(reported) == [take_off] and reported.text_at("status") == "needs_moves"
+  })
+}
+
+test "an old list's later moves get no turn, and its next loses it once another is recorded" {
+  with_server(() => {
+    Line { ann, moves, .. } = set_up_corrected()
+    expect send(ann, Move { part: "A", from: :slot(1), to: :slot(2) }).text_at("code") == "not_next"
+    expect moves == after_parking_b[1..]
+    for move in moves { expect send(ann, move).status() == 200 }
+
+    late = send(ann, park_b)
+    expect late.status() == 409 and late.text_at("code") == "not_next"
+  })
+}
+
+test "a move from the last plan's list counts only if its slot is still free" {
+  with_server(() => {
+    Line { boss, ann, machine, moves } = set_up("A", "AB")
+    expect moves == [Move { part: "B", from: :holding, to: :slot(2) }]
+    expect put_plan(boss, 1, "AC").status() == 200
+    if each(false, true) {
+      expect put_report(machine, "AC").status() == 200
+      refused = send(ann, moves[0])
+      expect refused.status() == 409 and refused.text_at("code") == "not_next"
+      expect ann.get("/machines/1").text_at("status") == "ready"
+    } else {
+      expect moves_in(send(ann, moves[0])) == [
+        Move { part: "B", from: :slot(2), to: :holding },
+        Move { part: "C", from: :holding, to: :slot(2) },
+      ]
+    }
+  })
+}
+
+test "a new plan and two confirmations of the next move may come at once, and it counts once" {
+  with_server(() => {
+    Line { boss, ann, .. } = set_up("ABCD", "BACD")
+    simulate(only: [], () => {
+      statuses = tasks.map_index(3, i => {
+        if i == 0 { put_plan(boss, 1, "ABDC").status() } else { send(ann, park_b).status() }
+      })
+
+      expect statuses == [200, 200, 200]
+    })
+
+    now = ann.get("/machines/1")
+    expect moves_in(now) == after_parking_b and now.json_at("confirmed") == json.encode([park_b])
+  })
+}
