@@ -237,6 +237,50 @@ test "however far the operator gets ahead, reports never lead them astray" (seed
   for _ in 0..10 { run_changeover(edit rng) }
 }
 
+// Plans and reports come in any order, and the machine sees its spare slot as in `run_changeover`.
+fn Floor.interrupt(edit self, edit state: State, edit rng: random.Rng, sight: Int) {
+  while rng.below(2) == 0 {
+    if rng.below(2) == 0 {
+      planned = as_layout(dealt(edit rng, needs[rng.below(needs.size)]))
+      state.set_plan(Plan { job: "another", layout: AsText(planned) })
+    } else {
+      state.report(@report(rng.below(2) < sight), Moment.epoch())
+    }
+
+    @check_stale_repeats(state)
+  }
+}
+
+// An earlier move is a new one if a list asks for it again. Any other mustn't count twice.
+fn Floor.check_stale_repeats(edit self, state: State) {
+  listed = state.changeover()?.moves else []
+  @accepted.retain(move => not listed.has(move))
+  for move in @accepted {
+    var repeated = copy state
+    repeated.confirm(move) catch _ {}
+    expect repeated.confirmed == state.confirmed
+  }
+}
+
+test "if I make the next move and confirm it, no plan or report in between loses it" (seed: u64) {
+  var rng = random.new(seed), state = state_with("", "ABCDEF")
+  var floor = Floor { parts: dealt(edit rng, loads[rng.below(loads.size)]) }
+  state.report(floor.report(sees_spare: true), Moment.epoch())
+  sight = rng.below(3)
+  for _ in 0..30 {
+    floor.to_make = [state.next_move() else break]
+    floor.interrupt(edit state, edit rng, sight)
+    floor.pick_up()
+    floor.interrupt(edit state, edit rng, sight)
+    floor.put_down()
+    floor.interrupt(edit state, edit rng, sight)
+    floor.confirm_move(edit state)
+
+    expect state.loading?.layout.value == as_layout(floor.parts)
+    floor.check_stale_repeats(state)
+  }
+}
+
 test "a move that a report caught halfway doesn't count again when its reel is next picked up" {
   var state = state_with("AB", "BA")
   park = Move { part: "B", from: :slot(2), to: :spare }

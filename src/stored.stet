@@ -60,6 +60,13 @@ fn keep_report(edit state: State, change: pure fn(edit State) fails error.Error)
     }
   }
 
+  // A move that an operator may be making keeps its turn until one is recorded, whatever the plan.
+  claim if succeeds and state.confirmed_moves() == was.confirmed_moves() {
+    every move: Move {
+      if not was.shows(move) and was.in_turn(move) is some(made) { state.in_turn(move) == made }
+    }
+  }
+
   // Only a report can put a move under way, which would give it a turn.
   claim if succeeds {
     every move in state.under_way() { was.under_way().has(move) }
