@@ -5,17 +5,17 @@
 - **What if the plan needs a part that the machine didn't report?** It's taken to be in the holding area, which stands for anywhere off the machine. It counts as misplaced, and gets one move from there. The service doesn't know what's in stock.
 - **Is the spare holding slot the holding area?** Here it isn't. The spare slot takes one part and has to end up empty. The holding area takes any number.
 - **Can a report arrive late?** A report doesn't say when it was read, so one that's overtaken by a confirmation looks just like a move that was undone, and it wins. Until the next report, the list can then ask for a move that's already made, or lose track of a spare slot that the machine can't see. So rules 1 and 3 hold for the real machine only while its reports are current. If they can be late, machines would have to send the time of reading.
-- **May a plan change between a move and its confirmation?** It may, and the confirmation is refused. If that move was to a spare slot that the machine can't see, the service never learns that the reel is there, and the new list can send another part to that slot, against rule 3. The alternatives are to refuse a new plan during a changeover, or to let operators say what's in the spare slot.
 - **Can every machine report its spare slot?** Where it can't, a reel that goes missing in its turn is taken to have gone there, and an unneeded part that was there is taken to have come out first. If the reel only ran out, both guesses are wrong, and the machine can become `ready` with that part still in the spare slot. Requiring `spare` would end the guessing.
 
 ## Rules that must always hold
 1. If I make the moves in order, the machine ends up with exactly the planned layout.
 2. I make one move for each misplaced part and one more for each cycle, and there's no shorter way.
 3. I'm never told to put a part into an occupied slot, or to take one from where it isn't.
-4. A part that the job doesn't need goes to the holding area, and nowhere else.
+4. No list sends a part that the job doesn't need anywhere but the holding area.
 5. A move that I confirm counts once and in its turn, however often I send it and whoever else is working on the machine.
 6. A machine is only shown as ready when its own latest report matches the plan.
 7. Only a machine's own current key can report its slots, and that key can do nothing else.
+8. If I make the next move and confirm it, a plan that arrives in between doesn't lose it.
 
 ## Other rules
 - Part names are compared exactly, so `r10k` and `R10K` are different parts.
@@ -23,10 +23,11 @@
 - A report always wins. If it doesn't show a confirmed move, even because it was read before the move was made, the list is planned again from what it does show.
 - While a machine's latest report stands refused, a move from the list that an operator already has can still be confirmed. A report that's turned away before its body is read, as for a wrong key or for being over 2 MiB, counts as never sent.
 - If a report leaves `spare` out, the spare slot keeps the part that was put there, unless the report shows that part in a feeder. If the report shows every move before one to the spare slot, confirmed or not, and that move's part has gone from the feeders, it's taken to be there. Feeders can't show a move from the spare slot to the holding area, so that one is assumed.
-- A reel that a report finds in the operator's hand counts as in the holding area, so the list may change. If it went missing in its turn, the move that was under way can still be confirmed once, as long as there's room and the planned slots haven't changed since. It's recorded as coming from `holding`.
+- A reel that a report finds in the operator's hand counts as in the holding area, so the list may change. If it went missing in its turn, the move that was under way can still be confirmed once, as long as there's room. It's recorded as coming from `holding`.
 - Confirming a move whose part is already at its destination succeeds and records nothing. That covers a retry, a second operator, and a report that arrived first. Its `from` isn't checked, so a misspelled part that's sent to `holding` gets 200 too, and the list stays as it was. But a move to the spare slot gets 409 `not_next` once its part has moved on.
 - Confirmed moves are kept only until the next report. After 10,000 with no report, a confirmation gets 409 `report_needed`.
-- A machine has one plan. A new one applies at once, from wherever the parts are, and a move from the old list is refused unless it's also next in the new one.
+- A machine has one plan. A new one applies at once, from wherever the parts are.
+- When the planned slots change, the move that was next, and any that a report had caught halfway, keep their turn. No later move from the old list gets one. Such a move can be confirmed once, whatever plans and reports come between, until another move is recorded. It gets 409 `not_next` unless its destination is free and its part is in no other feeder. It's recorded as coming from wherever the service has the part, even if the new job doesn't need it, and the list is planned again from the result.
 - The service doesn't know which slots a machine has, so it accepts a plan for any slot number.
 - Every operator sees every machine, and may confirm its moves. A session lasts 16 hours.
 - A plan, a report or a confirmation that's repeated under the same `idempotency-key` header isn't made again, and its reply shows the machine as it is now.

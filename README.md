@@ -49,7 +49,7 @@ Send a session's token or a machine's key as a bearer token. The admin may do wh
 | `PUT /machines/:id/plan` | admin | `job`, `slots` |
 | `PUT /report` | machine | `slots`, and `spare`: a part, null if it's empty, or left out if the machine can't see it |
 | `GET /machines/:id` | operator | Shows the machine |
-| `POST /machines/:id/confirmations` | operator | The first of the `moves`. Any other gets 409 `not_next`, unless its part is already there, or a report caught it halfway |
+| `POST /machines/:id/confirmations` | operator | The first of the `moves`. Any other gets 409 `not_next`, unless its part is already there, a report caught it halfway, or it was next when the plan changed |
 | `GET /healthz` | anyone | Says whether the service is up |
 
 A plan, a report and a confirmation each reply with the machine, as `GET /machines/:id` does:
@@ -65,6 +65,9 @@ A plan, a report and a confirmation each reply with the machine, as `GET /machin
 
 A list of `slots` has up to 1,000 reels, with slot numbers from 0 to 999,999,999 and names of up to 100 characters. An error is JSON with an `error` message, and often a `code`. The 400 for a report's body has the header `x-partly-done`, since the refusal is recorded.
 
+## What the service can't know
+- A new plan applies at once, and the move that was next keeps its turn. But the list can't know of such a move until it's confirmed or reported, and a machine that can't see its spare slot can't report a move into it. Until then the new list may send another reel to the same slot, so confirm the move that you've made before you start on a new list.
+
 ## What's proved
 The proofs are about the layout that the service holds, which is only as true as the reports and confirmations that it's sent. They cover calls that finish, so they say nothing of one that runs out of memory or time.
 
@@ -78,14 +81,14 @@ For every layout and plan (src/changeover.stet, in the terms of src/rules.stet a
 
 For each change to a machine (src/state.stet):
 - A report sets every feeder slot to just what it says, sets `reported_at` and clears the confirmed moves. The spare slot gets what the report says, or if that's left out, just what NOTES.md says.
-- A confirmation is only recorded if it's the next move, or one that a report caught halfway in its turn, and then only that part moves. Short of the limit on unreported moves, such a one is never refused.
-- Confirming the next move leaves the rest of the same list. Sending a confirmation again straight away changes nothing, and nor does a refused one. A move that was caught halfway loses that turn once it's confirmed.
-- A plan with the same slots changes only the job's name.
+- A confirmation is only recorded if it's the next move, one that a report caught halfway in its turn, or one that kept its turn through a change of plan, and then only that part moves. Short of the limit on unreported moves, such a one is never refused if it has room and its part is where NOTES.md allows.
+- Confirming the next move leaves the rest of the same list. Sending a confirmation again straight away changes nothing, and nor does a refused one. A move that was caught halfway, or kept through a change of plan, loses that turn once it's confirmed.
+- A plan with the same slots changes only the job's name. One with other slots keeps the turn of just the next move, those caught halfway and those that earlier plans kept. No report ends such a turn, and any recorded move ends them all.
 - The status is `ready` exactly when the layout matches the plan, and since the last good report no move has been confirmed and no refusal recorded.
 
 For every route, including any that's added later (src/stored.stet):
 - A layout is the machine's last good report, changed by just the moves in `confirmed`. So a machine is only `ready` if that report matches the plan. Where a report leaves `spare` out, that includes what was assumed of it.
-- Nothing but a good report changes `reported_at`, or removes a confirmed move or the record of a refusal. Any other change adds one move at most, in its turn. A move that was caught halfway loses that turn when the planned slots change.
+- Nothing but a good report changes `reported_at`, or removes a confirmed move or the record of a refusal. Any other change adds one move at most, in its turn. If it adds none, as a plan doesn't, every move that could be recorded before it still can.
 - Those two rest on every change being saved by `stored.report` or `stored.update`. The compiler checks that the only other code here that writes to the database is the route that adds a machine. Nothing checks that `stored.update` itself applies the rules, which is one line. They don't cover a library's own writes, a migration or another program.
 
 For requests and replies (src/reconcile.stet):
@@ -100,4 +103,4 @@ For requests and replies (src/reconcile.stet):
 - That each report whose body gets 400 is recorded as a refusal.
 - Reading and writing JSON, the limits on a request, a reply's other fields, that each route makes the right change, and locking, saving and loading.
 - That a move counts once when operators race, on one copy of the server or two, and when a request is retried after a crash or a lost reply.
-- That what's assumed of the spare slot, and of a reel in the operator's hand, is what really happened. A model of one machine and one operator tries that, with reports halfway through a move and ahead of several confirmations, and with every earlier confirmation sent again. Its operator follows the list, its plan never changes, no reel runs out and its reports are never late. For what can go wrong otherwise, see the top of NOTES.md.
+- That what's assumed of the spare slot, and of a reel in the operator's hand, is what really happened. A model of one machine and one operator tries that, with reports halfway through a move and ahead of several confirmations, and with every earlier confirmation sent again. In another, plans and reports come at any point in a move, and the operator confirms each before starting the next. In both, the operator follows the list, no reel runs out and no report is late. For what can go wrong otherwise, see the top of NOTES.md.

@@ -68,6 +68,18 @@ pub proof fn planning_again_gives_the_rest(start: Layout, plan: Layout, made: In
   }
 }
 
+pub proof fn equal_plans_give_the_same_moves(start: Layout, plan: Layout, same: Layout) {
+  require plan.part_in(:spare) is none, plan == same
+  claim if between(start, plan) returns first and between(start, same) returns again {
+    again.moves == first.moves
+  }
+
+  if between(start, plan) returns first and between(start, same) returns again {
+    order.equal_plan_has_same_order(start, plan, same, first.moves)
+    order.order_fixes_the_rest(start, same, first.moves, 0, start, again.moves)
+  }
+}
+
 // The moves so far, and the layout that they leave.
 type Work { start: Layout, plan: Layout, layout: Layout, done: Changeover = Changeover {} }
   claim @plan.part_in(:spare) is none

@@ -68,5 +68,10 @@ pub Migrations is db.Schema {
       "add_loading_is_outdated",
       "alter table loading add column is_outdated boolean not null default false",
     ).ignorable(),
+    // This isn't ignorable, since an older build would record a move and leave these their turns.
+    db.step(
+      "add_loading_held_over",
+      "alter table loading add column held_over jsonb not null default '[]'",
+    ),
   ]
 }

@@ -68,6 +68,16 @@ pub proof fn first_is_next(start: Layout, made: [Move], now: Layout, plan: Layou
   }
 }
 
+// Equal plans may list their slots in different orders, which makes no difference.
+pub proof fn equal_plan_has_same_order(start: Layout, plan: Layout, same: Layout, moves: [Move]) {
+  require plan == same, are_in_order(start, plan, moves)
+  claim are_in_order(start, same, moves)
+
+  if not moves.is_empty() {
+    equal_plan_has_same_order(start, plan, same, moves[..moves.size - 1])
+  }
+}
+
 // The order leaves no choice, so a list that starts partway through another is the rest of it.
 pub proof fn order_fixes_the_rest(
   start: Layout,

@@ -3,6 +3,7 @@ import tasks
 import time
 import server/db { Schema }
 import server/scenarios { Reply, TestClient, anonymous, becomes_true, kill, start, wait }
+import ./changeover
 import ./layout { drawn }
 import ./database { Migrations }
 import ./main { new_key, new_machine, new_operator, signed_in, with_server, with_old_rows }
@@ -144,12 +145,13 @@ test "moves are confirmed in turn, across a restart, and the machine has the las
   })
 }
 
-test "a move from the last plan's list is refused, and the new list starts from the moves made" {
+test "a new list starts from the moves made, and only the last list's next move still counts" {
   with_server(() => {
     Line { boss, ann, moves, .. } = set_up("AB", "BA")
     expect send(ann, moves[0]).status() == 200
     expect moves_in(put_plan(boss, 1, "AB")) == [Move { part: "B", from: :spare, to: :slot(2) }]
-    expect send(ann, moves[1]).status() == 409
+    expect send(ann, moves[1]).status() == 200
+    expect send(ann, moves[2]).status() == 409
   })
 }
 
@@ -256,7 +258,15 @@ test "a machine that reported before moves under way were saved carries on" {
 }
 
 // A report may show anything, as one that's late does.
-type Step = plan(Choice) | report(Choice) | bad_report(Fault) | confirm_next | confirm_last | repeat
+type Step =
+  | plan(Choice)
+  | report(Choice)
+  | bad_report(Fault)
+  | confirm_next
+  | confirm_last
+  | confirm_old
+  | repeat
+
 type Choice = Int where 0 <= it <= 3
 type Steps = List<Step> where it.size <= 12
 
@@ -272,7 +282,14 @@ table Fault    | body: Str {
 }
 
 // All that's been sent to machine 1 since the last report that was accepted.
-data History { planned: Str, reported: Str, confirmed: List<Move> = [], was_refused: Bool = false }
+data History {
+  planned: Str,
+  reported: Str,
+  confirmed: List<Move> = [],
+  was_refused: Bool = false,
+  // The moves that were next as the plan changed, since the last that was recorded.
+  old_moves: List<Move> = [],
+}
 
 fn History.check(self, reply: Reply) {
   var feeders = Map.of(reels(@reported), reel => (reel.slot, reel.part))
@@ -298,6 +315,32 @@ fn History.check(self, reply: Reply) {
   if @was_refused { expect reply.text_at("status") == "needs_report" }
 }
 
+fn layout_in(reply: Reply) -> Layout { json.decode<Layout>(reply.json_at("layout")) }
+
+// Sends a move that was next under an earlier plan, and returns whether it should be recorded.
+fn History.confirm_old(edit self, client: TestClient, move: Move) -> Bool {
+  layout = layout_in(client.get("/machines/1"))
+  from = layout.place_of(move.part)
+  reply = send(client, move)
+  if from == move.to {
+    @check(reply)
+    @old_moves.retain(other => other.part != move.part or other.to != move.to)
+  } else if layout.part_in(move.to) is not none or (from is :slot(_) and from != move.from) {
+    expect reply.text_at("code") == "not_next"
+  } else {
+    @record(Move { ..move, from })
+    @check(reply)
+    return true
+  }
+
+  false
+}
+
+fn History.record(edit self, move: Move) {
+  @confirmed.push(move)
+  @old_moves.clear()
+}
+
 fn report_all(machine: TestClient, letters: Str) -> Reply {
   machine.put("/report", json.encode(drawn(letters)))
 }
@@ -312,13 +355,25 @@ test "a machine shows its last report, changed by just the moves confirmed since
       if not history.was_refused { moves = moves_in(ann.get("/machines/1")) }
       match step {
         :plan(choice) => {
+          // The reply has no moves while a report stands refused, so this asks the planner.
+          until_now = changeover.between(layout_in(ann.get("/machines/1")), drawn(history.planned))
+          if choices[choice] != history.planned and until_now.moves.first() is some(next) {
+            history.old_moves.push(next)
+          }
+
           history.planned = choices[choice]
           last = none
           moves.clear()
           history.check(put_plan(boss, 1, history.planned))
         }
         :report(choice) => {
-          history = History { planned: history.planned, reported: choices[choice] }
+          history = History {
+            ..history,
+            reported: choices[choice],
+            confirmed: [],
+            was_refused: false,
+          }
+
           last = none
           history.check(report_all(machine, history.reported))
         }
@@ -328,14 +383,27 @@ test "a machine shows its last report, changed by just the moves confirmed since
         }
         :confirm_next => if not moves.is_empty() {
           next = moves.remove(0)
-          history.confirmed.push(next)
+          history.record(next)
           last = next
           reply = send(ann, next)
           history.check(reply)
           if not history.was_refused { expect moves_in(reply) == moves }
         }
         :confirm_last => if moves.size > 1 {
-          expect send(ann, moves[moves.size - 1]).text_at("code") == "not_next"
+          move = moves[moves.size - 1]
+          if not history.old_moves.has(move) {
+            expect send(ann, move).text_at("code") == "not_next"
+          } else if history.confirm_old(ann, move) {
+            last = move
+            moves.clear()
+          }
+        }
+        :confirm_old => if not history.old_moves.is_empty() {
+          move = copy history.old_moves[0]
+          if history.confirm_old(ann, move) {
+            last = move
+            moves.clear()
+          }
         }
         :repeat => if last is some(move) { history.check(send(boss, move)) }
       }

@@ -17,6 +17,13 @@ pub spec fn are_possible(start: Layout, moves: [Move]) -> Bool {
     and (last.to == :holding or every part: Text { place_after(start, earlier, part) != last.to })
 }
 
+pub proof fn first_is_allowed(start: Layout, moves: [Move]) {
+  require are_possible(start, moves)
+  claim if moves.first() is some(first) { start.allows(first) }
+
+  if moves.size > 1 { first_is_allowed(start, moves[..moves.size - 1]) }
+}
+
 pub spec fn lead_to(start: Layout, moves: [Move], end: Layout) -> Bool {
   every part: Text { place_after(start, moves, part) == end.place_of(part) }
 }

@@ -19,6 +19,8 @@ pub data Loading is Row {
   reported_at: Moment,
   // The moves that a report caught halfway, with the reel out of its slot, until they're confirmed.
   under_way: AsText<List<Move>>,
+  // The moves that were next or under way when the planned slots changed, until a move is recorded.
+  held_over: AsText<List<Move>>,
   // The machine has since sent a report that was refused, so anything may have changed.
   is_outdated: Bool,
 }
@@ -105,15 +107,34 @@ pub fn State.set_plan(edit self, take plan: Plan) {
   claim identical(@loading?.layout, (old @loading)?.layout)
   claim @loading?.reported_at == (old @loading)?.reported_at
 
-  // Only a change to the planned slots can cost a move its turn.
+  // A change of slots holds over the moves that an operator may be making, and no later one.
   claim if (old @plan)?.layout.value == plan.layout.value {
     identical(@loading, old @loading)
   } else {
     @under_way().is_empty()
+      and every move: Move { @held_over().has(move) == (old self).may_be_making(move) }
   }
 
-  if @plan?.layout.value != plan.layout.value and edit @loading is some(loading) {
-    loading.under_way.value.clear()
+  // No plan costs a move its turn, or changes what's recorded for it.
+  claim every move: Move {
+    if (old self).in_turn(move) is some(made) { @in_turn(move) == made }
+  }
+
+  proof if @loading is some(loading)
+      and @plan is some(last)
+      and last.layout.value == plan.layout.value {
+    changeover.equal_plans_give_the_same_moves(
+      loading.layout.value, last.layout.value, plan.layout.value,
+    )
+  }
+
+  if @plan?.layout.value != plan.layout.value {
+    var begun = @under_way()
+    if @next_move() is some(next) { begun.push(next) }
+    if edit @loading is some(loading) {
+      loading.held_over.value += begun.filter(move => not loading.held_over.value.has(move))
+      loading.under_way.value.clear()
+    }
   }
 
   @plan = plan
@@ -140,6 +161,12 @@ fn State.moves_left(self) -> List<Move> {
 fn State.in_spare(self) -> Text? { @loading?.layout.value.part_in(:spare) }
 
 pub fn State.under_way(self) -> List<Move> { @loading?.under_way.value else [] }
+
+pub fn State.held_over(self) -> List<Move> { @loading?.held_over.value else [] }
+
+pub spec fn State.may_be_making(self, move: Move) -> Bool {
+  @next_move() == move or @under_way().has(move) or @held_over().has(move)
+}
 
 // A report replaces whatever was believed before.
 pub fn State.report(edit self, report: Report, now: Moment) {
@@ -173,6 +200,7 @@ pub fn State.report(edit self, report: Report, now: Moment) {
     }
   }
 
+  claim @held_over() == (old self).held_over()
   claim @confirmed.is_empty() and identical(@plan, old @plan)
   claim @loading is some(loading)
     and loading.reported_at == now
@@ -193,7 +221,14 @@ pub fn State.report(edit self, report: Report, now: Moment) {
     layout.make(Move { part, from: :holding, to: :spare })
   }
 
-  @loading = Loading { layout: AsText(layout), reported_at: now, under_way, is_outdated: false }
+  @loading = Loading {
+    layout: AsText(layout),
+    reported_at: now,
+    under_way,
+    held_over: AsText(@held_over()),
+    is_outdated: false,
+  }
+
   @confirmed.clear()
 }
 
@@ -218,7 +253,13 @@ pub fn State.next_move(self) -> Move? {
     result is none
   }
 
-  (try @changeover()).moves.first()
+  claim if result is some(move) {
+    @loading is some(loading) and loading.layout.value.allows(move)
+  }
+
+  moves = (try @changeover()).moves
+  proof if @loading is some(loading) { rules.first_is_allowed(loading.layout.value, moves) }
+  moves.first()
 }
 
 // Whether the part is already known to be where this move puts it. That's so when a confirmation
@@ -227,8 +268,8 @@ pub fn State.shows(self, move: Move) -> Bool {
   @loading is some(loading) and loading.layout.value.place_of(move.part) == move.to
 }
 
-// What to record for this move, or none if it isn't its turn. A report that caught the reel in the
-// operator's hand put it in the holding area, so that's where it comes from.
+// What to record for this move, or none if it isn't its turn. It comes from wherever its part is
+// thought to be, which is the holding area if a report caught the reel in the operator's hand.
 pub fn State.in_turn(self, move: Move) -> Move? {
   claim if @next_move() == move {
     result == move
@@ -237,18 +278,32 @@ pub fn State.in_turn(self, move: Move) -> Move? {
       and loading.layout.value.place_of(move.part) == :holding
       and loading.layout.value.part_in(move.to) is none {
     result == Move { ..move, from: :holding }
+  } else if @loading is some(loading)
+      and loading.held_over.value.has(move)
+      and loading.layout.value.part_in(move.to) is none
+      and not is_in_another_feeder(loading.layout.value, move) {
+    result == Move { ..move, from: loading.layout.value.place_of(move.part) }
   } else {
     result is none
   }
 
   if @next_move() == move { return move }
 
-  rest = Move { ..move, from: :holding }
-  if @under_way().has(move) and (try @loading).layout.value.allows(rest) { rest } else { none }
+  layout = (try @loading).layout.value
+  from = layout.place_of(move.part)
+  has_turn = (@under_way().has(move) and from == :holding)
+    or (@held_over().has(move) and (from == move.from or from is not :slot(_)))
+  if has_turn and layout.has_room(move.to) { Move { ..move, from } } else { none }
+}
+
+spec fn is_in_another_feeder(layout: Layout, move: Move) -> Bool {
+  layout.place_of(move.part) is :slot(slot) and move.from != :slot(slot)
 }
 
 spec fn State.is_repeat(self, move: Move) -> Bool {
-  @shows(move) and every other in @under_way() { other.part != move.part or other.to != move.to }
+  @shows(move) and every other in @under_way() + @held_over() {
+    other.part != move.part or other.to != move.to
+  }
 }
 
 pub fn State.confirm(edit self, move: Move) {
@@ -265,6 +320,16 @@ pub fn State.confirm(edit self, move: Move) {
     every other: Move {
       @under_way().has(other)
         == (was.under_way().has(other) and (other.part != move.part or other.to != move.to))
+    }
+  }
+
+  // Other moves stay held over only if nothing is recorded.
+  claim if succeeds {
+    every other: Move {
+      @held_over().has(other)
+        == (was.held_over().has(other)
+          and was.shows(move)
+          and (other.part != move.part or other.to != move.to))
     }
   }
 
@@ -301,11 +366,13 @@ pub fn State.confirm(edit self, move: Move) {
 
     edit loading = @loading else panic("a move only has a turn after a report")
     loading.layout.value.make(made)
+    loading.held_over.value.clear()
     maps.add(edit @confirmed, Confirmed { move: AsText(made) })
   }
 
   if edit @loading is some(loading) {
     loading.under_way.value.retain(other => other.part != move.part or other.to != move.to)
+    loading.held_over.value.retain(other => other.part != move.part or other.to != move.to)
   }
 
   proof if was.loading is some(before) and @loading is some(after) and @plan is some(plan) {

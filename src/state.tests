@@ -88,7 +88,7 @@ test "a move still counts if a report comes while its reel is in the operator's 
   expect state.confirmed.map((_, row) => row.move.value) == [Move { ..move, from: :holding }]
 }
 
-test "a missing reel doesn't let a move count out of turn, into a full slot or under a new plan" {
+test "a missing reel doesn't let a move count out of turn or into a full slot" {
   move = Move { part: "B", from: :slot(2), to: :slot(3) }
   var early = state_with("AB.X", ".AB")
   report_unseen(edit early, "A..X")
@@ -97,11 +97,47 @@ test "a missing reel doesn't let a move count out of turn, into a full slot or u
   var blocked = state_with("AB", ".AB")
   report_unseen(edit blocked, "A.X")
   expect blocked.confirm(move) fails :not_next
+}
 
-  var replanned = state_with("AB", ".AB")
-  report_unseen(edit replanned, "A")
-  replanned.set_plan(Plan { job: "another", layout: AsText(drawn("BA")) })
-  expect replanned.confirm(move) fails :not_next
+fn replan(edit state: State, planned: Str) {
+  state.set_plan(Plan { job: "another", layout: AsText(drawn(planned)) })
+}
+
+test "a move that a report caught halfway keeps its turn under a new plan, until another counts" {
+  move = Move { part: "B", from: :slot(2), to: :slot(3) }
+  var state = state_with("AB", ".AB")
+  report_unseen(edit state, "A")
+  replan(edit state, "BA")
+
+  var overtaken = copy state
+  overtaken.confirm(Move { part: "A", from: :slot(1), to: :slot(2) })
+  expect overtaken.confirm(move) fails :not_next
+
+  state.confirm(move)
+  expect state.loading?.layout.value == drawn("A.B")
+}
+
+test "a move that's held over comes from wherever its part is, unless that's another feeder" {
+  move = Move { part: "B", from: :slot(2), to: :slot(3) }
+  var state = state_with("AB", "A.B")
+  replan(edit state, "AB")
+  report_unseen(edit state, "A..B")
+  expect state.confirm(move) fails :not_next
+
+  state.report(Report { slots: drawn("A"), spare: :holds("B") }, Moment.epoch())
+  state.confirm(move)
+  expect state.confirmed.map((_, row) => row.move.value) == [Move { ..move, from: :spare }]
+}
+
+test "a move that's held over is confirmed once, even if a report showed it first" {
+  move = Move { part: "B", from: :slot(2), to: :slot(3) }
+  var state = state_with("AB", "A.B")
+  replan(edit state, "AB")
+  report_unseen(edit state, "A.B")
+  state.confirm(move)
+
+  report_unseen(edit state, "AB")
+  expect state.confirm(move) fails :not_next
 }
 
 // A plain model of the real machine and its operator, who may work several moves down the list

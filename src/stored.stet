@@ -72,7 +72,15 @@ fn keep_report(edit state: State, change: pure fn(edit State) fails error.Error)
     every move in state.under_way() { was.under_way().has(move) }
   }
 
-  // No move from one plan's list is left under way for another, which may not need its part.
+  // No later move from an old list gets a turn, and an old list's turns end once a move is
+  // recorded.
+  claim if succeeds {
+    every move in state.held_over() {
+      was.may_be_making(move) and state.confirmed_moves() == was.confirmed_moves()
+    }
+  }
+
+  // So none of that list's moves is left under way, where it would keep its turn for longer.
   claim if succeeds and state.plan?.layout.value != was.plan?.layout.value {
     state.under_way().is_empty()
   }
