@@ -609,3 +609,25 @@ test "a new plan and two confirmations of the next move may come at once, and it
     expect moves_in(now) == after_parking_b and now.json_at("confirmed") == json.encode([park_b])
   })
 }
+
+// ## Refusals that operators can act on
+
+test "confirming the wrong reel to the holding area is refused, and a repeat of the right one isn't" {
+  with_server(() => {
+    Line { ann, machine, moves, .. } = set_up("ABX", "BA")
+    take_off = Move { part: "X", from: :slot(3), to: :holding }
+    expect moves[0] == take_off
+
+    before = ann.get("/machines/1").body
+    wrong = send(ann, Move { ..take_off, part: "Xx" })
+    expect wrong.status() == 409 and wrong.text_at("code") == "not_next"
+    expect ann.get("/machines/1").body == before
+
+    for _ in 0..2 {
+      expect send(ann, take_off).json_at("confirmed") == json.encode([take_off])
+    }
+
+    expect put_report(machine, "AB").status() == 200
+    expect send(ann, take_off).status() == 200
+  })
+}
