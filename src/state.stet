@@ -311,6 +311,12 @@ pub fn State.confirm(edit self, move: Move) {
   claim succeeds
     == (was.shows(move) or (was.in_turn(move) is not none and was.confirmed.size < max_unreported))
 
+  // Nobody is told that they've taken a reel off a place, with nothing recorded, while taking a
+  // reel off that place is still the next thing to do.
+  claim if succeeds and move.to == :holding and @confirmed_moves() == was.confirmed_moves() {
+    not (was.next_move() is some(next) and next.from == move.from and next.to == :holding)
+  }
+
   // A refusal or a repeat changes nothing, and a second confirmation is a repeat.
   claim if fails or was.is_repeat(move) { identical(self, was) }
   claim if succeeds { @is_repeat(move) }

@@ -298,6 +298,19 @@ fn Floor.check_stale_repeats(edit self, state: State) {
   }
 }
 
+// The next move is refused under any other part's name, wherever that part is, unless that makes it
+// a move that has a turn of its own.
+fn check_wrong_reels(state: State, next: Move) {
+  for part in "ABCDEFNXYZ".char_list().map(letter => "{letter}") {
+    wrong = Move { ..next, part }
+    if wrong == next or state.under_way().has(wrong) or state.held_over().has(wrong) { continue }
+
+    var tried = copy state
+    expect tried.confirm(wrong) fails :not_next
+    expect tried == state
+  }
+}
+
 test "if I make the next move and confirm it, no plan or report in between loses it" (seed: u64) {
   var rng = random.new(seed), state = state_with("", "ABCDEF")
   var floor = Floor { parts: dealt(edit rng, loads[rng.below(loads.size)]) }
@@ -305,6 +318,7 @@ test "if I make the next move and confirm it, no plan or report in between loses
   sight = rng.below(3)
   for _ in 0..30 {
     floor.to_make = [state.next_move() else break]
+    check_wrong_reels(state, floor.to_make[0])
     floor.interrupt(edit state, edit rng, sight)
     floor.pick_up()
     floor.interrupt(edit state, edit rng, sight)
