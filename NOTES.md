@@ -1,6 +1,7 @@
 # Notes
 
 ## Open questions
+- **Which wins when a move to `holding` has kept its turn through a new plan, but the next move takes a different part from the same slot to `holding`?** One rule accepts it and the other refuses it. If the service already has its part in the holding area, it gets 409 `not_next`, which loses nothing. If it has the part in the spare slot, the move is recorded, as rule 8 asks.
 - **Can one part be loaded twice on a machine?** The spec's count of moves only makes sense if each part has one place, so a report or a plan that names a part twice is refused. Two reels of one component need two names, such as `R10K/1` and `R10K/2`. A machine whose report is refused stays at `needs_report`, with no moves, until it sends a good one. Only the machine is told why. The alternative is to accept such a report, and list a move that takes the extra reel off.
 - **What if the plan needs a part that the machine didn't report?** It's taken to be in the holding area, which stands for anywhere off the machine. It counts as misplaced, and gets one move from there. The service doesn't know what's in stock.
 - **Is the spare holding slot the holding area?** Here it isn't. The spare slot takes one part and has to end up empty. The holding area takes any number.
@@ -24,7 +25,7 @@
 - While a machine's latest report stands refused, a move from the list that an operator already has can still be confirmed. A report that's turned away before its body is read, as for a wrong key or for being over 2 MiB, counts as never sent.
 - If a report leaves `spare` out, the spare slot keeps the part that was put there, unless the report shows that part in a feeder. If the report shows every move before one to the spare slot, confirmed or not, and that move's part has gone from the feeders, it's taken to be there. Feeders can't show a move from the spare slot to the holding area, so that one is assumed.
 - A reel that a report finds in the operator's hand counts as in the holding area, so the list may change. If it went missing in its turn, the move that was under way can still be confirmed once, as long as there's room. It's recorded as coming from `holding`.
-- Confirming a move whose part is already at its destination succeeds and records nothing. That covers a retry, a second operator, and a report that arrived first. Its `from` isn't checked, so a misspelled part that's sent to `holding` gets 200 too, and the list stays as it was. But a move to the spare slot gets 409 `not_next` once its part has moved on.
+- Confirming a move whose part is already at its destination succeeds and records nothing. That covers a retry, a second operator, and a report that arrived first. But one to `holding` gets 409 `not_next` if the next move takes a different part from that same place to `holding`. Otherwise its `from` isn't checked, so any other unknown part that's sent to `holding` gets 200, and the list stays as it was. A move to the spare slot gets 409 `not_next` once its part has moved on.
 - Confirmed moves are kept only until the next report. After 10,000 with no report, a confirmation gets 409 `report_needed`.
 - A machine has one plan. A new one applies at once, from wherever the parts are.
 - When the planned slots change, the move that was next, and any that a report had caught halfway, keep their turn. No later move from the old list gets one. Such a move can be confirmed once, whatever plans and reports come between, until another move is recorded. It gets 409 `not_next` unless its destination is free and its part is in no other feeder. It's recorded as coming from wherever the service has the part, even if the new job doesn't need it, and the list is planned again from the result.

@@ -49,7 +49,7 @@ Send a session's token or a machine's key as a bearer token. The admin may do wh
 | `PUT /machines/:id/plan` | admin | `job`, `slots` |
 | `PUT /report` | machine | `slots`, and `spare`: a part, null if it's empty, or left out if the machine can't see it |
 | `GET /machines/:id` | operator | Shows the machine |
-| `POST /machines/:id/confirmations` | operator | The first of the `moves`. Any other gets 409 `not_next`, unless its part is already there, a report caught it halfway, or it was next when the plan changed |
+| `POST /machines/:id/confirmations` | operator | The first of the `moves`. Any other gets 409 `not_next`, unless its part is already there, a report caught it halfway, or it was next when the plan changed. Naming the wrong reel for the next move to `holding` gets 409 too |
 | `GET /healthz` | anyone | Says whether the service is up |
 
 A plan, a report and a confirmation each reply with the machine, as `GET /machines/:id` does:
@@ -82,6 +82,7 @@ For every layout and plan (src/changeover.stet, in the terms of src/rules.stet a
 For each change to a machine (src/state.stet):
 - A report sets every feeder slot to just what it says, sets `reported_at` and clears the confirmed moves. The spare slot gets what the report says, or if that's left out, just what NOTES.md says.
 - A confirmation is only recorded if it's the next move, one that a report caught halfway in its turn, or one that kept its turn through a change of plan, and then only that part moves. Short of the limit on unreported moves, such a one is never refused if it has room and its part is where NOTES.md allows.
+- While the next move takes a reel off to the holding area, no confirmation from that place to the holding area succeeds with nothing recorded. Any other whose part is already at its destination succeeds.
 - Confirming the next move leaves the rest of the same list. Sending a confirmation again straight away changes nothing, and nor does a refused one. A move that was caught halfway, or kept through a change of plan, loses that turn once it's confirmed.
 - A plan with the same slots changes only the job's name. One with other slots keeps the turn of just the next move, those caught halfway and those that earlier plans kept. No report ends such a turn, and any recorded move ends them all.
 - The status is `ready` exactly when the layout matches the plan, and since the last good report no move has been confirmed and no refusal recorded.

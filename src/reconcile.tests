@@ -321,8 +321,15 @@ fn layout_in(reply: Reply) -> Layout { json.decode<Layout>(reply.json_at("layout
 fn History.confirm_old(edit self, client: TestClient, move: Move) -> Bool {
   layout = layout_in(client.get("/machines/1"))
   from = layout.place_of(move.part)
+  next = changeover.between(layout, drawn(@planned)).moves.first()
+  is_wrong_reel = move.to == :holding
+    and next is some(other)
+    and other == Move { ..move, part: other.part }
+    and other != move
   reply = send(client, move)
-  if from == move.to {
+  if from == move.to and is_wrong_reel {
+    expect reply.text_at("code") == "not_next"
+  } else if from == move.to {
     @check(reply)
     @old_moves.retain(other => other.part != move.part or other.to != move.to)
   } else if layout.part_in(move.to) is not none or (from is :slot(_) and from != move.from) {

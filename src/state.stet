@@ -3,7 +3,7 @@ import json { AsText, Json }
 import maps
 import sql { Row }
 import ./changeover { Changeover }
-import ./layout { Layout, Move }
+import ./layout { Layout, Move, Place }
 import ./order { are_in_order }
 import ./progress { has_had_its_turn, is_parked }
 import ./rules { are_possible, lead_to }
@@ -300,6 +300,20 @@ spec fn is_in_another_feeder(layout: Layout, move: Move) -> Bool {
   layout.place_of(move.part) is :slot(slot) and move.from != :slot(slot)
 }
 
+// Any name that isn't on the machine is in the holding area, so `shows` can't tell a repeat from a
+// slip in the name of the reel that's to come off next.
+fn State.names_wrong_reel(self, move: Move) -> Bool {
+  move.to == :holding
+    and @next_move() is some(next)
+    and next.part != move.part
+    and next.from == move.from
+    and next.to == :holding
+}
+
+spec fn State.must_clear(self, place: Place) -> Bool {
+  @next_move() is some(next) and next.from == place and next.to == :holding
+}
+
 spec fn State.is_repeat(self, move: Move) -> Bool {
   @shows(move) and every other in @under_way() + @held_over() {
     other.part != move.part or other.to != move.to
@@ -309,13 +323,19 @@ spec fn State.is_repeat(self, move: Move) -> Bool {
 pub fn State.confirm(edit self, move: Move) {
   spec was = old self
   claim succeeds
-    == (was.shows(move) or (was.in_turn(move) is not none and was.confirmed.size < max_unreported))
+    == if was.shows(move) {
+      not was.names_wrong_reel(move)
+    } else {
+      was.in_turn(move) is not none and was.confirmed.size < max_unreported
+    }
 
   // Nobody is told that they've taken a reel off a place, with nothing recorded, while taking a
-  // reel off that place is still the next thing to do.
+  // reel off that place is still the next thing to do. Every other repeat succeeds.
   claim if succeeds and move.to == :holding and @confirmed_moves() == was.confirmed_moves() {
-    not (was.next_move() is some(next) and next.from == move.from and next.to == :holding)
+    not was.must_clear(move.from)
   }
+
+  claim if fails and was.shows(move) { move.to == :holding and was.must_clear(move.from) }
 
   // A refusal or a repeat changes nothing, and a second confirmation is a repeat.
   claim if fails or was.is_repeat(move) { identical(self, was) }
@@ -366,7 +386,9 @@ pub fn State.confirm(edit self, move: Move) {
     if was.stems_from(reported) { @stems_from(reported) }
   }
 
-  if not @shows(move) {
+  if @shows(move) {
+    if @names_wrong_reel(move) { fail Refusal.not_next }
+  } else {
     made = @in_turn(move) else fail Refusal.not_next
     if @confirmed.size >= max_unreported { fail Refusal.too_many_unreported }
 

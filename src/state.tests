@@ -1,5 +1,5 @@
 import random
-import ./layout { Place, drawn }
+import ./layout { drawn }
 
 fn state_with(loaded: Str, planned: Str) -> State {
   var state = State {}
@@ -138,6 +138,19 @@ test "a move that's held over is confirmed once, even if a report showed it firs
 
   report_unseen(edit state, "AB")
   expect state.confirm(move) fails :not_next
+}
+
+test "another reel to take off the same slot refuses a move that's held over, unless that loses it" {
+  move = Move { part: "X", from: :slot(3), to: :holding }
+  var state = state_with("ABX", "AB")
+  replan(edit state, "ABNX")
+  report_unseen(edit state, "ABY")
+  expect state.confirm(move) fails :not_next
+
+  state.report(Report { slots: drawn("ABY"), spare: :holds("X") }, Moment.epoch())
+  expect state.next_move() == Move { ..move, part: "Y" }
+  state.confirm(move)
+  expect state.loading?.layout.value == drawn("ABY")
 }
 
 // A plain model of the real machine and its operator, who may work several moves down the list
