@@ -638,3 +638,36 @@ test "confirming the wrong reel to the holding area is refused, and a repeat of 
     expect send(ann, take_off).status() == 200
   })
 }
+
+test "operators see why a machine's first report was refused, until it sends a good one" {
+  with_server(() => {
+    boss = signed_in("boss")
+    (machine, ann) = (new_key(boss, new_machine(boss, "One")), new_operator(boss, "ann"))
+    expect ann.get("/machines/1").json_at("report_error") == "null"
+
+    expect machine.put("/report", Fault.slot_twice.body).status() == 400
+    (refused, planned) = (ann.get("/machines/1"), put_plan(boss, 1, "AB"))
+    kill()
+    start([])
+    for reply in [refused, planned, ann.get("/machines/1")] {
+      expect reply.text_at("status") == "needs_report"
+      expect reply.text_at("report_error") == "slots[1] repeats a slot."
+    }
+
+    good = put_report(machine, "AB")
+    expect good.text_at("status") == "ready" and good.json_at("report_error") == "null"
+  })
+}
+
+test "a refusal that was recorded without its message is still shown" {
+  rows: [Sql] = [
+    "insert into machine (name) values ('One'), ('Two')",
+    `insert into loading (machine_id, layout, reported_at, is_outdated) select id, '{"slots":[],"spare":null}', now(), id = 1 from machine`,
+  ]
+  with_old_rows(Migrations.steps[..12], rows, () => {
+    boss = signed_in("boss")
+    expect boss.get("/machines/1").text_at("report_error") == "The report was refused."
+    expect boss.get("/machines/2").json_at("report_error") == "null"
+    expect put_report(new_key(boss, 1), "A").json_at("report_error") == "null"
+  })
+}
