@@ -278,6 +278,7 @@ table Fault    | body: Str {
   spare_twice  | `{"slots":[{"slot":1,"part":"A"}],"spare":"A"}`
   unread_label | `{"slots":[{"slot":1,"part":""}]}`
   no_such_slot | `{"slots":[{"slot":-1,"part":"A"}]}`
+  odd_field    | `{"slots":[],"a\u0000b":1}`
   cut_short    | `{"slots":[`
 }
 
@@ -286,10 +287,13 @@ data History {
   planned: Str,
   reported: Str,
   confirmed: List<Move> = [],
-  was_refused: Bool = false,
+  // What the latest report was told, if it was refused.
+  refusal: Text? = none,
   // The moves that were next as the plan changed, since the last that was recorded.
   old_moves: List<Move> = [],
 }
+
+fn History.was_refused(self) -> Bool { @refusal is not none }
 
 fn History.check(self, reply: Reply) {
   var feeders = Map.of(reels(@reported), reel => (reel.slot, reel.part))
@@ -306,13 +310,14 @@ fn History.check(self, reply: Reply) {
   expect reply.json_at("confirmed") == json.encode(@confirmed)
 
   // Operators are only told to start the job, or to move a reel, on the machine's latest word.
-  is_ready = @reported == @planned and @confirmed.is_empty() and not @was_refused
+  is_ready = @reported == @planned and @confirmed.is_empty() and not @was_refused()
   expect (reply.text_at("status") == "ready") == is_ready
   for field in ["moves", "misplaced", "cycles"] {
-    expect (reply.json_at(field) == "null") == @was_refused
+    expect (reply.json_at(field) == "null") == @was_refused()
   }
 
-  if @was_refused { expect reply.text_at("status") == "needs_report" }
+  if @was_refused() { expect reply.text_at("status") == "needs_report" }
+  expect json.decode<Text?>(reply.json_at("report_error")) == @refusal
 }
 
 fn layout_in(reply: Reply) -> Layout { json.decode<Layout>(reply.json_at("layout")) }
@@ -359,7 +364,7 @@ test "a machine shows its last report, changed by just the moves confirmed since
     other = put_report(new_key(boss, new_machine(boss, "Two")), "ABX").body
     var moves = List<Move>()  // What's left of the last list that the operator was shown.
     for step in steps {
-      if not history.was_refused { moves = moves_in(ann.get("/machines/1")) }
+      if not history.was_refused() { moves = moves_in(ann.get("/machines/1")) }
       match step {
         :plan(choice) => {
           // The reply has no moves while a report stands refused, so this asks the planner.
@@ -374,19 +379,15 @@ test "a machine shows its last report, changed by just the moves confirmed since
           history.check(put_plan(boss, 1, history.planned))
         }
         :report(choice) => {
-          history = History {
-            ..history,
-            reported: choices[choice],
-            confirmed: [],
-            was_refused: false,
-          }
+          history = History { ..history, reported: choices[choice], confirmed: [], refusal: none }
 
           last = none
           history.check(report_all(machine, history.reported))
         }
         :bad_report(fault) => {
-          history.was_refused = true
-          expect machine.put("/report", fault.body).status() == 400
+          reply = machine.put("/report", fault.body)
+          expect reply.status() == 400
+          history.refusal = reply.text_at("error")
         }
         :confirm_next => if not moves.is_empty() {
           next = moves.remove(0)
@@ -394,7 +395,7 @@ test "a machine shows its last report, changed by just the moves confirmed since
           last = next
           reply = send(ann, next)
           history.check(reply)
-          if not history.was_refused { expect moves_in(reply) == moves }
+          if not history.was_refused() { expect moves_in(reply) == moves }
         }
         :confirm_last => if moves.size > 1 {
           move = moves[moves.size - 1]
@@ -669,5 +670,18 @@ test "a refusal that was recorded without its message is still shown" {
     expect boss.get("/machines/1").text_at("report_error") == "The report was refused."
     expect boss.get("/machines/2").json_at("report_error") == "null"
     expect put_report(new_key(boss, 1), "A").json_at("report_error") == "null"
+  })
+}
+
+test "a machine that has never had a good report shows just what its latest was told" {
+  with_server(() => {
+    boss = signed_in("boss")
+    (machine, other) = (new_key(boss, new_machine(boss, "One")), new_machine(boss, "Two"))
+    for fault in Fault.all {
+      told = machine.put("/report", fault.body).text_at("error")
+      expect boss.get("/machines/1").text_at("report_error") == told
+    }
+
+    expect boss.get("/machines/{other}").json_at("report_error") == "null"
   })
 }
