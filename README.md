@@ -58,6 +58,7 @@ A plan, a report and a confirmation each reply with the machine, as `GET /machin
 |-|-|
 | `id`, `name`, `job`, `plan` | The machine, and its job's planned slots |
 | `status` | `needs_report`, `needs_plan`, `needs_moves` or `ready`. A report whose body gets 400 makes it `needs_report` |
+| `report_error` | The `error` message that the machine's latest report got with that 400, or null. Only a good report clears it |
 | `layout` | The last report that was accepted, changed by the moves in `confirmed` |
 | `reported_at`, `confirmed` | When that report came, and the moves confirmed since |
 | `moves` | The moves that are left, in order. It's null until there's a report and a plan, and from such a report until a good one |
@@ -85,6 +86,7 @@ For each change to a machine (src/state.stet):
 - While the next move takes a reel off to the holding area, no confirmation from that place to the holding area succeeds with nothing recorded. Any other whose part is already at its destination succeeds.
 - Confirming the next move leaves the rest of the same list. Sending a confirmation again straight away changes nothing, and nor does a refused one. A move that was caught halfway, or kept through a change of plan, loses that turn once it's confirmed.
 - A plan with the same slots changes only the job's name. One with other slots keeps the turn of just the next move, those caught halfway and those that earlier plans kept. No report ends such a turn, and any recorded move ends them all.
+- Recording a refusal sets `report_error` to its message, a good report clears it, and a plan or a confirmation leaves it alone. While it's set, the status is `needs_report`.
 - The status is `ready` exactly when the layout matches the plan, and since the last good report no move has been confirmed and no refusal recorded.
 
 For every route, including any that's added later (src/stored.stet):
@@ -94,14 +96,14 @@ For every route, including any that's added later (src/stored.stet):
 
 For requests and replies (src/reconcile.stet):
 - Once its JSON is read, a list of slots becomes just that layout. It's refused only if it repeats a slot or a part.
-- A reply's `status`, `layout`, `moves`, `confirmed` and `reported_at` are those of the machine that was loaded. After a refusal is recorded, it has no `moves`.
+- A reply's `status`, `report_error`, `layout`, `moves`, `confirmed` and `reported_at` are those of the machine that was loaded. After a refusal is recorded, it has no `moves`.
 
 ## What's checked at run time
 - That a machine's rows read back as they were saved, on every change.
 
 ## What's only tested
 - Who may call each route, and that a key reports only for its own machine and stops when it's replaced or revoked.
-- That each report whose body gets 400 is recorded as a refusal.
+- That each report whose body gets 400 is recorded as a refusal, with the message that the machine was sent.
 - Reading and writing JSON, the limits on a request, a reply's other fields, that each route makes the right change, and locking, saving and loading.
 - That a move counts once when operators race, on one copy of the server or two, and when a request is retried after a crash or a lost reply.
 - That what's assumed of the spare slot, and of a reel in the operator's hand, is what really happened. A model of one machine and one operator tries that, with reports halfway through a move and ahead of several confirmations, and with every earlier confirmation sent again. In another, plans and reports come at any point in a move, and the operator confirms each before starting the next. In both, the operator follows the list, no reel runs out and no report is late. For what can go wrong otherwise, see the top of NOTES.md.

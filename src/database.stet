@@ -73,5 +73,14 @@ pub Migrations is db.Schema {
       "add_loading_held_over",
       "alter table loading add column held_over jsonb not null default '[]'",
     ),
+    // An older build still records a refusal in `loading`, without its message.
+    db.step(
+      "create_refused_report",
+      """
+        create table refused_report (
+          machine_id bigint primary key references machine,
+          message text not null)
+        """,
+    ).ignorable(),
   ]
 }

@@ -56,6 +56,7 @@ data View {
   id: Int,
   name: Text,
   status: Status,
+  report_error: Text?,
   job: Text?,
   plan: List<Reel>?,
   layout: Layout?,
@@ -70,7 +71,7 @@ data View {
 View is Json { writes_null = true }
 
 fn view(id: Int, state: State) -> View {
-  claim result.status == state.status()
+  claim result.status == state.status() and result.report_error == state.report_error()
   claim result.moves == if state.is_outdated() { none } else { state.changeover()?.moves }
   claim identical(result.layout, state.loading?.layout.value)
   claim result.confirmed == state.confirmed_moves()
@@ -81,6 +82,7 @@ fn view(id: Int, state: State) -> View {
     id,
     name: state.machine.name,
     status: state.status(),
+    report_error: state.report_error(),
     job: state.plan?.job,
     plan: state.plan.map(plan => plan.layout.value.stand_in().slots),
     layout: state.loading?.layout.value,
@@ -150,8 +152,13 @@ fn NewReport.checked(self) -> Report {
 fn report(machine: SignedIn<Text>, request: Request, new: Later<NewReport>) -> View {
   id = access.own_machine(machine)  // Once the report is saved, the key may have been revoked.
   sent = new.read().checked() catch refusal {
+    message = refusal.public_message()
     db.transaction(tx => {
-      stored.update(edit tx, access.lock_own_machine(edit tx, machine), State.refuse_report)
+      stored.update(
+        edit tx,
+        access.lock_own_machine(edit tx, machine),
+        state => state.refuse_report(message),
+      )
     })
 
     fail refusal

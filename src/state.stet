@@ -27,10 +27,14 @@ pub data Loading is Row {
 
 pub data Confirmed is Row { move: AsText<Move> }
 
+// What the machine was told when its latest report was refused. It may never have sent a good one.
+pub data RefusedReport is Row { message: Text }
+
 pub data State {
   machine: Machine = Machine { name: "" },
   plan: Plan? = none,
   loading: Loading? = none,
+  refused: RefusedReport? = none,
   // The moves since the last report, oldest first.
   confirmed: Map<Int, Confirmed> = Map(),
 }
@@ -64,6 +68,15 @@ pub fn State.changeover(self) -> Changeover? {
 }
 
 pub fn State.is_outdated(self) -> Bool { @loading is some(loading) and loading.is_outdated }
+
+// Older builds set and clear only `is_outdated`, so that decides once there's been a good report.
+pub fn State.report_error(self) -> Text? {
+  claim if @loading is not none { (result is not none) == @is_outdated() }
+  claim if result is not none { @status() == :needs_report }
+
+  loading = @loading else return @refused?.message
+  if loading.is_outdated { @refused?.message else "The report was refused." } else { none }
+}
 
 pub type Status = needs_report | needs_plan | needs_moves | ready
 pub Status is Json
@@ -106,6 +119,7 @@ pub fn State.set_plan(edit self, take plan: Plan) {
   claim identical(self, State { ..old self, plan, loading: @loading })
   claim identical(@loading?.layout, (old @loading)?.layout)
   claim @loading?.reported_at == (old @loading)?.reported_at
+  claim @report_error() == (old self).report_error()
 
   // A change of slots holds over the moves that an operator may be making, and no later one.
   claim if (old @plan)?.layout.value == plan.layout.value {
@@ -200,7 +214,7 @@ pub fn State.report(edit self, report: Report, now: Moment) {
     }
   }
 
-  claim @held_over() == (old self).held_over()
+  claim @held_over() == (old self).held_over() and @report_error() is none
   claim @confirmed.is_empty() and identical(@plan, old @plan)
   claim @loading is some(loading)
     and loading.reported_at == now
@@ -229,13 +243,16 @@ pub fn State.report(edit self, report: Report, now: Moment) {
     is_outdated: false,
   }
 
+  @refused = none
   @confirmed.clear()
 }
 
 // The layout is kept, since the next report may need it to tell what's in the spare slot.
-pub fn State.refuse_report(edit self) {
+pub fn State.refuse_report(edit self, message: Text) {
   claim @status() == :needs_report and @is_outdated() == (@loading is not none)
+  claim @report_error() == message
 
+  @refused = RefusedReport { message }
   if edit @loading is some(loading) { loading.is_outdated = true }
 }
 
@@ -382,6 +399,7 @@ pub fn State.confirm(edit self, move: Move) {
   }
 
   claim identical(@plan, was.plan) and @loading?.reported_at == was.loading?.reported_at
+  claim @report_error() == was.report_error()
   claim every reported: Layout {
     if was.stems_from(reported) { @stems_from(reported) }
   }

@@ -7,12 +7,13 @@ import server/http { SignedIn }
 import server/tables
 import ./access
 import ./layout { Layout, Move }
-import ./state { Confirmed, Loading, Machine, Plan, Report, State }
+import ./state { Confirmed, Loading, Machine, Plan, RefusedReport, Report, State }
 
 fn add_tables(edit state: State, edit group: db_group.Tables) {
   group.required_row("machine (id)", edit state.machine)
   group.row("plan (machine_id)", edit state.plan)
   group.row("loading (machine_id)", edit state.loading)
+  group.row("refused_report (machine_id)", edit state.refused)
   group.rows("confirmed_move (machine_id, id)", edit state.confirmed)
 }
 
@@ -49,6 +50,7 @@ fn keep_report(edit state: State, change: pure fn(edit State) fails error.Error)
 
   // After a report is refused, only a good one makes the layout current again.
   claim if succeeds and was.is_outdated() { state.is_outdated() }
+  claim if succeeds and was.report_error() is not none { state.report_error() is not none }
 
   // No confirmed move is lost or rewritten.
   claim if succeeds { was.confirmed_moves().is_prefix_of(state.confirmed_moves()) }
@@ -86,7 +88,7 @@ fn keep_report(edit state: State, change: pure fn(edit State) fails error.Error)
   }
 
   // A new table won't compile until it's listed here. Decide what its rules are then.
-  State { machine: _, plan: _, loading: _, confirmed: _ } = state
+  State { machine: _, plan: _, loading: _, refused: _, confirmed: _ } = state
   change(edit state)
 }
 
@@ -95,6 +97,9 @@ Plans is tables.Shared { name = "plan" }
 
 type Loadings {}
 Loadings is tables.Shared { name = "loading" }
+
+type RefusedReports {}
+RefusedReports is tables.Shared { name = "refused_report" }
 
 type ConfirmedMoves {}
 ConfirmedMoves is tables.Shared { name = "confirmed_move" }
@@ -110,6 +115,7 @@ pub fn load(edit tx: Tx, id: Int) -> State {
     machine: error.found(tx.one<Machine>("select * from {access.machines()} where id = {id}")),
     plan: tx.one<Plan>("select * from {Plans.rows()} where machine_id = {id}"),
     loading: tx.one<Loading>("select * from {Loadings.rows()} where machine_id = {id}"),
+    refused: tx.one<RefusedReport>("select * from {RefusedReports.rows()} where machine_id = {id}"),
     confirmed: Map.of(moves, row => (row.id, row.confirmed)),
   }
 }
