@@ -2,7 +2,7 @@
 import json
 import sql
 import server/db { Schema }
-import server/scenarios { Reply, TestClient, anonymous, as_user }
+import server/scenarios { Reply, TestClient, anonymous, as_user, checkpoint }
 import server/test_db
 
 with scenarios
@@ -55,5 +55,17 @@ test "an admin registers machines, each under its own name" {
     expect boss.post("/machines", `{"name":"Line 1"}`).status() == 409
     expect boss.post("/machines", `{"name":" "}`).status() == 400
     expect new_operator(boss, "ann").get("/machines").text_at("items.0.name") == "Line 1"
+  })
+}
+
+test "a NUL in a machine's name is refused as an empty name is, and logs no error" {
+  with_server(() => {
+    boss = signed_in("boss")
+    since = checkpoint()
+    refused = boss.post("/machines", `{"name":"a\u0000b"}`)
+    expect refused.status() == 400 and refused.text_at("field") == "name"
+    expect refused.body == boss.post("/machines", `{"name":""}`).body
+    expect boss.get("/machines").int_at("items.size") == 0
+    expect not since.was_logged("error")
   })
 }
