@@ -69,3 +69,37 @@ test "a NUL in a machine's name is refused as an empty name is, and logs no erro
     expect not since.was_logged("error")
   })
 }
+
+test "every name that's stored is either taken or refused by its field, whatever it has in it" {
+  with_server(() => {
+    boss = signed_in("boss")
+    machine = new_key(boss, new_machine(boss, "One"))
+    requests: [(TestClient, Str, Str, Str, Str)] = [
+      (boss, "POST", "/machines", "name", `{"name":NAME}`),
+      (boss, "POST", "/operators", "name", `{"name":NAME,"password":"a long password"}`),
+      (boss, "PUT", "/machines/1/plan", "job", `{"job":NAME,"slots":[]}`),
+      (
+        boss,
+        "PUT",
+        "/machines/1/plan",
+        "slots[0].part",
+        `{"job":"J","slots":[{"slot":1,"part":NAME}]}`,
+      ),
+      (machine, "PUT", "/report", "slots[0].part", `{"slots":[{"slot":1,"part":NAME}]}`),
+      (machine, "PUT", "/report", "spare", `{"slots":[],"spare":NAME}`),
+    ]
+    since = checkpoint()
+    for (client, method, path, field, body) in requests {
+      for odd in [`\u0000`, `\u0001`, `\n`, `\\`, `\u007f`, `\uffff`, `\udbff\udfff`] {
+        for name in ["\"{odd}\"", "\"a{odd}b\""] {
+          reply = client.call(method, path, body.replace("NAME", name))
+          if reply.status() is not 200 | 201 {
+            expect reply.status() == 400 and reply.text_at("field") == field
+          }
+        }
+      }
+    }
+
+    expect not since.was_logged("error")
+  })
+}
