@@ -64,7 +64,7 @@ A plan, a report and a confirmation each reply with the machine, as `GET /machin
 | `moves` | The moves that are left, in order. It's null until there's a report and a plan, and from such a report until a good one |
 | `misplaced`, `cycles` | The parts that are out of place, and the cycles among them |
 
-A list of `slots` has up to 1,000 reels, with slot numbers from 0 to 999,999,999 and names of up to 100 characters. An error is JSON with an `error` message, and often a `code`. The 400 for a report's body has the header `x-partly-done`, since the refusal is recorded.
+A list of `slots` has up to 1,000 reels, with slot numbers from 0 to 999,999,999 and names of up to 100 characters. No name may have a NUL. An error is JSON with an `error` message, and often a `code`. The 400 for a report's body has the header `x-partly-done`, since the refusal is recorded.
 
 ## What the service can't know
 - A new plan applies at once, and the move that was next keeps its turn. But the list can't know of such a move until it's confirmed or reported, and a machine that can't see its spare slot can't report a move into it. Until then the new list may send another reel to the same slot, so confirm the move that you've made before you start on a new list.

@@ -14,7 +14,7 @@ pub fn add_routes(edit router: http.Router<Text>) {
   router.change("POST /machines", add_machine)
 }
 
-type MachineName = Text where not it.is_blank() and it.char_count() <= 100
+type MachineName = Text where not it.is_blank() and it.char_count() <= 100 and not it.bytes.has(0)
 
 data NewMachine is Json { name: MachineName }
 data Listed is Json, Row { id: Id<Machines>, name: Text }

@@ -93,8 +93,14 @@ test "every name that's stored is either taken or refused by its field, whatever
       for odd in [`\u0000`, `\u0001`, `\n`, `\\`, `\u007f`, `\uffff`, `\udbff\udfff`] {
         for name in ["\"{odd}\"", "\"a{odd}b\""] {
           reply = client.call(method, path, body.replace("NAME", name))
-          if reply.status() is not 200 | 201 {
-            expect reply.status() == 400 and reply.text_at("field") == field
+          if reply.status() is 200 | 201 { continue }
+
+          // The library that checks an operator's name says so by a code, and not always a field.
+          expect reply.status() == 400
+          expect if path == "/operators" {
+            reply.text_at("code") == "bad_{field}"
+          } else {
+            reply.text_at("field") == field
           }
         }
       }
