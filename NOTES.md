@@ -2,11 +2,6 @@
 
 ## Open questions
 - **Which wins when a move to `holding` has kept its turn through a new plan, but the next move takes a different part from the same slot to `holding`?** One rule accepts it and the other refuses it. If the service already has its part in the holding area, it gets 409 `not_next`, which loses nothing. If it has the part in the spare slot, the move is recorded, as rule 8 asks.
-- **Can one part be loaded twice on a machine?** The spec's count of moves only makes sense if each part has one place, so a report or a plan that names a part twice is refused. Two reels of one component need two names, such as `R10K/1` and `R10K/2`. A machine whose report is refused stays at `needs_report`, with no moves, until it sends a good one. The alternative is to accept such a report, and list a move that takes the extra reel off.
-- **What if the plan needs a part that the machine didn't report?** It's taken to be in the holding area, which stands for anywhere off the machine. It counts as misplaced, and gets one move from there. The service doesn't know what's in stock.
-- **Is the spare holding slot the holding area?** Here it isn't. The spare slot takes one part and has to end up empty. The holding area takes any number.
-- **Can a report arrive late?** A report doesn't say when it was read, so one that's overtaken by a confirmation looks just like a move that was undone, and it wins. Until the next report, the list can then ask for a move that's already made, or lose track of a spare slot that the machine can't see. So rules 1 and 3 hold for the real machine only while its reports are current. If they can be late, machines would have to send the time of reading.
-- **Can every machine report its spare slot?** Where it can't, a reel that goes missing in its turn is taken to have gone there, and an unneeded part that was there is taken to have come out first. If the reel only ran out, both guesses are wrong, and the machine can become `ready` with that part still in the spare slot. Requiring `spare` would end the guessing.
 
 ## Rules that must always hold
 1. If I make the moves in order, the machine ends up with exactly the planned layout.
@@ -21,11 +16,14 @@
 
 ## Other rules
 - Part names are compared exactly, so `r10k` and `R10K` are different parts.
+- A report or a plan that names a part twice is refused, for now. A machine whose report is refused stays at `needs_report`, with no moves, until it sends a good one.
+- A planned part that wasn't reported comes from the holding area, which stands for anywhere off the machine. It counts as misplaced, and gets one move from there. Stock isn't tracked.
+- The spare slot takes one part and has to end up empty. It's separate from the holding area, which takes any number.
 - Unneeded parts come out first, from the spare slot and then from the lowest feeder up. Then the lowest empty slot is filled, until none is left. Then the part for the lowest slot that's still wrong goes to the spare slot, and its cycle is turned.
-- A report always wins. If it doesn't show a confirmed move, even because it was read before the move was made, the list is planned again from what it does show.
+- A report always wins, even a late one, and machines send no time. If it doesn't show a confirmed move, even because it was read before the move was made, the list is planned again from what it does show.
 - While a machine's latest report stands refused, a move from the list that an operator already has can still be confirmed. A report that's turned away before its body is read, as for a wrong key or for being over 2 MiB, counts as never sent. So does a good one that gets 409 for reusing another request's `idempotency-key`.
 - A refusal that an older build recorded shows as "The report was refused." Such a build recorded none for a machine with no good report.
-- If a report leaves `spare` out, the spare slot keeps the part that was put there, unless the report shows that part in a feeder. If the report shows every move before one to the spare slot, confirmed or not, and that move's part has gone from the feeders, it's taken to be there. Feeders can't show a move from the spare slot to the holding area, so that one is assumed.
+- `spare` is optional. If a report leaves it out, the spare slot keeps the part that was put there, unless the report shows that part in a feeder. If the report shows every move before one to the spare slot, confirmed or not, and that move's part has gone from the feeders, it's taken to be there. Feeders can't show a move from the spare slot to the holding area, so that one is assumed.
 - A reel that a report finds in the operator's hand counts as in the holding area, so the list may change. If it went missing in its turn, the move that was under way can still be confirmed once, as long as there's room. It's recorded as coming from `holding`.
 - Confirming a move whose part is already at its destination succeeds and records nothing. That covers a retry, a second operator, and a report that arrived first. But one to `holding` gets 409 `not_next` if the next move takes a different part from that same place to `holding`. Otherwise its `from` isn't checked, so any other unknown part that's sent to `holding` gets 200, and the list stays as it was. A move to the spare slot gets 409 `not_next` once its part has moved on.
 - Confirmed moves are kept only until the next report. After 10,000 with no report, a confirmation gets 409 `report_needed`.

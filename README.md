@@ -68,6 +68,11 @@ A list of `slots` has up to 1,000 reels, with slot numbers from 0 to 999,999,999
 
 ## What the service can't know
 - A new plan applies at once, and the move that was next keeps its turn. But the list can't know of such a move until it's confirmed or reported, and a machine that can't see its spare slot can't report a move into it. Until then the new list may send another reel to the same slot, so confirm the move that you've made before you start on a new list.
+- A planned part that wasn't reported is taken to be in the holding area. Stock isn't tracked, so a list may ask for a reel that you don't have.
+- There's taken to be one spare slot, for one part, apart from the holding area. No list uses a second, or leaves a part there for the job.
+- A report doesn't say when it was read, so one that's overtaken by a confirmation looks like a move that was undone, and it wins. Until the next report, the list can ask for a move that's already made, or one into an occupied slot. It can also lose track of a spare slot that the machine can't see, which later reports don't put right.
+- Where a report leaves `spare` out, a reel that goes missing in its turn for the spare slot is taken to have gone there, and an unneeded part that was there is taken to have come out first. If the reel only ran out, both guesses are wrong, and the machine can become `ready` with that part still in the spare slot. A machine that sends `spare` needs no guess.
+- Each part is taken to have one place, so a machine that reports a part twice gets no moves, not even one to take the extra reel off. `report_error` says why. Two reels of one component need two names, such as `R10K/1` and `R10K/2`.
 
 ## What's proved
 The proofs are about the layout that the service holds, which is only as true as the reports and confirmations that it's sent. They cover calls that finish, so they say nothing of one that runs out of memory or time.
@@ -106,4 +111,4 @@ For requests and replies (src/reconcile.stet):
 - That each report whose body gets 400 is recorded as a refusal, with the message that the machine was sent.
 - Reading and writing JSON, the limits on a request, a reply's other fields, that each route makes the right change, and locking, saving and loading.
 - That a move counts once when operators race, on one copy of the server or two, and when a request is retried after a crash or a lost reply.
-- That what's assumed of the spare slot, and of a reel in the operator's hand, is what really happened. A model of one machine and one operator tries that, with reports halfway through a move and ahead of several confirmations, and with every earlier confirmation sent again. In another, plans and reports come at any point in a move, and the operator confirms each before starting the next. In both, the operator follows the list, no reel runs out and no report is late. For what can go wrong otherwise, see the top of NOTES.md.
+- That what's assumed of the spare slot, and of a reel in the operator's hand, is what really happened. A model of one machine and one operator tries that, with reports halfway through a move and ahead of several confirmations, and with every earlier confirmation sent again. In another, plans and reports come at any point in a move, and the operator confirms each before starting the next. In both, the operator follows the list, no reel runs out and no report is late. For what can go wrong otherwise, see "What the service can't know".
