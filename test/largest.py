@@ -85,6 +85,24 @@ def check_largest_layouts(admin, key):
     assert call("PUT", "/report", key, {"slots": reels(parts[: MAX_REELS + 1])})[0] == 400
 
 
+def check_largest_replanning(admin, key):
+    old = ["\U0001f529" * 96 + f"{n:04}" for n in range(MAX_REELS)]
+    put_plan = lambda parts: ok("PUT", "/machines/1/plan", admin, {"job": "J", "slots": reels(parts)})
+    confirm = lambda move: call("POST", "/machines/1/confirmations", admin, move, copy=1)
+    began = time.monotonic()
+    ok("PUT", "/report", key, {"slots": reels(old), "spare": None})
+    park = put_plan([old[n ^ 1] for n in range(MAX_REELS)])["moves"][0]
+    take_off = put_plan(old[1:])["moves"][0]
+    assert park["to"] == "spare" and take_off["to"] == "holding"
+    assert confirm(dict(take_off, part="another reel"))[0] == 409
+
+    status, refusal = call("PUT", "/report", key, {"slots": reels(old[1:] + old[-1:])})
+    assert status == 400
+    machine = json.loads(confirm(park)[1])
+    assert machine["confirmed"] == [park] and machine["report_error"] == json.loads(refusal)["error"]
+    print(f"a new plan during a move: {time.monotonic() - began:.2f} s")
+
+
 def check_racing_copies(admin, key):
     loaded = [f"part {n}" for n in range(40)]
     planned = random.Random(1).sample(loaded[5:] + ["new 1", "new 2"], 37)
@@ -110,6 +128,7 @@ try:
     ok("POST", "/machines", admin, {"name": "Line 1"})
     key = ok("POST", "/machines/1/key", admin, {"password": PASSWORD})["key"]
     check_largest_layouts(admin, key)
+    check_largest_replanning(admin, key)
     check_racing_copies(admin, key)
 finally:
     for server in servers:
