@@ -1,39 +1,49 @@
-// Where each part is, and what a move does to that.
+// Where each reel is, and what a move does to that.
 import json { Json }
 
-// The spare slot and each feeder slot take one part. The holding area is everywhere off the
+// The spare slot and each feeder slot take one reel. The holding area is everywhere off the
 // machine, and takes any number.
 pub type Place = slot(Int) | spare | holding
 pub Place is Json
 
 pub data Move is Json { part: Text, from: Place, to: Place }
 
-// The parts on a machine. Every other part is in the holding area.
-pub type Layout { places: Map<Text, Place> = Map(), parts: Map<Place, Text> = Map() }
-  // Each map is the other's inverse, so no part is in two slots and no slot has two parts.
-  claim every part, place in @places { @parts.get(place) == part }
-  claim every place, part in @parts { @places.get(part) == place }
+// The reels on a machine, any number of which may be of one part.
+pub type Layout { parts: Map<Place, Text> = Map(), counts: Map<Text, Int> = Map() }
   claim not @parts.has(:holding)
+  claim every part: Text { (@counts.get(part) else 0) == @parts.values().count_of(part) }
+  claim every _, count in @counts { count > 0 }
 
 pub fn Layout.new() -> Layout { Layout {} }
 
-pub fn Layout.place_of(self, part: Text) -> Place { @places.get(part) else :holding }
+// Where one of the part's reels is, or the holding area if the machine has none.
+pub fn Layout.place_of(self, part: Text) -> Place {
+  for place, held in @parts {
+    if held == part { return place }
+  }
+
+  :holding
+}
 
 // This is none for an empty slot, and for the holding area.
 pub fn Layout.part_in(self, place: Place) -> Text? { @parts.get(place) }
 
 pub fn Layout.has_room(self, place: Place) -> Bool { not @parts.has(place) }
 
-// The parts on the machine: the spare slot's first, and then by slot number.
-pub fn Layout.loaded_parts(self) -> List<Text> {
-  claim every part: Text { result.has(part) == (@place_of(part) != :holding) }
-  claim result.all_distinct(part => part)
+// How many reels of the part are on the machine, counting the spare slot.
+pub fn Layout.count(self, part: Text) -> Int { @counts.get(part) else 0 }
+
+// The places that have a reel: the spare slot first, and then by slot number.
+pub fn Layout.loaded_places(self) -> List<Place> {
+  claim every place: Place { result.has(place) == not @has_room(place) }
   claim every j in 0..result.size {
-    every i in 0..j { @place_of(result[i]).is_before(@place_of(result[j])) }
+    every i in 0..j { result[i].is_before(result[j]) }
   }
 
-  @places.keys().sorted_by(part => @place_of(part).rank())
+  @parts.keys().sorted_by(place => place.rank())
 }
+
+pub fn Layout.loaded_parts(self) -> List<Text> { @loaded_places().map(place => @parts[place]) }
 
 pub spec fn Place.is_before(self, other: Place) -> Bool {
   other is :slot(later) and (self == :spare or (self is :slot(earlier) and earlier < later))
@@ -47,24 +57,33 @@ fn Place.rank(self) -> (Int, Int) {
   }
 }
 
+// The holding area has any part.
 pub fn Layout.allows(self, move: Move) -> Bool {
-  @place_of(move.part) == move.from and @has_room(move.to)
+  (move.from == :holding or @part_in(move.from) == move.part) and @has_room(move.to)
+}
+
+// This is `before` with the move made, and no other reel moved.
+pub spec fn Layout.is_after(self, before: Layout, move: Move) -> Bool {
+  before.allows(move)
+    and @part_in(move.from) is none
+    and (move.to == :holding or @part_in(move.to) == move.part)
+    and (every place: Place {
+      place == move.from or place == move.to or @part_in(place) == before.part_in(place)
+    })
+    and @count(move.part)
+      == before.count(move.part) + Int(move.from == :holding) - Int(move.to == :holding)
+    and every part: Text { part == move.part or @count(part) == before.count(part) }
 }
 
 pub fn Layout.make(edit self, move: Move) {
   require @allows(move)
 
-  claim @place_of(move.part) == move.to
-  claim every other: Text {
-    other == move.part or @place_of(other) == (old self).place_of(other)
-  }
+  claim @is_after(old self, move)
 
+  count = @count(move.part) + Int(move.from == :holding) - Int(move.to == :holding)
   @parts.swap_remove(move.from)
-  @places.swap_remove(move.part)
-  if move.to != :holding {
-    @parts[move.to] = move.part
-    @places[move.part] = move.to
-  }
+  if move.to != :holding { @parts[move.to] = move.part }
+  if count == 0 { @counts.swap_remove(move.part) } else { @counts[move.part] = count }
 }
 
 // ## A layout as a list, which is how it's sent and saved
@@ -107,8 +126,8 @@ pub Layout is StandIn {
   rejection = "must have each slot and each part only once"
 
   fn stand_in(self) -> Listing {
-    slots = @loaded_parts().filter_map(part => {
-      if @place_of(part) is :slot(slot) { Reel { slot, part } } else { none }
+    slots = @loaded_places().filter_map(place => {
+      if place is :slot(slot) { Reel { slot, part: @parts[place] } } else { none }
     })
 
     Listing { slots, spare: @part_in(:spare) }

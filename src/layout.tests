@@ -14,10 +14,20 @@ pub fn drawn(slots: Str, spare: Str? = none) -> Layout {
 test "a move frees the slot that it leaves" {
   var layout = drawn("AB")
   layout.make(Move { part: "A", from: :slot(1), to: :slot(3) })
-  expect layout == drawn(".BA") and layout.loaded_parts() == ["B", "A"]
+  expect layout == drawn(".BA") and layout.loaded_places() == [:slot(2), :slot(3)]
 
   layout.make(Move { part: "B", from: :slot(2), to: :holding })
-  expect layout == drawn("..A") and layout.place_of("B") == :holding
+  expect layout == drawn("..A") and layout.count("B") == 0
+}
+
+test "a move takes one reel, and leaves the part's others" {
+  var layout = drawn("AAB", spare: "A")
+  expect layout.count("A") == 3
+
+  layout.make(Move { part: "A", from: :slot(2), to: :holding })
+  layout.make(Move { part: "A", from: :spare, to: :slot(4) })
+  layout.make(Move { part: "B", from: :holding, to: :slot(2) })
+  expect layout == drawn("ABBA") and layout.count("A") == 2 and layout.count("B") == 2
 }
 
 test "a move needs its part to be there, and room to put it" {
@@ -25,7 +35,8 @@ test "a move needs its part to be there, and room to put it" {
   expect not layout.allows(Move { part: "A", from: :slot(1), to: :slot(2) })
   expect not layout.allows(Move { part: "A", from: :slot(1), to: :spare })
   expect not layout.allows(Move { part: "A", from: :slot(2), to: :slot(3) })
-  expect not layout.allows(Move { part: "A", from: :holding, to: :slot(3) })
+  expect not layout.allows(Move { part: "A", from: :spare, to: :slot(3) })
+  expect layout.allows(Move { part: "A", from: :holding, to: :slot(3) })
   expect layout.allows(Move { part: "D", from: :holding, to: :slot(3) })
 }
 
