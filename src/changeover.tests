@@ -29,6 +29,28 @@ expect listed(drawn(".Z.......Y", spare: "X"), drawn("")) == "X>holding Z>holdin
 expect listed(drawn("A"), drawn("ZY.......A")) == "Y>2 A>10 Z>1"
 expect listed(drawn(".YZ......AB"), drawn(".ZY......BA")) == "Z>spare Y>3 Z>2 B>spare A>11 B>10"
 
+fn sourced(start: Layout, planned: Str) -> Text {
+  between(start, drawn(planned)).moves
+    .map(move => "{move.part}:{short_name(move.from)}>{short_name(move.to)}")
+    .join(" ")
+}
+
+// A reel that's in place stays there.
+expect sourced(drawn("AAB"), "ABA") == "B:3>spare A:2>3 B:spare>2"
+expect sourced(drawn("AAA"), "A") == "A:2>holding A:3>holding"
+
+// Cycles that share a part become one.
+expect sourced(drawn("ABAC"), "BACA") == "B:2>spare A:3>2 C:4>3 A:1>4 B:spare>1"
+expect between(drawn("ABAC"), drawn("BACA")).misplaced == ["A", "C", "A", "B"]
+expect between(drawn("ABAC"), drawn("BACA")).cycles == [["B", "A", "C", "A"]]
+
+// A cycle that shares a part with another move costs nothing extra.
+expect sourced(drawn("AAB"), ".BA") == "A:2>holding B:3>2 A:1>3"
+expect sourced(drawn("AAB"), ".BAA") == "A:2>4 B:3>2 A:1>3"
+expect sourced(drawn("AB"), "BAA") == "A:1>3 B:2>1 A:holding>2"
+expect sourced(drawn("AB", spare: "A"), "BA") == "A:1>holding B:2>1 A:spare>2"
+expect sourced(drawn("A", spare: "A"), "AAA") == "A:holding>2 A:spare>3"
+
 // A plain model of a small machine, written from the spec. Item n is the position of part n, where
 // 0 is the holding area, 1 is the spare slot and the rest are feeder slots.
 type Position = Int where 0 <= it <= 5
@@ -95,10 +117,129 @@ test "from every layout of a small machine, the moves reach the plan and no sear
   }
 }
 
+// The same for several reels of a part. Item 0 is the spare slot's part, and a dot is an empty
+// slot.
+type Picture = [Char; 6]
+
+fn as_picture(slots: Str) -> Picture {
+  var picture: Picture = ['.'; 6]
+  for index, letter in slots.char_list() { picture[index + 1] = letter }
+  picture
+}
+
+fn pictured(picture: Picture) -> Layout {
+  slots = picture[1..].map(letter => "{letter}").join("")
+  if picture[0] == '.' { drawn(slots) } else { drawn(slots, spare: "{picture[0]}") }
+}
+
+// None is the holding area.
+data Step { part: Char, from: Int?, to: Int? }
+
+fn place_of_item(item: Int?) -> Place {
+  at = item else return :holding
+  if at == 0 { :spare } else { :slot(at) }
+}
+
+fn Step.move(self) -> Move {
+  Move { part: "{@part}", from: place_of_item(@from), to: place_of_item(@to) }
+}
+
+fn Step.made_in(self, picture: Picture) -> Picture {
+  var next = copy picture
+  if @from is some(at) { next[at] = '.' }
+  if @to is some(at) { next[at] = @part }
+  next
+}
+
+fn every_step(now: Picture) -> List<Step> {
+  var steps = List<Step>()
+  for at, part in now {
+    if part == '.' {
+      for fetched in "ABC".chars { steps.push(Step { part: fetched, from: none, to: at }) }
+    } else {
+      steps.push(Step { part, from: at, to: none })
+      for to in 0..6 {
+        if now[to] == '.' { steps.push(Step { part, from: at, to }) }
+      }
+    }
+  }
+
+  steps
+}
+
+// Any move can be undone, so this is also how far each picture is from the plan.
+fn steps_from(plan: Picture) -> Map<Picture, Int> {
+  var distances = Map.of_pairs([(plan, 0)]), visited = 0
+  while visited < distances.size {
+    (now, distance) = (copy distances.key_at(visited), copy distances.value_at(visited))
+    visited += 1
+    for step in every_step(now) { _ = distances.get_or_insert(step.made_in(now), distance + 1) }
+  }
+
+  distances
+}
+
+// The moves that the ticket's three rules try, in order.
+fn steps_to_try(now: Picture, plan: Picture) -> List<Step> {
+  var steps = List<Step>(), misplaced = List<Int>()
+  for at, part in now {
+    if part == '.' or part == plan[at] { continue }
+    misplaced.push(at)
+    if now.count(c => c == part) > plan.count(c => c == part) {
+      steps.push(Step { part, from: at, to: none })
+    }
+  }
+
+  if [1, 2, 3, 4, 5].first_where(at => now[at] == '.' and plan[at] != '.') is some(to) {
+    part = plan[to]
+    feeders = misplaced.filter(at => at > 0 and now[at] == part)
+    for from in feeders { steps.push(Step { part, from, to }) }
+    if feeders.is_empty() {
+      has_too_few = now.count(c => c == part) < plan.count(c => c == part)
+      steps.push(Step { part, from: if has_too_few { none } else { 0 }, to })
+    }
+  } else if [1, 2, 3, 4, 5].first_where(at => now[at] != plan[at]) is some(wrong)
+      and misplaced.first_where(at => now[at] == plan[wrong]) is some(from) {
+    steps.push(Step { part: plan[wrong], from, to: 0 })
+  }
+
+  steps
+}
+
+const drawn_plans: [Str] = ["AA.A.", ".BAA.", "BACA.", "ABABA", "B.ACA", "CBABC", "AABBC", ".CA.B"]
+
+test "with several reels of a part, each move is the first that a search shows to cost no extra" {
+  plan = as_picture(drawn_plans[each(0..8)])
+  distances = steps_from(plan)
+  for start, distance in distances {
+    var now = copy start, expected = List<Move>()
+    for left in reverse 0..distance {
+      step = steps_to_try(now, plan).first_where(tried => distances[tried.made_in(now)] == left)
+        else panic("one of the rules applies")
+      expected.push(step.move())
+      now = step.made_in(now)
+    }
+
+    found = between(pictured(start), pictured(plan))
+    expect found.moves == expected
+    expect found.misplaced == expected.filter(move => move.to != :spare).map(move => move.part)
+
+    var cycles = List<List<Text>>(), is_turning = false
+    for move in expected {
+      if move.to == :spare { cycles.push([]) }
+      is_turning = move.to == :spare or (is_turning and move.from != :spare)
+      if is_turning { cycles[cycles.size - 1].push(move.part) }
+    }
+
+    expect found.cycles == cycles
+  }
+}
+
 test "after each move, planning again gives the rest of the list" (seed: u64) {
   var rng = random.new(seed)
-  var loaded = "ABCDEFGHXY..".char_list()
-  var needed = "ABCDEFGHN...".char_list()
+  has_repeats = each(false, true)
+  var loaded = (if has_repeats { "AAABBCCDDX.." } else { "ABCDEFGHXY.." }).char_list()
+  var needed = (if has_repeats { "AABBBCCDDN.." } else { "ABCDEFGHN..." }).char_list()
   if rng.below(2) == 0 { needed = copy loaded }  // Then most of the moves are in cycles.
   rng.shuffle(edit loaded)
   rng.shuffle(edit needed)
@@ -108,7 +249,11 @@ test "after each move, planning again gives the rest of the list" (seed: u64) {
   // The spare slot may start with a part that's needed, new or unneeded.
   if rng.choice("AHNXZ...".char_list()) is some(letter) and letter != '.' {
     part = "{letter}"
-    layout.make(Move { part, from: layout.place_of(part), to: :spare })
+    layout.make(Move {
+      part,
+      from: if has_repeats { :holding } else { layout.place_of(part) },
+      to: :spare,
+    })
   }
 
   moves = between(layout, plan).moves

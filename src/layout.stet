@@ -43,7 +43,9 @@ pub fn Layout.loaded_places(self) -> List<Place> {
   @parts.keys().sorted_by(place => place.rank())
 }
 
-pub fn Layout.loaded_parts(self) -> List<Text> { @loaded_places().map(place => @parts[place]) }
+pub spec fn Layout.places_of(self, part: Text) -> [Place] {
+  @parts.entry_list().filter(entry => entry.value == part).map(entry => entry.key)
+}
 
 pub spec fn Place.is_before(self, other: Place) -> Bool {
   other is :slot(later) and (self == :spare or (self is :slot(earlier) and earlier < later))

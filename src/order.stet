@@ -1,148 +1,93 @@
 // The order that moves come in, for claims to use. Like the rules, it doesn't call the planner.
 import ./layout { Layout, Move, Place }
-import ./rules { lead_to, place_after }
+import ./rules { is_closed, is_misplaced, lead_to }
 
-// When a part that's out of place gets to move. The lowest goes first.
-pub spec fn turn(now: Place, planned: Place, has_room: Bool) -> (Int, Int) {
-  if planned is :slot(needed) {
-    return (if has_room { 2 } else { 3 }, needed)
-  }
-
-  if now is :slot(taken) { (1, taken) } else { (0, 0) }
+// Moving this reel would leave others of its part in a cycle, which costs an extra move.
+pub spec fn strands(now: Layout, plan: Layout, part: Text, from: Place) -> Bool {
+  (any other: Place { other != from and is_misplaced(now, plan, part, other) })
+    and any parts: List<Text> { parts.has(part) and is_closed(now, plan, parts, from) }
 }
 
-spec fn has_room_after(start: Layout, made: [Move], place: Place) -> Bool {
-  place == :holding or every part: Text { place_after(start, made, part) != place }
+pub spec fn may_move(now: Layout, plan: Layout, part: Text, from: Place) -> Bool {
+  is_misplaced(now, plan, part, from) and not strands(now, plan, part, from)
 }
 
-spec fn turn_after(start: Layout, made: [Move], plan: Layout, part: Text) -> (Int, Int) {
-  planned = plan.place_of(part)
-  turn(place_after(start, made, part), planned, has_room_after(start, made, planned))
+pub spec fn may_come_off(now: Layout, plan: Layout, from: Place) -> Bool {
+  now.part_in(from) is some(part)
+    and now.count(part) > plan.count(part)
+    and may_move(now, plan, part, from)
 }
 
-// The part whose turn it is goes to its planned place, or to the spare slot if that's occupied.
-pub spec fn is_next(start: Layout, made: [Move], plan: Layout, move: Move) -> Bool {
-  opaque
-  planned = plan.place_of(move.part)
-  move.from == place_after(start, made, move.part)
-    and move.from != planned
-    and move.to == (if has_room_after(start, made, planned) { planned } else { :spare })
-    and every other: Text {
-      other == move.part
-        or place_after(start, made, other) == plan.place_of(other)
-        or turn_after(start, made, plan, move.part) < turn_after(start, made, plan, other)
+pub spec fn has_nothing_unneeded(now: Layout, plan: Layout) -> Bool {
+  every part: Text { now.count(part) <= plan.count(part) }
+}
+
+pub spec fn has_no_empty_slot(now: Layout, plan: Layout) -> Bool {
+  every slot: Place { plan.has_room(slot) or not now.has_room(slot) }
+}
+
+pub spec fn comes_off_first(now: Layout, plan: Layout, move: Move) -> Bool {
+  move.to == :holding
+    and now.part_in(move.from) == move.part
+    and may_come_off(now, plan, move.from)
+    and every other: Place {
+      not (other.is_before(move.from) and may_come_off(now, plan, other))
     }
 }
 
-// Unneeded parts come out first. Then empty slots are filled, and then cycles are turned, each
-// lowest first.
+// The lowest feeder whose reel may move. If no feeder has one, it's the holding area while the
+// machine has too few, and otherwise the spare slot.
+pub spec fn is_source(now: Layout, plan: Layout, part: Text, from: Place) -> Bool {
+  if from is :slot(_) {
+    return may_move(now, plan, part, from) and every other: Place {
+      not (other != :spare and other.is_before(from) and may_move(now, plan, part, other))
+    }
+  }
+
+  (every other: Place { other == :spare or not is_misplaced(now, plan, part, other) })
+    and (from == :holding) == (now.count(part) < plan.count(part))
+}
+
+pub spec fn is_lowest_empty(now: Layout, plan: Layout, slot: Place) -> Bool {
+  not plan.has_room(slot) and now.has_room(slot) and every other: Place {
+    not (other.is_before(slot) and not plan.has_room(other) and now.has_room(other))
+  }
+}
+
+pub spec fn fills_first(now: Layout, plan: Layout, move: Move) -> Bool {
+  is_lowest_empty(now, plan, move.to)
+    and plan.part_in(move.to) == move.part
+    and is_source(now, plan, move.part, move.from)
+}
+
+pub spec fn is_lowest_wrong(now: Layout, plan: Layout, slot: Place) -> Bool {
+  now.part_in(slot) != plan.part_in(slot) and every other: Place {
+    not other.is_before(slot) or now.part_in(other) == plan.part_in(other)
+  }
+}
+
+pub spec fn parks_first(now: Layout, plan: Layout, move: Move) -> Bool {
+  move.to == :spare
+    and (any slot: Place {
+      is_lowest_wrong(now, plan, slot) and plan.part_in(slot) == move.part
+    })
+    and is_misplaced(now, plan, move.part, move.from)
+    and every other: Place {
+      not (other.is_before(move.from) and is_misplaced(now, plan, move.part, other))
+    }
+}
+
+// Unneeded reels come off first. Then empty slots are filled, and then cycles are turned.
+pub spec fn is_next(now: Layout, plan: Layout, move: Move) -> Bool {
+  opaque
+  if not has_nothing_unneeded(now, plan) { return comes_off_first(now, plan, move) }
+  if not has_no_empty_slot(now, plan) { return fills_first(now, plan, move) }
+  parks_first(now, plan, move)
+}
+
 pub spec fn are_in_order(start: Layout, plan: Layout, moves: [Move]) -> Bool {
   last = moves.last() else return true
   earlier = moves[..moves.size - 1]
-  are_in_order(start, plan, earlier) and is_next(start, earlier, plan, last)
-}
-
-spec fn turn_in(layout: Layout, plan: Layout, part: Text) -> (Int, Int) {
-  turn(layout.place_of(part), plan.place_of(part), layout.has_room(plan.place_of(part)))
-}
-
-// No other part that's out of place has an earlier turn.
-pub spec fn goes_first(layout: Layout, plan: Layout, part: Text) -> Bool {
-  opaque
-  every other: Text {
-    other == part
-      or layout.place_of(other) == plan.place_of(other)
-      or turn_in(layout, plan, part) < turn_in(layout, plan, other)
-  }
-}
-
-pub proof fn first_is_next(start: Layout, made: [Move], now: Layout, plan: Layout, move: Move) {
-  require lead_to(start, made, now), goes_first(now, plan, move.part)
-  require move.from == now.place_of(move.part), move.from != plan.place_of(move.part)
-  require move.to
-    == if now.has_room(plan.place_of(move.part)) { plan.place_of(move.part) } else { :spare }
-  claim is_next(start, made, plan, move)
-
-  prove every place: Place { has_room_after(start, made, place) == now.has_room(place) } by {
-    if now.part_in(place) is some(part) { prove place_after(start, made, part) == place }
-  }
-}
-
-// Equal plans may list their slots in different orders, which makes no difference.
-pub proof fn equal_plan_has_same_order(start: Layout, plan: Layout, same: Layout, moves: [Move]) {
-  require plan == same, are_in_order(start, plan, moves)
-  claim are_in_order(start, same, moves)
-
-  if not moves.is_empty() {
-    equal_plan_has_same_order(start, plan, same, moves[..moves.size - 1])
-  }
-}
-
-// The order leaves no choice, so a list that starts partway through another is the rest of it.
-pub proof fn order_fixes_the_rest(
-  start: Layout,
-  plan: Layout,
-  moves: [Move],
-  made: Int,
-  now: Layout,
-  rest: [Move],
-) {
-  require are_in_order(start, plan, moves), lead_to(start, moves, plan)
-  require 0 <= made <= moves.size, lead_to(start, moves[..made], now)
-  require are_in_order(now, plan, rest), lead_to(now, rest, plan)
-  claim rest == moves[made..]
-
-  lists_keep_step(start, plan, moves, made, now, rest)
-  done = made + rest.size
-  if done < moves.size { each_is_next(start, plan, moves, done) }
-}
-
-proof fn lists_keep_step(
-  start: Layout,
-  plan: Layout,
-  moves: [Move],
-  made: Int,
-  now: Layout,
-  rest: [Move],
-) {
-  require are_in_order(start, plan, moves), lead_to(start, moves, plan)
-  require 0 <= made <= moves.size, lead_to(start, moves[..made], now)
-  require are_in_order(now, plan, rest)
-  claim made + rest.size <= moves.size and rest == moves[made..made + rest.size]
-  claim agree(start, moves[..made + rest.size], now, rest)
-
-  last = rest.last() else return
-  earlier = rest[..rest.size - 1]
-  lists_keep_step(start, plan, moves, made, now, earlier)
-
-  at = made + earlier.size
-  each_is_next(start, plan, moves, at)
-  one_move_is_next(start, moves[..at], moves[at], now, earlier, last, plan)
-}
-
-// Both lists leave every part in the same place.
-spec fn agree(a: Layout, made_a: [Move], b: Layout, made_b: [Move]) -> Bool {
-  every part: Text { place_after(a, made_a, part) == place_after(b, made_b, part) }
-}
-
-proof fn each_is_next(start: Layout, plan: Layout, moves: [Move], at: Int) {
-  require are_in_order(start, plan, moves), 0 <= at < moves.size
-  claim is_next(start, moves[..at], plan, moves[at])
-
-  if at < moves.size - 1 { each_is_next(start, plan, moves[..moves.size - 1], at) }
-}
-
-// Two parts can't each have an earlier turn than the other.
-proof fn one_move_is_next(
-  a: Layout,
-  made_a: [Move],
-  next_a: Move,
-  b: Layout,
-  made_b: [Move],
-  next_b: Move,
-  plan: Layout,
-) {
-  require agree(a, made_a, b, made_b)
-  require is_next(a, made_a, plan, next_a), is_next(b, made_b, plan, next_b)
-  claim next_a == next_b
+  are_in_order(start, plan, earlier)
+    and any now: Layout { lead_to(start, earlier, now) and is_next(now, plan, last) }
 }

@@ -32,6 +32,13 @@ pub fn Reels.make(edit self, move: Move) {
   if edit @misplaced.get(move.part) is some(feeders) { feeders.retain(slot => slot != move.from) }
 }
 
+pub fn Reels.move_to_fill(self, slot: Place) -> Move {
+  part = @plan.part_in(slot) else panic("only planned slots are filled")
+  from: Place = @feeders_with(part).first_where(feeder => not @would_strand(part, feeder))
+    else if @surplus(part) < 0 { :holding } else { :spare }
+  Move { part, from, to: slot }
+}
+
 // Whether moving this reel would leave others of its part in a cycle, which costs an extra move.
 // Each of those is in a slot that some part needs, whose own misplaced reels are in slots that
 // other parts need, and so on. It's a cycle unless that comes to a loose end.
