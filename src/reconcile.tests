@@ -332,9 +332,10 @@ fn History.confirm_old(edit self, client: TestClient, move: Move) -> Bool {
     and other == Move { ..move, part: other.part }
     and other != move
   reply = send(client, move)
-  if from == move.to and is_wrong_reel {
+  is_repeat = from == move.to or (move.to == :holding and from is :slot(_) and from != move.from)
+  if is_repeat and is_wrong_reel {
     expect reply.text_at("code") == "not_next"
-  } else if from == move.to {
+  } else if is_repeat {
     @check(reply)
     @old_moves.retain(other => other.part != move.part or other.to != move.to)
   } else if layout.part_in(move.to) is not none or (from is :slot(_) and from != move.from) {

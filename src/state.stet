@@ -112,7 +112,7 @@ pub fn State.status(self) -> Status {
 }
 
 spec fn same_places(a: Layout, b: Layout) -> Bool {
-  every part: Text { a.place_of(part) == b.place_of(part) }
+  every place: Place { a.part_in(place) == b.part_in(place) }
 }
 
 pub fn State.set_plan(edit self, take plan: Plan) {
@@ -279,46 +279,65 @@ pub fn State.next_move(self) -> Move? {
   moves.first()
 }
 
-// Whether the part is already known to be where this move puts it. That's so when a confirmation
-// is sent twice, or the machine's report gets here first.
+// Whether this move is already known to have been made. That's so when a confirmation is sent
+// twice, or the machine's report gets here first.
 pub fn State.shows(self, move: Move) -> Bool {
-  @loading is some(loading) and loading.layout.value.place_of(move.part) == move.to
+  claim result
+    == (@loading is some(loading)
+      and if move.to == :holding {
+        loading.layout.value.part_in(move.from) != move.part and @in_turn(move) is none
+      } else {
+        loading.layout.value.part_in(move.to) == move.part
+      })
+
+  layout = (@loading else return false).layout.value
+  if move.to != :holding { return layout.part_in(move.to) == move.part }
+  layout.part_in(move.from) != move.part and @in_kept_turn(move) is none
 }
 
-// What to record for this move, or none if it isn't its turn. It comes from wherever its part is
+// Where the reel of a move that's under way or held over is thought to be.
+fn State.reel_of(self, move: Move) -> Place {
+  layout = (@loading else return :holding).layout.value
+  if layout.part_in(move.from) == move.part { move.from } else { layout.place_of(move.part) }
+}
+
+// What to record for this move, or none if it isn't its turn. It comes from wherever its reel is
 // thought to be, which is the holding area if a report caught the reel in the operator's hand.
 pub fn State.in_turn(self, move: Move) -> Move? {
+  spec from = @reel_of(move)
   claim if @next_move() == move {
     result == move
   } else if @loading is some(loading)
-      and loading.under_way.value.has(move)
-      and loading.layout.value.place_of(move.part) == :holding
-      and loading.layout.value.part_in(move.to) is none {
-    result == Move { ..move, from: :holding }
-  } else if @loading is some(loading)
-      and loading.held_over.value.has(move)
-      and loading.layout.value.part_in(move.to) is none
-      and not is_in_another_feeder(loading.layout.value, move) {
-    result == Move { ..move, from: loading.layout.value.place_of(move.part) }
+      and from != move.to
+      and loading.layout.value.allows(Move { ..move, from })
+      and ((loading.under_way.value.has(move) and from == :holding)
+        or (loading.held_over.value.has(move) and not is_another_feeder(from, move))) {
+    result == Move { ..move, from }
   } else {
     result is none
   }
 
-  if @next_move() == move { return move }
+  if @next_move() == move { move } else { @in_kept_turn(move) }
+}
 
-  layout = (try @loading).layout.value
-  from = layout.place_of(move.part)
+fn State.in_kept_turn(self, move: Move) -> Move? {
+  from = @reel_of(move)
   has_turn = (@under_way().has(move) and from == :holding)
     or (@held_over().has(move) and (from == move.from or from is not :slot(_)))
-  if has_turn and layout.has_room(move.to) { Move { ..move, from } } else { none }
+  made = Move { ..move, from }
+  if has_turn and from != move.to and (try @loading).layout.value.allows(made) {
+    made
+  } else {
+    none
+  }
 }
 
-spec fn is_in_another_feeder(layout: Layout, move: Move) -> Bool {
-  layout.place_of(move.part) is :slot(slot) and move.from != :slot(slot)
+spec fn is_another_feeder(place: Place, move: Move) -> Bool {
+  place is :slot(slot) and move.from != :slot(slot)
 }
 
-// Any name that isn't on the machine is in the holding area, so `shows` can't tell a repeat from a
-// slip in the name of the reel that's to come off next.
+// `shows` can't tell a repeat from a slip in the name of the reel that's to come off next, since
+// that part isn't in its place either.
 fn State.names_wrong_reel(self, move: Move) -> Bool {
   move.to == :holding
     and @next_move() is some(next)
@@ -331,10 +350,18 @@ spec fn State.must_clear(self, place: Place) -> Bool {
   @next_move() is some(next) and next.from == place and next.to == :holding
 }
 
+// Confirming `move` ends the turn of `held`. The holding area takes any number of a part's reels,
+// so taking one off says nothing of another that's still on the machine.
+fn State.ends_turn(self, move: Move, held: Move) -> Bool {
+  held.part == move.part
+    and held.to == move.to
+    and (move.to != :holding or held.from == move.from or @reel_of(held) == :holding)
+}
+
 spec fn State.is_repeat(self, move: Move) -> Bool {
-  @shows(move) and every other in @under_way() + @held_over() {
-    other.part != move.part or other.to != move.to
-  }
+  @shows(move)
+    and (every other in @under_way() { other.part != move.part or other.to != move.to })
+    and every other in @held_over() { not @ends_turn(move, other) }
 }
 
 pub fn State.confirm(edit self, move: Move) {
@@ -370,13 +397,11 @@ pub fn State.confirm(edit self, move: Move) {
   claim if succeeds {
     every other: Move {
       @held_over().has(other)
-        == (was.held_over().has(other)
-          and was.shows(move)
-          and (other.part != move.part or other.to != move.to))
+        == (was.held_over().has(other) and was.shows(move) and not was.ends_turn(move, other))
     }
   }
 
-  // Unless it's already shown, it's recorded once, and only its part moves.
+  // Unless it's already shown, it's recorded once, and only its reel moves.
   claim if was.shows(move) {
     identical(@confirmed, was.confirmed) and identical(@loading?.layout, was.loading?.layout)
   }
@@ -385,10 +410,11 @@ pub fn State.confirm(edit self, move: Move) {
     was.in_turn(move) is some(made) and @confirmed_moves() == was.confirmed_moves() + [made]
   }
 
-  claim if succeeds and was.loading is some(before) {
-    @loading is some(after) and every part: Text {
-      part == move.part or after.layout.value.place_of(part) == before.layout.value.place_of(part)
-    }
+  claim if succeeds and not was.shows(move) and was.loading is some(before) {
+    was.in_turn(move) is some(made)
+      and made == Move { ..move, from: made.from }
+      and @loading is some(after)
+      and after.layout.value.is_after(before.layout.value, made)
   }
 
   // What's left is the rest of the same list.
@@ -416,9 +442,10 @@ pub fn State.confirm(edit self, move: Move) {
     maps.add(edit @confirmed, Confirmed { move: AsText(made) })
   }
 
+  still_held = @held_over().filter(other => not @ends_turn(move, other))
   if edit @loading is some(loading) {
     loading.under_way.value.retain(other => other.part != move.part or other.to != move.to)
-    loading.held_over.value.retain(other => other.part != move.part or other.to != move.to)
+    loading.held_over.value = still_held
   }
 
   proof if was.loading is some(before) and @loading is some(after) and @plan is some(plan) {

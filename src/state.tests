@@ -153,6 +153,43 @@ test "another reel to take off the same slot refuses a move that's held over, un
   expect state.loading?.layout.value == drawn("ABY")
 }
 
+fn State.recorded(self) -> List<Move> { @confirmed.map((_, row) => row.move.value) }
+
+fn take_a_off(slot: Int) -> Move { Move { part: "A", from: :slot(slot), to: :holding } }
+
+test "a confirmation to the holding area takes one reel off, however often it's sent" {
+  var state = state_with("AAA", "A")
+  expect state.confirm(take_a_off(3)) fails :not_next
+  for _ in 0..3 { state.confirm(take_a_off(2)) }
+  expect state.recorded() == [take_a_off(2)] and state.next_move() == take_a_off(3)
+}
+
+test "a slip in where a reel came off is a repeat, but one in the next reel's name is refused" {
+  var state = state_with("AB", "A")
+  before = copy state
+  state.confirm(Move { part: "B", from: each(:slot(1), :slot(3), :spare), to: :holding })
+  expect state.confirm(take_a_off(2)) fails :not_next
+  expect state == before
+}
+
+test "a repeat for one reel doesn't end the turn of another that's to come off" {
+  var state = state_with("AAA", "A")
+  state.confirm(take_a_off(2))
+  replan(edit state, "A.A")
+  state.confirm(take_a_off(2))
+  state.confirm(take_a_off(3))
+  expect state.recorded() == [take_a_off(2), take_a_off(3)]
+}
+
+test "a move to a feeder is a repeat once that holds the part, whichever reel it names" {
+  var state = state_with("AA", "..AA")
+  first = Move { part: "A", from: :slot(1), to: :slot(3) }
+  expect state.confirm(Move { ..first, from: :slot(2) }) fails :not_next
+  state.confirm(first)
+  state.confirm(Move { ..first, from: :slot(2) })
+  expect state.recorded() == [first]
+}
+
 // A plain model of the real machine and its operator, who may work several moves down the list
 // before confirming them.
 data Floor {
