@@ -82,5 +82,10 @@ pub Migrations is db.Schema {
           message text not null)
         """,
     ).ignorable(),
+    // This isn't ignorable, since an older build can't read a layout that has a part twice.
+    db.step(
+      "add_loading_reel_places",
+      "alter table loading add column reel_places jsonb not null default '[]'",
+    ),
   ]
 }

@@ -1,74 +1,161 @@
 // What a report's feeders say about how far the operator has got, since a report can get here ahead
 // of any number of confirmations.
-import ./layout { Layout, Move }
+import ./layout { Layout, Move, Place }
+import ./rules { lead_to }
 
-// A move from the spare slot to the holding area leaves no trace, so it always passes.
-fn is_past(feeders: Layout, move: Move) -> Bool {
-  now = feeders.place_of(move.part)
-  if move.to == :spare { now != move.from } else { now == move.to }
+// A report is read as if the moves that it shows were made as listed.
+pub type Progress {
+  pub readonly before: Layout,
+  pub readonly plan: Layout,
+  pub readonly feeders: Layout,
+  pub readonly shown: List<Move>,
+  // The move after those, which may be under way.
+  pub readonly next: Move?,
+  // What the moves that are shown would leave.
+  pub readonly expected: Layout,
+}
+  claim lead_to(@before, @shown, @expected)
+
+pub fn Progress.new(before: Layout, plan: Layout, feeders: Layout, moves: [Move]) -> Progress {
+  claim identical(result.before, before) and identical(result.plan, plan)
+  claim identical(result.feeders, feeders)
+  claim result.shown.is_prefix_of(moves) and result.next == moves.get(result.shown.size)
+  claim every at in 0..result.shown.size { is_shown(before, feeders, moves[..at], moves[at]) }
+  claim if result.next is some(next) { not is_shown(before, feeders, result.shown, next) }
+
+  var expected = before, shown = List<Move>()
+  for move in moves {
+    if not is_past(expected, feeders, move) { break }
+    expected.make(move)
+    shown.push(move)
+  }
+
+  Progress { before, plan, feeders, next: moves.get(shown.size), shown, expected }
 }
 
-// The feeders show every move before this one.
-spec fn is_reached(feeders: Layout, moves: [Move], at: Int) -> Bool {
-  0 <= at < moves.size and every move in moves[..at] {
-    match move.to {
-      :spare => feeders.place_of(move.part) != move.from
-      :slot(_) => feeders.part_in(move.to) == move.part
-      :holding => feeders.place_of(move.part) == :holding
+// A move from the spare slot to the holding area leaves no trace, so it passes unless its reel
+// turns up in a feeder.
+pub fn is_past(until_then: Layout, feeders: Layout, move: Move) -> Bool {
+  feeders.part_in(move.from) != move.part and match move.to {
+    :spare => true
+    :slot(_) => feeders.part_in(move.to) == move.part
+    :holding => feeders.count(move.part) < until_then.count(move.part)
+  }
+}
+
+spec fn is_shown(before: Layout, feeders: Layout, earlier: [Move], move: Move) -> Bool {
+  feeders.part_in(move.from) != move.part
+    and (move.to is not :slot(_) or feeders.part_in(move.to) == move.part)
+    and (move.to != :holding
+      or feeders.count(move.part) < rules.count_after(before, earlier, move.part))
+}
+
+// Where a reel is once some moves have led to `now`. One in the holding area is only taken to have
+// been fetched once the machine no longer has too few.
+pub fn follow(part: Text, reel: Place, moves: [Move], now: Layout, plan: Layout) -> Place {
+  claim result
+    == if reel == :holding and now.count(part) < plan.count(part) {
+      reel
+    } else {
+      place_after(part, reel, moves)
     }
-  }
-}
 
-// The list has got as far as moving this part to the spare slot, and it's in no feeder.
-pub spec fn is_parked(feeders: Layout, moves: [Move], part: Text) -> Bool {
-  feeders.place_of(part) == :holding and any at in 0..moves.size {
-    is_reached(feeders, moves, at) and moves[at].part == part and moves[at].to == :spare
-  }
-}
-
-// The moves that the feeders show, and the one after them, which may be under way.
-fn reached(feeders: Layout, moves: [Move]) -> [Move] {
-  claim result.is_prefix_of(moves)
-  claim every at in 0..moves.size { is_reached(feeders, moves, at) == (at < result.size) }
-
-  next = moves.find_where(move => not is_past(feeders, move)) else return moves
-  moves[..=next]
-}
-
-pub fn parked_part(feeders: Layout, moves: [Move]) -> Text? {
-  claim if result is some(part) {
-    is_parked(feeders, moves, part)
-  } else {
-    every part: Text { not is_parked(feeders, moves, part) }
+  if reel == :holding and now.count(part) < plan.count(part) { return reel }
+  var place = reel
+  for move in moves {
+    if move.from == place and move.part == part { place = move.to }
   }
 
-  reached(feeders, moves)
-    .first_where(move => {
-      move.to == :spare and feeders.place_of(move.part) == :holding
-    })?.part
+  place
 }
 
-// The move takes its part from one place on the machine to another, and that part is in no feeder.
-fn is_in_the_air(feeders: Layout, move: Move) -> Bool {
-  move.from != :holding and move.to != :holding and feeders.place_of(move.part) == :holding
+spec fn place_after(part: Text, reel: Place, moves: [Move]) -> Place {
+  last = moves.last() else return reel
+  place = place_after(part, reel, moves[..moves.size - 1])
+  if last.part == part and last.from == place { last.to } else { place }
 }
 
-// The list has got as far as this move.
-pub spec fn has_had_its_turn(feeders: Layout, moves: [Move], move: Move) -> Bool {
-  any at in 0..moves.size { is_reached(feeders, moves, at) and moves[at] == move }
+// Where the reel that was at `reel` before the report should be by now.
+pub fn Progress.due_at(self, part: Text, reel: Place) -> Place {
+  follow(part, reel, @shown, @expected, @plan)
 }
 
-// The moves whose reels may be in the operator's hand. `earlier` has those that the last report
-// found, which a list that's planned from that report no longer has.
-pub fn under_way(feeders: Layout, moves: [Move], earlier: [Move]) -> List<Move> {
+// The reel is where it's due, or else the feeders have more of its part than the others account
+// for.
+pub spec fn Progress.is_in_a_feeder(self, part: Text, due: Place) -> Bool {
+  others = @expected.count(part) - Int(@expected.part_in(:spare) == part) - Int(due is :slot(_))
+  @feeders.part_in(due) == part
+    or (@feeders.count(part) > others and any place: Place {
+      @feeders.part_in(place) == part and @expected.part_in(place) != part
+    })
+}
+
+fn Progress.feeder_with(self, part: Text, due: Place) -> Place? {
+  claim (result is not none) == @is_in_a_feeder(part, due)
+  claim if result is some(place) { @feeders.part_in(place) == part }
+
+  if @feeders.part_in(due) == part { return due }
+  others = @expected.count(part) - Int(@expected.part_in(:spare) == part) - Int(due is :slot(_))
+  if @feeders.count(part) <= others { return none }
+  @feeders.loaded_places().first_where(place => {
+    @feeders.part_in(place) == part and @expected.part_in(place) != part
+  })
+}
+
+// What a spare slot that the machine can't see is taken to hold. That's the reel that the moves
+// leave there, or else the one that it had, but never one that's now in a feeder.
+pub fn Progress.in_spare(self) -> Text? {
+  claim result
+    == if @expected.part_in(:spare) is some(part) and not @is_in_a_feeder(part, :spare) {
+      some(part)
+    } else if @before.part_in(:spare) is some(part)
+        and not @is_in_a_feeder(part, @due_at(part, :spare)) {
+          some(part)
+        } else {
+          none
+        }
+
+  if @expected.part_in(:spare) is some(part) and @feeder_with(part, :spare) is none { return part }
+  part = try @before.part_in(:spare)
+  if @feeder_with(part, @due_at(part, :spare)) is none { part } else { none }
+}
+
+// The move takes a reel from one place on the machine to another, and that reel is in no feeder.
+pub fn Progress.is_in_the_air(self, move: Move, reel: Place) -> Bool {
+  claim result
+    == (move.from != :holding
+      and move.to != :holding
+      and @feeders.part_in(move.from) != move.part
+      and @feeders.part_in(move.to) != move.part
+      and not @is_in_a_feeder(move.part, @due_at(move.part, reel)))
+
+  move.from != :holding and move.to != :holding and @feeder_of(move, reel) is none
+}
+
+fn Progress.feeder_of(self, move: Move, reel: Place) -> Place? {
+  if @feeders.part_in(move.from) == move.part { return move.from }
+  if @feeders.part_in(move.to) == move.part { return move.to }
+  @feeder_with(move.part, @due_at(move.part, reel))
+}
+
+// The listed moves whose reels have gone missing in their turn, and may be in the operator's hand.
+pub fn Progress.under_way(self) -> List<Move> {
   claim every move: Move {
-    result.has(move)
-      == ((earlier.has(move) or has_had_its_turn(feeders, moves, move))
-        and move.from != :holding
-        and move.to != :holding
-        and feeders.place_of(move.part) == :holding)
+    result.has(move) == ((@shown.has(move) or @next == move) and @is_in_the_air(move, move.from))
   }
 
-  kept = earlier.filter(move => is_in_the_air(feeders, move))
-  kept + reached(feeders, moves).filter(move => is_in_the_air(feeders, move) and not kept.has(move))
+  var moves = @shown.filter(move => @is_in_the_air(move, move.from))
+  if @next is some(next) and @is_in_the_air(next, next.from) { moves.push(next) }
+  moves
+}
+
+// Where the move's reel is now, given what the spare slot is known or taken to hold.
+pub fn Progress.find(self, move: Move, reel: Place, in_spare: Text?) -> Place {
+  claim if result is :slot(_) { @feeders.part_in(result) == move.part }
+  claim if @is_in_the_air(move, reel) { result is not :slot(_) }
+
+  if @feeder_of(move, reel) is some(feeder) { return feeder }
+  is_due = reel == :spare or @due_at(move.part, reel) == :spare
+  is_new = @before.part_in(:spare) != move.part and @expected.part_in(:spare) != move.part
+  if in_spare == move.part and (is_due or is_new) { :spare } else { :holding }
 }

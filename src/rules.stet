@@ -9,6 +9,12 @@ pub spec fn part_after(start: Layout, moves: [Move], place: Place) -> Text? {
   if place == last.to { last.part } else { part_after(start, moves[..moves.size - 1], place) }
 }
 
+pub spec fn count_after(start: Layout, moves: [Move], part: Text) -> Int {
+  last = moves.last() else return start.count(part)
+  change = if last.part == part { Int(last.from == :holding) - Int(last.to == :holding) } else { 0 }
+  count_after(start, moves[..moves.size - 1], part) + change
+}
+
 // Each move takes a reel from where one is at that step, and puts it where there's room.
 pub spec fn are_possible(start: Layout, moves: [Move]) -> Bool {
   last = moves.last() else return true

@@ -5,7 +5,7 @@ import sql { Row }
 import ./changeover { Changeover }
 import ./layout { Layout, Move, Place }
 import ./order { are_in_order }
-import ./progress { has_had_its_turn, is_parked }
+import ./progress { Progress }
 import ./rules { are_possible, lead_to }
 
 pub data Machine is Row { name: Text }
@@ -21,6 +21,8 @@ pub data Loading is Row {
   under_way: AsText<List<Move>>,
   // The moves that were next or under way when the planned slots changed, until a move is recorded.
   held_over: AsText<List<Move>>,
+  // Where the reel of each of those moves is thought to be, since its part may have others.
+  reel_places: AsText<Map<Move, Place>>,
   // The machine has since sent a report that was refused, so anything may have changed.
   is_outdated: Bool,
 }
@@ -129,9 +131,10 @@ pub fn State.set_plan(edit self, take plan: Plan) {
       and every move: Move { @held_over().has(move) == (old self).may_be_making(move) }
   }
 
-  // No plan costs a move its turn, or changes what's recorded for it.
+  // No plan costs a move its turn, or changes what's recorded for it, unless it's a fetch that the
+  // new list starts with. That one is recorded as listed.
   claim every move: Move {
-    if (old self).in_turn(move) is some(made) { @in_turn(move) == made }
+    if (old self).in_turn(move) is some(made) { @in_turn(move) == made or @fetches_next(move) }
   }
 
   proof if @loading is some(loading)
@@ -144,8 +147,13 @@ pub fn State.set_plan(edit self, take plan: Plan) {
 
   if @plan?.layout.value != plan.layout.value {
     var begun = @under_way()
-    if @next_move() is some(next) { begun.push(next) }
+    next = @next_move()
     if edit @loading is some(loading) {
+      if next is some(move) {
+        begun.push(move)
+        loading.reel_places.value[move] = move.from
+      }
+
       loading.held_over.value += begun.filter(move => not loading.held_over.value.has(move))
       loading.under_way.value.clear()
     }
@@ -154,22 +162,37 @@ pub fn State.set_plan(edit self, take plan: Plan) {
   @plan = plan
 }
 
+pub spec fn State.fetches_next(self, move: Move) -> Bool {
+  move.from == :holding and @next_move() == move
+}
+
 // What a machine says of the spare slot, which it may not be able to see.
 pub type Spare = unseen | empty | holds(Text)
 
-pub data Report { slots: Layout, spare: Spare }
-  where slots.part_in(:spare) is none
-    and not (spare is :holds(part) and slots.place_of(part) != :holding)
+pub data Report { slots: Layout, spare: Spare } where slots.part_in(:spare) is none
 
-fn State.moves_left(self) -> List<Move> {
-  claim if @loading is some(loading) and @plan is some(plan) {
-    are_in_order(loading.layout.value, plan.layout.value, result)
-      and lead_to(loading.layout.value, result, plan.layout.value)
-  } else {
-    result.is_empty()
+// Reads a report's feeders against the list. A move that kept its turn is read first if its part
+// has other reels, or the list would take its reel for one of those.
+fn State.progress(self, feeders: Layout) -> Progress {
+  claim identical(result.feeders, feeders)
+  claim if @loading is some(loading) { identical(result.before, loading.layout.value) }
+
+  before = @loading?.layout.value else return Progress(Layout(), Layout(), feeders, [])
+  plan = @plan?.layout.value else return Progress(before, Layout(), feeders, [])
+  var layout = copy before, moves = List<Move>()
+  for move in @under_way() + @held_over() {
+    made = Move { ..move, from: @reel_of(move) }
+    has_others = before.count(move.part) > Int(made.from != :holding)
+    if has_others
+        and move.to is :slot(_)
+        and layout.allows(made)
+        and progress.is_past(layout, feeders, made) {
+      layout.make(made)
+      moves.push(made)
+    }
   }
 
-  @changeover()?.moves else []
+  Progress(before, plan, feeders, moves + changeover.between(layout, plan).moves)
 }
 
 fn State.in_spare(self) -> Text? { @loading?.layout.value.part_in(:spare) }
@@ -191,26 +214,17 @@ pub fn State.report(edit self, report: Report, now: Moment) {
   claim if report.spare is :holds(part) { @in_spare() == part }
   claim if report.spare is :empty { @in_spare() is none }
 
-  // A spare slot that the machine can't see has the part that the list has just put there. If
-  // there's none, it keeps the part that it had, unless that's now in a feeder.
-  claim if report.spare is :unseen and (old self).moves_left() returns moves {
-    if any part: Text { is_parked(report.slots, moves, part) } {
-      @in_spare() is some(part) and is_parked(report.slots, moves, part)
-    } else if (old self).in_spare() is some(part) and report.slots.place_of(part) == :holding {
-      @in_spare() == part
-    } else {
-      @in_spare() is none
-    }
+  claim if report.spare is :unseen and (old self).progress(report.slots) returns seen {
+    @in_spare() == seen.in_spare()
   }
 
   // A move is under way once its reel goes missing in its turn, and not once that's in a feeder.
-  claim if (old self).moves_left() returns moves {
+  claim if (old self).progress(report.slots) returns seen {
     every move: Move {
       @under_way().has(move)
-        == (((old self).under_way().has(move) or has_had_its_turn(report.slots, moves, move))
-          and move.from != :holding
-          and move.to != :holding
-          and report.slots.place_of(move.part) == :holding)
+        == (((old self).under_way().has(move)
+            and seen.is_in_the_air(move, (old self).reel_of(move)))
+          or ((seen.shown.has(move) or seen.next == move) and seen.is_in_the_air(move, move.from)))
     }
   }
 
@@ -221,25 +235,29 @@ pub fn State.report(edit self, report: Report, now: Moment) {
     and not loading.is_outdated
     and @stems_from(loading.layout.value)
 
-  moves = @moves_left()
-  under_way = AsText(progress.under_way(report.slots, moves, @under_way()))
+  seen = @progress(report.slots)
   in_spare: Text? = match report.spare {
-    :unseen => progress.parked_part(report.slots, moves) else @in_spare()
+    :unseen => seen.in_spare()
     :empty => none
     :holds(part) => part
   }
 
-  // If the machine sees that part in a feeder, it isn't in the spare slot after all.
   var layout = report.slots
-  if in_spare is some(part) and layout.place_of(part) == :holding {
-    layout.make(Move { part, from: :holding, to: :spare })
-  }
+  if in_spare is some(part) { layout.make(Move { part, from: :holding, to: :spare }) }
+
+  begun = seen.under_way()
+  earlier = @under_way().filter(move => seen.is_in_the_air(move, @reel_of(move)))
+  under_way = earlier + begun.filter(move => not earlier.has(move))
+  reel_places = Map.of(under_way + @held_over(), move => {
+    (move, seen.find(move, if begun.has(move) { move.from } else { @reel_of(move) }, in_spare))
+  })
 
   @loading = Loading {
     layout: AsText(layout),
     reported_at: now,
-    under_way,
+    under_way: AsText(under_way),
     held_over: AsText(@held_over()),
+    reel_places: AsText(reel_places),
     is_outdated: false,
   }
 
@@ -295,10 +313,12 @@ pub fn State.shows(self, move: Move) -> Bool {
   layout.part_in(move.from) != move.part and @in_kept_turn(move) is none
 }
 
-// Where the reel of a move that's under way or held over is thought to be.
+// Where the reel of a move that's under way or held over is thought to be. An older build didn't
+// record that, but then a part had only one reel.
 fn State.reel_of(self, move: Move) -> Place {
-  layout = (@loading else return :holding).layout.value
-  if layout.part_in(move.from) == move.part { move.from } else { layout.place_of(move.part) }
+  loading = @loading else return :holding
+  if loading.layout.value.part_in(move.from) == move.part { return move.from }
+  loading.reel_places.value.get(move) else loading.layout.value.place_of(move.part)
 }
 
 // What to record for this move, or none if it isn't its turn. It comes from wherever its reel is
@@ -436,10 +456,7 @@ pub fn State.confirm(edit self, move: Move) {
     made = @in_turn(move) else fail Refusal.not_next
     if @confirmed.size >= max_unreported { fail Refusal.too_many_unreported }
 
-    edit loading = @loading else panic("a move only has a turn after a report")
-    loading.layout.value.make(made)
-    loading.held_over.value.clear()
-    maps.add(edit @confirmed, Confirmed { move: AsText(made) })
+    @record(made)
   }
 
   still_held = @held_over().filter(other => not @ends_turn(move, other))
@@ -456,4 +473,19 @@ pub fn State.confirm(edit self, move: Move) {
       after.layout.value,
     )
   }
+}
+
+// This ends the turn of every move that was held over.
+fn State.record(edit self, made: Move) {
+  var reel_places = Map.of(@under_way(), move => (move, @reel_of(move)))
+  plan = @plan?.layout.value else Layout()
+  edit loading = @loading else panic("a move only has a turn after a report")
+  loading.layout.value.make(made)
+  for move, edit reel in reel_places {
+    reel = progress.follow(move.part, reel, [made], loading.layout.value, plan)
+  }
+
+  loading.reel_places.value = reel_places
+  loading.held_over.value.clear()
+  maps.add(edit @confirmed, Confirmed { move: AsText(made) })
 }

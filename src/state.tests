@@ -190,6 +190,71 @@ test "a move to a feeder is a repeat once that holds the part, whichever reel it
   expect state.recorded() == [first]
 }
 
+fn State.layout(self) -> Layout {
+  @loading?.layout.value else panic("the machine has reported")
+}
+
+test "a reel that's missing in its turn is in the spare slot, though its part is in a feeder" {
+  var state = state_with("BAA", "ABA")
+  for _ in 0..2 {
+    report_unseen(edit state, "B.A")
+    expect state.layout() == drawn("B.A", spare: "A")
+  }
+
+  // It leaves when it reaches its slot, goes back or turns up somewhere else.
+  feeders = each("ABA", "BAA", "B.AA")
+  report_unseen(edit state, feeders)
+  expect state.layout() == drawn(feeders)
+}
+
+test "the spare slot keeps its reel while others of the part move, arrive or come off" {
+  (loaded, planned, feeders) = each(("A", "AAA", "AA"), ("AB", "BA", "B"), ("A", "AA", "..A"))
+  var state = state_with("", planned)
+  state.report(Report { slots: drawn(loaded), spare: :holds("A") }, Moment.epoch())
+  report_unseen(edit state, feeders)
+  expect state.layout() == drawn(feeders, spare: "A")
+}
+
+test "a reel in the operator's hand keeps its turn while another of its part is fetched" {
+  var state = state_with("AB", "BAA")
+  report_unseen(edit state, ".B")
+  state.confirm(Move { part: "B", from: :slot(2), to: :slot(1) })
+  state.confirm(Move { part: "A", from: :holding, to: :slot(2) })
+  if each(false, true) { report_unseen(edit state, "BA") }
+
+  state.confirm(Move { part: "A", from: :slot(1), to: :slot(3) })
+  expect state.layout() == drawn("BAA")
+}
+
+test "a reel that was in the operator's hand loses its turn once it's put in another feeder" {
+  var state = state_with("BAA", "ABA")
+  state.report(Report { slots: drawn("B.A"), spare: :empty }, Moment.epoch())
+  while state.next_move() is some(next) { state.confirm(copy next) }
+  expect state.confirm(Move { part: "A", from: :slot(2), to: :spare }) fails :not_next
+}
+
+test "a move that's held over is about its own reel, wherever the part's others are" {
+  move = Move { part: "A", from: :slot(2), to: :slot(3) }
+  var state = state_with("AA", "A.A")
+  replan(edit state, "AA")
+  report_unseen(edit state, "A..A")
+  expect state.confirm(move) fails :not_next
+
+  report_unseen(edit state, "A")
+  state.confirm(move)
+  expect state.recorded() == [Move { ..move, from: :holding }]
+}
+
+test "a fetch that the new list starts with is recorded as listed, whatever the spare slot has" {
+  fetch = Move { part: "A", from: :holding, to: :slot(1) }
+  var state = state_with("", "A")
+  replan(edit state, "")
+  state.report(Report { slots: drawn(""), spare: :holds("A") }, Moment.epoch())
+  replan(edit state, "AA")
+  state.confirm(fetch)
+  expect state.layout() == drawn("A", spare: "A")
+}
+
 // A plain model of the real machine and its operator, who may work several moves down the list
 // before confirming them.
 data Floor {

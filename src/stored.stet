@@ -65,7 +65,9 @@ fn keep_report(edit state: State, change: pure fn(edit State) fails error.Error)
   // A move that an operator may be making keeps its turn until one is recorded, whatever the plan.
   claim if succeeds and state.confirmed_moves() == was.confirmed_moves() {
     every move: Move {
-      if not was.shows(move) and was.in_turn(move) is some(made) { state.in_turn(move) == made }
+      if not was.shows(move) and was.in_turn(move) is some(made) {
+        state.in_turn(move) == made or state.fetches_next(move)
+      }
     }
   }
 
