@@ -29,7 +29,7 @@ None.
 - A report always wins, even a late one, and machines send no time. If it doesn't show a confirmed move, even because it was read before the move was made, the list is planned again from what it does show.
 - While a machine's latest report stands refused, a move from the list that an operator already has can still be confirmed. A report that's turned away before its body is read, as for a wrong key or for being over 2 MiB, counts as never sent. So does a good one that gets 409 for reusing another request's `idempotency-key`.
 - A refusal that an older build recorded shows as "The report was refused." Such a build recorded none for a machine with no good report.
-- `spare` is optional. If a report leaves it out, the spare slot keeps the reel that was put there, unless the report shows that reel in a feeder. If the report shows every move before one to the spare slot, confirmed or not, and that move's reel has gone from the feeders, it's taken to be there. Feeders can't show a move from the spare slot to the holding area, so that one is assumed.
+- `spare` is optional. If a report leaves it out, the spare slot keeps the reel that was put there, unless the report shows that reel in a feeder. If the report shows every move before one to the spare slot, confirmed or not, and that move's reel has gone from the feeders, it's taken to be there. Feeders can't show a move from the spare slot to the holding area, so that one is assumed. If a missing reel of the same part then drops that move from the list, it keeps its turn, as it would through a new plan.
 - A reel that a report finds in the operator's hand counts as in the holding area, so the list may change. If it went missing in its turn, the move that was under way can still be confirmed once, as long as there's room. It's recorded as coming from `holding`.
 - A report can't tell a part's reels apart, so it's read as if the moves that it shows were made as listed, starting with any that kept a turn. A reel that isn't where that leaves it is only taken to be in another feeder if the feeders have more of its part than the other reels account for. A reel in the holding area is taken to be the one that's fetched once the machine no longer has too few.
 - A confirmation names a reel by its `from`, so moving another reel of the part isn't the next move.

@@ -120,6 +120,22 @@ pub fn Progress.in_spare(self) -> Text? {
   if @feeder_with(part, @due_at(part, :spare)) is none { part } else { none }
 }
 
+// Feeders can't show that the spare slot was cleared, so its reel is still taken to be there. If
+// another of its part then goes missing, it's no longer surplus, and the list drops this move.
+pub fn Progress.dropped_move(self) -> Move? {
+  claim every move: Move {
+    (result == move)
+      == (move.from == :spare
+        and move.to == :holding
+        and @shown.has(move)
+        and @in_spare() == move.part
+        and @feeders.count(move.part) < @plan.count(move.part))
+  }
+
+  move = Move { part: try @in_spare(), from: :spare, to: :holding }
+  if @shown.has(move) and @feeders.count(move.part) < @plan.count(move.part) { move } else { none }
+}
+
 // The move takes a reel from one place on the machine to another, and that reel is in no feeder.
 pub fn Progress.is_in_the_air(self, move: Move, reel: Place) -> Bool {
   claim result

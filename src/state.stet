@@ -19,7 +19,8 @@ pub data Loading is Row {
   reported_at: Moment,
   // The moves that a report caught halfway, with the reel out of its slot, until they're confirmed.
   under_way: AsText<List<Move>>,
-  // The moves that were next or under way when the planned slots changed, until a move is recorded.
+  // The moves that were next or under way when the planned slots changed, and any that a report
+  // dropped from the list without being able to show it, until a move is recorded.
   held_over: AsText<List<Move>>,
   // Where the reel of each of those moves is thought to be, since its part may have others.
   reel_places: AsText<Map<Move, Place>>,
@@ -228,7 +229,16 @@ pub fn State.report(edit self, report: Report, now: Moment) {
     }
   }
 
-  claim @held_over() == (old self).held_over() and @report_error() is none
+  // No move that's held over loses its turn. One gains it if an unseen spare slot hides it.
+  claim if (old self).progress(report.slots) returns seen {
+    every move: Move {
+      @held_over().has(move)
+        == ((old self).held_over().has(move)
+          or (report.spare is :unseen and seen.dropped_move() == move))
+    }
+  }
+
+  claim @report_error() is none
   claim @confirmed.is_empty() and identical(@plan, old @plan)
   claim @loading is some(loading)
     and loading.reported_at == now
@@ -248,7 +258,9 @@ pub fn State.report(edit self, report: Report, now: Moment) {
   begun = seen.under_way()
   earlier = @under_way().filter(move => seen.is_in_the_air(move, @reel_of(move)))
   under_way = earlier + begun.filter(move => not earlier.has(move))
-  reel_places = Map.of(under_way + @held_over(), move => {
+  var held_over = @held_over()
+  if report.spare is :unseen and seen.dropped_move() is some(move) { held_over.push_unique(move) }
+  reel_places = Map.of(under_way + held_over, move => {
     (move, seen.find(move, if begun.has(move) { move.from } else { @reel_of(move) }, in_spare))
   })
 
@@ -256,7 +268,7 @@ pub fn State.report(edit self, report: Report, now: Moment) {
     layout: AsText(layout),
     reported_at: now,
     under_way: AsText(under_way),
-    held_over: AsText(@held_over()),
+    held_over: AsText(held_over),
     reel_places: AsText(reel_places),
     is_outdated: false,
   }

@@ -245,6 +245,17 @@ test "a move that's held over is about its own reel, wherever the part's others 
   expect state.recorded() == [Move { ..move, from: :holding }]
 }
 
+test "clearing an unseen spare slot still counts when another reel of its part is in hand" {
+  var state = state_with("", ".A")
+  state.report(Report { slots: drawn("A"), spare: :holds("A") }, Moment.epoch())
+  moves = state.changeover()?.moves else []
+  report_unseen(edit state, "")
+  expect state.next_move() == Move { part: "A", from: :spare, to: :slot(2) }
+
+  for move in moves { state.confirm(move) }
+  expect state.layout() == drawn(".A") and state.recorded().size == 2
+}
+
 test "a fetch that the new list starts with is recorded as listed, whatever the spare slot has" {
   fetch = Move { part: "A", from: :holding, to: :slot(1) }
   var state = state_with("", "A")
@@ -265,10 +276,11 @@ data Floor {
   accepted: List<Move> = [],
 }
 
-fn Floor.pick_up(edit self) {
+// `planned` is the plan that the move was listed for.
+fn Floor.pick_up(edit self, planned: Layout) {
   move = @to_make[0]
   if move.from == :holding {
-    expect not @parts.values().has(move.part)
+    expect @parts.values().count(part => part == move.part) < planned.count(move.part)
   } else {
     expect @parts.swap_remove(move.from) == move.part
   }
@@ -297,9 +309,9 @@ fn Floor.confirm_move(edit self, edit state: State) {
   move = @to_confirm.remove(0)
 
   // It's too late to confirm a move to the spare slot once a report has shown the next for its
-  // part.
+  // reel.
   if move.to == :spare
-      and @to_confirm.first_where(later => later.part == move.part) is some(later)
+      and @to_confirm.first_where(later => later.from == :spare) is some(later)
       and state.shows(later) {
     expect state.confirm(move) fails :not_next
     return
@@ -329,16 +341,31 @@ fn dealt(edit rng: random.Rng, letters: Str) -> Map<Place, Text> {
   parts
 }
 
-const loads: [Str] = ["ABCDEF", "ABCDEF.", "ABCDEFX", "ABCDXY."]
-const needs: [Str] = ["ABCDEF", "ABCDEFN", "ABCDN.."]
+// The reels that a machine may start with, and that a plan may need.
+table Stock | loads: Str                       | spares: Str | needs: Str {
+  one_each  | "ABCDEF ABCDEF. ABCDEFX ABCDXY." | "N S"       | "ABCDEF ABCDEFN ABCDN.."
+  several   | "AABBCC AABBCC. AAABBCX AABDDE." | "A B N"     | "AABBCC AAABBCC AABC... AABDDE"
+}
 
-fn run_changeover(edit rng: random.Rng) {
-  var floor = Floor { parts: dealt(edit rng, loads[rng.below(loads.size)]) }
-  if rng.below(2) == 0 {
-    floor.parts[:spare] = if rng.below(2) == 0 { "N" } else { "S" }
-  }
+fn any_word(edit rng: random.Rng, words: Str) -> Text {
+  choices = words.words().list()
+  choices[rng.below(choices.size)]
+}
 
-  planned = as_layout(dealt(edit rng, needs[rng.below(needs.size)]))
+fn Stock.loaded(self, edit rng: random.Rng) -> Floor {
+  letters = any_word(edit rng, @loads)
+  Floor { parts: dealt(edit rng, letters) }
+}
+
+fn Stock.planned(self, edit rng: random.Rng) -> Layout {
+  letters = any_word(edit rng, @needs)
+  as_layout(dealt(edit rng, letters))
+}
+
+fn run_changeover(edit rng: random.Rng, stock: Stock) {
+  var floor = stock.loaded(edit rng)
+  if rng.below(2) == 0 { floor.parts[:spare] = any_word(edit rng, stock.spares) }
+  planned = stock.planned(edit rng)
 
   var state = State {}
   state.set_plan(Plan { job: "job", layout: AsText(planned) })
@@ -358,7 +385,7 @@ fn run_changeover(edit rng: random.Rng) {
     }
 
     if floor.to_confirm.is_empty() or (not floor.to_make.is_empty() and rng.below(patience) > 0) {
-      floor.pick_up()
+      floor.pick_up(planned)
       while rng.below(3) == 0 {
         state.report(floor.report(rng.below(2) < sight), Moment.epoch())
         floor.check_repeats(state)
@@ -385,15 +412,16 @@ fn run_changeover(edit rng: random.Rng) {
 
 test "however far the operator gets ahead, reports never lead them astray" (seed: u64) {
   var rng = random.new(seed)
-  for _ in 0..10 { run_changeover(edit rng) }
+  for stock in Stock.all {
+    for _ in 0..10 { run_changeover(edit rng, stock) }
+  }
 }
 
 // Plans and reports come in any order, and the machine sees its spare slot as in `run_changeover`.
-fn Floor.interrupt(edit self, edit state: State, edit rng: random.Rng, sight: Int) {
+fn Floor.interrupt(edit self, edit state: State, edit rng: random.Rng, stock: Stock, sight: Int) {
   while rng.below(2) == 0 {
     if rng.below(2) == 0 {
-      planned = as_layout(dealt(edit rng, needs[rng.below(needs.size)]))
-      state.set_plan(Plan { job: "another", layout: AsText(planned) })
+      state.set_plan(Plan { job: "another", layout: AsText(stock.planned(edit rng)) })
     } else {
       state.report(@report(rng.below(2) < sight), Moment.epoch())
     }
@@ -427,18 +455,20 @@ fn check_wrong_reels(state: State, next: Move) {
 }
 
 test "if I make the next move and confirm it, no plan or report in between loses it" (seed: u64) {
+  stock = each(Stock.all)
   var rng = random.new(seed), state = state_with("", "ABCDEF")
-  var floor = Floor { parts: dealt(edit rng, loads[rng.below(loads.size)]) }
+  var floor = stock.loaded(edit rng)
   state.report(floor.report(sees_spare: true), Moment.epoch())
   sight = rng.below(3)
   for _ in 0..30 {
     floor.to_make = [state.next_move() else break]
+    planned = copy (state.plan?.layout.value else panic("there's a plan"))
     check_wrong_reels(state, floor.to_make[0])
-    floor.interrupt(edit state, edit rng, sight)
-    floor.pick_up()
-    floor.interrupt(edit state, edit rng, sight)
+    floor.interrupt(edit state, edit rng, stock, sight)
+    floor.pick_up(planned)
+    floor.interrupt(edit state, edit rng, stock, sight)
     floor.put_down()
-    floor.interrupt(edit state, edit rng, sight)
+    floor.interrupt(edit state, edit rng, stock, sight)
     floor.confirm_move(edit state)
 
     expect state.loading?.layout.value == as_layout(floor.parts)
