@@ -92,23 +92,21 @@ pub fn Layout.make(edit self, move: Move) {
 
 pub data Reel is Json { slot: Int, part: Text }
 
-// The item at this index has the same slot or the same part as an earlier one.
-pub type Clash = same_slot(Size) | same_part(Size)
+// The item at this index has the same slot as an earlier one.
+pub data RepeatedSlot { at: Size }
 
 // The spare slot is left empty.
 pub fn Layout.of(reels: [Reel]) -> Layout {
-  claim succeeds
-    == (reels.all_distinct(reel => reel.slot) and reels.all_distinct(reel => reel.part))
+  claim succeeds == reels.all_distinct(reel => reel.slot)
   claim if succeeds {
     result.is_loaded_with(reels) and result.part_in(:spare) is none
   }
 
   var layout = Layout()
-  for index, reel in reels {
-    invariant layout.is_loaded_with(reels[..index]) and layout.part_in(:spare) is none
+  for at, reel in reels {
+    invariant layout.is_loaded_with(reels[..at]) and layout.part_in(:spare) is none
 
-    if layout.part_in(:slot(reel.slot)) is not none { fail Clash.same_slot(index) }
-    if layout.place_of(reel.part) != :holding { fail Clash.same_part(index) }
+    if layout.part_in(:slot(reel.slot)) is not none { fail RepeatedSlot { at } }
     layout.make(Move { part: reel.part, from: :holding, to: :slot(reel.slot) })
   }
 
@@ -116,8 +114,8 @@ pub fn Layout.of(reels: [Reel]) -> Layout {
 }
 
 spec fn Layout.is_loaded_with(self, reels: [Reel]) -> Bool {
-  (every reel in reels { @place_of(reel.part) == :slot(reel.slot) }) and every part: Text {
-    @place_of(part) == :holding or any reel in reels { reel.part == part }
+  (every reel in reels { @part_in(:slot(reel.slot)) == reel.part }) and every place: Place {
+    @has_room(place) or any reel in reels { place == :slot(reel.slot) }
   }
 }
 
@@ -125,7 +123,7 @@ pub data Listing { slots: List<Reel>, spare: Text? }
 pub Listing is Json { writes_null = true }
 
 pub Layout is StandIn {
-  rejection = "must have each slot and each part only once"
+  rejection = "must have each slot only once"
 
   fn stand_in(self) -> Listing {
     slots = @loaded_places().filter_map(place => {
@@ -137,11 +135,7 @@ pub Layout is StandIn {
 
   fn from_stand_in(take listing: Listing) -> Layout? {
     var layout = Layout.of(listing.slots) catch _ { return none }
-    if listing.spare is some(part) {
-      if layout.place_of(part) != :holding { return none }
-      layout.make(Move { part, from: :holding, to: :spare })
-    }
-
+    if listing.spare is some(part) { layout.make(Move { part, from: :holding, to: :spare }) }
     layout
   }
 }

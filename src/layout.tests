@@ -46,16 +46,22 @@ expect json.encode(Move { part: "A", from: :slot(3), to: :spare })
 expect json.encode(drawn(".BA"))
   == `{"slots":[{"slot":2,"part":"B"},{"slot":3,"part":"A"}],"spare":null}`
 
-expect json.try_decode<Layout>(`{"slots":[{"slot":2,"part":"B"}],"spare":"B"}`) is none
+expect json.try_decode<Layout>(`{"slots":[{"slot":2,"part":"B"}],"spare":"B"}`)
+  == drawn(".B", spare: "B")
 
-expect Layout.of([Reel { slot: 1, part: "A" }, Reel { slot: 1, part: "B" }]) fails :same_slot(1)
-expect Layout.of([Reel { slot: 1, part: "A" }, Reel { slot: 2, part: "A" }]) fails :same_part(1)
+expect Layout.of([Reel { slot: 1, part: "A" }, Reel { slot: 1, part: "B" }]) fails RepeatedSlot {
+  at: 1,
+}
 
-test "a layout reads back from its JSON" (moves: List<(Text, Place)>) {
+expect Layout.of([Reel { slot: 1, part: "A" }, Reel { slot: 2, part: "A" }]) == drawn("AA")
+
+test "a layout reads back from its JSON" (moves: List<(Text, Place, Place)>) {
   var layout = Layout()
-  for (part, to) in moves {
-    move = Move { part, from: layout.place_of(part), to }
-    if layout.allows(move) { layout.make(move) }
+  for (part, to, also_to) in moves {
+    for from in [layout.place_of(part), :holding] {
+      move = Move { part, from, to: if from == :holding { to } else { also_to } }
+      if layout.allows(move) { layout.make(move) }
+    }
   }
 
   expect json.decode<Layout>(json.encode(layout)) == layout

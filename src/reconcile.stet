@@ -6,7 +6,7 @@ import server/http { Later, Noted, Request, SignedIn, Staff }
 import server/idempotency_sql
 import server/verbs { Verbs }
 import ./access
-import ./layout { Layout, Move, Reel }
+import ./layout { Layout, Move, Place, Reel }
 import ./state { Plan, Report, Spare, State, Status }
 import ./stored
 
@@ -33,20 +33,17 @@ data SentReel is Json { slot: SlotNumber, part: Name }
 type SentReels = List<SentReel> where it.size <= max_reels, "can't have over 1,000 reels"
 
 fn layout_of(sent: SentReels) -> Layout {
-  claim succeeds == (sent.all_distinct(reel => reel.slot) and sent.all_distinct(reel => reel.part))
+  claim succeeds == sent.all_distinct(reel => reel.slot)
   claim if succeeds { has_just(result, sent) }
 
-  Layout.of(sent.map(reel => Reel { slot: reel.slot, part: reel.part })) catch clash {
-    fail match clash {
-      :same_slot(at) => error.bad_request("slots[{at}] repeats a slot.", code: "duplicate_slot")
-      :same_part(at) => error.bad_request("slots[{at}] repeats a part.", code: "duplicate_part")
-    }
+  Layout.of(sent.map(reel => Reel { slot: reel.slot, part: reel.part })) catch repeated {
+    fail error.bad_request("slots[{repeated.at}] repeats a slot.", code: "duplicate_slot")
   }
 }
 
 spec fn has_just(layout: Layout, sent: [SentReel]) -> Bool {
-  (every reel in sent { layout.place_of(reel.part) == :slot(reel.slot) }) and every part: Text {
-    layout.place_of(part) == :holding or any reel in sent { reel.part == part }
+  (every reel in sent { layout.part_in(:slot(reel.slot)) == reel.part }) and every place: Place {
+    layout.has_room(place) or any reel in sent { place == :slot(reel.slot) }
   }
 }
 
@@ -122,10 +119,7 @@ fn set_plan(_: Staff<Text>, edit tx: Tx, id: Int, new: NewPlan) -> Changed {
 data NewReport is Json { slots: SentReels, spare: Name?? }
 
 fn NewReport.checked(self) -> Report {
-  claim succeeds
-    == (@slots.all_distinct(reel => reel.slot)
-      and @slots.all_distinct(reel => reel.part)
-      and not (@spare is some(some(part)) and @slots.any(reel => reel.part == part)))
+  claim succeeds == @slots.all_distinct(reel => reel.slot)
   claim if succeeds {
     has_just(result.slots, @slots) and match result.spare {
       :unseen => @spare is none
@@ -139,10 +133,6 @@ fn NewReport.checked(self) -> Report {
     none => :unseen
     some(none) => :empty
     some(some(part)) => :holds(part)
-  }
-
-  if spare is :holds(part) and slots.place_of(part) != :holding {
-    fail error.bad_request("The spare slot's part is in a feeder too.", code: "duplicate_part")
   }
 
   Report { slots, spare }

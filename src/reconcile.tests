@@ -45,7 +45,7 @@ test "a plan that no machine could hold is refused" {
     path = "/machines/{new_machine(boss, "One")}"
     refused: [(Str, Str)] = [
       (`{"slot":1,"part":"A"},{"slot":1,"part":"B"}`, "slots[1] repeats a slot"),
-      (`{"slot":1,"part":"A"},{"slot":2,"part":"A"}`, "slots[1] repeats a part"),
+      (`{"slot":1,"part":"A"},{"slot":1,"part":"A"}`, "slots[1] repeats a slot"),
       (`{"slot":-1,"part":"A"}`, "slots[0].slot"),
       (`{"slot":1,"part":" "}`, "slots[0].part"),
       (`{"slot":1,"part":"A\u0000"}`, "NUL"),
@@ -68,12 +68,11 @@ test "a report replaces the layout, and the spare slot's part is remembered if i
     expect put_report(machine, ".B").json_at("layout") == json.encode(drawn(".B", spare: "S"))
     expect put_report(machine, "SB").json_at("layout") == json.encode(drawn("SB"))
 
-    expect machine.put("/report", full).status() == 200
+    twice = `{"slots":[{"slot":1,"part":"A"}],"spare":"A"}`
+    expect machine.put("/report", twice).json_at("layout") == twice
     empty = `{"slots":[],"spare":null}`
     expect machine.put("/report", empty).json_at("layout") == empty
 
-    twice = machine.put("/report", `{"slots":[{"slot":1,"part":"A"}],"spare":"A"}`)
-    expect twice.status() == 400 and twice.text_at("code") == "duplicate_part"
     expect machine.put("/report", "\{}").status() == 400
     expect boss.get("/machines/1").json_at("layout") == empty
   })
@@ -220,7 +219,7 @@ test "reported_at is when the last report was taken, whatever has happened since
     wait(1m)
     expect reported_at(send(ann, moves[0])) == first
     expect reported_at(put_plan(boss, 1, "BA")) == first
-    expect machine.put("/report", `{"slots":[{"slot":1,"part":"A"}],"spare":"A"}`).status() == 400
+    expect machine.put("/report", Fault.slot_twice.body).status() == 400
 
     // A repeat isn't a new report, so it doesn't undo the move either.
     expect put_report(once, "AB").json_at("confirmed") == json.encode(moves[..1])
@@ -273,9 +272,9 @@ type Steps = List<Step> where it.size <= 12
 const choices: [Str] = ["ABX", "BA.", ".AB", "A.."]
 
 table Fault    | body: Str {
-  part_twice   | `{"slots":[{"slot":1,"part":"A"},{"slot":2,"part":"A"}]}`
+  reel_twice   | `{"slots":[{"slot":1,"part":"A"},{"slot":1,"part":"A"}]}`
   slot_twice   | `{"slots":[{"slot":1,"part":"A"},{"slot":1,"part":"B"}]}`
-  spare_twice  | `{"slots":[{"slot":1,"part":"A"}],"spare":"A"}`
+  unread_spare | `{"slots":[{"slot":1,"part":"A"}],"spare":""}`
   unread_label | `{"slots":[{"slot":1,"part":""}]}`
   no_such_slot | `{"slots":[{"slot":-1,"part":"A"}]}`
   odd_field    | `{"slots":[],"a\u0000b":1}`
@@ -461,11 +460,11 @@ test "after 10,000 confirmations with no report, the next is told that one is ne
   })
 }
 
-test "a machine that reports one part in two slots isn't ready, and gets no moves until it's put right" {
+test "a machine that reports one slot twice isn't ready, and gets no moves until it's put right" {
   with_server(() => {
     Line { boss, ann, machine, .. } = set_up("AB", "AB")
-    twice = `{"slots":[{"slot":1,"part":"A"},{"slot":2,"part":"B"},{"slot":3,"part":"A"}]}`
-    expect machine.put("/report", twice).text_at("code") == "duplicate_part"
+    twice = `{"slots":[{"slot":1,"part":"A"},{"slot":2,"part":"B"},{"slot":2,"part":"A"}]}`
+    expect machine.put("/report", twice).text_at("code") == "duplicate_slot"
     expect ann.get("/machines/1").text_at("status") == "needs_report"
 
     // The older report has slot 3 empty.
@@ -477,11 +476,11 @@ test "a machine that reports one part in two slots isn't ready, and gets no move
 test "a refusal outlasts a restart, but doesn't lose the spare slot's part or use up its key" {
   with_server(() => {
     Line { ann, machine, moves, .. } = set_up("AB", "BA")
-    expect anonymous().put("/report", Fault.part_twice.body).status() == 401
+    expect anonymous().put("/report", Fault.reel_twice.body).status() == 401
     expect moves_in(send(ann, moves[0])) == moves[1..]
 
     once = machine.with_header("idempotency-key", "a report")
-    expect once.put("/report", Fault.part_twice.body).status() == 400
+    expect once.put("/report", Fault.reel_twice.body).status() == 400
     kill()
     start([])
     expect ann.get("/machines/1").text_at("status") == "needs_report"
@@ -495,7 +494,7 @@ test "a good report and a bad one may come at once, and the good one is kept" {
     simulate(only: [], () => {
       statuses = tasks.map_index(2, i => {
         if i == 0 { return put_report(machine, "BA").status() }
-        machine.put("/report", Fault.part_twice.body).status()
+        machine.put("/report", Fault.reel_twice.body).status()
       })
 
       expect statuses == [200, 400]
@@ -684,5 +683,168 @@ test "a machine that has never had a good report shows just what its latest was 
     }
 
     expect boss.get("/machines/{other}").json_at("report_error") == "null"
+  })
+}
+
+// ## Several reels of the same part
+
+fn place_named(name: Str) -> Place {
+  if name.to_int() is some(slot) { :slot(slot) } else { json.decode<Place>("\"{name}\"") }
+}
+
+// Reads moves such as "A 1 spare, B holding 1".
+fn written(moves: Str) -> List<Move> {
+  moves.split(',').map(move => {
+    [part, from, to] = move.words().list() else panic("a move has three words")
+    Move { part, from: place_named(from), to: place_named(to) }
+  })
+}
+
+fn send_written(client: TestClient, move: Str) -> Reply { send(client, written(move)[0]) }
+
+fn is_not_next(reply: Reply) -> Bool {
+  reply.status() == 409 and reply.text_at("code") == "not_next"
+}
+
+test "a part may be loaded twice, and a confirmation names which reel moved" {
+  with_server(() => {
+    Line { boss, ann, machine, .. } = set_up("AAB", "AAB")
+    expect ann.get("/machines/1").text_at("status") == "ready"
+    expect moves_in(put_plan(boss, 1, "ABA")) == written("B 3 spare, A 2 3, B spare 2")
+    expect send_written(ann, "B 3 spare").status() == 200
+    expect is_not_next(send_written(ann, "A 1 3"))
+
+    refused = machine.put("/report", Fault.reel_twice.body)
+    expect refused.status() == 400 and refused.text_at("code") == "duplicate_slot"
+  })
+}
+
+test "cycles that share a part are one, and its list lasts across restarts" {
+  with_server(() => {
+    Line { ann, moves, .. } = set_up("ABAC", "BACA")
+    expect moves == written("B 2 spare, A 3 2, C 4 3, A 1 4, B spare 1")
+    expect ann.get("/machines/1").json_at("misplaced") == `["A","C","A","B"]`
+    expect ann.get("/machines/1").json_at("cycles") == `[["B","A","C","A"]]`
+    for made, move in moves {
+      expect moves_in(send(ann, move)) == moves[made + 1..]
+      kill()
+      start([])
+      expect moves_in(ann.get("/machines/1")) == moves[made + 1..]
+    }
+  })
+}
+
+test "the reel that moves first is one that leaves no cycle" {
+  with_server(() => {
+    Line { boss, ann, moves, .. } = set_up("AAB", ".BA")
+    expect moves == written("A 2 holding, B 3 2, A 1 3")
+    expect ann.get("/machines/1").json_at("cycles") == "[]"
+    expect moves_in(put_plan(boss, 1, ".BAA")) == written("A 2 4, B 3 2, A 1 3")
+  })
+}
+
+test "a slot is filled from a feeder, then from the holding area, then from the spare slot" {
+  with_server(() => {
+    Line { boss, ann, machine, moves } = set_up("AB", "BAA")
+    expect moves == written("A 1 3, B 2 1, A holding 2")
+    expect ann.get("/machines/1").json_at("cycles") == "[]"
+
+    expect machine.put("/report", json.encode(drawn("AB", spare: "A"))).status() == 200
+    expect moves_in(put_plan(boss, 1, "BA")) == written("A 1 holding, B 2 1, A spare 2")
+    expect machine.put("/report", json.encode(drawn("A", spare: "A"))).status() == 200
+    expect moves_in(put_plan(boss, 1, "AAA")) == written("A holding 2, A spare 3")
+  })
+}
+
+test "surplus reels come off in turn, and one at a time however many operators confirm" {
+  with_server(() => {
+    Line { boss, ann, machine, moves } = set_up("AAA", "A")
+    expect moves == written("A 2 holding, A 3 holding")
+    expect is_not_next(send(ann, moves[1]))
+    simulate(only: [], () => {
+      statuses = tasks.map_index(3, i => send(if i == 0 { boss } else { ann }, moves[0]).status())
+      expect statuses == [200, 200, 200]
+    })
+
+    again = send(ann, moves[0])
+    expect again.json_at("confirmed") == json.encode(moves[..1]) and moves_in(again) == moves[1..]
+    expect put_report(machine, "A").text_at("status") == "ready"
+    expect send(ann, moves[1]).text_at("status") == "ready"
+  })
+}
+
+test "an unseen spare slot holds one reel of a part while another is in a feeder" {
+  with_server(() => {
+    Line { ann, machine, moves, .. } = set_up("BAA", "ABA")
+    expect moves == written("A 2 spare, B 1 2, A spare 1")
+    for _ in 0..2 {
+      reply = put_report(machine, "B.A")
+      expect layout_in(reply) == drawn("B.A", spare: "A") and moves_in(reply) == moves[1..]
+    }
+
+    expect send(ann, moves[0]).json_at("confirmed") == "[]"
+    done = put_report(machine, "ABA")
+    expect done.text_at("status") == "ready" and layout_in(done) == drawn("ABA")
+  })
+}
+
+test "a reel in the operator's hand keeps its turn, across a restart, though another is loaded" {
+  with_server(() => {
+    Line { ann, machine, .. } = set_up("AA", "A.A")
+    expect put_report(machine, "A").status() == 200
+    kill()
+    start([])
+
+    reply = send_written(ann, "A 2 3")
+    expect reply.json_at("confirmed") == json.encode(written("A holding 3"))
+    expect moves_in(reply).is_empty()
+  })
+}
+
+test "fetching a second reel keeps its turn through a new plan" {
+  with_server(() => {
+    Line { boss, ann, .. } = set_up("A", "AA")
+    expect put_plan(boss, 1, "AB").status() == 200
+    expect moves_in(send_written(ann, "A holding 2")) == written("A 2 holding, B holding 2")
+  })
+}
+
+test "1,000 reels of two parts that all trade places are one cycle" {
+  with_server(() => {
+    Line { boss, machine, .. } = set_up("", "")
+    (loaded, planned) = (alternating("A", "B"), alternating("B", "A"))
+    expect machine.put("/report", json.object().put("slots", loaded).finish()).status() == 200
+    body = json.object().put("job", "J").put("slots", planned).finish()
+    reply = boss.put("/machines/1/plan", body)
+    moves = moves_in(reply)
+    expect moves.size == 1_001 and reply.int_at("misplaced.size") == 1_000
+    expect reply.int_at("cycles.size") == 1
+    expect moves[..3] == written("B 1 spare, A 0 1, B 3 0")
+    expect moves[999..] == written("A 998 999, B spare 998")
+  })
+}
+
+fn alternating(even: Text, odd: Text) -> List<Reel> {
+  List.filled_by(1_000, slot => Reel { slot, part: if slot % 2 == 0 { even } else { odd } })
+}
+
+test "machines that were saved halfway through a move, with one reel of each part, carry on" {
+  rows: [Sql] = [
+    "insert into machine (name) values ('One'), ('Two'), ('Three')",
+    `insert into plan select id, 'J', '{"slots":[{"slot":1,"part":"A"}],"spare":null}' from machine`,
+    `insert into loading values (1, '{"slots":[],"spare":null}', now())`,
+    `insert into loading values (2, '{"slots":[],"spare":"A"}', now())`,
+    `insert into loading values (3, '{"slots":[{"slot":4,"part":"A"}],"spare":null}', now())`,
+    `update loading set held_over = '[{"part":"A","from":{"slot":2},"to":{"slot":3}}]'`,
+  ]
+  with_old_rows(Migrations.steps[..14], rows, () => {
+    boss = signed_in("boss")
+    replies = [1, 2, 3].map(id => {
+      boss.post("/machines/{id}/confirmations", json.encode(written("A 2 3")[0]))
+    })
+
+    expect replies[0].json_at("confirmed") == json.encode(written("A holding 3"))
+    expect replies[1].json_at("confirmed") == json.encode(written("A spare 3"))
+    expect is_not_next(replies[2])
   })
 }

@@ -96,7 +96,7 @@ def check_largest_replanning(admin, key):
     assert park["to"] == "spare" and take_off["to"] == "holding"
     assert confirm(dict(take_off, part="another reel"))[0] == 409
 
-    status, refusal = call("PUT", "/report", key, {"slots": reels(old[1:] + old[-1:])})
+    status, refusal = call("PUT", "/report", key, {"slots": reels(old[1:]) + reels(old[:1])})
     assert status == 400
     machine = json.loads(confirm(park)[1])
     assert machine["confirmed"] == [park] and machine["report_error"] == json.loads(refusal)["error"]
