@@ -35,7 +35,7 @@ pub fn Progress.new(before: Layout, plan: Layout, feeders: Layout, moves: [Move]
 
 // A move from the spare slot to the holding area leaves no trace, so it passes unless its reel
 // turns up in a feeder.
-pub fn is_past(until_then: Layout, feeders: Layout, move: Move) -> Bool {
+fn is_past(until_then: Layout, feeders: Layout, move: Move) -> Bool {
   feeders.part_in(move.from) != move.part and match move.to {
     :spare => true
     :slot(_) => feeders.part_in(move.to) == move.part
@@ -171,7 +171,7 @@ pub fn Progress.find(self, move: Move, reel: Place, in_spare: Text?) -> Place {
   claim if @is_in_the_air(move, reel) { result is not :slot(_) }
 
   if @feeder_of(move, reel) is some(feeder) { return feeder }
-  is_due = reel == :spare or @due_at(move.part, reel) == :spare
+  is_due = move.to == :spare or reel == :spare or @due_at(move.part, reel) == :spare
   is_new = @before.part_in(:spare) != move.part and @expected.part_in(:spare) != move.part
   if in_spare == move.part and (is_due or is_new) { :spare } else { :holding }
 }

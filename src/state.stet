@@ -172,28 +172,35 @@ pub type Spare = unseen | empty | holds(Text)
 
 pub data Report { slots: Layout, spare: Spare } where slots.part_in(:spare) is none
 
-// Reads a report's feeders against the list. A move that kept its turn is read first if its part
-// has other reels, or the list would take its reel for one of those.
-fn State.progress(self, feeders: Layout) -> Progress {
-  claim identical(result.feeders, feeders)
+// Reads a report against the list. A move that kept its turn is read first if its part has other
+// reels, or the list would take its reel for one of those.
+fn State.progress(self, report: Report) -> Progress {
+  claim identical(result.feeders, report.slots)
   claim if @loading is some(loading) { identical(result.before, loading.layout.value) }
 
-  before = @loading?.layout.value else return Progress(Layout(), Layout(), feeders, [])
-  plan = @plan?.layout.value else return Progress(before, Layout(), feeders, [])
+  before = @loading?.layout.value else return Progress(Layout(), Layout(), report.slots, [])
+  plan = @plan?.layout.value else return Progress(before, Layout(), report.slots, [])
   var layout = copy before, moves = List<Move>()
   for move in @under_way() + @held_over() {
     made = Move { ..move, from: @reel_of(move) }
-    has_others = before.count(move.part) > Int(made.from != :holding)
-    if has_others
-        and move.to is :slot(_)
-        and layout.allows(made)
-        and progress.is_past(layout, feeders, made) {
+    has_others = before.count(move.part) > Int(made.from != :holding) or plan.count(move.part) > 1
+    if has_others and layout.allows(made) and report.shows_arrival(made) {
       layout.make(made)
       moves.push(made)
     }
   }
 
-  Progress(before, plan, feeders, moves + changeover.between(layout, plan).moves)
+  Progress(before, plan, report.slots, moves + changeover.between(layout, plan).moves)
+}
+
+fn Report.shows_arrival(self, move: Move) -> Bool {
+  has_arrived = if move.to == :spare {
+    @spare == :holds(move.part)
+  } else {
+    @slots.part_in(move.to) == move.part
+  }
+
+  has_arrived and @slots.part_in(move.from) != move.part
 }
 
 fn State.in_spare(self) -> Text? { @loading?.layout.value.part_in(:spare) }
@@ -215,12 +222,12 @@ pub fn State.report(edit self, report: Report, now: Moment) {
   claim if report.spare is :holds(part) { @in_spare() == part }
   claim if report.spare is :empty { @in_spare() is none }
 
-  claim if report.spare is :unseen and (old self).progress(report.slots) returns seen {
+  claim if report.spare is :unseen and (old self).progress(report) returns seen {
     @in_spare() == seen.in_spare()
   }
 
   // A move is under way once its reel goes missing in its turn, and not once that's in a feeder.
-  claim if (old self).progress(report.slots) returns seen {
+  claim if (old self).progress(report) returns seen {
     every move: Move {
       @under_way().has(move)
         == (((old self).under_way().has(move)
@@ -230,7 +237,7 @@ pub fn State.report(edit self, report: Report, now: Moment) {
   }
 
   // No move that's held over loses its turn. One gains it if an unseen spare slot hides it.
-  claim if (old self).progress(report.slots) returns seen {
+  claim if (old self).progress(report) returns seen {
     every move: Move {
       @held_over().has(move)
         == ((old self).held_over().has(move)
@@ -245,7 +252,7 @@ pub fn State.report(edit self, report: Report, now: Moment) {
     and not loading.is_outdated
     and @stems_from(loading.layout.value)
 
-  seen = @progress(report.slots)
+  seen = @progress(report)
   in_spare: Text? = match report.spare {
     :unseen => seen.in_spare()
     :empty => none

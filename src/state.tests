@@ -256,6 +256,15 @@ test "clearing an unseen spare slot still counts when another reel of its part i
   expect state.layout() == drawn(".A") and state.recorded().size == 2
 }
 
+test "of two reels that went missing, the one that was bound for the spare slot is the one there" {
+  var state = state_with("CDBAABC", "CBAACDB")
+  state.report(Report { slots: drawn("CD.AABC"), spare: :empty }, Moment.epoch())
+  report_unseen(edit state, "CDAAC")
+  state.report(Report { slots: drawn("CDAAC"), spare: :holds("B") }, Moment.epoch())
+  report_unseen(edit state, "C.AAC.B")
+  expect state.layout() == drawn("C.AAC.B", spare: "B")
+}
+
 test "a fetch that the new list starts with is recorded as listed, whatever the spare slot has" {
   fetch = Move { part: "A", from: :holding, to: :slot(1) }
   var state = state_with("", "A")
@@ -344,7 +353,7 @@ fn dealt(edit rng: random.Rng, letters: Str) -> Map<Place, Text> {
 // The reels that a machine may start with, and that a plan may need.
 table Stock | loads: Str                       | spares: Str | needs: Str {
   one_each  | "ABCDEF ABCDEF. ABCDEFX ABCDXY." | "N S"       | "ABCDEF ABCDEFN ABCDN.."
-  several   | "AABBCC AABBCC. AAABBCX AABDDE." | "A B N"     | "AABBCC AAABBCC AABC... AABDDE"
+  several   | "AABBCC AABBCC. AAABBCX AABBCCD" | "A B N"     | "AABBCC AAABBCC AABC... AABBCCD"
 }
 
 fn any_word(edit rng: random.Rng, words: Str) -> Text {
