@@ -85,6 +85,48 @@ def check_largest_layouts(admin, key):
     assert call("PUT", "/report", key, {"slots": reels(parts[: MAX_REELS + 1])})[0] == 400
 
 
+def slowest_answer(admin, key, loaded, planned, count):
+    """Takes the machine through a changeover, and checks the list against `count` if that's known."""
+    waits = []
+
+    def timed(*args):
+        began = time.monotonic()
+        reply = ok(*args)
+        waits.append(time.monotonic() - began)
+        return reply
+
+    timed("PUT", "/machines/1/plan", admin, {"job": "J", "slots": reels(planned)})
+    machine = timed("PUT", "/report", key, {"slots": reels(loaded), "spare": None})
+    moves = machine["moves"]
+    assert len(moves) == len(machine["misplaced"]) + len(machine["cycles"])
+    assert count in (None, len(moves)), len(moves)
+    assert apply_moves(reels(loaded), moves) == apply_moves(reels(planned), [])
+    assert timed("POST", "/machines/1/confirmations", admin, moves[0])["moves"] == moves[1:]
+    assert timed("PUT", "/report", key, {"slots": reels(planned)})["status"] == "ready"
+    return max(waits)
+
+
+def check_most_repeats(admin, key):
+    name = lambda n: "\U0001f529" * 96 + f"{n:04}"
+    shuffled = lambda parts: random.Random(1).sample(parts, len(parts))
+    in_turn = lambda kinds: [name(n % kinds) for n in range(MAX_REELS)]
+    two, thirty, pairs = in_turn(2), in_turn(30), in_turn(MAX_REELS // 2)
+    ring = sorted(pairs)
+    cases = [
+        ("two parts", two, two[::-1], 1001),
+        ("one part for another", [name(0)] * MAX_REELS, [name(1)] * MAX_REELS, 2000),
+        ("two parts, half of them surplus", two, two[1:501], 1000),
+        ("thirty parts", thirty, shuffled(thirty), None),
+        ("two reels of each", pairs, shuffled(pairs), None),
+        ("a ring of pairs", ring, ring[2:] + ring[:2], 1001),
+    ]
+    for title, *case in cases:
+        # Other tests run beside this one, and can hold up any one try.
+        wait = min(slowest_answer(admin, key, *case) for _ in range(3))
+        print(f"{title}: the slowest answer took {wait:.2f} s")
+        assert wait < 1, title
+
+
 def check_largest_replanning(admin, key):
     old = ["\U0001f529" * 96 + f"{n:04}" for n in range(MAX_REELS)]
     put_plan = lambda parts: ok("PUT", "/machines/1/plan", admin, {"job": "J", "slots": reels(parts)})
@@ -128,6 +170,7 @@ try:
     ok("POST", "/machines", admin, {"name": "Line 1"})
     key = ok("POST", "/machines/1/key", admin, {"password": PASSWORD})["key"]
     check_largest_layouts(admin, key)
+    check_most_repeats(admin, key)
     check_largest_replanning(admin, key)
     check_racing_copies(admin, key)
 finally:
