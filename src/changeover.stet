@@ -1,8 +1,14 @@
 // Plans the moves that turn one layout into another.
+import ./closed { is_shuffled }
 import ./layout { Layout, Move, Place }
-import ./order { are_in_order }
+import ./midway { is_on_the_way, is_turning }
+import ./order { are_in_order, has_no_empty_slot, has_nothing_unneeded, is_next }
 import ./reels { Reels }
-import ./rules { are_cycles, are_possible, are_the_misplaced, is_called_for, lead_to }
+import ./rules {
+  are_cycles, are_possible, are_the_misplaced, blocks, has_misplaced, is_called_for, is_cut_off,
+  is_cycle, is_misplaced, lead_to, misplaced_count, misplaced_places,
+}
+import ./shortest
 
 pub data Changeover {
   moves: List<Move> = [],
@@ -37,19 +43,26 @@ pub fn between(start: Layout, plan: Layout) -> Changeover {
     if are_possible(start, other) and lead_to(start, other, plan) {
       other.size >= result.moves.size
     }
+  } by {
+    shortest.moves_needed(start, plan, result.misplaced, result.cycles, other)
   }
 
   claim every cycles: List<List<Text>> {
     if are_cycles(start, plan, cycles) { cycles.size <= result.cycles.size }
+  } by {
+    shortest.moves_needed(start, plan, result.misplaced, cycles, result.moves)
   }
 
   claim terminates
   claim never panics
 
+  proof midway.starts_on_the_way(start, plan)
   var work = Work { start, now: Reels(start, plan) }
   work.remove_unneeded()
   work.fill_empty_slots()
+  proof closed.full_slots_hold_every_reel(work.now.layout, plan)
   work.rotate_cycles()
+  proof midway.ends_the_way(start, work.now.layout, plan, work.done.misplaced)
   work.done
 }
 
@@ -61,6 +74,12 @@ pub proof fn planning_again_gives_the_rest(start: Layout, plan: Layout, made: In
       again.moves == first.moves[made..]
     }
   }
+
+  if between(start, plan) returns first and between(now, plan) returns again {
+    if 0 <= made <= first.moves.size and lead_to(start, first.moves[..made], now) {
+      order.order_fixes_the_rest(start, plan, first.moves, made, now, plan, again.moves)
+    }
+  }
 }
 
 pub proof fn equal_plans_give_the_same_moves(start: Layout, plan: Layout, same: Layout) {
@@ -68,60 +87,223 @@ pub proof fn equal_plans_give_the_same_moves(start: Layout, plan: Layout, same: 
   claim if between(start, plan) returns first and between(start, same) returns again {
     again.moves == first.moves
   }
+
+  if between(start, plan) returns first and between(start, same) returns again {
+    order.order_fixes_the_rest(start, plan, first.moves, 0, start, same, again.moves)
+  }
 }
 
 // The moves so far, and the reels as they leave them.
 type Work { start: Layout, now: Reels, done: Changeover = Changeover {} }
+  claim are_possible(@start, @done.moves) and lead_to(@start, @done.moves, @now.layout)
+  claim are_in_order(@start, @now.plan, @done.moves)
+  claim every move in @done.moves { is_called_for(@start, @now.plan, move) }
+  claim is_on_the_way(@start, @now.layout, @now.plan, @done.misplaced)
+  claim are_cycles(@start, @now.plan, @done.cycles)
+  claim every cycle in @done.cycles {
+    every part in cycle { @done.misplaced.has(part) }
+  }
+  claim every method {
+    identical(@start, old @start) and identical(@now.plan, old @now.plan)
+  }
 
-// A reel that's passed over stays in its cycle's way, so one pass is enough.
+// How many of the moves so far are neither a reel's last move nor owed to a finished cycle.
+spec fn Work.extra_moves(self) -> Int {
+  @done.moves.size - @done.misplaced.size - @done.cycles.size
+}
+
+spec fn Work.unsettled(self, slots: [Place]) -> Int {
+  slots.count(slot => @now.layout.part_in(slot) != @now.plan.part_in(slot))
+}
+
+// A reel that's passed over would strand others whatever else comes off, so one pass is enough.
 fn Work.remove_unneeded(edit self) {
-  for from in @now.layout.loaded_places() {
+  claim has_nothing_unneeded(@now.layout, @now.plan)
+  claim @extra_moves() == (old self).extra_moves()
+
+  loaded = @now.layout.loaded_places()
+  for at, from in loaded {
+    invariant every place: Place { @now.layout.has_room(place) or loaded.has(place) }
+    invariant every passed in loaded[..at] {
+      not order.may_come_off(@now.layout, @now.plan, passed)
+    }
+
+    invariant @extra_moves() == (old self).extra_moves()
+
     if @now.layout.part_in(from) is some(part)
         and @now.surplus(part) > 0
         and @now.plan.part_in(from) != part
         and not @now.would_strand(part, from) {
-      @settle(Move { part, from, to: :holding })
+      move = Move { part, from, to: :holding }
+      spec before = @now.layout
+      prove every other in loaded {
+        if other.is_before(from) { loaded[..at].has(other) }
+      }
+
+      prove order.comes_off_first(before, @now.plan, move)
+      prove is_next(before, @now.plan, move)
+      @settle(move)
+      prove every passed in loaded[..at] {
+        not order.may_come_off(@now.layout, @now.plan, passed)
+      } by {
+        closed.still_stays_on(before, @now.layout, @now.plan, move, passed)
+      }
     }
   }
+
+  proof closed.nothing_is_unneeded(@now.layout, @now.plan)
 }
 
 // Filling one slot may empty another. Once none is empty, only cycles are left.
 fn Work.fill_empty_slots(edit self) {
+  proved require has_nothing_unneeded(@now.layout, @now.plan)
+  claim has_nothing_unneeded(@now.layout, @now.plan) and has_no_empty_slot(@now.layout, @now.plan)
+  claim @extra_moves() == (old self).extra_moves()
+
   slots = @now.plan.loaded_places()
   while slots.find_where(slot => @now.layout.has_room(slot)) is some(at) {
-    @settle(@now.move_to_fill(slots[at]))
+    decreases @unsettled(slots)
+    invariant has_nothing_unneeded(@now.layout, @now.plan)
+    invariant @extra_moves() == (old self).extra_moves()
+
+    prove every other in slots {
+      if other.is_before(slots[at]) { slots[..at].has(other) }
+    }
+
+    _ = @fill(slots[at])
   }
 }
 
 fn Work.rotate_cycles(edit self) {
-  for slot in @now.plan.loaded_places() {
-    if @now.plan.part_in(slot) is some(part) and @now.layout.part_in(slot) != part { @rotate(part) }
+  proved require is_shuffled(@now.layout, @now.plan)
+  claim every place: Place { @now.layout.part_in(place) == @now.plan.part_in(place) }
+  claim is_shuffled(@now.layout, @now.plan) and @extra_moves() == (old self).extra_moves()
+
+  slots = @now.plan.loaded_places()
+  for at, slot in slots {
+    invariant is_shuffled(@now.layout, @now.plan) and @extra_moves() == (old self).extra_moves()
+    invariant every earlier in slots[..at] {
+      @now.layout.part_in(earlier) == @now.plan.part_in(earlier)
+    }
+
+    if @now.layout.part_in(slot) != @now.plan.part_in(slot) {
+      prove every other in slots {
+        if other.is_before(slot) { slots[..at].has(other) }
+      }
+
+      @rotate(slot)
+    }
   }
 }
 
-// A reel of `first` waits in the spare slot while the rest of its cycle moves up.
-fn Work.rotate(edit self, first: Text) {
-  var cycle: List<Text> = [first], gap = @now.feeders_with(first)[0]
-  @park(Move { part: first, from: gap, to: :spare })
+// A reel of the part that this slot needs waits in the spare slot while the rest of its cycle moves
+// up.
+fn Work.rotate(edit self, slot: Place) {
+  proved require is_shuffled(@now.layout, @now.plan),
+    order.is_lowest_wrong(@now.layout, @now.plan, slot)
+  spec was = old self
+  claim is_shuffled(@now.layout, @now.plan) and @now.layout.part_in(slot) == @now.plan.part_in(slot)
+  claim every place: Place {
+    @now.layout.part_in(place) == was.now.layout.part_in(place)
+      or @now.layout.part_in(place) == @now.plan.part_in(place)
+  }
+
+  claim @extra_moves() == was.extra_moves()
+
+  first = @now.plan.part_in(slot) else panic("only planned slots have reels by now")
+  var cycle: List<Text> = [first], gap = @park(slot, first)
+  spec slots = @now.plan.loaded_places()
   loop {
-    move = @now.move_to_fill(gap)
-    @settle(move)
-    if move.from == :spare { break }
+    decreases @unsettled(slots)
+    invariant @extra_moves() == was.extra_moves() + 1 and @done.cycles == was.done.cycles
+    invariant is_turning(was.now.layout, @now.layout, @now.plan, cycle, gap)
+    invariant cycle.size >= 1 and cycle[0] == first
+    invariant every part: Text {
+      @done.misplaced.count_of(part) + Int(part == first)
+        == was.done.misplaced.count_of(part) + cycle.count_of(part)
+    }
+
+    spec before = @now.layout
+    proof midway.gap_is_next(was.now.layout, before, @now.plan, cycle, gap)
+    move = @fill(gap)
+    if move.from == :spare {
+      proof midway.turn_ends(was.now.layout, before, @now.layout, @now.plan, cycle, move)
+      break
+    }
+
+    proof midway.turn_goes_on(was.now.layout, before, @now.layout, @now.plan, cycle, move)
     cycle.push(move.part)
     gap = move.from
+  }
+
+  proof midway.makes_a_cycle(
+    @start, was.now.layout, @now.layout, @now.plan, was.done.misplaced, @done.misplaced, cycle,
+  )
+  prove every part: Text {
+    if was.done.misplaced.has(part) { @done.misplaced.has(part) }
+  } by {
+    count_of_positive(was.done.misplaced, part)
+    count_of_positive(@done.misplaced, part)
   }
 
   @done.cycles.push(cycle)
 }
 
-// Moves a reel to where the plan wants it.
-fn Work.settle(edit self, move: Move) {
+// Moves the lowest misplaced reel of the part that `slot` needs to the spare slot, and returns
+// where it was.
+fn Work.park(edit self, slot: Place, part: Text) -> Place {
+  proved require is_shuffled(@now.layout, @now.plan),
+    order.is_lowest_wrong(@now.layout, @now.plan, slot)
+  proved require @now.plan.part_in(slot) == part
+  claim is_turning(old @now.layout, @now.layout, @now.plan, [part], result)
+  claim @extra_moves() == (old self).extra_moves() + 1
+  claim @done.misplaced == old @done.misplaced and @done.cycles == old @done.cycles
+
+  proof if not has_misplaced(@now.layout, @now.plan, part) {
+    closed.nothing_misplaced(@now.layout, @now.plan, part)
+  }
+
+  move = Move { part, from: @now.feeders_with(part)[0], to: :spare }
+  spec before = @now.layout
+  prove order.parks_first(before, @now.plan, move)
+  prove is_next(before, @now.plan, move)
+  proof midway.next_is_sound(before, @now.plan, move)
   @now.make(move)
+  proof midway.stays_on_the_way(@start, before, @now.layout, @now.plan, @done.misplaced, move)
+  proof midway.turn_begins(before, @now.layout, @now.plan, move)
   @done.moves.push(move)
-  @done.misplaced.push(move.part)
+  move.from
 }
 
-fn Work.park(edit self, move: Move) {
+fn Work.fill(edit self, slot: Place) -> Move {
+  proved require has_nothing_unneeded(@now.layout, @now.plan)
+  proved require order.is_lowest_empty(@now.layout, @now.plan, slot)
+  claim @now.layout.is_after(old @now.layout, result)
+    and order.fills_first(old @now.layout, @now.plan, result)
+  claim result.to == slot and has_nothing_unneeded(@now.layout, @now.plan)
+  claim @done.misplaced == old @done.misplaced + [result.part] and @done.cycles == old @done.cycles
+  claim @extra_moves() == (old self).extra_moves()
+  claim every slots: List<Place> {
+    if slots.has(slot) { @unsettled(slots) < (old self).unsettled(slots) }
+  }
+
+  move = @now.move_to_fill(slot)
+  prove is_next(@now.layout, @now.plan, move)
+  @settle(move)
+  move
+}
+
+// Moves a reel to where the plan wants it.
+fn Work.settle(edit self, move: Move) {
+  proved require is_next(@now.layout, @now.plan, move), @now.layout.allows(move), move.to != :spare
+  claim @now.layout.is_after(old @now.layout, move)
+  claim @done.misplaced == old @done.misplaced + [move.part] and @done.cycles == old @done.cycles
+  claim @extra_moves() == (old self).extra_moves()
+
+  spec before = @now.layout
+  proof midway.next_is_sound(before, @now.plan, move)
   @now.make(move)
+  proof midway.stays_on_the_way(@start, before, @now.layout, @now.plan, @done.misplaced, move)
   @done.moves.push(move)
+  @done.misplaced.push(move.part)
 }

@@ -44,7 +44,47 @@ pub fn Layout.loaded_places(self) -> List<Place> {
 }
 
 pub spec fn Layout.places_of(self, part: Text) -> [Place] {
+  opaque
+
+  claim every place: Place { result.has(place) == (@part_in(place) == part) }
+  claim result.all_distinct(place => place) and result.size == @count(part)
+
   @parts.entry_list().filter(entry => entry.value == part).map(entry => entry.key)
+}
+
+// A part for each reel, in no particular order.
+pub spec fn Layout.all_parts(self) -> [Text] {
+  opaque
+
+  claim every part: Text { result.has(part) == (@count(part) > 0) }
+  claim every place: Place {
+    if @part_in(place) is some(part) { result.has(part) }
+  }
+
+  claim result.size < 1 << 32
+
+  @parts.values()
+}
+
+pub proof fn same_reels_are_equal(a: Layout, b: Layout) {
+  require every place: Place { a.part_in(place) == b.part_in(place) }
+  claim a == b and every part: Text { a.count(part) == b.count(part) }
+
+  prove every part: Text { a.count(part) == b.count(part) } by {
+    pigeonhole(a.places_of(part), place => place, b.places_of(part))
+    pigeonhole(b.places_of(part), place => place, a.places_of(part))
+  }
+
+  prove every place: Place { a.parts.get(place) == b.parts.get(place) } by {
+    prove a.part_in(place) == b.part_in(place)
+  }
+
+  prove every part: Text { a.counts.get(part) == b.counts.get(part) } by {
+    prove a.count(part) == b.count(part)
+  }
+
+  prove a.parts == b.parts
+  prove a.counts == b.counts
 }
 
 pub spec fn Place.is_before(self, other: Place) -> Bool {

@@ -19,18 +19,31 @@ pub type Progress {
 pub fn Progress.new(before: Layout, plan: Layout, feeders: Layout, moves: [Move]) -> Progress {
   claim identical(result.before, before) and identical(result.plan, plan)
   claim identical(result.feeders, feeders)
-  claim result.shown.is_prefix_of(moves) and result.next == moves.get(result.shown.size)
-  claim every at in 0..result.shown.size { is_shown(before, feeders, moves[..at], moves[at]) }
-  claim if result.next is some(next) { not is_shown(before, feeders, result.shown, next) }
+  claim result.is_reading_of(moves)
 
   var expected = before, shown = List<Move>()
-  for move in moves {
+  for at, move in moves {
+    invariant shown == moves[..at] and lead_to(before, shown, expected)
+    invariant every part: Text {
+      expected.count(part) == rules.count_after(before, shown, part)
+    }
+
+    invariant every i in 0..at { is_shown(before, feeders, moves[..i], moves[i]) }
+
     if not is_past(expected, feeders, move) { break }
     expected.make(move)
     shown.push(move)
   }
 
   Progress { before, plan, feeders, next: moves.get(shown.size), shown, expected }
+}
+
+// The feeders show each of the first moves, and not the one after them.
+pub spec fn Progress.is_reading_of(self, moves: [Move]) -> Bool {
+  @shown.is_prefix_of(moves)
+    and @next == moves.get(@shown.size)
+    and (every at in 0..@shown.size { is_shown(@before, @feeders, moves[..at], moves[at]) })
+    and not (@next is some(next) and is_shown(@before, @feeders, @shown, next))
 }
 
 // A move from the spare slot to the holding area leaves no trace, so it passes unless its reel

@@ -48,7 +48,14 @@ pub spec fn is_misplaced(layout: Layout, plan: Layout, part: Text, place: Place)
   layout.part_in(place) == part and plan.part_in(place) != part
 }
 
+pub spec fn has_misplaced(layout: Layout, plan: Layout, part: Text) -> Bool {
+  any place: Place { is_misplaced(layout, plan, part, place) }
+}
+
 pub spec fn misplaced_places(layout: Layout, plan: Layout, part: Text) -> [Place] {
+  claim every place: Place { result.has(place) == is_misplaced(layout, plan, part, place) }
+  claim result.all_distinct(place => place)
+
   layout.places_of(part).filter(place => plan.part_in(place) != part)
 }
 
@@ -77,6 +84,10 @@ pub spec fn is_closed(layout: Layout, plan: Layout, parts: [Text], except: Place
       plan.part_in(place) is some(needed) and parts.has(needed)
     }
   }
+}
+
+pub spec fn is_cut_off(layout: Layout, plan: Layout, part: Text, except: Place) -> Bool {
+  any parts: List<Text> { parts.has(part) and is_closed(layout, plan, parts, except) }
 }
 
 // Each reel blocks the next, and the last blocks the first. No other move shares a part with them.

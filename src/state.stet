@@ -3,7 +3,7 @@ import json { AsText, Json }
 import maps
 import sql { Row }
 import ./changeover { Changeover }
-import ./layout { Layout, Move, Place }
+import ./layout { Layout, Move, Place, same_reels_are_equal }
 import ./order { are_in_order }
 import ./progress { Progress }
 import ./rules { are_possible, lead_to }
@@ -110,6 +110,10 @@ pub fn State.status(self) -> Status {
   loading = @loading else return :needs_report
   if loading.is_outdated { return :needs_report }
   plan = @plan else return :needs_plan
+  proof if same_places(loading.layout.value, plan.layout.value) {
+    same_reels_are_equal(loading.layout.value, plan.layout.value)
+  }
+
   if loading.layout.value != plan.layout.value { return :needs_moves }
   if @confirmed.is_empty() { :ready } else { :needs_report }
 }
@@ -172,25 +176,55 @@ pub type Spare = unseen | empty | holds(Text)
 
 pub data Report { slots: Layout, spare: Spare } where slots.part_in(:spare) is none
 
-// Reads a report against the list. A move that kept its turn is read first if its part has other
-// reels, or the list would take its reel for one of those.
+// Reads a report against the list, after any moves that kept their turn and have to be read first.
 fn State.progress(self, report: Report) -> Progress {
   claim identical(result.feeders, report.slots)
-  claim if @loading is some(loading) { identical(result.before, loading.layout.value) }
+  claim identical(result.before, @loading?.layout.value else Layout())
+  claim if @loading is some(loading) and @plan is some(plan) {
+    identical(result.plan, plan.layout.value)
+      and if @arrivals(report, loading.layout.value, plan.layout.value) returns first
+          and changeover.between(first.layout, plan.layout.value) returns rest {
+            result.is_reading_of(first.moves + rest.moves)
+          }
+  } else {
+    result.is_reading_of([])
+  }
 
   before = @loading?.layout.value else return Progress(Layout(), Layout(), report.slots, [])
   plan = @plan?.layout.value else return Progress(before, Layout(), report.slots, [])
+  first = @arrivals(report, before, plan)
+  Progress(before, plan, report.slots, first.moves + changeover.between(first.layout, plan).moves)
+}
+
+data Arrivals { moves: List<Move>, layout: Layout }
+
+// The moves that kept their turn and that the report shows, and the layout that they leave. They're
+// only needed where a part has other reels, which the list would take for the one that moved.
+fn State.arrivals(self, report: Report, before: Layout, plan: Layout) -> Arrivals {
+  claim lead_to(before, result.moves, result.layout)
+  claim if result.moves.is_empty() { identical(result.layout, before) }
+  claim every made in result.moves {
+    report.shows_arrival(made)
+      and has_other_reels(before, plan, made)
+      and any move in @under_way() + @held_over() { made == Move { ..move, from: @reel_of(move) } }
+  }
+
   var layout = copy before, moves = List<Move>()
   for move in @under_way() + @held_over() {
+    invariant lead_to(before, moves, layout) and (not moves.is_empty() or identical(layout, before))
+
     made = Move { ..move, from: @reel_of(move) }
-    has_others = before.count(move.part) > Int(made.from != :holding) or plan.count(move.part) > 1
-    if has_others and layout.allows(made) and report.shows_arrival(made) {
+    if has_other_reels(before, plan, made) and layout.allows(made) and report.shows_arrival(made) {
       layout.make(made)
       moves.push(made)
     }
   }
 
-  Progress(before, plan, report.slots, moves + changeover.between(layout, plan).moves)
+  Arrivals { moves, layout }
+}
+
+fn has_other_reels(loaded: Layout, plan: Layout, move: Move) -> Bool {
+  loaded.count(move.part) > Int(move.from != :holding) or plan.count(move.part) > 1
 }
 
 fn Report.shows_arrival(self, move: Move) -> Bool {
