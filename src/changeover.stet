@@ -56,7 +56,6 @@ pub fn between(start: Layout, plan: Layout) -> Changeover {
   claim terminates
   claim never panics
 
-  proof midway.starts_on_the_way(start, plan)
   var work = Work { start, now: Reels(start, plan) }
   work.remove_unneeded()
   work.fill_empty_slots()
@@ -163,8 +162,6 @@ fn Work.fill_empty_slots(edit self) {
   slots = @now.plan.loaded_places()
   while slots.find_where(slot => @now.layout.has_room(slot)) is some(at) {
     decreases @unsettled(slots)
-    invariant has_nothing_unneeded(@now.layout, @now.plan)
-    invariant @extra_moves() == (old self).extra_moves()
 
     prove every other in slots {
       if other.is_before(slots[at]) { slots[..at].has(other) }
@@ -266,11 +263,9 @@ fn Work.park(edit self, slot: Place, part: Text) -> Place {
   move = Move { part, from: @now.feeders_with(part)[0], to: :spare }
   spec before = @now.layout
   prove order.parks_first(before, @now.plan, move)
-  prove is_next(before, @now.plan, move)
   proof midway.next_is_sound(before, @now.plan, move)
   @now.make(move)
   proof midway.stays_on_the_way(@start, before, @now.layout, @now.plan, @done.misplaced, move)
-  proof midway.turn_begins(before, @now.layout, @now.plan, move)
   @done.moves.push(move)
   move.from
 }
@@ -288,7 +283,6 @@ fn Work.fill(edit self, slot: Place) -> Move {
   }
 
   move = @now.move_to_fill(slot)
-  prove is_next(@now.layout, @now.plan, move)
   @settle(move)
   move
 }

@@ -34,9 +34,6 @@ pub proof fn is_balanced(now: Layout, plan: Layout, parts: [Text]) {
 
   surplus_adds_up(now, plan, parts)
   pigeonhole(places_with(now, parts), place => place, places_with(plan, parts))
-  prove every place: Place {
-    if places_with(plan, parts).has(place) { places_with(now, parts).has(place) }
-  }
 }
 
 proof fn is_nearly_balanced(now: Layout, plan: Layout, parts: [Text], except: Place) {
@@ -53,8 +50,6 @@ pub proof fn nothing_misplaced(now: Layout, plan: Layout, part: Text) {
   claim every slot: Place {
     if plan.part_in(slot) == part { now.part_in(slot) == part }
   }
-
-  prove every place: Place { not is_misplaced(now, plan, part, place) }
 
   is_balanced(now, plan, [part])
 }
@@ -116,8 +111,6 @@ pub proof fn some_reel_may_move(now: Layout, plan: Layout, part: Text, from: Pla
     } by {
       one_of_two_is_free(now, plan, part, from, other)
     }
-  } else {
-    prove order.may_move(now, plan, part, from)
   }
 }
 
@@ -134,8 +127,6 @@ pub proof fn no_feeder_has_one(now: Layout, plan: Layout, part: Text, slot: Plac
 
   prove every place: Place { place == :spare or not is_misplaced(now, plan, part, place) } by {
     if place != :spare and is_misplaced(now, plan, part, place) {
-      prove order.strands(now, plan, part, place)
-      prove now.part_in(:spare) != part
       some_reel_may_move(now, plan, part, place)
     }
   }
@@ -153,9 +144,6 @@ pub proof fn nothing_is_unneeded(now: Layout, plan: Layout) {
     if now.count(part) > plan.count(part) {
       if rules.misplaced_places(now, plan, part).first() is some(from) {
         some_reel_may_move(now, plan, part, from)
-        prove every place: Place { not order.may_move(now, plan, part, place) } by {
-          prove not order.may_come_off(now, plan, place)
-        }
       } else {
         nothing_misplaced(now, plan, part)
       }
@@ -172,18 +160,12 @@ pub proof fn still_stays_on(before: Layout, after: Layout, plan: Layout, move: M
 
   part = after.part_in(from) else return
   if after.count(part) <= plan.count(part) or plan.part_in(from) == part { return }
-  prove order.strands(before, plan, part, from)
   prove every parts: List<Text> {
     if parts.has(part) and is_closed(before, plan, parts, from) {
       part != move.part and is_cut_off(after, plan, part, from)
     }
   } by {
     is_nearly_balanced(before, plan, parts, from)
-    prove is_closed(after, plan, parts, from)
-  }
-
-  prove every other: Place {
-    if is_misplaced(before, plan, part, other) { is_misplaced(after, plan, part, other) }
   }
 }
 
@@ -231,14 +213,6 @@ proof fn mover_is_finished(
   require parts.has(move.part), is_closed(after, plan, parts, :holding)
   claim not has_misplaced(after, plan, move.part)
 
-  prove after.part_in(:spare) != move.part
-
-  if move.from != :holding {
-    prove is_closed(before, plan, parts, move.from)
-    prove is_cut_off(before, plan, move.part, move.from)
-  }
-
-  prove every place: Place { not is_misplaced(after, plan, move.part, place) } by {
-    prove place == :spare or place == move.from or not is_misplaced(before, plan, move.part, place)
-  }
+  // The group was closed but for the reel that moved, so any other of its part would be stranded.
+  prove move.from == :holding or is_closed(before, plan, parts, move.from)
 }

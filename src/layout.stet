@@ -75,16 +75,7 @@ pub proof fn same_reels_are_equal(a: Layout, b: Layout) {
     pigeonhole(b.places_of(part), place => place, a.places_of(part))
   }
 
-  prove every place: Place { a.parts.get(place) == b.parts.get(place) } by {
-    prove a.part_in(place) == b.part_in(place)
-  }
-
-  prove every part: Text { a.counts.get(part) == b.counts.get(part) } by {
-    prove a.count(part) == b.count(part)
-  }
-
-  prove a.parts == b.parts
-  prove a.counts == b.counts
+  prove every part: Text { a.counts.get(part) == b.counts.get(part) }
 }
 
 pub spec fn Place.is_before(self, other: Place) -> Bool {

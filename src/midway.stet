@@ -44,25 +44,17 @@ spec fn has_no_new_cycle(now: Layout, plan: Layout, arrived: [Text]) -> Bool {
   }
 }
 
-pub proof fn starts_on_the_way(start: Layout, plan: Layout) {
-  claim is_on_the_way(start, start, plan, [])
-}
-
 pub proof fn ends_the_way(start: Layout, now: Layout, plan: Layout, arrived: [Text]) {
   require is_on_the_way(start, now, plan, arrived), is_shuffled(now, plan)
   require every place: Place { now.part_in(place) == plan.part_in(place) }
   claim rules.are_the_misplaced(start, plan, arrived)
 
-  prove every part: Text { misplaced_count(now, plan, part) == 0 } by { none_left(now, plan, part) }
+  prove every part: Text { misplaced_count(now, plan, part) == 0 }
 }
 
 proof fn none_left(now: Layout, plan: Layout, part: Text) {
   require not has_misplaced(now, plan, part), now.count(part) >= plan.count(part)
   claim misplaced_count(now, plan, part) == 0
-
-  if misplaced_places(now, plan, part).first() is some(place) {
-    prove is_misplaced(now, plan, part, place)
-  }
 }
 
 // The move parks a misplaced reel, or takes one to its last place without stranding another.
@@ -87,7 +79,6 @@ pub proof fn next_is_sound(now: Layout, plan: Layout, move: Move) {
   prove order.comes_off_first(now, plan, move)
     or order.fills_first(now, plan, move)
     or order.parks_first(now, plan, move)
-  prove plan.all_parts().has(move.part) or move.to == :holding
 }
 
 pub proof fn stays_on_the_way(
@@ -113,12 +104,6 @@ pub proof fn stays_on_the_way(
       == misplaced_count(start, plan, part)
   } by {
     one_fewer_misplaced(before, after, plan, move, part)
-  }
-
-  prove every part: Text {
-    is_between(start.count(part), after.count(part), plan.count(part))
-  } by {
-    prove is_between(start.count(part), before.count(part), plan.count(part))
   }
 
   prove every part: Text {
@@ -175,7 +160,6 @@ proof fn cycles_are_untouched(
   claim not arrived.has(part) and is_untouched(start, now, part)
 
   closed.shuffled_is_cut_off(now, plan, part)
-  prove has_no_new_cycle(now, plan, arrived) and now.has_room(:spare)
 }
 
 // Each place that has changed since `was` had one of the cycle's parts, and now has another, as
@@ -219,22 +203,9 @@ pub spec fn has_turned(was: Layout, now: Layout, plan: Layout, cycle: [Text]) ->
     and every place: Place { has_only_turned(was, now, plan, cycle, place) }
 }
 
-pub proof fn turn_begins(was: Layout, now: Layout, plan: Layout, move: Move) {
-  require is_shuffled(was, plan), plan.has_room(:spare), now.is_after(was, move)
-  require move.to == :spare, is_misplaced(was, plan, move.part, move.from)
-  claim is_turning(was, now, plan, [move.part], move.from)
-}
-
 pub proof fn gap_is_next(was: Layout, now: Layout, plan: Layout, cycle: [Text], gap: Place) {
   require is_turning(was, now, plan, cycle, gap)
   claim order.has_nothing_unneeded(now, plan) and order.is_lowest_empty(now, plan, gap)
-
-  prove every place: Place {
-    place == gap or plan.has_room(place) or not now.has_room(place)
-  } by {
-    prove was.has_room(place) == plan.has_room(place)
-    prove place == gap or place == :spare or has_only_turned(was, now, plan, cycle, place)
-  }
 }
 
 pub proof fn turn_goes_on(
@@ -248,19 +219,6 @@ pub proof fn turn_goes_on(
   require is_turning(was, before, plan, cycle, move.to), order.fills_first(before, plan, move)
   require after.is_after(before, move), move.from != :spare
   claim is_turning(was, after, plan, cycle + [move.part], move.from)
-
-  longer = cycle + [move.part]
-  prove before.count(move.part) == plan.count(move.part)
-  prove is_misplaced(before, plan, move.part, move.from)
-  prove has_only_turned(was, before, plan, cycle, move.from)
-  prove is_misplaced(was, plan, cycle[cycle.size - 1], move.to)
-  prove blocks(was, plan, cycle[cycle.size - 1], move.part)
-  prove every i in 1..longer.size { blocks(was, plan, longer[i - 1], longer[i]) }
-  prove every place: Place {
-    place == move.from or place == :spare or has_only_turned(was, after, plan, longer, place)
-  } by {
-    prove place == move.to or place == :spare or has_only_turned(was, before, plan, cycle, place)
-  }
 }
 
 pub proof fn turn_ends(
@@ -275,16 +233,9 @@ pub proof fn turn_ends(
   require after.is_after(before, move), move.from == :spare
   claim move.part == cycle[0] and has_turned(was, after, plan, cycle) and is_shuffled(after, plan)
 
-  prove is_misplaced(was, plan, cycle[cycle.size - 1], move.to) and move.part == cycle[0]
   prove is_shuffled(was, plan) and was.has_room(:spare)
-  prove every place: Place { has_only_turned(was, after, plan, cycle, place) } by {
-    prove place == move.to or place == :spare or has_only_turned(was, before, plan, cycle, place)
-  }
 
-  prove every place: Place { after.has_room(place) == plan.has_room(place) } by {
-    prove has_only_turned(was, after, plan, cycle, place)
-      and was.has_room(place) == plan.has_room(place)
-  }
+  prove every place: Place { after.has_room(place) == plan.has_room(place) }
 }
 
 // A turn leaves only untouched cycles, so it has put every reel of its own parts right.
@@ -319,6 +270,7 @@ pub proof fn makes_a_cycle(
     cycles_are_untouched(start, was, plan, earlier, part)
   }
 
+  // Its parts have moved, so none of them can be in a cycle that's left.
   prove every part in cycle { arrived.has(part) and not has_misplaced(now, plan, part) } by {
     count_of_positive(cycle, part)
     count_of_positive(arrived, part)
@@ -327,18 +279,12 @@ pub proof fn makes_a_cycle(
 
   prove are_counted(start, now, plan, arrived)
   prove every part in cycle { cycle.count_of(part) == misplaced_count(start, plan, part) } by {
-    count_of_positive(earlier, part)
     none_left(now, plan, part)
   }
 
   prove every place: Place {
     if start.part_in(place) is some(part) and cycle.has(part) {
       plan.part_in(place) is some(needed) and cycle.has(needed)
-    }
-  } by {
-    prove has_only_turned(was, now, plan, cycle, place)
-    if start.part_in(place) is some(part) {
-      prove is_untouched(start, was, part) and not is_misplaced(now, plan, part, place)
     }
   }
 
@@ -347,9 +293,7 @@ pub proof fn makes_a_cycle(
     prove is_untouched(start, was, cycle[i - 1]) and blocks(was, plan, cycle[i - 1], cycle[i])
   }
 
-  prove blocks(start, plan, cycle[cycle.size - 1], cycle[0]) by {
-    prove is_untouched(start, was, cycle[cycle.size - 1])
-  }
+  prove blocks(start, plan, cycle[cycle.size - 1], cycle[0])
 
   closed.nothing_misplaced(now, plan, cycle[0])
 }

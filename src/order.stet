@@ -170,14 +170,6 @@ proof fn each_is_next(start: Layout, plan: Layout, moves: [Move], at: Int) {
 proof fn none_is_next_at_the_end(start: Layout, made: [Move], plan: Layout, move: Move) {
   require lead_to(start, made, plan)
   claim not is_next_after(start, made, plan, move)
-
-  prove every now: Layout {
-    if lead_to(start, made, now) { not is_next(now, plan, move) }
-  } by {
-    prove now.part_in(move.from) == plan.part_in(move.from)
-    prove now.part_in(move.to) == plan.part_in(move.to)
-    unfold is_next(now, plan, move) 1
-  }
 }
 
 spec fn are_alike(a: Layout, b: Layout) -> Bool {
@@ -191,10 +183,6 @@ proof fn alike_may_move(a: Layout, plan: Layout, b: Layout, same: Layout, part: 
 
   prove every parts: List<Text> {
     is_closed(a, plan, parts, from) == is_closed(b, same, parts, from)
-  }
-
-  prove every place: Place {
-    is_misplaced(a, plan, part, place) == is_misplaced(b, same, part, place)
   }
 }
 

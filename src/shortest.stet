@@ -18,9 +18,7 @@ pub proof fn moves_needed(
   claim moves.size >= misplaced.size + cycles.size
 
   moved = moves.map(move => move.part)
-  prove every part: Text { moved.count_of(part) == moves_of(moves, part).size } by {
-    counts_moves(moves, part)
-  }
+  prove every part: Text { moved.count_of(part) == moves_of(moves, part).size }
 
   prove every part: Text { misplaced.count_of(part) <= moved.count_of(part) } by {
     each_reel_moves(start, plan, moves, part)
@@ -36,12 +34,6 @@ pub proof fn moves_needed(
 }
 
 spec fn moves_of(moves: [Move], part: Text) -> [Move] { moves.filter(move => move.part == part) }
-
-proof fn counts_moves(moves: [Move], part: Text) {
-  claim moves.map(move => move.part).count_of(part) == moves_of(moves, part).size
-
-  if not moves.is_empty() { counts_moves(moves[..moves.size - 1], part) }
-}
 
 // `moved` has each of `misplaced`, and one more from each cycle.
 proof fn adds_up(misplaced: [Text], cycles: [List<Text>], moved: [Text]) {
@@ -62,11 +54,9 @@ proof fn adds_up(misplaced: [Text], cycles: [List<Text>], moved: [Text]) {
   fewer_of_each(misplaced, moved)
   cycle = cycles.last() else return
   at = cycle.find_where(part => misplaced.count_of(part) < moved.count_of(part)) else return
-  prove moved.has(cycle[at]) by { count_of_positive(moved, cycle[at]) }
   earlier = cycles[..cycles.size - 1]
   extra = moved.find(cycle[at]) else return
   rest = moved.without(extra)
-  prove every other in earlier { not other.has(cycle[at]) }
   prove every part: Text {
     rest.count_of(part) == moved.count_of(part) - Int(part == cycle[at])
   }
@@ -80,7 +70,6 @@ proof fn fewer_of_each(few: [Text], many: [Text]) {
   decreases few.size
 
   last = few.last() else return
-  prove many.has(last) by { prove few.count_of(last) > 0 }
   at = many.find(last) else return
   fewer_of_each(few[..few.size - 1], many.without(at))
 }
@@ -144,14 +133,6 @@ proof fn each_reel_moves(start: Layout, plan: Layout, moves: [Move], part: Text)
         and start.count(part) == plan.count(part) {
       misplaced_count(start, plan, part) < moves_of(moves, part).size
     }
-  } by {
-    if move.part == part and is_detour(start, plan, move) {
-      pigeonhole(
-        misplaced_places(plan, start, part) + [move.to],
-        place => place,
-        destinations(moves, part),
-      )
-    }
   }
 
   prove every place in misplaced_places(start, plan, part) { sources(moves, part).has(place) } by {
@@ -192,7 +173,6 @@ proof fn cycle_costs_a_move(start: Layout, plan: Layout, cycle: [Text], moves: [
 
   closed.is_balanced(start, plan, cycle)
   first_move_is_a_detour(start, plan, cycle, moves)
-  prove rules.blocks(start, plan, cycle[0], cycle[1])
   at = moves.find_where(move => cycle.has(move.part) and is_detour(start, plan, move)) else return
   each_reel_moves(start, plan, moves, moves[at].part)
 }

@@ -211,8 +211,6 @@ fn State.arrivals(self, report: Report, before: Layout, plan: Layout) -> Arrival
 
   var layout = copy before, moves = List<Move>()
   for move in @under_way() + @held_over() {
-    invariant lead_to(before, moves, layout) and (not moves.is_empty() or identical(layout, before))
-
     made = Move { ..move, from: @reel_of(move) }
     if has_other_reels(before, plan, made) and layout.allows(made) and report.shows_arrival(made) {
       layout.make(made)
