@@ -180,8 +180,13 @@ pub fn Progress.under_way(self) -> List<Move> {
 
 // Where the move's reel is now, given what the spare slot is known or taken to hold.
 pub fn Progress.find(self, move: Move, reel: Place, in_spare: Text?) -> Place {
-  claim if result is :slot(_) { @feeders.part_in(result) == move.part }
+  claim @feeders.part_in(result) == move.part
+    or result == :holding
+    or (result == :spare and in_spare == move.part)
   claim if @is_in_the_air(move, reel) { result is not :slot(_) }
+  claim if @is_in_a_feeder(move.part, @due_at(move.part, reel)) {
+    @feeders.part_in(result) == move.part
+  }
 
   if @feeder_of(move, reel) is some(feeder) { return feeder }
   is_due = move.to == :spare or reel == :spare or @due_at(move.part, reel) == :spare

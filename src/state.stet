@@ -277,6 +277,12 @@ pub fn State.report(edit self, report: Report, now: Moment) {
     }
   }
 
+  // The reel of each of those moves is taken to be where the layout has one, or else off the
+  // machine.
+  claim @loading is some(loading) and every move in @under_way() + @held_over() {
+    @reel_of(move) == :holding or loading.layout.value.part_in(@reel_of(move)) == move.part
+  }
+
   claim @report_error() is none
   claim @confirmed.is_empty() and identical(@plan, old @plan)
   claim @loading is some(loading)
