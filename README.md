@@ -7,7 +7,7 @@ Postgres 14 or later has to be installed. This builds the service, and serves it
 
     ADMIN_NAME=boss ADMIN_PASSWORD='choose a password' stet run
 
-For production, `stet release` builds it into out/. It then needs `DATABASE_URL` too, and reads `HOST`, `PORT` and `HOSTS`, the names that it answers to. Several copies can share a database. The admin is added at the first start.
+For production, `stet release` builds it into out/. It then needs `DATABASE_URL` too, and reads `HOST`, `PORT` and `HOSTS`, the names that it answers to. Several copies can share a database, but a build from before parts could repeat can't read a layout that repeats one. The admin is added at the first start.
 
 ## A changeover
     api() { curl -s -X "$1" "127.0.0.1:8080$2" -H "Authorization: Bearer $3" ${4:+--json "$4"}; echo; }
@@ -27,7 +27,7 @@ The reply has these `moves`. A and B trade places, which costs one extra move, a
     {"part":"A","from":{"slot":1},"to":{"slot":2}}
     {"part":"B","from":"spare","to":{"slot":1}}
 
-Confirm each by sending it back. Once a report matches the plan, the status is `ready`.
+Confirm each by sending it back. Its `from` says which reel it is, if the part has several. Once a report matches the plan, the status is `ready`.
 
     api POST /machines/1/confirmations $admin '{"part":"X","from":{"slot":3},"to":"holding"}'
     api PUT /report $key '{"slots":[{"slot":1,"part":"B"},{"slot":2,"part":"A"}]}' | field status
@@ -49,7 +49,7 @@ Send a session's token or a machine's key as a bearer token. The admin may do wh
 | `PUT /machines/:id/plan` | admin | `job`, `slots` |
 | `PUT /report` | machine | `slots`, and `spare`: a part, null if it's empty, or left out if the machine can't see it |
 | `GET /machines/:id` | operator | Shows the machine |
-| `POST /machines/:id/confirmations` | operator | The first of the `moves`. Any other gets 409 `not_next`, unless its part is already there, a report caught it halfway, or it was next when the plan changed. Naming the wrong reel for the next move to `holding` gets 409 too |
+| `POST /machines/:id/confirmations` | operator | The first of the `moves`. Any other gets 409 `not_next`, unless it's a repeat, a report caught it halfway, or it was next when the plan changed. It's a repeat if its `to` already holds the part, or if it's to `holding` and its `from` doesn't. Naming the wrong reel for the next move to `holding` gets 409 too |
 | `GET /healthz` | anyone | Says whether the service is up |
 
 A plan, a report and a confirmation each reply with the machine, as `GET /machines/:id` does:
@@ -62,33 +62,37 @@ A plan, a report and a confirmation each reply with the machine, as `GET /machin
 | `layout` | The last report that was accepted, changed by the moves in `confirmed` |
 | `reported_at`, `confirmed` | When that report came, and the moves confirmed since |
 | `moves` | The moves that are left, in order. It's null until there's a report and a plan, and from such a report until a good one |
-| `misplaced`, `cycles` | The parts that are out of place, and the cycles among them |
+| `misplaced` | A part for each reel that's out of place, in the order that they arrive |
+| `cycles` | For each move to the spare slot, that cycle's reels in the order that they first move |
 
-A list of `slots` has up to 1,000 reels, with slot numbers from 0 to 999,999,999 and names of up to 100 characters. No name may have a NUL. An error is JSON with an `error` message, and often a `code`. The 400 for a report's body has the header `x-partly-done`, since the refusal is recorded.
+A list of `slots` has up to 1,000 reels, with slot numbers from 0 to 999,999,999 and names of up to 100 characters. A part may be in any number of slots, and in `spare` too, but no slot may be listed twice. No name may have a NUL. An error is JSON with an `error` message, and often a `code`. The 400 for a report's body has the header `x-partly-done`, since the refusal is recorded.
 
 ## What the service can't know
 - A new plan applies at once, and the move that was next keeps its turn. But the list can't know of such a move until it's confirmed or reported, and a machine that can't see its spare slot can't report a move into it. Until then the new list may send another reel to the same slot, so confirm the move that you've made before you start on a new list.
-- A planned part that wasn't reported is taken to be in the holding area. Stock isn't tracked, so a list may ask for a reel that you don't have.
-- There's taken to be one spare slot, for one part, apart from the holding area. No list uses a second, or leaves a part there for the job.
+- A planned reel that wasn't reported is taken to be in the holding area. Stock isn't tracked, so a list may ask for a reel that you don't have.
+- There's taken to be one spare slot, for one reel, apart from the holding area. No list uses a second, or leaves a reel there for the job.
 - A report doesn't say when it was read, so one that's overtaken by a confirmation looks like a move that was undone, and it wins. Until the next report, the list can ask for a move that's already made, or one into an occupied slot. It can also lose track of a spare slot that the machine can't see, which later reports don't put right.
-- Where a report leaves `spare` out, a reel that goes missing in its turn for the spare slot is taken to have gone there, and an unneeded part that was there is taken to have come out first. If the reel only ran out, both guesses are wrong, and the machine can become `ready` with that part still in the spare slot. A machine that sends `spare` needs no guess.
-- Each part is taken to have one place, so a machine that reports a part twice gets no moves, not even one to take the extra reel off. `report_error` says why. Two reels of one component need two names, such as `R10K/1` and `R10K/2`.
+- Where a report leaves `spare` out, a reel that goes missing in its turn for the spare slot is taken to have gone there, and an unneeded reel that was there is taken to have come out first. If the reel only ran out, both guesses are wrong, and the machine can become `ready` with that reel still in the spare slot. A machine that sends `spare` needs no guess.
+- A confirmation to `holding` whose `from` doesn't hold the part looks like a repeat. So a slip in `from` can get 200, with nothing recorded. The move is then still in the reply's `moves`.
+- A report can't tell a part's reels apart. It's read as if the moves that it shows were made as listed, and a reel is only taken to be in some other feeder if the feeders have more of its part than the other reels account for. So a reel that's loaded off the list is mistaken for one of its part that's in the operator's hand, whose move then gets 409, or for one in an unseen spare slot, which is then taken to be empty. And if one reel runs out as another goes to the wrong feeder, the second is taken to be still in hand, or still in the spare slot. Where a listed move and one that kept its turn would look the same, it's taken to be the one that kept its turn.
 
 ## What's proved
 The proofs are about the layout that the service holds, which is only as true as the reports and confirmations that it's sent. They cover calls that finish, so they say nothing of one that runs out of memory or time.
 
 For every layout and plan (src/changeover.stet, in the terms of src/rules.stet and src/order.stet):
 - Making the moves in order gives exactly the planned layout.
-- No move puts a part into an occupied slot, or takes one from where it isn't.
-- There's one move for each misplaced part and one for each cycle, and no shorter list of moves reaches the plan.
+- No move puts a reel into an occupied slot, or takes one from where it isn't.
+- There's one move for each misplaced reel and one for each cycle, and no shorter list of moves reaches the plan, whichever reels it uses.
+- No reel that's in place is moved. A part only goes to the holding area if the machine has too many, and only comes from there if it has too few, so no list does both.
 - A part that the plan doesn't need is only ever moved to the holding area.
-- The moves come in the order that NOTES.md gives, and planning again after any number of them gives just the rest.
+- The moves come in the order that NOTES.md gives, passing over just the reels that would leave others of their part in a cycle. That moving one of those would make the list longer is only tested.
+- Planning again after any number of the moves gives just the rest.
 - Planning always ends, and never panics.
 
 For each change to a machine (src/state.stet):
-- A report sets every feeder slot to just what it says, sets `reported_at` and clears the confirmed moves. The spare slot gets what the report says, or if that's left out, just what NOTES.md says.
-- A confirmation is only recorded if it's the next move, one that a report caught halfway in its turn, or one that kept its turn through a change of plan, and then only that part moves. Short of the limit on unreported moves, such a one is never refused if it has room and its part is where NOTES.md allows.
-- While the next move takes a reel off to the holding area, no confirmation from that place to the holding area succeeds with nothing recorded. Any other whose part is already at its destination succeeds.
+- A report sets every feeder slot to just what it says, sets `reported_at` and clears the confirmed moves. The spare slot gets what the report says, or if that's left out, the reel that the moves it shows would leave there, or else the one that it had, unless that reel is taken to be in a feeder.
+- A confirmation is only recorded if it's the next move, one that a report caught halfway in its turn, or one that kept its turn as NOTES.md says, and then only one reel moves. Short of the limit on unreported moves, such a one is never refused if it has room and its reel is taken to be where NOTES.md allows. Keeping track of which of a part's reels that is, is only tested.
+- While the next move takes a reel off to the holding area, no confirmation from that place to the holding area succeeds with nothing recorded. Any other repeat succeeds.
 - Confirming the next move leaves the rest of the same list. Sending a confirmation again straight away changes nothing, and nor does a refused one. A move that was caught halfway, or kept through a change of plan, loses that turn once it's confirmed.
 - A plan with the same slots changes only the job's name. One with other slots keeps the turn of just the next move, those caught halfway and those that earlier plans kept. No report ends such a turn, and any recorded move ends them all.
 - Recording a refusal sets `report_error` to its message, a good report clears it, and a plan or a confirmation leaves it alone. While it's set, the status is `needs_report`.
@@ -96,11 +100,11 @@ For each change to a machine (src/state.stet):
 
 For every route, including any that's added later (src/stored.stet):
 - A layout is the machine's last good report, changed by just the moves in `confirmed`. So a machine is only `ready` if that report matches the plan. Where a report leaves `spare` out, that includes what was assumed of it.
-- Nothing but a good report changes `reported_at`, or removes a confirmed move or the record of a refusal. Any other change adds one move at most, in its turn. If it adds none, as a plan doesn't, every move that could be recorded before it still can.
+- Nothing but a good report changes `reported_at`, or removes a confirmed move or the record of a refusal. Any other change adds one move at most, in its turn. If it adds none, as a plan doesn't, every move that could be recorded before it, and wasn't a repeat, still can.
 - Those two rest on every change being saved by `stored.report` or `stored.update`. The compiler checks that the only other code here that writes to the database is the route that adds a machine. Nothing checks that `stored.update` itself applies the rules, which is one line. They don't cover a library's own writes, a migration or another program.
 
 For requests and replies (src/reconcile.stet):
-- Once its JSON is read, a list of slots becomes just that layout. It's refused only if it repeats a slot or a part.
+- Once its JSON is read, a list of slots becomes just that layout. It's refused only if it repeats a slot.
 - A reply's `status`, `report_error`, `layout`, `moves`, `confirmed` and `reported_at` are those of the machine that was loaded. After a refusal is recorded, it has no `moves`.
 
 ## What's checked at run time
@@ -111,4 +115,6 @@ For requests and replies (src/reconcile.stet):
 - That each report whose body gets 400 is recorded as a refusal, with the message that the machine was sent.
 - Reading and writing JSON, the limits on a request, a reply's other fields, that each route makes the right change, and locking, saving and loading.
 - That a move counts once when operators race, on one copy of the server or two, and when a request is retried after a crash or a lost reply.
-- That what's assumed of the spare slot, and of a reel in the operator's hand, is what really happened. A model of one machine and one operator tries that, with reports halfway through a move and ahead of several confirmations, and with every earlier confirmation sent again. In another, plans and reports come at any point in a move, and the operator confirms each before starting the next. In both, the operator follows the list, no reel runs out and no report is late. For what can go wrong otherwise, see "What the service can't know".
+- The order of the names in `misplaced`, and which reel each of the `cycles` starts with. Those, and that each move is the first that allows a shortest list, are compared with a search of every layout of five feeders and three parts, for eight plans.
+- That 1,000 reels get an answer within a second.
+- That what's assumed of the spare slot, and of a reel in the operator's hand, is what really happened. A model of one machine and one operator tries that, with reports halfway through a move and ahead of several confirmations, and with every earlier confirmation sent again. In another, plans and reports come at any point in a move, and the operator confirms each before starting the next. Both run with one reel of each part and with several. In both, the operator follows the list, no reel runs out and no report is late. For what can go wrong otherwise, see "What the service can't know".
