@@ -31,7 +31,7 @@ None.
 - A refusal that an older build recorded shows as "The report was refused." Such a build recorded none for a machine with no good report.
 - `spare` is optional. If a report leaves it out, the spare slot keeps the reel that was put there, unless the report shows that reel in a feeder. If the report shows every move before one to the spare slot, confirmed or not, and that move's reel has gone from the feeders, it's taken to be there. Feeders can't show a move from the spare slot to the holding area, so that one is assumed. If a missing reel of the same part then drops that move from the list, it keeps its turn, as it would through a new plan.
 - A reel that a report finds in the operator's hand counts as in the holding area, so the list may change. If it went missing in its turn, the move that was under way can still be confirmed once, as long as there's room. It's recorded as coming from `holding`.
-- A report can't tell a part's reels apart, so it's read as if the moves that it shows were made as listed, starting with any that kept a turn. A reel that isn't where that leaves it is only taken to be in another feeder if the feeders have more of its part than the other reels account for. A reel in the operator's hand stays there while others of its part are fetched, until the machine no longer has too few.
+- A report can't tell a part's reels apart, so it's read as if the moves that it shows were made as listed, starting with any that kept a turn. A reel that either of two moves with a turn could have brought, from the spare slot or the holding area, is taken to be fetched. A reel that isn't where that leaves it is only taken to be in another feeder if the feeders have more of its part than the other reels account for. A reel in the operator's hand stays there while others of its part are fetched, until the machine no longer has too few.
 - A confirmation names a reel by its `from`, so moving another reel of the part isn't the next move.
 - A repeat succeeds and records nothing. That covers a retry, a second operator, and a report that arrived first. A confirmation to a feeder or the spare slot is a repeat when that place already holds the part, so a move to the spare slot gets 409 `not_next` once its reel has moved on.
 - A confirmation to `holding`, unless it's recorded in its turn, is a repeat when its `from` doesn't hold the part, even if another place does. But it gets 409 `not_next` if the next move takes a different part from that same place to `holding`. That goes for a move that kept its turn through a new plan too, unless the service has its reel in the spare slot, and then it's recorded.

@@ -74,7 +74,8 @@ A list of `slots` has up to 1,000 reels, with slot numbers from 0 to 999,999,999
 - A report doesn't say when it was read, so one that's overtaken by a confirmation looks like a move that was undone, and it wins. Until the next report, the list can ask for a move that's already made, or one into an occupied slot. It can also lose track of a spare slot that the machine can't see, which later reports don't put right.
 - Where a report leaves `spare` out, a reel that goes missing in its turn for the spare slot is taken to have gone there, and an unneeded reel that was there is taken to have come out first. If the reel only ran out, both guesses are wrong, and the machine can become `ready` with that reel still in the spare slot. A machine that sends `spare` needs no guess.
 - A confirmation to `holding` whose `from` doesn't hold the part looks like a repeat. So a slip in `from` can get 200, with nothing recorded. The move is then still in the reply's `moves`.
-- A report can't tell a part's reels apart. It's read as if the moves that it shows were made as listed, and a reel is only taken to be in some other feeder if the feeders have more of its part than the other reels account for. So a reel that's loaded off the list is mistaken for one of its part that's in the operator's hand, whose move then gets 409, or for one in an unseen spare slot, which is then taken to be empty. And if one reel runs out as another goes to the wrong feeder, the second is taken to be still in hand, or still in the spare slot. Where a listed move and one that kept its turn would look the same, it's taken to be the one that kept its turn.
+- A report can't tell a part's reels apart. It's read as if the moves that it shows were made as listed, and a reel is only taken to be in some other feeder if the feeders have more of its part than the other reels account for. So a reel that's loaded off the list is mistaken for one of its part that's in the operator's hand, whose move then gets 409, or for one in an unseen spare slot, which is then taken to be empty. And if one reel runs out as another goes to the wrong feeder, the second is taken to be still in hand, or still in the spare slot.
+- If a move from an unseen spare slot and one from the holding area both have a turn to fill the same slot, as they can after a new plan, a report can't show which was made. It's taken to be the fetch. If that's wrong, the list goes on to move a reel from a spare slot that's empty, until a report sends `spare`.
 
 ## What's proved
 The proofs are about the layout that the service holds, which is only as true as the reports and confirmations that it's sent. They cover calls that finish, so they say nothing of one that runs out of memory or time.
@@ -117,4 +118,4 @@ For requests and replies (src/reconcile.stet):
 - That a move counts once when operators race, on one copy of the server or two, and when a request is retried after a crash or a lost reply.
 - The order of the names in `misplaced`, and which reel each of the `cycles` starts with. Those, and that each move is the first that allows a shortest list, are compared with a search of every layout of five feeders and three parts, for eight plans.
 - That 1,000 reels get an answer within a second.
-- That what's assumed of the spare slot, and of a reel in the operator's hand, is what really happened. A model of one machine and one operator tries that, with reports halfway through a move and ahead of several confirmations, and with every earlier confirmation sent again. In another, plans and reports come at any point in a move, and the operator confirms each before starting the next. Both run with one reel of each part and with several. In both, the operator follows the list, no reel runs out and no report is late. For what can go wrong otherwise, see "What the service can't know".
+- That what's assumed of the spare slot, and of a reel in the operator's hand, is what really happened. A model of one machine and one operator tries that, with reports halfway through a move and ahead of several confirmations, and with every earlier confirmation sent again. In another, plans and reports come at any point in a move, and the operator confirms each before starting the next. Both run with one reel of each part and with several. In both, the operator follows the list, no reel runs out and no report is late. In the second, the machine sends `spare` whenever a move from there could be taken for a fetch. For what can go wrong otherwise, see "What the service can't know".

@@ -212,7 +212,11 @@ fn State.arrivals(self, report: Report, before: Layout, plan: Layout) -> Arrival
   var layout = copy before, moves = List<Move>()
   for move in @under_way() + @held_over() {
     made = Move { ..move, from: @reel_of(move) }
-    if has_other_reels(before, plan, made) and layout.allows(made) and report.shows_arrival(made) {
+    if has_other_reels(before, plan, made)
+        and layout.allows(made)
+        and report.shows_arrival(made)
+        and ((@under_way().has(move) and made.from == :holding)
+          or report.shows_source(layout, made)) {
       layout.make(made)
       moves.push(made)
     }
@@ -226,13 +230,18 @@ fn has_other_reels(loaded: Layout, plan: Layout, move: Move) -> Bool {
 }
 
 fn Report.shows_arrival(self, move: Move) -> Bool {
-  has_arrived = if move.to == :spare {
-    @spare == :holds(move.part)
-  } else {
-    @slots.part_in(move.to) == move.part
-  }
+  if move.to == :spare { @spare == :holds(move.part) } else { @slots.part_in(move.to) == move.part }
+}
 
-  has_arrived and @slots.part_in(move.from) != move.part
+// A move that's held over may never have been started, and another reel may have taken its slot.
+// One more reel in the feeders is put down to a fetch, since that leaves the spare slot full.
+fn Report.shows_source(self, before: Layout, move: Move) -> Bool {
+  in_feeders = before.count(move.part) - Int(before.part_in(:spare) == move.part)
+  match move.from {
+    :slot(_) => @slots.part_in(move.from) != move.part
+    :spare => false
+    :holding => move.to == :spare or @slots.count(move.part) > in_feeders
+  }
 }
 
 fn State.in_spare(self) -> Text? { @loading?.layout.value.part_in(:spare) }

@@ -265,6 +265,25 @@ test "of two reels that went missing, the one that was bound for the spare slot 
   expect state.layout() == drawn("C.AAC.B", spare: "B")
 }
 
+test "a move that's held over isn't taken to be made if another reel has filled its slot" {
+  var state = state_with("", "AA")
+  state.report(Report { slots: drawn("A"), spare: :holds("A") }, Moment.epoch())
+  if each(false, true) { replan(edit state, "AAA") }
+  replan(edit state, ".AA")
+  expect state.next_move() == Move { part: "A", from: :slot(1), to: :slot(2) }
+  report_unseen(edit state, ".A")
+  expect state.layout() == drawn(".A", spare: "A")
+}
+
+test "a reel that may have come from the spare slot or the holding area is taken to be fetched" {
+  (first, second) = each(("AA", "AAA"), ("AAA", "AA"))
+  var state = state_with("", first)
+  state.report(Report { slots: drawn("A"), spare: :holds("A") }, Moment.epoch())
+  replan(edit state, second)
+  report_unseen(edit state, "AA")
+  expect state.layout() == drawn("AA", spare: "A")
+}
+
 test "a fetch that the new list starts with is recorded as listed, whatever the spare slot has" {
   fetch = Move { part: "A", from: :holding, to: :slot(1) }
   var state = state_with("", "A")
@@ -432,11 +451,20 @@ fn Floor.interrupt(edit self, edit state: State, edit rng: random.Rng, stock: St
     if rng.below(2) == 0 {
       state.set_plan(Plan { job: "another", layout: AsText(stock.planned(edit rng)) })
     } else {
-      state.report(@report(rng.below(2) < sight), Moment.epoch())
+      state.report(@report(rng.below(2) < sight or @looks_like_a_fetch(state)), Moment.epoch())
     }
 
     @check_stale_repeats(state)
   }
+}
+
+// Feeders can't show whether a reel came from the spare slot or the holding area. So if both moves
+// have a turn, only a machine that sees its spare slot can put the service right.
+fn Floor.looks_like_a_fetch(self, state: State) -> Bool {
+  move = @to_confirm.first() else return false
+  fetch = Move { ..move, from: :holding }
+  with_turns = state.under_way() + state.held_over() + [fetch]
+  state.reel_of(move) == :spare and with_turns.any(other => state.in_turn(other) == fetch)
 }
 
 // An earlier move is a new one if a list asks for it again. Any other mustn't count twice.
