@@ -1,7 +1,7 @@
 # Notes
 
 ## Open questions
-None.
+- When several reels of one part have to come off, should a scan be enough for the second and later ones? The ticket on scanning would take it for the next move. But it looks just like the first scan sent again, so a retry would take two reels off, against rule 5. The rule is kept, and those reels need `from`, as below.
 
 ## Rules that must always hold
 1. If I make the moves in order, the machine ends up with exactly the planned layout.
@@ -14,6 +14,7 @@ None.
 8. If I make the next move and confirm it, a plan that arrives in between doesn't lose it.
 9. `report_error` is set exactly when the machine's latest report stands refused.
 10. No list moves a reel that's already in place, or both takes a part to the holding area and fetches the same part from it.
+11. A confirmation without `from`, which is called a scan, only records a move that a full confirmation could have recorded at that moment.
 
 ## Other rules
 - Part names are compared exactly, so `r10k` and `R10K` are different parts.
@@ -32,9 +33,12 @@ None.
 - `spare` is optional. If a report leaves it out, the spare slot keeps the reel that was put there, unless the report shows that reel in a feeder. If the report shows every move before one to the spare slot, confirmed or not, and that move's reel has gone from the feeders, it's taken to be there. Feeders can't show a move from the spare slot to the holding area, so that one is assumed. If a missing reel of the same part then drops that move from the list, it keeps its turn, as it would through a new plan.
 - A reel that a report finds in the operator's hand counts as in the holding area, so the list may change. If it went missing in its turn, the move that was under way can still be confirmed once, as long as there's room. It's recorded as coming from `holding`.
 - A report can't tell a part's reels apart, so it's read as if the moves that it shows were made as listed, starting with any that kept a turn. A reel that either of two moves with a turn could have brought, from the spare slot or the holding area, is taken to be fetched. A reel that isn't where that leaves it is only taken to be in another feeder if the feeders have more of its part than the other reels account for. A reel in the operator's hand stays there while others of its part are fetched, until the machine no longer has too few.
-- A confirmation names a reel by its `from`, so moving another reel of the part isn't the next move.
+- A full confirmation names a reel by its `from`, so moving another reel of the part isn't the next move.
+- A scan stands for the move with its `part` and `to` that has its turn, and is recorded as that move's full confirmation would be. If two fit that would be recorded differently, it gets 409 `from_needed`.
+- A scan to `holding` that fits a move also gets 409 `from_needed` if a reel of that part has already come off, whether a confirmation or a report said so. That lasts until the machine has as many of the part as it had before, or a report finds that it doesn't have too many.
+- A scan that fits no move is a repeat if its `to` holds the part. For `holding`, it's one if the machine has no reel of the part, or `confirmed` has one going there. As with any repeat, a move that was waiting for that confirmation loses its turn. Any other scan gets 409 `not_next`.
 - A repeat succeeds and records nothing. That covers a retry, a second operator, and a report that arrived first. A confirmation to a feeder or the spare slot is a repeat when that place already holds the part, so a move to the spare slot gets 409 `not_next` once its reel has moved on.
-- A confirmation to `holding`, unless it's recorded in its turn, is a repeat when its `from` doesn't hold the part, even if another place does. But it gets 409 `not_next` if the next move takes a different part from that same place to `holding`. That goes for a move that kept its turn through a new plan too, unless the service has its reel in the spare slot, and then it's recorded.
+- A full confirmation to `holding`, unless it's recorded in its turn, is a repeat when its `from` doesn't hold the part, even if another place does. But it gets 409 `not_next` if the next move takes a different part from that same place to `holding`. That goes for a move that kept its turn through a new plan too, unless the service has its reel in the spare slot, and then it's recorded.
 - Confirmed moves are kept only until the next report. After 10,000 with no report, a confirmation gets 409 `report_needed`.
 - A machine has one plan. A new one applies at once, from wherever the reels are.
 - When the planned slots change, the move that was next, and any that a report had caught halfway, keep their turn. No later move from the old list gets one. Such a move can be confirmed once, whatever plans and reports come between, until another move is recorded. It gets 409 `not_next` unless its destination is free and its reel is in no other feeder. It's recorded as coming from wherever the service has that reel, even if the new job doesn't need it, and the list is planned again from the result.
