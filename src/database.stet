@@ -87,5 +87,10 @@ pub Migrations is db.Schema {
       "add_loading_reel_places",
       "alter table loading add column reel_places jsonb not null default '[]'",
     ),
+    // Only a confirmation without `from` reads this, and an older build refuses those.
+    db.step(
+      "add_loading_earlier_counts",
+      `alter table loading add column earlier_counts jsonb not null default '{}'`,
+    ).ignorable(),
   ]
 }

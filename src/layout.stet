@@ -33,6 +33,9 @@ pub fn Layout.has_room(self, place: Place) -> Bool { not @parts.has(place) }
 // How many reels of the part are on the machine, counting the spare slot.
 pub fn Layout.count(self, part: Text) -> Int { @counts.get(part) else 0 }
 
+// Each part that's on the machine, once.
+pub fn Layout.loaded_parts(self) -> List<Text> { @counts.keys() }
+
 // The places that have a reel: the spare slot first, and then by slot number.
 pub fn Layout.loaded_places(self) -> List<Place> {
   claim every place: Place { result.has(place) == not @has_room(place) }

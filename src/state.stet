@@ -24,6 +24,9 @@ pub data Loading is Row {
   held_over: AsText<List<Move>>,
   // Where the reel of each of those moves is thought to be, since its part may have others.
   reel_places: AsText<Map<Move, Place>>,
+  // How many reels a part had before some came off and left others, until a report finds that it
+  // doesn't have too many.
+  earlier_counts: AsText<Map<Text, Int>>,
   // The machine has since sent a report that was refused, so anything may have changed.
   is_outdated: Bool,
 }
@@ -254,6 +257,25 @@ pub spec fn State.may_be_making(self, move: Move) -> Bool {
   @next_move() == move or @under_way().has(move) or @held_over().has(move)
 }
 
+fn State.count(self, part: Text) -> Int { @loading?.layout.value.count(part) else 0 }
+
+fn State.earlier_count(self, part: Text) -> Int {
+  max(@count(part), @loading?.earlier_counts.value.get(part) else 0)
+}
+
+// One of the part's reels has come off the machine, whether a confirmation or a report said so.
+fn State.has_lost_a_reel(self, part: Text) -> Bool { @count(part) < @earlier_count(part) }
+
+// For each part that `reported` has fewer of than before, and still too many.
+fn State.earlier_counts(self, reported: Layout) -> Map<Text, Int> {
+  plan = @plan?.layout.value else return Map()
+  parts = reported.loaded_parts().filter(part => {
+    plan.count(part) < reported.count(part) < @earlier_count(part)
+  })
+
+  Map.of(parts, part => (part, @earlier_count(part)))
+}
+
 // A report replaces whatever was believed before.
 pub fn State.report(edit self, report: Report, now: Moment) {
   claim @loading is some(loading) and every slot: Int {
@@ -318,12 +340,14 @@ pub fn State.report(edit self, report: Report, now: Moment) {
     (move, seen.find(move, if begun.has(move) { move.from } else { @reel_of(move) }, in_spare))
   })
 
+  earlier_counts = @earlier_counts(layout)
   @loading = Loading {
     layout: AsText(layout),
     reported_at: now,
     under_way: AsText(under_way),
     held_over: AsText(held_over),
     reel_places: AsText(reel_places),
+    earlier_counts: AsText(earlier_counts),
     is_outdated: false,
   }
 
@@ -545,8 +569,13 @@ pub fn State.confirm(edit self, move: Move) {
 fn State.record(edit self, made: Move) {
   var reel_places = Map.of(@under_way(), move => (move, @reel_of(move)))
   plan = @plan?.layout.value else Layout()
+  earlier_count = @earlier_count(made.part)
   edit loading = @loading else panic("a move only has a turn after a report")
   loading.layout.value.make(made)
+  if made.to == :holding and loading.layout.value.count(made.part) > 0 {
+    loading.earlier_counts.value[made.part] = earlier_count
+  }
+
   for move, edit reel in reel_places {
     reel = progress.follow(move.part, reel, [made], loading.layout.value, plan)
   }

@@ -294,6 +294,31 @@ test "a fetch that the new list starts with is recorded as listed, whatever the 
   expect state.layout() == drawn("A", spare: "A")
 }
 
+test "a reel is known to have come off until a report finds that its part has no surplus" {
+  var state = state_with("AAAB", "AB")
+  expect not state.has_lost_a_reel("A")
+  if each(false, true) { state.confirm(take_a_off(2)) } else { report_unseen(edit state, "A.AB") }
+  expect state.has_lost_a_reel("A") and not state.has_lost_a_reel("B")
+
+  replan(edit state, "A")
+  for _ in 0..2 { report_unseen(edit state, "A.AB") }
+  expect state.has_lost_a_reel("A")
+
+  report_unseen(edit state, "A..B")
+  expect not state.has_lost_a_reel("A")
+}
+
+test "a reel hasn't come off if the machine still has as many, or had no plan" {
+  var state = state_with("AAA", "A")
+  state.confirm(take_a_off(2))
+  report_unseen(edit state, each("AAA", "A.AA", "AAAA"))
+  expect not state.has_lost_a_reel("A")
+
+  var unplanned = State {}
+  for feeders in ["AAA", "AA"] { report_unseen(edit unplanned, feeders) }
+  expect not unplanned.has_lost_a_reel("A")
+}
+
 // A plain model of the real machine and its operator, who may work several moves down the list
 // before confirming them.
 data Floor {
