@@ -7,7 +7,7 @@ import server/idempotency_sql
 import server/verbs { Verbs }
 import ./access
 import ./layout { Layout, Move, Place, Reel }
-import ./state { Plan, Report, Spare, State, Status }
+import ./state { Plan, Report, Scan, Spare, State, Status }
 import ./stored
 
 pub fn add_routes(edit router: http.Router<Text>) {
@@ -162,11 +162,21 @@ fn report(machine: SignedIn<Text>, request: Request, new: Later<NewReport>) -> V
   db.snapshot(tx => view(id, stored.load(edit tx, id)))
 }
 
-// The operator names the whole move, so a screen that's out of date can't confirm a different one.
-fn confirm(_: SignedIn<Text>, edit tx: Tx, id: Int, move: Move) -> Changed {
-  stored.update(edit tx, id, state => state.confirm(move) catch refusal {
+// A scanner gives the part and where it went, but not `from`.
+data Confirmation is Json { part: Text, from: Place?, to: Place }
+
+fn Confirmation.apply(self, edit state: State) {
+  from = @from else return state.confirm_scan(Scan { part: @part, to: @to })
+  state.confirm(Move { part: @part, from, to: @to })
+}
+
+// The operator names the move, so a screen that's out of date can't confirm a different one.
+fn confirm(_: SignedIn<Text>, edit tx: Tx, id: Int, sent: Confirmation) -> Changed {
+  stored.update(edit tx, id, state => sent.apply(edit state) catch refusal {
     fail match refusal {
       :not_next => error.conflict("That isn't the next move. Get the list again.", code: "not_next")
+      :from_needed =>
+        error.conflict("That fits more than one move. Send it with `from`.", code: "from_needed")
       :too_many_unreported =>
         error.conflict("The machine has to report first.", code: "report_needed")
     }

@@ -848,3 +848,143 @@ test "machines that were saved halfway through a move, with one reel of each par
     expect is_not_next(replies[2])
   })
 }
+
+// ## Confirming a move by a scan
+
+// Sends a scan such as "B spare".
+fn scan(client: TestClient, words: Str) -> Reply {
+  [part, to] = words.words().list() else panic("a scan has two words")
+  body = json.object().put("part", part).put("to", place_named(to)).finish()
+  client.post("/machines/1/confirmations", body)
+}
+
+fn confirmed_in(reply: Reply) -> List<Move> {
+  expect reply.status() == 200
+  json.decode<List<Move>>(reply.json_at("confirmed"))
+}
+
+fn needs_from(reply: Reply) -> Bool {
+  reply.status() == 409 and reply.text_at("code") == "from_needed"
+}
+
+test "a whole changeover is confirmed by scans, and each is recorded with its from" {
+  with_server(() => {
+    Line { ann, machine, .. } = set_up("ABX", "BA")
+    for words in ["X holding", "B spare", "A 2", "B 1"] { expect scan(ann, words).status() == 200 }
+
+    now = ann.get("/machines/1")
+    expect confirmed_in(now) == written("X 3 holding, B 2 spare, A 1 2, B spare 1")
+    expect now.text_at("status") == "needs_report"
+    expect put_report(machine, "BA").text_at("status") == "ready"
+  })
+}
+
+test "a scan counts in its turn, and once, whichever way it's sent again" {
+  with_server(() => {
+    Line { ann, moves, .. } = set_up("ABX", "BA")
+    expect is_not_next(scan(ann, "A holding")) and is_not_next(scan(ann, "B spare"))
+    for _ in 0..2 { expect confirmed_in(scan(ann, "X holding")) == moves[..1] }
+    for _ in 0..2 { expect confirmed_in(scan(ann, "B spare")) == moves[..2] }
+    expect confirmed_in(send_written(ann, "B 2 spare")) == moves[..2]
+  })
+}
+
+test "a null from is a scan, which is a repeat once a report has shown its move" {
+  with_server(() => {
+    Line { ann, machine, .. } = set_up("AAB", "ABA")
+    expect scan(ann, "B spare").status() == 200
+    reply = ann.post("/machines/1/confirmations", `{"part":"A","from":null,"to":{"slot":3}}`)
+    expect confirmed_in(reply) == written("B 3 spare, A 2 3")
+
+    expect put_report(machine, "A.A").status() == 200
+    again = scan(ann, "A 3")
+    expect confirmed_in(again).is_empty() and moves_in(again) == written("B spare 2")
+  })
+}
+
+test "a scan confirms a move that a report caught halfway" {
+  with_server(() => {
+    Line { ann, machine, .. } = set_up("A", ".A")
+    expect put_report(machine, "").status() == 200
+    reply = scan(ann, "A 2")
+    expect confirmed_in(reply) == written("A holding 2") and moves_in(reply).is_empty()
+  })
+}
+
+test "a scan confirms a move that kept its turn through a new plan" {
+  with_server(() => {
+    Line { boss, ann, .. } = set_up("AB", "BA")
+    expect put_plan(boss, 1, "AB").status() == 200
+    reply = scan(ann, "B spare")
+    expect confirmed_in(reply) == written("B 2 spare") and moves_in(reply) == written("B spare 2")
+  })
+}
+
+test "a scan that fits two reels changes nothing, and has to be sent with its from" {
+  with_server(() => {
+    Line { boss, ann, .. } = set_up("AA", "A.A")
+    before = put_plan(boss, 1, ".AA").body
+    expect needs_from(scan(ann, "A 3"))
+    expect ann.get("/machines/1").body == before
+
+    reply = send_written(ann, "A 2 3")
+    expect confirmed_in(reply) == written("A 2 3") and moves_in(reply) == written("A 1 2")
+  })
+}
+
+test "a scan needs a report, a part and a place" {
+  with_server(() => {
+    boss = signed_in("boss")
+    machine = new_key(boss, new_machine(boss, "One"))
+    expect put_plan(boss, 1, "AB").status() == 200
+    expect is_not_next(scan(boss, "X holding"))
+    expect scan(machine, "X holding").status() == 401
+
+    bodies: [Str] = [
+      `{"part":"X"}`,
+      `{"part":"X","from":{"slot":3}}`,
+      `{"part":"X","to":null}`,
+      `{"to":"holding"}`,
+      `{"from":{"slot":3},"to":"holding"}`,
+      // A slip in `from` doesn't make it a scan.
+      `{"part":"X","from":"","to":"holding"}`,
+      `{"part":"X","form":{"slot":3},"to":"holding"}`,
+    ]
+    for body in bodies {
+      expect boss.post("/machines/1/confirmations", body).status() == 400
+    }
+  })
+}
+
+test "a scan to the holding area never takes a second reel of its part off" {
+  with_server(() => {
+    Line { ann, machine, moves, .. } = set_up("AAA", "A")
+    (is_confirmed, is_reported) = each((true, false), (true, true), (false, true))
+    if is_confirmed { expect confirmed_in(scan(ann, "A holding")) == moves[..1] }
+    if is_reported { expect put_report(machine, "A.A").status() == 200 }
+    kill()
+    start([])
+
+    expect needs_from(scan(ann, "A holding"))
+    expect moves_in(ann.get("/machines/1")) == moves[1..]
+    expect moves_in(send(ann, moves[1])).is_empty()
+    expect layout_in(scan(ann, "A holding")) == drawn("A")
+  })
+}
+
+fn scan_at_once(line: Line, words: Str) -> List<Int> {
+  tasks.map_index(3, i => scan(if i == 0 { line.boss } else { line.ann }, words).status()).sorted()
+}
+
+test "a move counts once when several operators scan it at once" {
+  with_server(() => {
+    line = set_up("AAAB", "AB")
+    simulate(only: [], () => {
+      expect scan_at_once(line, "A holding") == [200, 409, 409]
+      expect confirmed_in(send(line.ann, line.moves[1])) == line.moves[..2]
+      expect scan_at_once(line, "B 2") == [200, 200, 200]
+    })
+
+    expect confirmed_in(line.ann.get("/machines/1")) == written("A 2 holding, A 3 holding, B 4 2")
+  })
+}

@@ -364,7 +364,7 @@ pub fn State.refuse_report(edit self, message: Text) {
   if edit @loading is some(loading) { loading.is_outdated = true }
 }
 
-pub type Refusal = not_next | too_many_unreported
+pub type Refusal = not_next | from_needed | too_many_unreported
 
 // This is enough for five of the largest changeovers with no report between them.
 pub const max_unreported = 10_000
@@ -584,3 +584,47 @@ fn State.record(edit self, made: Move) {
   loading.held_over.value.clear()
   maps.add(edit @confirmed, Confirmed { move: AsText(made) })
 }
+
+// ## A confirmation that doesn't say where its reel came from
+
+pub data Scan { part: Text, to: Place }
+
+fn Scan.names(self, move: Move) -> Bool { move.part == @part and move.to == @to }
+
+// A move that has its turn, and what would be recorded for it.
+data Turn { move: Move, made: Move }
+
+// This plans once, where `in_turn` would for each move.
+fn State.turns_for(self, scan: Scan) -> List<Turn> {
+  next = @next_move()
+  var moves = @under_way() + @held_over()
+  if next is some(move) { moves.push(move) }
+  moves.filter(move => scan.names(move)).filter_map(move => {
+    Turn { move, made: if next == move { move } else { try @in_kept_turn(move) } }
+  })
+}
+
+fn State.shows_scan(self, scan: Scan) -> Bool {
+  layout = (@loading else return false).layout.value
+  if scan.to != :holding { return layout.part_in(scan.to) == scan.part }
+  layout.count(scan.part) == 0 or @confirmed.any((_, row) => scan.names(row.move.value))
+}
+
+// The full confirmation that a scan stands for.
+fn State.in_full(self, scan: Scan) -> Move {
+  turns = @turns_for(scan)
+  first = turns.first() else {
+    if not @shows_scan(scan) { fail Refusal.not_next }
+
+    // This names no reel on the machine, so it can only be a repeat.
+    return Move { part: scan.part, from: :holding, to: scan.to }
+  }
+
+  if turns.any(other => other.made != first.made) { fail Refusal.from_needed }
+
+  // It may be about the reel that has come off, and then it mustn't count for another.
+  if scan.to == :holding and @has_lost_a_reel(scan.part) { fail Refusal.from_needed }
+  first.move
+}
+
+pub fn State.confirm_scan(edit self, scan: Scan) { @confirm(@in_full(scan)) }
