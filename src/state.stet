@@ -24,8 +24,7 @@ pub data Loading is Row {
   held_over: AsText<List<Move>>,
   // Where the reel of each of those moves is thought to be, since its part may have others.
   reel_places: AsText<Map<Move, Place>>,
-  // How many reels a part had before some came off and left others, until a report finds that it
-  // doesn't have too many.
+  // How many reels a part had before some came off and left others, while a scan could mix them up.
   earlier_counts: AsText<Map<Text, Int>>,
   // The machine has since sent a report that was refused, so anything may have changed.
   is_outdated: Bool,
@@ -266,11 +265,17 @@ fn State.earlier_count(self, part: Text) -> Int {
 // One of the part's reels has come off the machine, whether a confirmation or a report said so.
 fn State.has_lost_a_reel(self, part: Text) -> Bool { @count(part) < @earlier_count(part) }
 
-// For each part that `reported` has fewer of than before, and still too many.
+// A count is kept while a scan may still come for a reel that's gone. That's so if this report is
+// ahead of its confirmation, and then until a move is recorded and the part has no surplus.
 fn State.earlier_counts(self, reported: Layout) -> Map<Text, Int> {
   plan = @plan?.layout.value else return Map()
+  held_off = Set.of(@held_over().filter(move => move.to == :holding).map(move => move.part))
   parts = reported.loaded_parts().filter(part => {
-    plan.count(part) < reported.count(part) < @earlier_count(part)
+    left = reported.count(part)
+    was_due = @count(part) > plan.count(part) or held_off.has(part)
+    is_settled = not @confirmed.is_empty() and left <= plan.count(part)
+    (was_due and left < @count(part))
+      or (@has_lost_a_reel(part) and left < @earlier_count(part) and not is_settled)
   })
 
   Map.of(parts, part => (part, @earlier_count(part)))

@@ -294,7 +294,7 @@ test "a fetch that the new list starts with is recorded as listed, whatever the 
   expect state.layout() == drawn("A", spare: "A")
 }
 
-test "a reel is known to have come off until a report finds that its part has no surplus" {
+test "a reel is known to have come off until a move is recorded and its part has no surplus" {
   var state = state_with("AAAB", "AB")
   expect not state.has_lost_a_reel("A")
   if each(false, true) { state.confirm(take_a_off(2)) } else { report_unseen(edit state, "A.AB") }
@@ -304,6 +304,7 @@ test "a reel is known to have come off until a report finds that its part has no
   for _ in 0..2 { report_unseen(edit state, "A.AB") }
   expect state.has_lost_a_reel("A")
 
+  state.confirm(take_a_off(3))
   report_unseen(edit state, "A..B")
   expect not state.has_lost_a_reel("A")
 }
@@ -319,6 +320,113 @@ test "a reel hasn't come off if the machine still has as many, or had no plan" {
   expect not unplanned.has_lost_a_reel("A")
 }
 
+fn scan_of(move: Move) -> Scan { Scan { part: move.part, to: move.to } }
+
+test "a scan is held to the limit on unreported moves" {
+  var state = state_with("A", ".A")
+  move = Move { part: "A", from: :slot(1), to: :slot(2) }
+  for id in 0..max_unreported { state.confirmed[id] = Confirmed { move: AsText(move) } }
+  expect state.confirm_scan(scan_of(move)) fails :too_many_unreported
+}
+
+test "a scan that a report showed first ends the turn of the move that was held over" {
+  (planned, feeders) = each(("A.B", "A.B"), ("A", "A"))
+  var state = state_with("AB", planned)
+  scan = scan_of(state.next_move() else panic("B has to move"))
+  replan(edit state, "AB")
+  report_unseen(edit state, feeders)
+  state.confirm_scan(scan)
+
+  report_unseen(edit state, "AB")
+  expect state.confirm_scan(scan) fails :not_next
+}
+
+test "a new plan doesn't let a scan that's sent again take another reel off" {
+  var state = state_with("AA", "A")
+  state.confirm_scan(scan_of(take_a_off(2)))
+  replan(edit state, "")
+  expect state.confirm_scan(scan_of(take_a_off(2))) fails :from_needed
+}
+
+test "a scan that's behind a report and a new plan doesn't take another reel off" {
+  var state = state_with("AA", "A")
+  if each(false, true) { replan(edit state, "AAB") }
+  for _ in 0..each(1, 2) { report_unseen(edit state, "A") }
+  replan(edit state, "")
+  expect state.confirm_scan(scan_of(take_a_off(2))) fails :from_needed
+}
+
+test "a reel that ran out doesn't stop a scan from taking off another of its part" {
+  var state = state_with("AA", "AA")
+  report_unseen(edit state, "A")
+  replan(edit state, "")
+  state.confirm_scan(scan_of(take_a_off(1)))
+  expect state.recorded() == [take_a_off(1)]
+}
+
+test "a scan takes a reel off for the next job, or again if a report undid the move" {
+  (feeders, planned, slot) = each(("A", "", 1), ("AA", "A", 2))
+  var state = state_with("AA", "A")
+  state.confirm_scan(scan_of(take_a_off(2)))
+  report_unseen(edit state, feeders)
+  replan(edit state, planned)
+  state.confirm_scan(scan_of(take_a_off(slot)))
+  expect state.recorded() == [take_a_off(slot)]
+}
+
+fn places_up_to(last_slot: Size) -> List<Place> {
+  List.filled_by(last_slot, at => Place.slot(at + 1)) + [:spare, :holding]
+}
+
+// Works out a scan's answer in the ticket's words, by sending a full confirmation from every place.
+fn check_scan(state: State, scan: Scan) {
+  outcomes = places_up_to(4).filter_map(from => {
+    var tried = copy state
+    tried.confirm(Move { part: scan.part, from, to: scan.to }) catch _ {}
+    if tried.confirmed == state.confirmed { none } else { tried }
+  })
+
+  is_repeat = if scan.to == :holding {
+    state.layout().count(scan.part) == 0 or state.recorded().any(move => scan_of(move) == scan)
+  } else {
+    state.layout().part_in(scan.to) == scan.part
+  }
+
+  var scanned = copy state
+  if outcomes.is_empty() and is_repeat {
+    scanned.confirm_scan(scan)
+    expect scanned.confirmed == state.confirmed and scanned.layout() == state.layout()
+  } else if outcomes.is_empty() {
+    expect scanned.confirm_scan(scan) fails :not_next
+  } else if outcomes.any(other => other.recorded() != outcomes[0].recorded())
+      or (scan.to == :holding and state.has_lost_a_reel(scan.part)) {
+    expect scanned.confirm_scan(scan) fails :from_needed
+  } else {
+    scanned.confirm_scan(scan)
+    expect outcomes.all(outcome => outcome == scanned)
+  }
+}
+
+test "whatever has happened, a scan does what the full confirmations that fit it would" (
+  seed: u64,
+) {
+  var rng = random.new(seed), state = state_with("AAB", "BA")
+  for _ in 0..30 {
+    letters = any_word(edit rng, "A... AA.. AB.. AAB. AAAB")
+    layout = as_layout(dealt(edit rng, letters))
+    spares: List<Spare> = [:unseen, :empty, :holds("A")]
+    match rng.below(3) {
+      0 => state.set_plan(Plan { job: "another", layout: AsText(layout) })
+      1 => state.report(Report { slots: layout, spare: spares[rng.below(3)] }, Moment.epoch())
+      else => if state.next_move() is some(next) { state.confirm(copy next) }
+    }
+
+    for part in ["A", "B"] {
+      for to in places_up_to(4) { check_scan(state, Scan { part, to }) }
+    }
+  }
+}
+
 // A plain model of the real machine and its operator, who may work several moves down the list
 // before confirming them.
 data Floor {
@@ -327,6 +435,7 @@ data Floor {
   to_make: List<Move> = [],
   to_confirm: List<Move> = [],
   accepted: List<Move> = [],
+  has_scanner: Bool = false,
 }
 
 // `planned` is the plan that the move was listed for.
@@ -370,8 +479,16 @@ fn Floor.confirm_move(edit self, edit state: State) {
     return
   }
 
-  state.confirm(move)
+  if @has_scanner { scan_or_confirm(edit state, move) } else { state.confirm(move) }
   @accepted.push(move)
+}
+
+// Only a move that's already known can be refused as `not_next`.
+fn scan_or_confirm(edit state: State, move: Move) {
+  state.confirm_scan(scan_of(move)) catch refusal {
+    expect refusal == :from_needed or (move.to == :holding and state.shows(move))
+    state.confirm(move)
+  }
 }
 
 // A retry or a second operator may send any earlier confirmation again, at any time.
@@ -379,6 +496,11 @@ fn Floor.check_repeats(self, state: State) {
   for move in @accepted {
     var repeated = copy state
     repeated.confirm(move) catch _ {}
+    expect repeated == state
+    if @has_scanner {
+      repeated.confirm_scan(scan_of(move)) catch _ {}
+    }
+
     expect repeated == state
   }
 }
@@ -415,8 +537,8 @@ fn Stock.planned(self, edit rng: random.Rng) -> Layout {
   as_layout(dealt(edit rng, letters))
 }
 
-fn run_changeover(edit rng: random.Rng, stock: Stock) {
-  var floor = stock.loaded(edit rng)
+fn run_changeover(edit rng: random.Rng, stock: Stock, has_scanner: Bool) {
+  var floor = Floor { ..stock.loaded(edit rng), has_scanner }
   if rng.below(2) == 0 { floor.parts[:spare] = any_word(edit rng, stock.spares) }
   planned = stock.planned(edit rng)
 
@@ -464,9 +586,10 @@ fn run_changeover(edit rng: random.Rng, stock: Stock) {
 }
 
 test "however far the operator gets ahead, reports never lead them astray" (seed: u64) {
+  has_scanner = each(false, true)
   var rng = random.new(seed)
   for stock in Stock.all {
-    for _ in 0..10 { run_changeover(edit rng, stock) }
+    for _ in 0..10 { run_changeover(edit rng, stock, has_scanner) }
   }
 }
 
@@ -517,9 +640,9 @@ fn check_wrong_reels(state: State, next: Move) {
 }
 
 test "if I make the next move and confirm it, no plan or report in between loses it" (seed: u64) {
-  stock = each(Stock.all)
+  (stock, has_scanner) = (each(Stock.all), each(false, true))
   var rng = random.new(seed), state = state_with("", "ABCDEF")
-  var floor = stock.loaded(edit rng)
+  var floor = Floor { ..stock.loaded(edit rng), has_scanner }
   state.report(floor.report(sees_spare: true), Moment.epoch())
   sight = rng.below(3)
   for _ in 0..30 {
