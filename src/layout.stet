@@ -34,7 +34,11 @@ pub fn Layout.has_room(self, place: Place) -> Bool { not @parts.has(place) }
 pub fn Layout.count(self, part: Text) -> Int { @counts.get(part) else 0 }
 
 // Each part that's on the machine, once.
-pub fn Layout.loaded_parts(self) -> List<Text> { @counts.keys() }
+pub fn Layout.loaded_parts(self) -> List<Text> {
+  claim every part: Text { result.has(part) == (@count(part) > 0) }
+
+  @counts.keys()
+}
 
 // The places that have a reel: the spare slot first, and then by slot number.
 pub fn Layout.loaded_places(self) -> List<Place> {

@@ -129,6 +129,7 @@ pub fn State.set_plan(edit self, take plan: Plan) {
   claim identical(@loading?.layout, (old @loading)?.layout)
   claim @loading?.reported_at == (old @loading)?.reported_at
   claim @report_error() == (old self).report_error()
+  claim identical(@loading?.earlier_counts, (old @loading)?.earlier_counts)
 
   // A change of slots holds over the moves that an operator may be making, and no later one.
   claim if (old @plan)?.layout.value == plan.layout.value {
@@ -268,6 +269,13 @@ fn State.has_lost_a_reel(self, part: Text) -> Bool { @count(part) < @earlier_cou
 // A count is kept while a scan may still come for a reel that's gone. That's so if this report is
 // ahead of its confirmation, and then until a move is recorded and the part has no surplus.
 fn State.earlier_counts(self, reported: Layout) -> Map<Text, Int> {
+  claim every part: Text {
+    if @plan is some(plan)
+        and plan.layout.value.count(part) < reported.count(part) < @earlier_count(part) {
+      result.get(part) == @earlier_count(part)
+    }
+  }
+
   plan = @plan?.layout.value else return Map()
   held_off = Set.of(@held_over().filter(move => move.to == :holding).map(move => move.part))
   parts = reported.loaded_parts().filter(part => {
@@ -317,6 +325,14 @@ pub fn State.report(edit self, report: Report, now: Moment) {
   // machine.
   claim @loading is some(loading) and every move in @under_way() + @held_over() {
     @reel_of(move) == :holding or loading.layout.value.part_in(@reel_of(move)) == move.part
+  }
+
+  // While a part has too many reels, no report hides that one of them has come off.
+  claim every part: Text {
+    if @plan is some(plan)
+        and plan.layout.value.count(part) < @count(part) < (old self).earlier_count(part) {
+      @has_lost_a_reel(part)
+    }
   }
 
   claim @report_error() is none
@@ -532,6 +548,10 @@ pub fn State.confirm(edit self, move: Move) {
       and after.layout.value.is_after(before.layout.value, made)
   }
 
+  claim if succeeds and not was.shows(move) and move.to == :holding {
+    @count(move.part) == 0 or @has_lost_a_reel(move.part)
+  }
+
   // What's left is the rest of the same list.
   claim if succeeds and not was.shows(move) and was.next_move() == move {
     if was.changeover() returns some(before) and @changeover() returns some(after) {
@@ -596,11 +616,34 @@ pub data Scan { part: Text, to: Place }
 
 fn Scan.names(self, move: Move) -> Bool { move.part == @part and move.to == @to }
 
+spec fn State.fits(self, scan: Scan, move: Move) -> Bool {
+  move.part == scan.part and move.to == scan.to and @in_turn(move) is not none
+}
+
+spec fn State.has_fit(self, scan: Scan) -> Bool {
+  any move: Move { @fits(scan, move) }
+}
+
+spec fn State.needs_from(self, scan: Scan) -> Bool {
+  any move: Move {
+    @fits(scan, move)
+      and ((scan.to == :holding and @has_lost_a_reel(scan.part))
+        or any other: Move { @fits(scan, other) and @in_turn(other) != @in_turn(move) })
+  }
+}
+
 // A move that has its turn, and what would be recorded for it.
 data Turn { move: Move, made: Move }
 
 // This plans once, where `in_turn` would for each move.
 fn State.turns_for(self, scan: Scan) -> List<Turn> {
+  claim every turn in result { @fits(scan, turn.move) and @in_turn(turn.move) == turn.made }
+  claim every move: Move {
+    if @fits(scan, move) {
+      any turn in result { turn.move == move }
+    }
+  }
+
   next = @next_move()
   var moves = @under_way() + @held_over()
   if next is some(move) { moves.push(move) }
@@ -610,6 +653,15 @@ fn State.turns_for(self, scan: Scan) -> List<Turn> {
 }
 
 fn State.shows_scan(self, scan: Scan) -> Bool {
+  claim result
+    == (@loading is some(loading)
+      and if scan.to == :holding {
+        loading.layout.value.count(scan.part) == 0
+          or any move in @confirmed_moves() { move.part == scan.part and move.to == :holding }
+      } else {
+        loading.layout.value.part_in(scan.to) == scan.part
+      })
+
   layout = (@loading else return false).layout.value
   if scan.to != :holding { return layout.part_in(scan.to) == scan.part }
   layout.count(scan.part) == 0 or @confirmed.any((_, row) => scan.names(row.move.value))
@@ -617,6 +669,16 @@ fn State.shows_scan(self, scan: Scan) -> Bool {
 
 // The full confirmation that a scan stands for.
 fn State.in_full(self, scan: Scan) -> Move {
+  claim if @needs_from(scan) {
+    fails Refusal.from_needed
+  } else if @has_fit(scan) {
+    succeeds and @fits(scan, result)
+  } else if @shows_scan(scan) {
+    succeeds and result == Move { part: scan.part, from: :holding, to: scan.to }
+  } else {
+    fails Refusal.not_next
+  }
+
   turns = @turns_for(scan)
   first = turns.first() else {
     if not @shows_scan(scan) { fail Refusal.not_next }
@@ -632,4 +694,50 @@ fn State.in_full(self, scan: Scan) -> Move {
   first.move
 }
 
-pub fn State.confirm_scan(edit self, scan: Scan) { @confirm(@in_full(scan)) }
+pub fn State.confirm_scan(edit self, scan: Scan) {
+  spec was = old self
+  claim succeeds
+    == if was.has_fit(scan) {
+      not was.needs_from(scan) and was.confirmed.size < max_unreported
+    } else {
+      was.shows_scan(scan)
+    }
+
+  claim if fails { identical(self, was) }
+
+  // It records just what the full confirmation of each move that fits would, and nothing if none
+  // do.
+  claim every move: Move {
+    if succeeds and was.fits(scan, move) {
+      not was.shows(move)
+        and was.in_turn(move) is some(made)
+        and @confirmed_moves() == was.confirmed_moves() + [made]
+    }
+  }
+
+  claim if not was.has_fit(scan) {
+    identical(@confirmed, was.confirmed) and identical(@loading?.layout, was.loading?.layout)
+  }
+
+  @confirm(@in_full(scan))
+}
+
+// Once a move is recorded, its scan can't straight away count for another reel.
+pub fn scan_after_its_move_records_nothing(take state: State, move: Move) -> Bool {
+  claim if succeeds { result }
+
+  if state.shows(move) { return true }
+  state.confirm(move)
+  recorded = state.confirmed.size
+  state.confirm_scan(Scan { part: move.part, to: move.to }) catch _ {}
+  state.confirmed.size == recorded
+}
+
+pub fn second_scan_records_nothing(take state: State, scan: Scan) -> Bool {
+  claim if succeeds { result }
+
+  state.confirm_scan(scan)
+  recorded = state.confirmed.size
+  state.confirm_scan(scan) catch _ {}
+  state.confirmed.size == recorded
+}
