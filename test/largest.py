@@ -145,6 +145,24 @@ def check_largest_replanning(admin, key):
     print(f"a new plan during a move: {time.monotonic() - began:.2f} s")
 
 
+def check_largest_scans(admin, key):
+    pairs = ["\U0001f529" * 96 + f"{n // 2:04}" for n in range(MAX_REELS)]
+    confirm = lambda move: call("POST", "/machines/1/confirmations", admin, move, copy=1)
+    scan = lambda move: confirm({"part": move["part"], "to": move["to"]})
+    began = time.monotonic()
+    ok("PUT", "/report", key, {"slots": reels(pairs), "spare": None})
+    moves = ok("PUT", "/machines/1/plan", admin, {"job": "J", "slots": []})["moves"]
+    assert json.loads(scan(moves[0])[1])["confirmed"] == moves[:1]
+    assert json.loads(scan(moves[0])[1])["code"] == "from_needed"
+
+    # One reel of every part has come off.
+    moves = ok("PUT", "/report", key, {"slots": reels(pairs)[::2], "spare": None})["moves"]
+    assert json.loads(scan(moves[0])[1])["code"] == "from_needed"
+    assert json.loads(confirm(moves[0])[1])["moves"] == moves[1:]
+    assert json.loads(scan(moves[0])[1])["confirmed"] == moves[:1]
+    print(f"scans: {time.monotonic() - began:.2f} s")
+
+
 def check_racing_copies(admin, key):
     loaded = [f"part {n}" for n in range(40)]
     planned = random.Random(1).sample(loaded[5:] + ["new 1", "new 2"], 37)
@@ -172,6 +190,7 @@ try:
     check_largest_layouts(admin, key)
     check_most_repeats(admin, key)
     check_largest_replanning(admin, key)
+    check_largest_scans(admin, key)
     check_racing_copies(admin, key)
 finally:
     for server in servers:
