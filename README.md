@@ -27,9 +27,10 @@ The reply has these `moves`. A and B trade places, which costs one extra move, a
     {"part":"A","from":{"slot":1},"to":{"slot":2}}
     {"part":"B","from":"spare","to":{"slot":1}}
 
-Confirm each by sending it back. Its `from` says which reel it is, if the part has several. Once a report matches the plan, the status is `ready`.
+Confirm each by sending it back. Its `from` says which reel it is, if the part has several. Or scan the reel and where it went, and leave `from` out. The service then takes the scanned reel to be the listed one. Once a report matches the plan, the status is `ready`.
 
     api POST /machines/1/confirmations $admin '{"part":"X","from":{"slot":3},"to":"holding"}'
+    api POST /machines/1/confirmations $admin '{"part":"B","to":"spare"}'
     api PUT /report $key '{"slots":[{"slot":1,"part":"B"},{"slot":2,"part":"A"}]}' | field status
 
 ## Routes
@@ -49,8 +50,12 @@ Send a session's token or a machine's key as a bearer token. The admin may do wh
 | `PUT /machines/:id/plan` | admin | `job`, `slots` |
 | `PUT /report` | machine | `slots`, and `spare`: a part, null if it's empty, or left out if the machine can't see it |
 | `GET /machines/:id` | operator | Shows the machine |
-| `POST /machines/:id/confirmations` | operator | The first of the `moves`. Any other gets 409 `not_next`, unless it's a repeat, a report caught it halfway, or it was next when the plan changed. It's a repeat if its `to` already holds the part, or if it's to `holding` and its `from` doesn't. Naming the wrong reel for the next move to `holding` gets 409 too |
+| `POST /machines/:id/confirmations` | operator | The first of the `moves`. Any other gets 409 `not_next`, unless it's a repeat, a report caught it halfway, or it was next when the plan changed. It's a repeat if its `to` already holds the part, or if it's to `holding` and its `from` doesn't. Naming the wrong reel for the next move to `holding` gets 409 too. `from` may be left out or null, as below |
 | `GET /healthz` | anyone | Says whether the service is up |
+
+A confirmation without `from` is a scan. It stands for the move with its `part` and `to` that has its turn, and `confirmed` gives that move's `from`.
+- It gets 409 `from_needed` if two such moves would be recorded differently, or if it's to `holding` and another reel of the part has just come off, since it could then be a retry. Nothing changes, so check the list and send the move with its `from`.
+- If no move fits, it's a repeat when its `to` holds the part. For `holding`, it's one when the machine has no reel of the part, or `confirmed` has one going there. Anything else gets 409 `not_next`.
 
 A plan, a report and a confirmation each reply with the machine, as `GET /machines/:id` does:
 
@@ -73,7 +78,9 @@ A list of `slots` has up to 1,000 reels, with slot numbers from 0 to 999,999,999
 - There's taken to be one spare slot, for one reel, apart from the holding area. No list uses a second, or leaves a reel there for the job.
 - A report doesn't say when it was read, so one that's overtaken by a confirmation looks like a move that was undone, and it wins. Until the next report, the list can ask for a move that's already made, or one into an occupied slot. It can also lose track of a spare slot that the machine can't see, which later reports don't put right.
 - Where a report leaves `spare` out, a reel that goes missing in its turn for the spare slot is taken to have gone there, and an unneeded reel that was there is taken to have come out first. If the reel only ran out, both guesses are wrong, and the machine can become `ready` with that reel still in the spare slot. A machine that sends `spare` needs no guess.
-- A confirmation to `holding` whose `from` doesn't hold the part looks like a repeat. So a slip in `from` can get 200, with nothing recorded. The move is then still in the reply's `moves`.
+- A full confirmation to `holding` whose `from` doesn't hold the part looks like a repeat. So a slip in `from` can get 200, with nothing recorded. The move is then still in the reply's `moves`.
+- A scan doesn't say which of a part's reels was moved, so the service takes it to be the listed one. If it was another, the layout is wrong until the next report. A scan to `holding` of a part that isn't on the machine, as with a misread label, gets 200 and records nothing.
+- A scan that's sent again after its move is over counts as new if a later list asks for the same `part` and `to`, even from another place. For `holding`, that takes a report and a new plan in between, or the reel's being put back. A retry under the same `idempotency-key` never counts twice.
 - A report can't tell a part's reels apart. It's read as if the moves that it shows were made as listed, and a reel is only taken to be in some other feeder if the feeders have more of its part than the other reels account for. So a reel that's loaded off the list is mistaken for one of its part that's in the operator's hand, whose move then gets 409, or for one in an unseen spare slot, which is then taken to be empty. And if one reel runs out as another goes to the wrong feeder, the second is taken to be still in hand, or still in the spare slot.
 - If a move from an unseen spare slot and one from the holding area both have a turn to fill the same slot, as they can after a new plan, a report can't show which was made. It's taken to be the fetch. If that's wrong, the list goes on to move a reel from a spare slot that's empty, until a report sends `spare`.
 
@@ -92,9 +99,11 @@ For every layout and plan (src/changeover.stet, in the terms of src/rules.stet a
 
 For each change to a machine (src/state.stet):
 - A report sets every feeder slot to just what it says, sets `reported_at` and clears the confirmed moves. The spare slot gets what the report says, or if that's left out, the reel that the moves it shows would leave there, or else the one that it had, unless that reel is taken to be in a feeder.
-- A confirmation is only recorded if it's the next move, one that a report caught halfway in its turn, or one that kept its turn as NOTES.md says, and then only one reel moves. Short of the limit on unreported moves, such a one is never refused if it has room and its reel is taken to be where NOTES.md allows. Keeping track of which of a part's reels that is, is only tested.
-- While the next move takes a reel off to the holding area, no confirmation from that place to the holding area succeeds with nothing recorded. Any other repeat succeeds.
-- Confirming the next move leaves the rest of the same list. Sending a confirmation again straight away changes nothing, and nor does a refused one. A move that was caught halfway, or kept through a change of plan, loses that turn once it's confirmed.
+- A confirmation is only recorded if it's the next move, one that a report caught halfway in its turn, or one that kept its turn as NOTES.md says, and then only one reel moves. Short of the limit on unreported moves, such a one that gives `from` is never refused if it has room and its reel is taken to be where NOTES.md allows. Keeping track of which of a part's reels that is, is only tested.
+- While the next move takes a reel off to the holding area, no confirmation that names that place as its `from` and goes to the holding area succeeds with nothing recorded. Any other repeat succeeds.
+- Confirming the next move leaves the rest of the same list. Sending a full confirmation again straight away changes nothing, and nor does a refused one. A move that was caught halfway, or kept through a change of plan, loses that turn once it's confirmed.
+- A scan records just what the full confirmation of each move that fits it would, and nothing if none fits. Short of the limit on unreported moves, one that fits is only refused if two moves would be recorded differently, or it's to `holding` and a reel of its part is known to have come off. One that doesn't fit succeeds exactly when it's a repeat. A refused scan changes nothing.
+- A scan records nothing straight after the same scan, or after its move was recorded in full. That a reel has come off, leaving others, is known once that's recorded, and no plan ends that, nor any report that still has fewer of the part than before and too many. When else it's known is only tested.
 - A plan with the same slots changes only the job's name. One with other slots keeps the turn of just the next move, those caught halfway and those that earlier plans kept. No report ends such a turn, and any recorded move ends them all.
 - Recording a refusal sets `report_error` to its message, a good report clears it, and a plan or a confirmation leaves it alone. While it's set, the status is `needs_report`.
 - The status is `ready` exactly when the layout matches the plan, and since the last good report no move has been confirmed and no refusal recorded.
@@ -117,5 +126,6 @@ For requests and replies (src/reconcile.stet):
 - Reading and writing JSON, the limits on a request, a reply's other fields, that each route makes the right change, and locking, saving and loading.
 - That a move counts once when operators race, on one copy of the server or two, and when a request is retried after a crash or a lost reply.
 - The order of the names in `misplaced`, and which reel each of the `cycles` starts with. Those, and that each move is the first that allows a shortest list, are compared with a search of every layout of five feeders and three parts, for eight plans.
+- That a confirmation is read as a scan just when its `from` is missing or null, and that a scan that's a repeat ends its move's turn.
 - That 1,000 reels get an answer within a second.
-- That what's assumed of the spare slot, and of a reel in the operator's hand, is what really happened. A model of one machine and one operator tries that, with reports halfway through a move and ahead of several confirmations, and with every earlier confirmation sent again. In another, plans and reports come at any point in a move, and the operator confirms each before starting the next. Both run with one reel of each part and with several. In both, the operator follows the list, no reel runs out and no report is late. In the second, the machine sends `spare` whenever a move from there could be taken for a fetch. For what can go wrong otherwise, see "What the service can't know".
+- That what's assumed of the spare slot, and of a reel in the operator's hand, is what really happened. A model of one machine and one operator tries that, with reports halfway through a move and ahead of several confirmations, and with every earlier confirmation sent again. In another, plans and reports come at any point in a move, and the operator confirms each before starting the next. Both run with one reel of each part and with several, and with scans and without. In both, the operator follows the list, no reel runs out and no report is late. In the second, the machine sends `spare` whenever a move from there could be taken for a fetch. For what can go wrong otherwise, see "What the service can't know".
