@@ -2,6 +2,7 @@
 
 ## Open questions
 - When several reels of one part have to come off, should a scan be enough for the second and later ones? The ticket on scanning would take it for the next move. But it looks just like the first scan sent again, so a retry would take two reels off, against rule 5. The rule is kept, and those reels need `from`, as below.
+- Should a scan need `from` for longer than that? Once its move is over, a scan that a later list asks for again is taken to be new, since otherwise the next job couldn't be scanned. So a retry that late counts again, unless it has an `idempotency-key`.
 
 ## Rules that must always hold
 1. If I make the moves in order, the machine ends up with exactly the planned layout.

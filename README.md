@@ -54,7 +54,7 @@ Send a session's token or a machine's key as a bearer token. The admin may do wh
 | `GET /healthz` | anyone | Says whether the service is up |
 
 A confirmation without `from` is a scan. It stands for the move with its `part` and `to` that has its turn, and `confirmed` gives that move's `from`.
-- It gets 409 `from_needed` if two such moves would be recorded differently, or if it's to `holding` and another reel of the part has just come off, since it could then be a retry. Nothing changes, so check the list and send the move with its `from`.
+- It gets 409 `from_needed` if two such moves would be recorded differently, or if it's to `holding` and another reel of the part has already come off, since it could then be a retry (NOTES.md says for how long). Nothing changes, so check the list and send the move with its `from`.
 - If no move fits, it's a repeat when its `to` holds the part. For `holding`, it's one when the machine has no reel of the part, or `confirmed` has one going there. Anything else gets 409 `not_next`.
 
 A plan, a report and a confirmation each reply with the machine, as `GET /machines/:id` does:
@@ -80,7 +80,7 @@ A list of `slots` has up to 1,000 reels, with slot numbers from 0 to 999,999,999
 - Where a report leaves `spare` out, a reel that goes missing in its turn for the spare slot is taken to have gone there, and an unneeded reel that was there is taken to have come out first. If the reel only ran out, both guesses are wrong, and the machine can become `ready` with that reel still in the spare slot. A machine that sends `spare` needs no guess.
 - A full confirmation to `holding` whose `from` doesn't hold the part looks like a repeat. So a slip in `from` can get 200, with nothing recorded. The move is then still in the reply's `moves`.
 - A scan doesn't say which of a part's reels was moved, so the service takes it to be the listed one. If it was another, the layout is wrong until the next report. A scan to `holding` of a part that isn't on the machine, as with a misread label, gets 200 and records nothing.
-- A scan that's sent again after its move is over counts as new if a later list asks for the same `part` and `to`, even from another place. For `holding`, that takes a report and a new plan in between, or the reel's being put back. A retry under the same `idempotency-key` never counts twice.
+- A scan that's sent again after its move is over counts as new if a later list asks for the same `part` and `to`, even from another place. For `holding`, that takes a report and a new plan in between, or the reel's being put back. A retry under the same `idempotency-key` doesn't count again for a day, whatever came between.
 - A report can't tell a part's reels apart. It's read as if the moves that it shows were made as listed, and a reel is only taken to be in some other feeder if the feeders have more of its part than the other reels account for. So a reel that's loaded off the list is mistaken for one of its part that's in the operator's hand, whose move then gets 409, or for one in an unseen spare slot, which is then taken to be empty. And if one reel runs out as another goes to the wrong feeder, the second is taken to be still in hand, or still in the spare slot.
 - If a move from an unseen spare slot and one from the holding area both have a turn to fill the same slot, as they can after a new plan, a report can't show which was made. It's taken to be the fetch. If that's wrong, the list goes on to move a reel from a spare slot that's empty, until a report sends `spare`.
 
