@@ -93,25 +93,36 @@ For every layout and plan (src/changeover.stet, in the terms of src/rules.stet a
 - There's one move for each misplaced reel and one for each cycle, and no shorter list of moves reaches the plan, whichever reels it uses.
 - No reel that's in place is moved. A part only goes to the holding area if the machine has too many, and only comes from there if it has too few, so no list does both.
 - A part that the plan doesn't need is only ever moved to the holding area.
-- The moves come in the order that NOTES.md gives, passing over just the reels that would leave others of their part in a cycle. That moving one of those would make the list longer is only tested.
+- The moves come in the order that NOTES.md gives. A reel is only passed over if moving it would leave others of its part in a cycle. It's only tested that moving it would make the list longer.
 - Planning again after any number of the moves gives just the rest.
 - Planning always ends, and never panics.
 
-For each change to a machine (src/state.stet):
-- A report sets every feeder slot to just what it says, sets `reported_at` and clears the confirmed moves. The spare slot gets what the report says, or if that's left out, the reel that the moves it shows would leave there, or else the one that it had, unless that reel is taken to be in a feeder.
-- A confirmation is only recorded if it's the next move, one that a report caught halfway in its turn, or one that kept its turn as NOTES.md says, and then only one reel moves. Short of the limit on unreported moves, such a one that gives `from` is never refused if it has room and its reel is taken to be where NOTES.md allows. Keeping track of which of a part's reels that is, is only tested.
-- While the next move takes a reel off to the holding area, no confirmation that names that place as its `from` and goes to the holding area succeeds with nothing recorded. Any other repeat succeeds.
-- Confirming the next move leaves the rest of the same list. Sending a full confirmation again straight away changes nothing, and nor does a refused one. A move that was caught halfway, or kept through a change of plan, loses that turn once it's confirmed.
-- A scan records just what the full confirmation of each move that fits it would, and nothing if none fits. Short of the limit on unreported moves, one that fits is only refused if two moves would be recorded differently, or it's to `holding` and a reel of its part is known to have come off. One that doesn't fit succeeds exactly when it's a repeat. A refused scan changes nothing.
-- A scan records nothing straight after the same scan, or after its move was recorded in full. That a reel has come off, leaving others, is known once that's recorded, and no plan ends that, nor any report that still has fewer of the part than before and too many. When else it's known is only tested.
-- A plan with the same slots changes only the job's name. One with other slots keeps the turn of just the next move, those caught halfway and those that earlier plans kept. No report ends such a turn, and any recorded move ends them all.
-- Recording a refusal sets `report_error` to its message, a good report clears it, and a plan or a confirmation leaves it alone. While it's set, the status is `needs_report`.
-- The status is `ready` exactly when the layout matches the plan, and since the last good report no move has been confirmed and no refusal recorded.
+For each change to a machine (src/state.stet). A move *has its turn* if it's the next one, a report caught it halfway, or it kept its turn through a new plan or a report, as NOTES.md says.
+- A report sets every feeder slot to just what it says, sets `reported_at` and clears the confirmed moves. If it sends `spare`, that's used too.
+- If a report leaves `spare` out, the spare slot gets the reel that the reported moves would leave there, or else keeps the one that it had. It never gets a reel that's taken to be in a feeder.
+- A confirmation is only recorded if its move has its turn, and then only one reel moves. A refused one changes nothing.
+- A full confirmation in its turn is never refused if it has room and its reel is taken to be where NOTES.md allows, unless the machine has reached the limit on unreported moves.
+- A full confirmation of the next move leaves the rest of the same list. Any move that's confirmed in full loses the turn that it had kept, and sending it again straight away changes nothing.
+- A full confirmation that's a repeat succeeds, unless it names the wrong part for the next move to the holding area.
+- A scan records just what the full confirmation of each move that fits it would. Below that same limit, it's only refused if two moves would be recorded differently, or it's to `holding` and a reel of its part is known to have come off.
+- A scan that fits no move records nothing, and succeeds exactly when it's a repeat.
+- A scan records nothing if it comes straight after the same scan, or straight after its move was recorded in full. A later retry can count again (see "What the service can't know").
+- When a reel is recorded as coming off and others of its part stay, the service remembers that. No plan makes it forget. Nor does a report, while the part has too many reels and fewer than before.
+- A plan with the same slots changes only the job's name. One with other slots keeps the turn of just the next move, those caught halfway and those that were already kept. Any recorded move ends those turns. A report doesn't, but the move is refused while its slot is full or its reel is in another feeder.
+- Recording a refusal sets `report_error` to its message, and only a good report clears it. A plan or a full confirmation leaves it alone. While it's set, the status is `needs_report`.
+- The status is `ready` exactly when the layout matches the plan, and no move or refusal has been recorded since the last good report.
+
+Those rules rest on some jobs that are only tested:
+- Keeping track of which of a part's reels a move is about, and spotting that a report shows a move that kept its turn.
+- Knowing at any other time that a reel has come off, such as after another move is recorded, or when only a report showed it.
+- That a scan has the same other effects as its full confirmation, such as ending its move's turn.
 
 For every route, including any that's added later (src/stored.stet):
 - A layout is the machine's last good report, changed by just the moves in `confirmed`. So a machine is only `ready` if that report matches the plan. Where a report leaves `spare` out, that includes what was assumed of it.
-- Nothing but a good report changes `reported_at`, or removes a confirmed move or the record of a refusal. Any other change adds one move at most, in its turn. If it adds none, as a plan doesn't, every move that could be recorded before it, and wasn't a repeat, still can.
-- Those two rest on every change being saved by `stored.report` or `stored.update`. The compiler checks that the only other code here that writes to the database is the route that adds a machine. Nothing checks that `stored.update` itself applies the rules, which is one line. They don't cover a library's own writes, a migration or another program.
+- Nothing but a good report changes `reported_at`, or removes a confirmed move or the record of a refusal.
+- Any other change records one move at most, in its turn. If it records none, as with a plan, every move that could be recorded before it still can.
+
+Those three rest on every change being saved by `stored.report` or `stored.update`. The compiler checks that the only other code here that writes to the database is the route that adds a machine. Nothing checks that `stored.update` itself applies the rules, which is one line. They don't cover a library's own writes, a migration or another program.
 
 For requests and replies (src/reconcile.stet):
 - Once its JSON is read, a list of slots becomes just that layout. It's refused only if it repeats a slot.
@@ -126,6 +137,6 @@ For requests and replies (src/reconcile.stet):
 - Reading and writing JSON, the limits on a request, a reply's other fields, that each route makes the right change, and locking, saving and loading.
 - That a move counts once when operators race, on one copy of the server or two, and when a request is retried after a crash or a lost reply.
 - The order of the names in `misplaced`, and which reel each of the `cycles` starts with. Those, and that each move is the first that allows a shortest list, are compared with a search of every layout of five feeders and three parts, for eight plans.
-- That a confirmation is read as a scan just when its `from` is missing or null, and that a scan that's a repeat ends its move's turn.
+- That a confirmation is read as a scan just when its `from` is missing or null.
 - That 1,000 reels get an answer within a second.
 - That what's assumed of the spare slot, and of a reel in the operator's hand, is what really happened. A model of one machine and one operator tries that, with reports halfway through a move and ahead of several confirmations, and with every earlier confirmation sent again. In another, plans and reports come at any point in a move, and the operator confirms each before starting the next. Both run with one reel of each part and with several, and with scans and without. In both, the operator follows the list, no reel runs out and no report is late. In the second, the machine sends `spare` whenever a move from there could be taken for a fetch. For what can go wrong otherwise, see "What the service can't know".
