@@ -1,5 +1,42 @@
 # Reviews
 
+## 2027-01-07, at 9b90f90
+**One bug found**, at the largest size. This review looked where the one below didn't, and that one's nine gaps still stand.
+
+### The bug
+**A valid scan or report of 1,000 reels can get 500, for running out of CPU time.**
+
+Input: part 0 is in slots 1 to 500, and parts 1 to 500 are in slots 501 to 1,000. The plan swaps the two halves, with parts 1 to 500 in slots 1 to 500. Each name is a prefix and then the part's number, as below. Set the plan, report with `"spare":null`, and scan each of the `moves` in turn, starting with part 1 to `spare`.
+
+Right answer: 200 each time, with the move recorded. README.md allows 1,000 reels with names of 100 characters, and says that they get an answer within a second. The ticket says that a scan is recorded just as its full confirmation would be.
+
+What it did: 500, "this needs more CPU time than a request's limit of 250 ms: it may have been done, so check before you try again". None of the scans that got it was recorded. These are the scans that failed, on four cores with no other load:
+
+| Names | Build | One machine | Four machines at once |
+|-|-|-|-|
+| 96 × U+1F529 and 4 digits, as in test/largest.py | `stet release` | 1 of 20 | 23 of 40 (76 of 80 with eight) |
+| The same | `stet run` | 20 of 20 | 40 of 40 |
+| 96 × `x` and 4 digits | `stet run` | 19 of 20 | 40 of 40 |
+| `GRM188R71C104KA01D-` and 5 digits | `stet run` | 0 of 20 | 17 of 40 |
+
+- With the `x` names, the full confirmation got 200 after each of seven failed scans.
+- With the longest names under `stet run`, full confirmations, plans, reports and `GET /machines/:id` got that 500 too, so the changeover couldn't go on.
+- It doesn't take that layout. Two reels each of 500 parts, shuffled, with the longest names, failed 3 of 108 scans on the release, with 12 or 24 machines at once.
+- How often it happens depends on the computer's speed. On the release, ASCII names never failed, even with 16 machines at once, and only scans did. No smaller layout was timed.
+
+### What else was tried
+None of this found a bug. It ran on Postgres, under `stet run` or on the release.
+- **The ticket's promise that a confirmation with `from` gets the same answer as before.** About 61,000 random plans, reports and full confirmations got the same replies from this build and from 1f6ea14, sharing one database.
+- **Upgrades.** 100 machines each were saved by 86a8cc4 and by e896460 partway through a changeover, the second's also with reels in hand and kept turns. Each read back the same, and was finished by scans.
+- **A failing database.** Its connections were cut 218 times during about 1,100 changeovers on four machines, with retries. Each move counted once, and each refusal was recorded.
+- **Reports** in other encodings and content types, gzipped, with a field twice, or with a NUL in a field's name. Each was accepted, or refused and recorded. Part names that look like JSON or SQL lasted through a changeover.
+- **Accounts and lists:** an operator who's added with a `role`, odd operator names and ids, and paging through 254 machines.
+- **A long backlog at the largest size:** 1,000 reels with 9,990 unreported moves, which were added by SQL. The release answered in 0.6 s at worst.
+
+### For the owner to decide
+1. **A session can end before its 16 hours.** Log in to one account 21 times, and the least recently used session gets 401. NOTES.md doesn't give that limit, which matters if scanners share an account.
+2. **`GET /healthz` says `ok` while the database is unreachable,** and reports get 503. Should it say whether the service can work, or only that it's running?
+
 ## 2027-01-07, at 4ad93df
 **No bug found.** Some gaps could hurt a user, and are listed below for the owner.
 
