@@ -6,7 +6,9 @@ import server/scenarios { Reply, TestClient, anonymous, becomes_true, kill, star
 import ./changeover
 import ./layout { drawn }
 import ./database { Migrations }
-import ./main { new_key, new_machine, new_operator, signed_in, with_server, with_old_rows }
+import ./main {
+  new_key, new_machine, new_operator, signed_in, with_key, with_server, with_old_rows,
+}
 
 with scenarios
 
@@ -986,5 +988,72 @@ test "a move counts once when several operators scan it at once" {
     })
 
     expect confirmed_in(line.ann.get("/machines/1")) == written("A 2 holding, A 3 holding, B 4 2")
+  })
+}
+
+// ## A report that's refused for its idempotency key
+
+// The test client leaves out an empty header, and the server trims this one.
+const empty_key: Str = " "
+
+fn stands_refused(machine: Reply, refusal: Reply) -> Bool {
+  machine.text_at("status") == "needs_report"
+    and machine.json_at("moves") == "null"
+    and machine.text_at("report_error") == refusal.text_at("error")
+}
+
+test "a report under another's key stands refused, until a new one is accepted" {
+  with_server(() => {
+    Line { ann, machine, .. } = set_up("", "AB")
+    once = machine.with_header("idempotency-key", "k")
+    expect put_report(once, "AB").text_at("status") == "ready"
+
+    refusal = put_report(once, "BA")
+    expect refusal.status() == 409 and refusal.text_at("code") == "key_reused"
+    expect refusal.header("x-key-conflict") == "key_reused" and not refusal.contains("partly-done")
+    refused = ann.get("/machines/1")
+    expect stands_refused(refused, refusal)
+
+    retry = put_report(once, "AB")
+    expect retry.status() == 200 and retry.body == refused.body
+    good = put_report(machine, "AB")
+    expect good.text_at("status") == "ready" and good.json_at("report_error") == "null"
+  })
+}
+
+test "a report under an empty key stands refused, unless it isn't the machine's" {
+  with_server(() => {
+    Line { ann, machine, .. } = set_up("AB", "AB")
+    stranger = with_key("key_made_up").with_header("idempotency-key", empty_key)
+    expect put_report(stranger, "BA").status() == 401
+    expect ann.get("/machines/1").text_at("status") == "ready"
+
+    refusal = put_report(machine.with_header("idempotency-key", empty_key), "BA")
+    expect refusal.status() == 400 and refusal.text_at("code") == "odd_key"
+    expect not refusal.contains("partly-done")
+    expect stands_refused(ann.get("/machines/1"), refusal)
+  })
+}
+
+test "of two reports that race under one key, the second stands refused" {
+  with_server(() => {
+    Line { ann, machine, .. } = set_up("AB", "AB")
+    once = machine.with_header("idempotency-key", "k")
+    simulate(only: [], () => {
+      statuses =
+        tasks.map_index(2, i => put_report(once, if i == 0 { "AB" } else { "BA" }).status())
+      expect statuses.sorted() == [200, 409]
+    })
+
+    expect ann.get("/machines/1").text_at("status") == "needs_report"
+  })
+}
+
+test "a report of over 2 MiB counts as never sent, whatever its key" {
+  with_server(() => {
+    Line { ann, machine, .. } = set_up("AB", "AB")
+    keyed = machine.with_header("idempotency-key", each("k", empty_key))
+    expect keyed.put("/report", `{"slots":[]}` + " ".repeat(2 << 20)).status() == 413
+    expect ann.get("/machines/1").text_at("status") == "ready"
   })
 }
