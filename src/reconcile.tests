@@ -263,6 +263,7 @@ type Step =
   | plan(Choice)
   | report(Choice)
   | bad_report(Fault)
+  | keyed_report(Key, Choice)
   | confirm_next
   | confirm_last
   | confirm_old
@@ -283,6 +284,15 @@ table Fault    | body: Str {
   cut_short    | `{"slots":[`
 }
 
+// The test client leaves out an empty header, and the server trims this one.
+const empty_key: Str = " "
+
+table Key | header: Str | is_odd: Bool {
+  first   | "k"         | false
+  second  | "clé"       | false
+  empty   | empty_key   | true
+}
+
 // All that's been sent to machine 1 since the last report that was accepted.
 data History {
   planned: Str,
@@ -292,6 +302,8 @@ data History {
   refusal: Text? = none,
   // The moves that were next as the plan changed, since the last that was recorded.
   old_moves: List<Move> = [],
+  // The report that was accepted under each idempotency key.
+  keyed: Map<Key, Choice> = Map(),
 }
 
 fn History.was_refused(self) -> Bool { @refusal is not none }
@@ -355,11 +367,31 @@ fn History.record(edit self, move: Move) {
   @old_moves.clear()
 }
 
+fn History.accept(edit self, choice: Choice) {
+  self = History { ..self, reported: choices[choice], confirmed: [], refusal: none }
+}
+
+// Whatever a machine is refused for, operators see what it was told.
+fn History.refuse(edit self, reply: Reply, status: Int) {
+  expect reply.status() == status
+  @refusal = reply.text_at("error")
+}
+
 fn report_all(machine: TestClient, letters: Str) -> Reply {
   machine.put("/report", json.encode(drawn(letters)))
 }
 
 test "a machine shows its last report, changed by just the moves confirmed since" (steps: Steps) {
+  check_steps(steps)
+}
+
+// Choice 1 matches the plan.
+test "whatever keys its reports have, a machine is only ready if its latest was accepted" {
+  first = Step.keyed_report(each(Key.all), 1)
+  check_steps([first, :keyed_report(each(Key.all), each(1, 2)), first, :report(1), first])
+}
+
+fn check_steps(steps: Steps) {
   with_server(() => {
     Line { boss, ann, machine, .. } = set_up("ABX", "BA.")
     var history = History { planned: "BA.", reported: "ABX" }, last: Move? = none
@@ -381,15 +413,23 @@ test "a machine shows its last report, changed by just the moves confirmed since
           history.check(put_plan(boss, 1, history.planned))
         }
         :report(choice) => {
-          history = History { ..history, reported: choices[choice], confirmed: [], refusal: none }
-
+          history.accept(choice)
           last = none
           history.check(report_all(machine, history.reported))
         }
-        :bad_report(fault) => {
-          reply = machine.put("/report", fault.body)
-          expect reply.status() == 400
-          history.refusal = reply.text_at("error")
+        :bad_report(fault) => history.refuse(machine.put("/report", fault.body), 400)
+        :keyed_report(key, choice) => {
+          reply = report_all(machine.with_header("idempotency-key", key.header), choices[choice])
+          if key.is_odd {
+            history.refuse(reply, 400)
+          } else if history.keyed.get(key) is some(earlier) {
+            if earlier == choice { history.check(reply) } else { history.refuse(reply, 409) }
+          } else {
+            history.keyed[key] = choice
+            history.accept(choice)
+            last = none
+            history.check(reply)
+          }
         }
         :confirm_next => if not moves.is_empty() {
           next = moves.remove(0)
@@ -992,9 +1032,6 @@ test "a move counts once when several operators scan it at once" {
 }
 
 // ## A report that's refused for its idempotency key
-
-// The test client leaves out an empty header, and the server trims this one.
-const empty_key: Str = " "
 
 fn stands_refused(machine: Reply, refusal: Reply) -> Bool {
   machine.text_at("status") == "needs_report"
