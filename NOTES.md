@@ -10,7 +10,7 @@
 3. I'm never told to put a part into an occupied slot, or to take one from where it isn't.
 4. No list sends a part that the job doesn't need anywhere but the holding area.
 5. A move that I confirm moves one reel at most, and counts once and in its turn, however often I send it and whoever else is working on the machine.
-6. A machine is only shown as ready when its own latest report matches the plan.
+6. A machine is only shown as ready when its own latest report matches the plan, and never while that report stands refused.
 7. Only a machine's own current key can report its slots, and that key can do nothing else.
 8. If I make the next move and confirm it, a plan that arrives in between doesn't lose it.
 9. `report_error` is set exactly when the machine's latest report stands refused.
@@ -20,7 +20,7 @@
 ## Other rules
 - Part names are compared exactly, so `r10k` and `R10K` are different parts.
 - A plan or a report may name a part any number of times, counting `spare`, but a slot only once. Reels of one part stand in for each other.
-- A machine whose report is refused stays at `needs_report`, with no moves, until it sends a good one.
+- A machine whose report is refused, for its body or its `idempotency-key`, stays at `needs_report`, with no moves, until it sends a good one. A true retry of an accepted report isn't a new one, and changes nothing.
 - A reel in a slot that's planned for its part never moves, and every other loaded reel is misplaced. If the machine, counting its spare slot, has more reels of a part than the plan, the surplus goes to the holding area, which stands for anywhere off the machine. If it has fewer, the rest come from there, and count as misplaced too. Stock isn't tracked.
 - The spare slot takes one reel and has to end up empty. It's separate from the holding area, which takes any number.
 - Each move is the first of these that still allows a shortest list:
@@ -29,7 +29,7 @@
   3. With no planned slot empty, take the part that the lowest wrong slot needs. Its lowest misplaced reel goes to the spare slot.
 - Cycles that share a part are one, and a cycle that shares a part with any other move costs nothing extra and isn't listed. `misplaced` names a part once for each reel, in the order that they arrive. `cycles` has an entry for each move to the spare slot, naming that cycle's reels in the order that they first move.
 - A report always wins, even a late one, and machines send no time. If it doesn't show a confirmed move, even because it was read before the move was made, the list is planned again from what it does show.
-- While a machine's latest report stands refused, a move from the list that an operator already has can still be confirmed. A report that's turned away before its body is read, as for a wrong key or for being over 2 MiB, counts as never sent. So does a good one that gets 409 for reusing another request's `idempotency-key`.
+- While a machine's latest report stands refused, a move from the list that an operator already has can still be confirmed. A report that's turned away before its body is read, as for a wrong key or for being over 2 MiB, counts as never sent.
 - A refusal that an older build recorded shows as "The report was refused." Such a build recorded none for a machine with no good report.
 - `spare` is optional. If a report leaves it out, the spare slot keeps the reel that was put there, unless the report shows that reel in a feeder. If the report shows every move before one to the spare slot, confirmed or not, and that move's reel has gone from the feeders, it's taken to be there. Feeders can't show a move from the spare slot to the holding area, so that one is assumed. If a missing reel of the same part then drops that move from the list, it keeps its turn, as it would through a new plan.
 - A reel that a report finds in the operator's hand counts as in the holding area, so the list may change. If it went missing in its turn, the move that was under way can still be confirmed once, as long as there's room. It's recorded as coming from `holding`.

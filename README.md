@@ -62,15 +62,15 @@ A plan, a report and a confirmation each reply with the machine, as `GET /machin
 | Field | What it is |
 |-|-|
 | `id`, `name`, `job`, `plan` | The machine, and its job's planned slots |
-| `status` | `needs_report`, `needs_plan`, `needs_moves` or `ready`. A report whose body gets 400 makes it `needs_report` |
-| `report_error` | The `error` message that the machine's latest report got with that 400, or null. Only a good report clears it |
+| `status` | `needs_report`, `needs_plan`, `needs_moves` or `ready`. A report that's refused for its body (400) or its `idempotency-key` (400 `odd_key` or 409 `key_reused`) makes it `needs_report` |
+| `report_error` | The `error` message that the machine's latest report got with that refusal, or null. Only a good report clears it |
 | `layout` | The last report that was accepted, changed by the moves in `confirmed` |
 | `reported_at`, `confirmed` | When that report came, and the moves confirmed since |
 | `moves` | The moves that are left, in order. It's null until there's a report and a plan, and from such a report until a good one |
 | `misplaced` | A part for each reel that's out of place, in the order that they arrive |
 | `cycles` | For each move to the spare slot, that cycle's reels in the order that they first move |
 
-A list of `slots` has up to 1,000 reels, with slot numbers from 0 to 999,999,999 and names of up to 100 characters. A part may be in any number of slots, and in `spare` too, but no slot may be listed twice. No name may have a NUL. An error is JSON with an `error` message, and often a `code`. The 400 for a report's body has the header `x-partly-done`, since the refusal is recorded.
+A list of `slots` has up to 1,000 reels, with slot numbers from 0 to 999,999,999 and names of up to 100 characters. A part may be in any number of slots, and in `spare` too, but no slot may be listed twice. No name may have a NUL. An error is JSON with an `error` message, and often a `code`. The 400 for a report's body has the header `x-partly-done`, since the refusal is recorded. A refusal for its key is recorded too, but has no such header.
 
 ## What the service can't know
 - A new plan applies at once, and the move that was next keeps its turn. But the list can't know of such a move until it's confirmed or reported, and a machine that can't see its spare slot can't report a move into it. Until then the new list may send another reel to the same slot, so confirm the move that you've made before you start on a new list.
@@ -133,7 +133,7 @@ For requests and replies (src/reconcile.stet):
 
 ## What's only tested
 - Who may call each route, and that a key reports only for its own machine and stops when it's replaced or revoked.
-- That each report whose body gets 400 is recorded as a refusal, with the message that the machine was sent.
+- That each report that's refused for its body or its `idempotency-key` is recorded as a refusal, with the message that the machine was sent, and that a true retry isn't.
 - Reading and writing JSON, the limits on a request, a reply's other fields, that each route makes the right change, and locking, saving and loading.
 - That a move counts once when operators race, on one copy of the server or two, and when a request is retried after a crash or a lost reply.
 - The order of the names in `misplaced`, and which reel each of the `cycles` starts with. Those, and that each move is the first that allows a shortest list, are compared with a search of every layout of five feeders and three parts, for eight plans.

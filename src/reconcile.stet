@@ -142,24 +142,31 @@ fn NewReport.checked(self) -> Report {
 fn report(machine: SignedIn<Text>, request: Request, new: Later<NewReport>) -> View {
   id = access.own_machine(machine)  // Once the report is saved, the key may have been revoked.
   sent = new.read().checked() catch refusal {
-    message = refusal.public_message()
-    db.transaction(tx => {
-      stored.update(
-        edit tx,
-        access.lock_own_machine(edit tx, machine),
-        state => state.refuse_report(message),
-      )
-    })
-
+    record_refusal(machine, refusal)
     fail refusal
   }
 
   _ = idempotency_sql.write(request, machine, tx => {
     stored.report(edit tx, machine, sent)
     http.empty(204)
-  })
+  }) catch failure {
+    // A fault of the service's isn't a refusal, and nor is the answer to a true retry.
+    if failure.status < 500 and failure.cause is not :already_done {
+      db.beside_the_request(() => record_refusal(machine, failure))
+    }
+
+    fail failure
+  }
 
   db.snapshot(tx => view(id, stored.load(edit tx, id)))
+}
+
+fn record_refusal(machine: SignedIn<Text>, refusal: error.Error) {
+  message = refusal.public_message()
+  db.transaction(tx => {
+    id = access.lock_own_machine(edit tx, machine)
+    stored.update(edit tx, id, state => state.refuse_report(message))
+  })
 }
 
 // A scanner gives the part and where it went, but not `from`.
