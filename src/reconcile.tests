@@ -1094,3 +1094,24 @@ test "a report of over 2 MiB counts as never sent, whatever its key" {
     expect ann.get("/machines/1").text_at("status") == "ready"
   })
 }
+
+// ## The largest layouts
+
+fn long_named(slot: Int, part: Int) -> Reel {
+  Reel { slot, part: "🔩".repeat(96) + part.zero_pad(4) }
+}
+
+// A scene counts a request's steps against its limit. test/largest.py tries the real one.
+test "a scan is recorded when 500 reels of one part trade places with 500 other parts" {
+  with_server(() => {
+    Line { boss, ann, machine, .. } = set_up("", "")
+    loaded = List.filled_by(1_000, at => long_named(at + 1, max(at - 499, 0)))
+    planned = List.filled_by(1_000, at => long_named(at + 1, if at < 500 { at + 1 } else { 0 }))
+    expect machine.put("/report", json.object().put("slots", loaded).finish()).status() == 200
+    body = json.object().put("job", "J").put("slots", planned).finish()
+    moves = moves_in(boss.put("/machines/1/plan", body))
+
+    reply = scan(ann, "{moves[0].part} spare")
+    expect confirmed_in(reply) == moves[..1] and moves_in(reply) == moves[1..]
+  })
+}

@@ -163,6 +163,39 @@ def check_largest_scans(admin, key):
     print(f"scans: {time.monotonic() - began:.2f} s")
 
 
+def long_name(n):
+    return "\U0001f529" * 96 + f"{n:04}"
+
+
+def add_machine(admin, name):
+    """Returns its path and its key."""
+    path = f"/machines/{ok('POST', '/machines', admin, {'name': name})['id']}"
+    return path, ok("POST", f"{path}/key", admin, {"password": PASSWORD})["key"]
+
+
+def at_once(machines, work):
+    with ThreadPoolExecutor(len(machines)) as pool:
+        list(pool.map(lambda machine: work(*machine), machines))
+
+
+def check_swapped_halves(admin, machines):
+    loaded = [long_name(0)] * 500 + [long_name(n) for n in range(1, 501)]
+    from_one = lambda parts: [{"slot": n + 1, "part": part} for n, part in enumerate(parts)]
+    for path, key in machines:
+        ok("PUT", "/report", key, {"slots": from_one(loaded)})
+        ok("PUT", f"{path}/plan", admin, {"job": "J", "slots": from_one(loaded[500:] + loaded[:500])})
+
+    def scan_ten(path, _):
+        for _ in range(10):
+            move = ok("GET", path, admin)["moves"][0]
+            ok("POST", f"{path}/confirmations", admin, {"part": move["part"], "to": move["to"]})
+        assert len(ok("GET", path, admin)["confirmed"]) == 10
+
+    began = time.monotonic()
+    at_once(machines, scan_ten)
+    print(f"ten scans on each of four machines: {time.monotonic() - began:.2f} s")
+
+
 def check_racing_copies(admin, key):
     loaded = [f"part {n}" for n in range(40)]
     planned = random.Random(1).sample(loaded[5:] + ["new 1", "new 2"], 37)
@@ -192,6 +225,8 @@ try:
     check_largest_replanning(admin, key)
     check_largest_scans(admin, key)
     check_racing_copies(admin, key)
+    machines = [add_machine(admin, f"Line {n}") for n in range(2, 6)]
+    check_swapped_halves(admin, machines)
 finally:
     for server in servers:
         server.terminate()
