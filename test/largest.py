@@ -196,6 +196,40 @@ def check_swapped_halves(admin, machines):
     print(f"ten scans on each of four machines: {time.monotonic() - began:.2f} s")
 
 
+def slow_changeovers():
+    """Draws layouts that are slow to plan: their parts repeat, and only trade places."""
+    rng = random.Random(1)
+    for common in [0, 1, 2, 20]:
+        # Half of the reels are of a few common parts, if there are any. The rest come in pairs.
+        parts = [n % common if common and n < 500 else 20 + n // 2 for n in range(MAX_REELS)]
+        turn = rng.randrange(1, MAX_REELS)
+        for planned in [rng.sample(parts, MAX_REELS), parts[turn:] + parts[:turn], parts[::-1]]:
+            yield [long_name(n) for n in parts], [long_name(n) for n in planned]
+
+
+def check_every_request_at_once(admin, machines):
+    cases = list(slow_changeovers())
+    shares = {path: cases[n :: len(machines)] for n, (path, _) in enumerate(machines)}
+
+    def change_over(path, key):
+        for loaded, planned in shares[path]:
+            put_plan = lambda job: ok("PUT", f"{path}/plan", admin, {"job": "J", "slots": reels(job)})
+            report = lambda parts: ok("PUT", "/report", key, {"slots": reels(parts), "spare": None})
+            confirm = lambda move: ok("POST", f"{path}/confirmations", admin, move)
+            put_plan(planned)
+            moves = report(loaded)["moves"]
+            assert ok("GET", path, admin)["moves"] == moves
+            assert confirm(moves[0])["moves"] == moves[1:]
+            assert confirm(moves[0])["confirmed"] == moves[:1]
+            assert confirm({"part": moves[1]["part"], "to": moves[1]["to"]})["moves"] == moves[2:]
+            put_plan(planned[1:] + planned[:1])
+            report(loaded[::-1])
+
+    began = time.monotonic()
+    at_once(machines, change_over)
+    print(f"every request on four machines: {time.monotonic() - began:.2f} s")
+
+
 def check_racing_copies(admin, key):
     loaded = [f"part {n}" for n in range(40)]
     planned = random.Random(1).sample(loaded[5:] + ["new 1", "new 2"], 37)
@@ -226,6 +260,7 @@ try:
     check_largest_scans(admin, key)
     check_racing_copies(admin, key)
     machines = [add_machine(admin, f"Line {n}") for n in range(2, 6)]
+    check_every_request_at_once(admin, machines)
     check_swapped_halves(admin, machines)
 finally:
     for server in servers:
