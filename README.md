@@ -70,7 +70,7 @@ A plan, a report and a confirmation each reply with the machine, as `GET /machin
 | `misplaced` | A part for each reel that's out of place, in the order that they arrive |
 | `cycles` | For each move to the spare slot, that cycle's reels in the order that they first move |
 
-A list of `slots` has up to 1,000 reels, with slot numbers from 0 to 999,999,999 and names of up to 100 characters. A part may be in any number of slots, and in `spare` too, but no slot may be listed twice. No name may have a NUL. An error is JSON with an `error` message, and often a `code`. The 400 for a report's body has the header `x-partly-done`, since the refusal is recorded. A refusal for its key is recorded too, but has no such header.
+A list of `slots` has up to 1,000 reels, with slot numbers from 0 to 999,999,999 and names of up to 100 characters. A part may be in any number of slots, and in `spare` too, but no slot may be listed twice. No name may have a NUL. A request that replies with a machine may use 10 s of CPU time, which is many times what the largest needs. An error is JSON with an `error` message, and often a `code`. The 400 for a report's body has the header `x-partly-done`, since the refusal is recorded. A refusal for its key is recorded too, but has no such header.
 
 ## What the service can't know
 - A new plan applies at once, and the move that was next keeps its turn. But the list can't know of such a move until it's confirmed or reported, and a machine that can't see its spare slot can't report a move into it. Until then the new list may send another reel to the same slot, so confirm the move that you've made before you start on a new list.
@@ -138,5 +138,5 @@ For requests and replies (src/reconcile.stet):
 - That a move counts once when operators race, on one copy of the server or two, and when a request is retried after a crash or a lost reply.
 - The order of the names in `misplaced`, and which reel each of the `cycles` starts with. Those, and that each move is the first that allows a shortest list, are compared with a search of every layout of five feeders and three parts, for eight plans.
 - That a confirmation is read as a scan just when its `from` is missing or null.
-- That 1,000 reels get an answer within a second.
+- That 1,000 reels get an answer within a second, and that every request gets its proper answer with four such machines at once. Those are tried on the development build.
 - That what's assumed of the spare slot, and of a reel in the operator's hand, is what really happened. A model of one machine and one operator tries that, with reports halfway through a move and ahead of several confirmations, and with every earlier confirmation sent again. In another, plans and reports come at any point in a move, and the operator confirms each before starting the next. Both run with one reel of each part and with several, and with scans and without. In both, the operator follows the list, no reel runs out and no report is late. In the second, the machine sends `spare` whenever a move from there could be taken for a fetch. For what can go wrong otherwise, see "What the service can't know".

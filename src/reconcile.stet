@@ -11,11 +11,14 @@ import ./state { Plan, Report, Scan, Spare, State, Status }
 import ./stored
 
 pub fn add_routes(edit router: http.Router<Text>) {
-  router.query("GET /machines/:id", show_machine)
-  router.change_then("POST /machines/:id/confirmations", confirm, show_changed)
-  router.with(http.Options { max_body: 2 << 20 }, group => {
-    group.change_then("PUT /machines/:id/plan", set_plan, show_changed)
-    group.with(access.machines_only, own => own.write("PUT /report", report))
+  // Each of these plans a changeover, and the largest can take longer than the usual 250 ms.
+  router.with(http.Options { cpu: 10s }, planning => {
+    planning.query("GET /machines/:id", show_machine)
+    planning.change_then("POST /machines/:id/confirmations", confirm, show_changed)
+    planning.with(http.Options { max_body: 2 << 20 }, group => {
+      group.change_then("PUT /machines/:id/plan", set_plan, show_changed)
+      group.with(access.machines_only, own => own.write("PUT /report", report))
+    })
   })
 }
 
