@@ -65,6 +65,17 @@ pub fn between(start: Layout, plan: Layout) -> Changeover {
   work.done
 }
 
+// The list's first move, which is far quicker to find than the rest.
+pub fn first_move(start: Layout, plan: Layout) -> Move? {
+  require plan.part_in(:spare) is none
+  claim result == between(start, plan).moves.first()
+  claim if result is some(move) { start.allows(move) and move.from != move.to }
+
+  first = Reels(start, plan).next_move()
+  proof order.order_fixes_the_first(start, plan, between(start, plan).moves, first)
+  first
+}
+
 // After any number of the moves, planning again gives just the ones that are left.
 pub proof fn planning_again_gives_the_rest(start: Layout, plan: Layout, made: Int, now: Layout) {
   require plan.part_in(:spare) is none
@@ -129,11 +140,7 @@ fn Work.remove_unneeded(edit self) {
 
     invariant @extra_moves() == (old self).extra_moves()
 
-    if @now.layout.part_in(from) is some(part)
-        and @now.surplus(part) > 0
-        and @now.plan.part_in(from) != part
-        and not @now.would_strand(part, from) {
-      move = Move { part, from, to: :holding }
+    if @now.move_off(from) is some(move) {
       spec before = @now.layout
       prove every other in loaded {
         if other.is_before(from) { loaded[..at].has(other) }
@@ -207,8 +214,9 @@ fn Work.rotate(edit self, slot: Place) {
 
   claim @extra_moves() == was.extra_moves()
 
-  first = @now.plan.part_in(slot) else panic("only planned slots have reels by now")
-  var cycle: List<Text> = [first], gap = @park(slot, first)
+  parked = @park(slot)
+  spec first = parked.part
+  var cycle: List<Text> = [parked.part], gap = parked.from
   spec slots = @now.plan.loaded_places()
   loop {
     decreases @unsettled(slots)
@@ -246,28 +254,21 @@ fn Work.rotate(edit self, slot: Place) {
   @done.cycles.push(cycle)
 }
 
-// Moves the lowest misplaced reel of the part that `slot` needs to the spare slot, and returns
-// where it was.
-fn Work.park(edit self, slot: Place, part: Text) -> Place {
+fn Work.park(edit self, slot: Place) -> Move {
   proved require is_shuffled(@now.layout, @now.plan),
     order.is_lowest_wrong(@now.layout, @now.plan, slot)
-  proved require @now.plan.part_in(slot) == part
-  claim is_turning(old @now.layout, @now.layout, @now.plan, [part], result)
+  claim @now.plan.part_in(slot) == result.part
+  claim is_turning(old @now.layout, @now.layout, @now.plan, [result.part], result.from)
   claim @extra_moves() == (old self).extra_moves() + 1
   claim @done.misplaced == old @done.misplaced and @done.cycles == old @done.cycles
 
-  proof if not has_misplaced(@now.layout, @now.plan, part) {
-    closed.nothing_misplaced(@now.layout, @now.plan, part)
-  }
-
-  move = Move { part, from: @now.feeders_with(part)[0], to: :spare }
+  move = @now.move_to_park(slot)
   spec before = @now.layout
-  prove order.parks_first(before, @now.plan, move)
   proof midway.next_is_sound(before, @now.plan, move)
   @now.make(move)
   proof midway.stays_on_the_way(@start, before, @now.layout, @now.plan, @done.misplaced, move)
   @done.moves.push(move)
-  move.from
+  move
 }
 
 fn Work.fill(edit self, slot: Place) -> Move {

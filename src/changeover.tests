@@ -258,7 +258,7 @@ test "after each move, planning again gives the rest of the list" (seed: u64) {
 
   moves = between(layout, plan).moves
   for made, move in moves {
-    expect between(layout, plan).moves == moves[made..]
+    expect between(layout, plan).moves == moves[made..] and first_move(layout, plan) == move
     layout.make(move)
   }
 

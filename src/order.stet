@@ -119,6 +119,19 @@ pub proof fn order_fixes_the_rest(
   }
 }
 
+pub proof fn order_fixes_the_first(start: Layout, plan: Layout, moves: [Move], first: Move?) {
+  require are_in_order(start, plan, moves), lead_to(start, moves, plan)
+  require if first is some(move) { is_next(start, plan, move) } else { lead_to(start, [], plan) }
+  claim moves.first() == first
+
+  if first is some(move) {
+    prove lead_to(start, [], start)
+    lists_keep_step(start, plan, moves, 0, start, plan, [move])
+  } else {
+    order_fixes_the_rest(start, plan, moves, 0, start, plan, [])
+  }
+}
+
 proof fn lists_keep_step(
   start: Layout,
   plan: Layout,

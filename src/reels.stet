@@ -73,6 +73,71 @@ pub fn Reels.make(edit self, move: Move) {
   if edit @misplaced.get(move.part) is some(feeders) { feeders.retain(slot => slot != move.from) }
 }
 
+// This is none once the layout is the plan.
+pub fn Reels.next_move(self) -> Move? {
+  claim if result is some(move) {
+    order.is_next(@layout, @plan, move) and @layout.allows(move)
+  } else {
+    every place: Place { @layout.part_in(place) == @plan.part_in(place) }
+  }
+
+  loaded = @layout.loaded_places()
+  for at, from in loaded {
+    invariant every passed in loaded[..at] { not order.may_come_off(@layout, @plan, passed) }
+
+    if @move_off(from) is some(move) {
+      prove every other in loaded {
+        if other.is_before(from) { loaded[..at].has(other) }
+      }
+
+      return move
+    }
+  }
+
+  proof closed.nothing_is_unneeded(@layout, @plan)
+  slots = @plan.loaded_places()
+  if slots.find_where(slot => @layout.has_room(slot)) is some(at) {
+    prove every other in slots {
+      if other.is_before(slots[at]) { slots[..at].has(other) }
+    }
+
+    return @move_to_fill(slots[at])
+  }
+
+  proof closed.full_slots_hold_every_reel(@layout, @plan)
+  at = try slots.find_where(slot => @layout.part_in(slot) != @plan.part_in(slot))
+  prove every other in slots {
+    if other.is_before(slots[at]) { slots[..at].has(other) }
+  }
+
+  @move_to_park(slots[at])
+}
+
+// This is none unless the reel may come off now.
+pub fn Reels.move_off(self, from: Place) -> Move? {
+  claim (result is not none) == order.may_come_off(@layout, @plan, from)
+  claim if result is some(move) {
+    @layout.part_in(from) == move.part and move.from == from and move.to == :holding
+  }
+
+  part = try @layout.part_in(from)
+  if @surplus(part) <= 0 or @plan.part_in(from) == part or @would_strand(part, from) { return none }
+  Move { part, from, to: :holding }
+}
+
+// Moves the lowest misplaced reel of the part that `slot` needs to the spare slot.
+pub fn Reels.move_to_park(self, slot: Place) -> Move {
+  proved require closed.is_shuffled(@layout, @plan), order.is_lowest_wrong(@layout, @plan, slot)
+  claim @plan.part_in(slot) == result.part and order.parks_first(@layout, @plan, result)
+
+  part = @plan.part_in(slot) else panic("only planned slots have reels by now")
+  proof if not rules.has_misplaced(@layout, @plan, part) {
+    closed.nothing_misplaced(@layout, @plan, part)
+  }
+
+  Move { part, from: @feeders_with(part)[0], to: :spare }
+}
+
 pub fn Reels.move_to_fill(self, slot: Place) -> Move {
   proved require @layout.has_room(slot), not @plan.has_room(slot)
   claim result.to == slot and @plan.part_in(slot) == result.part

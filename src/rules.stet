@@ -24,13 +24,6 @@ pub spec fn are_possible(start: Layout, moves: [Move]) -> Bool {
     and part_after(start, earlier, last.to) is none
 }
 
-pub proof fn first_is_allowed(start: Layout, moves: [Move]) {
-  require are_possible(start, moves)
-  claim if moves.first() is some(first) { start.allows(first) }
-
-  if moves.size > 1 { first_is_allowed(start, moves[..moves.size - 1]) }
-}
-
 pub spec fn lead_to(start: Layout, moves: [Move], end: Layout) -> Bool {
   every place: Place { part_after(start, moves, place) == end.part_in(place) }
 }

@@ -392,20 +392,16 @@ pub const max_unreported = 10_000
 
 pub fn State.next_move(self) -> Move? {
   claim if @loading is some(loading) and @plan is some(plan) {
-    if changeover.between(loading.layout.value, plan.layout.value) returns found {
-      result == found.moves.first()
-    }
+    result == changeover.between(loading.layout.value, plan.layout.value).moves.first()
   } else {
     result is none
   }
 
   claim if result is some(move) {
-    @loading is some(loading) and loading.layout.value.allows(move)
+    @loading is some(loading) and loading.layout.value.allows(move) and move.from != move.to
   }
 
-  moves = (try @changeover()).moves
-  proof if @loading is some(loading) { rules.first_is_allowed(loading.layout.value, moves) }
-  moves.first()
+  changeover.first_move((try @loading).layout.value, (try @plan).layout.value)
 }
 
 // Whether this move is already known to have been made. That's so when a confirmation is sent
