@@ -1115,3 +1115,79 @@ test "a scan is recorded when 500 reels of one part trade places with 500 other 
     expect confirmed_in(reply) == moves[..1] and moves_in(reply) == moves[1..]
   })
 }
+
+// ## A report that changes which move is next
+
+// The first move is B from 3 to the holding area, and A runs out while it's being made.
+fn set_up_run_out() -> Line {
+  line = set_up("ABB", "B.A")
+  expect line.moves[0] == written("B 3 holding")[0]
+  moves = moves_in(put_report(line.machine, ".BB"))
+  expect moves[0] == written("B 2 holding")[0]
+  Line { ..line, moves }
+}
+
+test "the move that was next when another reel ran out counts, and only once" {
+  with_server(() => {
+    Line { ann, .. } = set_up_run_out()
+    expect needs_from(scan(ann, "B holding"))
+    replies = [
+      send_written(ann, "B 3 holding"),
+      send_written(ann, "B 3 holding"),
+      scan(ann, "B holding"),
+    ]
+    for reply in replies {
+      expect confirmed_in(reply) == written("B 3 holding")
+      expect moves_in(reply) == written("B 2 1, A holding 3")
+    }
+  })
+}
+
+test "a fetch keeps its turn through reports and a restart" {
+  with_server(() => {
+    Line { ann, machine, .. } = set_up("AB", "ABC")
+    for _ in 0..2 { expect put_report(machine, ".B").status() == 200 }
+    kill()
+    start([])
+
+    reply = scan(ann, "C 3")
+    expect confirmed_in(reply) == written("C holding 3")
+    expect moves_in(reply) == written("A holding 1")
+  })
+}
+
+test "a move that kept its turn through a report loses it once another is recorded" {
+  with_server(() => {
+    Line { ann, moves, .. } = set_up_run_out()
+    expect confirmed_in(send(ann, moves[0])) == moves[..1]
+    expect is_not_next(send_written(ann, "B 3 holding"))
+  })
+}
+
+test "a move out of an unseen spare slot keeps its turn when another reel runs out" {
+  with_server(() => {
+    Line { ann, machine, moves, .. } = set_up("CAB", "CBA")
+    for move in moves[..2] { expect send(ann, move).status() == 200 }
+    expect moves_in(put_report(machine, "..A")) == written("C holding 1, B spare 2")
+    expect confirmed_in(send(ann, moves[2])) == written("B spare 2")
+  })
+}
+
+test "a report that a reel has run out and two confirmations may come at once, and the move counts once" {
+  with_server(() => {
+    Line { boss, ann, machine, moves } = set_up("ABB", "B.A")
+    simulate(only: [], () => {
+      statuses = tasks.map_index(3, i => {
+        if i == 0 { return put_report(machine, ".BB").status() }
+        send(if i == 1 { boss } else { ann }, moves[0]).status()
+      })
+
+      expect statuses == [200, 200, 200]
+    })
+
+    // If the report came last, it wins.
+    now = ann.get("/machines/1")
+    expect (layout_in(now) == drawn(".B") and confirmed_in(now) == moves[..1])
+      or (layout_in(now) == drawn(".BB") and confirmed_in(now).is_empty())
+  })
+}
