@@ -289,6 +289,14 @@ fn State.earlier_counts(self, reported: Layout) -> Map<Text, Int> {
   Map.of(parts, part => (part, @earlier_count(part)))
 }
 
+spec fn State.had_every_reel_in(self, report: Report) -> Bool {
+  (report.spare is not :holds(_) or (report.spare is :holds(part) and @in_spare() == part))
+    and every place: Place {
+      report.slots.has_room(place)
+        or report.slots.part_in(place) == @loading?.layout.value.part_in(place)
+    }
+}
+
 // A report replaces whatever was believed before.
 pub fn State.report(edit self, report: Report, now: Moment) {
   claim @loading is some(loading) and every slot: Int {
@@ -319,6 +327,15 @@ pub fn State.report(edit self, report: Report, now: Moment) {
         == ((old self).held_over().has(move)
           or (report.spare is :unseen and seen.dropped_move() == move))
     }
+  }
+
+  // If the next move can still be made, it can still be confirmed, whatever else has run out. A
+  // fetch needs no more than that, unless a reel has turned up, which may be its own.
+  claim if (old self).next_move() is some(move)
+      and @loading is some(loading)
+      and loading.layout.value.allows(move)
+      and (move.from != :holding or (old self).had_every_reel_in(report)) {
+    @in_turn(move) == move
   }
 
   // The reel of each of those moves is taken to be where the layout has one, or else off the

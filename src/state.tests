@@ -661,6 +661,40 @@ test "if I make the next move and confirm it, no plan or report in between loses
   }
 }
 
+// Any reel in a feeder may run out, but for the one that's being moved. Each is reported.
+fn Floor.run_out(edit self, edit state: State, edit rng: random.Rng, move: Move, sees_spare: Bool) {
+  while rng.below(3) == 0 {
+    others =
+      @parts.keys().filter(place => place is :slot(_) and place != move.from and place != move.to)
+    if rng.choice(others) is some(place) { @parts.swap_remove(place) }
+    state.report(@report(sees_spare), Moment.epoch())
+    @check_stale_repeats(state)
+  }
+}
+
+test "if I make the next move and confirm it, no reel that runs out loses it" (seed: u64) {
+  (stock, has_scanner, sees_spare) = (each(Stock.all), each(false, true), each(true, false))
+  var rng = random.new(seed), state = State {}
+  var floor = Floor { ..stock.loaded(edit rng), has_scanner }
+  if rng.below(2) == 0 { floor.parts[:spare] = any_word(edit rng, stock.spares) }
+  planned = stock.planned(edit rng)
+  state.set_plan(Plan { job: "job", layout: AsText(planned) })
+  state.report(floor.report(sees_spare: true), Moment.epoch())
+  for _ in 0..20 {
+    move = state.next_move() else break
+    floor.to_make = [move]
+    floor.run_out(edit state, edit rng, move, sees_spare)
+    floor.pick_up(planned)
+    floor.run_out(edit state, edit rng, move, sees_spare)
+    floor.put_down()
+    floor.run_out(edit state, edit rng, move, sees_spare)
+    floor.confirm_move(edit state)
+
+    expect state.layout() == as_layout(floor.parts)
+    floor.check_stale_repeats(state)
+  }
+}
+
 test "a move that a report caught halfway doesn't count again when its reel is next picked up" {
   var state = state_with("AB", "BA")
   park = Move { part: "B", from: :slot(2), to: :spare }
