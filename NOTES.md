@@ -12,7 +12,7 @@
 5. A move that I confirm moves one reel at most, and counts once and in its turn, however often I send it and whoever else is working on the machine.
 6. A machine is only shown as ready when its own latest report matches the plan, and never while that report stands refused.
 7. Only a machine's own current key can report its slots, and that key can do nothing else.
-8. If I make the next move and confirm it, a plan that arrives in between doesn't lose it.
+8. If I make the next move and confirm it, a plan that arrives in between doesn't lose it, and nor does a report that another reel has run out.
 9. `report_error` is set exactly when the machine's latest report stands refused.
 10. No list moves a reel that's already in place, or both takes a part to the holding area and fetches the same part from it.
 11. A confirmation without `from`, which is called a scan, only records a move that a full confirmation could have recorded at that moment.
@@ -31,9 +31,9 @@
 - A report always wins, even a late one, and machines send no time. If it doesn't show a confirmed move, even because it was read before the move was made, the list is planned again from what it does show.
 - While a machine's latest report stands refused, a move from the list that an operator already has can still be confirmed. A report that's turned away before its body is read, as for a wrong key or for being over 2 MiB, counts as never sent.
 - A refusal that an older build recorded shows as "The report was refused." Such a build recorded none for a machine with no good report.
-- `spare` is optional. If a report leaves it out, the spare slot keeps the reel that was put there, unless the report shows that reel in a feeder. If the report shows every move before one to the spare slot, confirmed or not, and that move's reel has gone from the feeders, it's taken to be there. Feeders can't show a move from the spare slot to the holding area, so that one is assumed. If a missing reel of the same part then drops that move from the list, it keeps its turn, as it would through a new plan.
+- `spare` is optional. If a report leaves it out, the spare slot keeps the reel that was put there, unless the report shows that reel in a feeder. If the report shows every move before one to the spare slot, confirmed or not, and that move's reel has gone from the feeders, it's taken to be there. Feeders can't show a move from the spare slot to the holding area, so that one is assumed. If a missing reel of the same part then drops that move from the list, it counts as displaced, as below.
 - A reel that a report finds in the operator's hand counts as in the holding area, so the list may change. If it went missing in its turn, the move that was under way can still be confirmed once, as long as there's room. It's recorded as coming from `holding`.
-- A report can't tell a part's reels apart, so it's read as if the moves that it shows were made as listed, starting with any that kept a turn. A reel that either of two moves with a turn could have brought, from the spare slot or the holding area, is taken to be fetched. A reel that isn't where that leaves it is only taken to be in another feeder if the feeders have more of its part than the other reels account for. A reel in the operator's hand stays there while others of its part are fetched, until the machine no longer has too few.
+- A report can't tell a part's reels apart, so it's read as if the moves that it shows were made as listed, starting with any that kept a turn and whose reel is in no other feeder. A reel that either of two moves with a turn could have brought, from the spare slot or the holding area, is taken to be fetched. A reel that isn't where that leaves it is only taken to be in another feeder if the feeders have more of its part than the other reels account for. A reel in the operator's hand stays there while others of its part are fetched, until the machine no longer has too few.
 - A full confirmation names a reel by its `from`, so moving another reel of the part isn't the next move.
 - A scan stands for the move with its `part` and `to` that has its turn, and is recorded as that move's full confirmation would be. If two fit that would be recorded differently, it gets 409 `from_needed`.
 - A scan to `holding` that fits a move also gets 409 `from_needed` if a reel of that part has already come off: one was confirmed, or a report found one gone while one was due to come off. That lasts until the machine has as many of the part as before, or a report that follows a recorded move finds no surplus of it and no more taken off.
@@ -43,6 +43,7 @@
 - Confirmed moves are kept only until the next report. After 10,000 with no report, a confirmation gets 409 `report_needed`.
 - A machine has one plan. A new one applies at once, from wherever the reels are.
 - When the planned slots change, the move that was next, and any that a report had caught halfway, keep their turn. No later move from the old list gets one. Such a move can be confirmed once, whatever plans and reports come between, until another move is recorded. It gets 409 `not_next` unless its destination is free and its reel is in no other feeder. It's recorded as coming from wherever the service has that reel, even if the new job doesn't need it, and the list is planned again from the result.
+- A report displaces the next move if the list then starts with another, unless the move's reel has left its `from` or its `to` holds the part. A displaced move keeps its turn just as through a new plan, up to the limit in README.md.
 - The service doesn't know which slots a machine has, so it accepts a plan for any slot number.
 - Every operator sees every machine, and may confirm its moves. A session lasts 16 hours.
 - A plan, a report or a confirmation that's repeated under the same `idempotency-key` header isn't made again, and its reply shows the machine as it is now.

@@ -7,7 +7,7 @@ Postgres 14 or later has to be installed. This builds the service, and serves it
 
     ADMIN_NAME=boss ADMIN_PASSWORD='choose a password' stet run
 
-For production, `stet release` builds it into out/. It then needs `DATABASE_URL` too, and reads `HOST`, `PORT` and `HOSTS`, the names that it answers to. Several copies can share a database, but a build from before parts could repeat can't read a layout that repeats one. The admin is added at the first start.
+For production, `stet release` builds it into out/. It then needs `DATABASE_URL` too, and reads `HOST`, `PORT` and `HOSTS`, the names that it answers to. Several copies can share a database, but not with a build from before a move kept its turn through a report. The admin is added at the first start.
 
 ## A changeover
     api() { curl -s -X "$1" "127.0.0.1:8080$2" -H "Authorization: Bearer $3" ${4:+--json "$4"}; echo; }
@@ -50,8 +50,10 @@ Send a session's token or a machine's key as a bearer token. The admin may do wh
 | `PUT /machines/:id/plan` | admin | `job`, `slots` |
 | `PUT /report` | machine | `slots`, and `spare`: a part, null if it's empty, or left out if the machine can't see it |
 | `GET /machines/:id` | operator | Shows the machine |
-| `POST /machines/:id/confirmations` | operator | The first of the `moves`. Any other gets 409 `not_next`, unless it's a repeat, a report caught it halfway, or it was next when the plan changed. It's a repeat if its `to` already holds the part, or if it's to `holding` and its `from` doesn't. Naming the wrong reel for the next move to `holding` gets 409 too. `from` may be left out or null, as below |
+| `POST /machines/:id/confirmations` | operator | The first of the `moves`. Any other gets 409 `not_next`, unless it's a repeat, a report caught it halfway, or it was next when a plan or a report changed that. It's a repeat if its `to` already holds the part, or if it's to `holding` and its `from` doesn't. Naming the wrong reel for the next move to `holding` gets 409 too. `from` may be left out or null, as below |
 | `GET /healthz` | anyone | Says whether the service is up |
+
+When a report changes which move is next, as when another reel runs out, and doesn't show the old one made or begun, that move keeps its turn until a move is recorded. Reports keep the turns of the last 100 moves that they displaced, and an older one then gets 409 `not_next`. A turn that's kept through a new plan doesn't count toward that, and no number of reports ends it.
 
 A confirmation without `from` is a scan. It stands for the move with its `part` and `to` that has its turn, and `confirmed` gives that move's `from`.
 - It gets 409 `from_needed` if two such moves would be recorded differently, or if it's to `holding` and another reel of the part has already come off, since it could then be a retry (NOTES.md says for how long). Nothing changes, so check the list and send the move with its `from`.
@@ -73,7 +75,7 @@ A plan, a report and a confirmation each reply with the machine, as `GET /machin
 A list of `slots` has up to 1,000 reels, with slot numbers from 0 to 999,999,999 and names of up to 100 characters. A part may be in any number of slots, and in `spare` too, but no slot may be listed twice. No name may have a NUL. A request that replies with a machine may use 10 s of CPU time, which is many times what the largest needs. An error is JSON with an `error` message, and often a `code`. The 400 for a report's body has the header `x-partly-done`, since the refusal is recorded. A refusal for its key is recorded too, but has no such header.
 
 ## What the service can't know
-- A new plan applies at once, and the move that was next keeps its turn. But the list can't know of such a move until it's confirmed or reported, and a machine that can't see its spare slot can't report a move into it. Until then the new list may send another reel to the same slot, so confirm the move that you've made before you start on a new list.
+- A new plan or a report applies at once, and the move that was next keeps its turn. But the list can't know of such a move until it's confirmed or reported, and a machine that can't see its spare slot can't report a move into it. Until then the new list may send another reel to the same slot, so confirm the move that you've made before you start on a new list.
 - A planned reel that wasn't reported is taken to be in the holding area. Stock isn't tracked, so a list may ask for a reel that you don't have.
 - There's taken to be one spare slot, for one reel, apart from the holding area. No list uses a second, or leaves a reel there for the job.
 - A report doesn't say when it was read, so one that's overtaken by a confirmation looks like a move that was undone, and it wins. Until the next report, the list can ask for a move that's already made, or one into an occupied slot. It can also lose track of a spare slot that the machine can't see, which later reports don't put right.
@@ -82,7 +84,7 @@ A list of `slots` has up to 1,000 reels, with slot numbers from 0 to 999,999,999
 - A scan doesn't say which of a part's reels was moved, so the service takes it to be the listed one. If it was another, the layout is wrong until the next report. A scan to `holding` of a part that isn't on the machine, as with a misread label, gets 200 and records nothing.
 - A scan that's sent again after its move is over counts as new if a later list asks for the same `part` and `to`, even from another place. For `holding`, that takes a report and a new plan in between, or the reel's being put back. A retry under the same `idempotency-key` doesn't count again for a day, whatever came between.
 - A report can't tell a part's reels apart. It's read as if the moves that it shows were made as listed, and a reel is only taken to be in some other feeder if the feeders have more of its part than the other reels account for. So a reel that's loaded off the list is mistaken for one of its part that's in the operator's hand, whose move then gets 409, or for one in an unseen spare slot, which is then taken to be empty. And if one reel runs out as another goes to the wrong feeder, the second is taken to be still in hand, or still in the spare slot.
-- If a move from an unseen spare slot and one from the holding area both have a turn to fill the same slot, as they can after a new plan, a report can't show which was made. It's taken to be the fetch. If that's wrong, the list goes on to move a reel from a spare slot that's empty, until a report sends `spare`.
+- If a move from an unseen spare slot and one from the holding area both have a turn to fill the same slot, as they can after a new plan or when a reel of the part runs out, a report can't show which was made. It's taken to be the fetch. If that's wrong, the list goes on to move a reel from a spare slot that's empty, until a report sends `spare`.
 
 ## What's proved
 The proofs are about the layout that the service holds, which is only as true as the reports and confirmations that it's sent. They cover calls that finish, so they say nothing of one that runs out of memory or time.
@@ -108,7 +110,8 @@ For each change to a machine (src/state.stet). A move *has its turn* if it's the
 - A scan that fits no move records nothing, and succeeds exactly when it's a repeat.
 - A scan records nothing if it comes straight after the same scan, or straight after its move was recorded in full. A later retry can count again (see "What the service can't know").
 - When a reel is recorded as coming off and others of its part stay, the service remembers that. No plan makes it forget. Nor does a report, while the part has too many reels and fewer than before.
-- A plan with the same slots changes only the job's name. One with other slots keeps the turn of just the next move, those caught halfway and those that were already kept. Any recorded move ends those turns. A report doesn't, but the move is refused while its slot is full or its reel is in another feeder.
+- A plan with the same slots changes only the job's name. One with other slots keeps the turn of just the next move, those caught halfway and those that were already kept. Any recorded move ends those turns. A report doesn't end one that a plan kept, but the move is refused while its slot is full or its reel is in another feeder.
+- If the next move can still be made after a report, it still has its turn. For a fetch, that's only claimed of a report that shows no new reel. A report gives a kept turn to the move that it displaces, and to no other but one that an unseen spare slot hides. Reports keep 100 such turns at most, and end none while there are fewer. That the oldest goes first is only tested.
 - Recording a refusal sets `report_error` to its message, and only a good report clears it. A plan or a full confirmation leaves it alone. While it's set, the status is `needs_report`.
 - The status is `ready` exactly when the layout matches the plan, and no move or refusal has been recorded since the last good report.
 
@@ -139,4 +142,4 @@ For requests and replies (src/reconcile.stet):
 - The order of the names in `misplaced`, and which reel each of the `cycles` starts with. Those, and that each move is the first that allows a shortest list, are compared with a search of every layout of five feeders and three parts, for eight plans.
 - That a confirmation is read as a scan just when its `from` is missing or null.
 - That 1,000 reels get an answer within a second, and that every request gets its proper answer with four such machines at once. Those are tried on the development build.
-- That what's assumed of the spare slot, and of a reel in the operator's hand, is what really happened. A model of one machine and one operator tries that, with reports halfway through a move and ahead of several confirmations, and with every earlier confirmation sent again. In another, plans and reports come at any point in a move, and the operator confirms each before starting the next. Both run with one reel of each part and with several, and with scans and without. In both, the operator follows the list, no reel runs out and no report is late. In the second, the machine sends `spare` whenever a move from there could be taken for a fetch. For what can go wrong otherwise, see "What the service can't know".
+- That what's assumed of the spare slot, and of a reel in the operator's hand, is what really happened. A model of one machine and one operator tries that, with reports halfway through a move and ahead of several confirmations, and with every earlier confirmation sent again. In another, plans and reports come at any point in a move, and the operator confirms each before starting the next. Both run with one reel of each part and with several, and with scans and without. In both, the operator follows the list, no reel runs out and no report is late. In the second, the machine sends `spare` whenever a move from there could be taken for a fetch. In a third, other reels run out at any point in a move, and the spare slot has to be right unless it's one of the guesses above. For what can go wrong otherwise, see "What the service can't know".

@@ -92,5 +92,10 @@ pub Migrations is db.Schema {
       "add_loading_earlier_counts",
       `alter table loading add column earlier_counts jsonb not null default '{}'`,
     ).ignorable(),
+    // This isn't ignorable, since an older build would record a move and leave these their turns.
+    db.step(
+      "add_loading_displaced",
+      "alter table loading add column displaced jsonb not null default '[]'",
+    ),
   ]
 }

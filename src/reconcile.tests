@@ -300,7 +300,7 @@ data History {
   confirmed: List<Move> = [],
   // What the latest report was told, if it was refused.
   refusal: Text? = none,
-  // The moves that were next as the plan changed, since the last that was recorded.
+  // The moves that were next as a plan or a report changed that, since the last that was recorded.
   old_moves: List<Move> = [],
   // The report that was accepted under each idempotency key.
   keyed: Map<Key, Choice> = Map(),
@@ -367,7 +367,15 @@ fn History.record(edit self, move: Move) {
   @old_moves.clear()
 }
 
-fn History.accept(edit self, choice: Choice) {
+fn History.accept(edit self, choice: Choice, before: Layout) {
+  (now, plan) = (drawn(choices[choice]), drawn(@planned))
+  if changeover.between(before, plan).moves.first() is some(next)
+      and changeover.between(now, plan).moves.first() != next
+      and (next.from == :holding or now.part_in(next.from) == next.part)
+      and now.part_in(next.to) != next.part {
+    @old_moves.push(next)
+  }
+
   self = History { ..self, reported: choices[choice], confirmed: [], refusal: none }
 }
 
@@ -398,11 +406,12 @@ fn check_steps(steps: Steps) {
     other = put_report(new_key(boss, new_machine(boss, "Two")), "ABX").body
     var moves = List<Move>()  // What's left of the last list that the operator was shown.
     for step in steps {
-      if not history.was_refused() { moves = moves_in(ann.get("/machines/1")) }
+      before = ann.get("/machines/1")
+      if not history.was_refused() { moves = moves_in(before) }
       match step {
         :plan(choice) => {
           // The reply has no moves while a report stands refused, so this asks the planner.
-          until_now = changeover.between(layout_in(ann.get("/machines/1")), drawn(history.planned))
+          until_now = changeover.between(layout_in(before), drawn(history.planned))
           if choices[choice] != history.planned and until_now.moves.first() is some(next) {
             history.old_moves.push(next)
           }
@@ -413,7 +422,7 @@ fn check_steps(steps: Steps) {
           history.check(put_plan(boss, 1, history.planned))
         }
         :report(choice) => {
-          history.accept(choice)
+          history.accept(choice, layout_in(before))
           last = none
           history.check(report_all(machine, history.reported))
         }
@@ -426,7 +435,7 @@ fn check_steps(steps: Steps) {
             if earlier == choice { history.check(reply) } else { history.refuse(reply, 409) }
           } else {
             history.keyed[key] = choice
-            history.accept(choice)
+            history.accept(choice, layout_in(before))
             last = none
             history.check(reply)
           }
@@ -1182,12 +1191,14 @@ test "a report that a reel has run out and two confirmations may come at once, a
         send(if i == 1 { boss } else { ann }, moves[0]).status()
       })
 
-      expect statuses == [200, 200, 200]
+      // A report that comes after the move is recorded wins, and the move then has no turn.
+      now = ann.get("/machines/1")
+      if layout_in(now) == drawn(".B") {
+        expect statuses == [200, 200, 200] and confirmed_in(now) == moves[..1]
+      } else {
+        expect layout_in(now) == drawn(".BB") and confirmed_in(now).is_empty()
+        expect statuses is [200, 200, 200 | 409] | [200, 409, 200]
+      }
     })
-
-    // If the report came last, it wins.
-    now = ann.get("/machines/1")
-    expect (layout_in(now) == drawn(".B") and confirmed_in(now) == moves[..1])
-      or (layout_in(now) == drawn(".BB") and confirmed_in(now).is_empty())
   })
 }

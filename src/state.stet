@@ -19,9 +19,10 @@ pub data Loading is Row {
   reported_at: Moment,
   // The moves that a report caught halfway, with the reel out of its slot, until they're confirmed.
   under_way: AsText<List<Move>>,
-  // The moves that were next or under way when the planned slots changed, and any that a report
-  // dropped from the list without being able to show it, until a move is recorded.
+  // The moves that were next or under way when the planned slots changed, until one is recorded.
   held_over: AsText<List<Move>>,
+  // The same for the latest moves that reports took off the top of the list, oldest first.
+  displaced: AsText<List<Move>>,
   // Where the reel of each of those moves is thought to be, since its part may have others.
   reel_places: AsText<Map<Move, Place>>,
   // How many reels a part had before some came off and left others, while a scan could mix them up.
@@ -216,10 +217,12 @@ fn State.arrivals(self, report: Report, before: Layout, plan: Layout) -> Arrival
   for move in @under_way() + @held_over() {
     made = Move { ..move, from: @reel_of(move) }
     if has_other_reels(before, plan, made)
+        and (made.from == move.from or made.from is not :slot(_))
         and layout.allows(made)
         and report.shows_arrival(made)
         and ((@under_way().has(move) and made.from == :holding)
-          or report.shows_source(layout, made)) {
+          or report.shows_source(layout, made)
+          or (@displaced().has(move) and report.implies_spare(layout, plan, made))) {
       layout.make(made)
       moves.push(made)
     }
@@ -247,11 +250,24 @@ fn Report.shows_source(self, before: Layout, move: Move) -> Bool {
   }
 }
 
+// The feeders have no more of the part than before. But if the list would fill this slot from the
+// spare slot too, that's where its reel came from, and another has run out.
+fn Report.implies_spare(self, before: Layout, plan: Layout, move: Move) -> Bool {
+  move.from == :spare
+    and @slots.count(move.part) < before.count(move.part)
+    and changeover.between(before, plan).moves.has(move)
+}
+
 fn State.in_spare(self) -> Text? { @loading?.layout.value.part_in(:spare) }
 
 pub fn State.under_way(self) -> List<Move> { @loading?.under_way.value else [] }
 
-pub fn State.held_over(self) -> List<Move> { @loading?.held_over.value else [] }
+// The moves that kept their turn, whether through a new plan or a report.
+pub fn State.held_over(self) -> List<Move> { @held_by_plans() + @displaced() }
+
+fn State.held_by_plans(self) -> List<Move> { @loading?.held_over.value else [] }
+
+fn State.displaced(self) -> List<Move> { @loading?.displaced.value else [] }
 
 pub spec fn State.may_be_making(self, move: Move) -> Bool {
   @next_move() == move or @under_way().has(move) or @held_over().has(move)
@@ -289,6 +305,32 @@ fn State.earlier_counts(self, reported: Layout) -> Map<Text, Int> {
   Map.of(parts, part => (part, @earlier_count(part)))
 }
 
+// The next move, if the list for the reported layout starts with another, and that layout doesn't
+// show this one made or begun.
+fn State.move_displaced_by(self, reported: Layout) -> Move? {
+  move = try @next_move()
+  is_begun = move.from != :holding and reported.part_in(move.from) != move.part
+  if is_begun or reported.part_in(move.to) == move.part { return none }
+  if changeover.first_move(reported, (try @plan).layout.value) == move { none } else { move }
+}
+
+// An operator's move only loses its turn if reports displace this many others while they make it.
+const max_displaced = 100
+
+fn displace(edit displaced: List<Move>, move: Move) {
+  displaced.retain(other => other != move)
+  if displaced.size >= max_displaced { _ = displaced.remove(0) }
+  displaced.push(move)
+}
+
+spec fn State.has_displaced(self, was: State, move: Move) -> Bool {
+  was.next_move() == move
+    and @next_move() != move
+    and @loading is some(loading)
+    and (move.from == :holding or loading.layout.value.part_in(move.from) == move.part)
+    and loading.layout.value.part_in(move.to) != move.part
+}
+
 spec fn State.had_every_reel_in(self, report: Report) -> Bool {
   (report.spare is not :holds(_) or (report.spare is :holds(part) and @in_spare() == part))
     and every place: Place {
@@ -320,14 +362,25 @@ pub fn State.report(edit self, report: Report, now: Moment) {
     }
   }
 
-  // No move that's held over loses its turn. One gains it if an unseen spare slot hides it.
+  // A move gains a turn if it was next and the report neither leaves it so nor shows it made or
+  // begun, or if an unseen spare slot hides it. No other move does.
   claim if (old self).progress(report) returns seen {
     every move: Move {
-      @held_over().has(move)
-        == ((old self).held_over().has(move)
-          or (report.spare is :unseen and seen.dropped_move() == move))
+      if @has_displaced(old self, move)
+          or (report.spare is :unseen and seen.dropped_move() == move) {
+        @displaced().has(move)
+      } else if @displaced().has(move) {
+        (old self).displaced().has(move)
+      }
     }
   }
+
+  // Reports can't pile turns up, and only end one to stay within their limit. It's never one that
+  // was kept through a plan.
+  claim @displaced().size <= max((old self).displaced().size, max_displaced)
+  claim @displaced().size >= max_displaced
+    or every move in (old self).displaced() { @displaced().has(move) }
+  claim @held_by_plans() == (old self).held_by_plans()
 
   // If the next move can still be made, it can still be confirmed, whatever else has run out. A
   // fetch needs no more than that, unless a reel has turned up, which may be its own.
@@ -372,10 +425,16 @@ pub fn State.report(edit self, report: Report, now: Moment) {
   begun = seen.under_way()
   earlier = @under_way().filter(move => seen.is_in_the_air(move, @reel_of(move)))
   under_way = earlier + begun.filter(move => not earlier.has(move))
-  var held_over = @held_over()
-  if report.spare is :unseen and seen.dropped_move() is some(move) { held_over.push_unique(move) }
-  reel_places = Map.of(under_way + held_over, move => {
-    (move, seen.find(move, if begun.has(move) { move.from } else { @reel_of(move) }, in_spare))
+  (held_over, was_next) = (@held_by_plans(), @move_displaced_by(layout))
+  var displaced = @displaced()
+  if report.spare is :unseen and seen.dropped_move() is some(move) {
+    displace(edit displaced, move)
+  }
+
+  if was_next is some(move) { displace(edit displaced, move) }
+  reel_places = Map.of(under_way + held_over + displaced, move => {
+    reel = if begun.has(move) or was_next == move { move.from } else { @reel_of(move) }
+    (move, seen.find(move, reel, in_spare))
   })
 
   earlier_counts = @earlier_counts(layout)
@@ -384,6 +443,7 @@ pub fn State.report(edit self, report: Report, now: Moment) {
     reported_at: now,
     under_way: AsText(under_way),
     held_over: AsText(held_over),
+    displaced: AsText(displaced),
     reel_places: AsText(reel_places),
     earlier_counts: AsText(earlier_counts),
     is_outdated: false,
@@ -455,7 +515,7 @@ pub fn State.in_turn(self, move: Move) -> Move? {
       and from != move.to
       and loading.layout.value.allows(Move { ..move, from })
       and ((loading.under_way.value.has(move) and from == :holding)
-        or (loading.held_over.value.has(move) and not is_another_feeder(from, move))) {
+        or (@held_over().has(move) and not is_another_feeder(from, move))) {
     result == Move { ..move, from }
   } else {
     result is none
@@ -587,10 +647,12 @@ pub fn State.confirm(edit self, move: Move) {
     @record(made)
   }
 
-  still_held = @held_over().filter(other => not @ends_turn(move, other))
+  still_held = @held_by_plans().filter(other => not @ends_turn(move, other))
+  still_displaced = @displaced().filter(other => not @ends_turn(move, other))
   if edit @loading is some(loading) {
     loading.under_way.value.retain(other => other.part != move.part or other.to != move.to)
     loading.held_over.value = still_held
+    loading.displaced.value = still_displaced
   }
 
   proof if was.loading is some(before) and @loading is some(after) and @plan is some(plan) {
@@ -620,6 +682,7 @@ fn State.record(edit self, made: Move) {
 
   loading.reel_places.value = reel_places
   loading.held_over.value.clear()
+  loading.displaced.value.clear()
   maps.add(edit @confirmed, Confirmed { move: AsText(made) })
 }
 

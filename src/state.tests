@@ -436,6 +436,8 @@ data Floor {
   to_confirm: List<Move> = [],
   accepted: List<Move> = [],
   has_scanner: Bool = false,
+  // Something has happened that README.md says the feeders can't show.
+  is_spare_a_guess: Bool = false,
 }
 
 // `planned` is the plan that the move was listed for.
@@ -666,7 +668,15 @@ fn Floor.run_out(edit self, edit state: State, edit rng: random.Rng, move: Move,
   while rng.below(3) == 0 {
     others =
       @parts.keys().filter(place => place is :slot(_) and place != move.from and place != move.to)
-    if rng.choice(others) is some(place) { @parts.swap_remove(place) }
+    if rng.choice(others) is some(place) {
+      @parts.swap_remove(place)
+      listed = state.changeover()?.moves else []
+      if listed.any(later => later.from == place and later.to == :spare) {
+        @is_spare_a_guess = true
+      }
+    }
+
+    if @looks_like_a_fetch(state) { @is_spare_a_guess = true }
     state.report(@report(sees_spare), Moment.epoch())
     @check_stale_repeats(state)
   }
@@ -690,9 +700,90 @@ test "if I make the next move and confirm it, no reel that runs out loses it" (s
     floor.run_out(edit state, edit rng, move, sees_spare)
     floor.confirm_move(edit state)
 
+    expect Layout.of(state.layout().stand_in().slots) == floor.report(sees_spare).slots
+    if replace(edit floor.is_spare_a_guess, false) and not sees_spare {
+      state.report(floor.report(sees_spare: true), Moment.epoch())
+    }
+
     expect state.layout() == as_layout(floor.parts)
     floor.check_stale_repeats(state)
   }
+}
+
+fn fetch_a(slot: Int) -> Move { Move { part: "A", from: :holding, to: :slot(slot) } }
+
+// The reels run out from the top down, so each report's list starts with another fetch.
+fn run_out_down_to(edit state: State, left: Size) {
+  while state.count("A") > left {
+    slots = drawn("A".repeat(state.count("A") - 1))
+    for _ in 0..2 {
+      state.report(Report { slots, spare: :unseen }, Moment.epoch())
+    }
+  }
+}
+
+test "reports keep the turns of the last 100 moves that they displaced" {
+  var state = state_with("A".repeat(150), "A".repeat(151))
+  run_out_down_to(edit state, 50)
+  expect state.in_turn(fetch_a(151)) == fetch_a(151)
+
+  run_out_down_to(edit state, 49)
+  expect state.confirm(fetch_a(151)) fails :not_next
+  expect every slot in 51..=150 { state.in_turn(fetch_a(slot)) == fetch_a(slot) }
+}
+
+test "no number of reports ends a turn that was kept through a new plan" {
+  var state = state_with("A".repeat(150), "A".repeat(151))
+  if each(false, true) {
+    run_out_down_to(edit state, 149)
+    report_unseen(edit state, "A".repeat(150))
+  }
+
+  replan(edit state, "A".repeat(150))
+  run_out_down_to(edit state, 0)
+  state.confirm(fetch_a(151))
+  expect state.recorded() == [fetch_a(151)]
+}
+
+test "a move that reports displace again and again only counts once against the limit" {
+  var state = state_with("AAA", "AAAA")
+  report_unseen(edit state, "AA")
+  for _ in 0..200 {
+    for feeders in [".A", "A"] { report_unseen(edit state, feeders) }
+  }
+
+  state.confirm(fetch_a(4))
+  expect state.recorded() == [fetch_a(4)]
+}
+
+test "a report keeps no turn for a move that's still next, or that it shows made" {
+  (loaded, planned, feeders) = each(("AB", "ABC", "AB"), ("AB", "ABC", ".BC"), ("ABX", "AB", ".B"))
+  var state = state_with(loaded, planned)
+  report_unseen(edit state, feeders)
+  expect state.held_over().is_empty()
+}
+
+test "a kept move whose reel has gone to another feeder doesn't explain a later arrival" {
+  var state = state_with("A.A", "AA")
+  for feeders in ["..A", "A"] { report_unseen(edit state, feeders) }
+  state.report(Report { slots: drawn("A"), spare: :holds("A") }, Moment.epoch())
+  report_unseen(edit state, ".A")
+  expect state.layout() == drawn(".A")
+}
+
+test "a displaced move empties an unseen spare slot, even if another reel of its part runs out" {
+  var state = state_with("", "BAB")
+  state.report(Report { slots: drawn("BA"), spare: :holds("B") }, Moment.epoch())
+  for feeders in ["B", "..B"] { report_unseen(edit state, feeders) }
+  expect state.layout() == drawn("..B")
+}
+
+test "a fetch that a report displaced is about the reel that then turns up" {
+  var state = state_with("A", "AA")
+  report_unseen(edit state, "A.A")
+  expect state.confirm(fetch_a(2)) fails :not_next
+  state.confirm_scan(scan_of(fetch_a(2)))
+  expect state.layout() == drawn("AA")
 }
 
 test "a move that a report caught halfway doesn't count again when its reel is next picked up" {
