@@ -1202,3 +1202,36 @@ test "a report that a reel has run out and two confirmations may come at once, a
     })
   })
 }
+
+// ## A scan to the holding area that fits no move
+
+test "a scan is a repeat if a report showed its reel gone, even after a new plan and a restart" {
+  with_server(() => {
+    Line { boss, ann, machine, .. } = set_up("AA", "A")
+    expect put_report(machine, "A").status() == 200
+    reply = scan(ann, "A holding")
+    expect reply.status() == 200 and reply.text_at("status") == "ready"
+
+    expect put_report(machine, "A").status() == 200 and put_plan(boss, 1, "AB").status() == 200
+    kill()
+    start([])
+    again = scan(ann, "A holding")
+    expect confirmed_in(again).is_empty() and moves_in(again) == written("B holding 2")
+  })
+}
+
+test "a scan of a part that hasn't come off is refused, whether or not it's on the machine" {
+  with_server(() => {
+    Line { ann, machine, .. } = set_up("AXY", "A")
+    expect is_not_next(scan(ann, "Z holding"))
+
+    expect put_report(machine, "A.Y").status() == 200
+    expect confirmed_in(scan(ann, "X holding")).is_empty()
+    expect is_not_next(scan(ann, "Z holding")) and is_not_next(scan(ann, "A holding"))
+    expect confirmed_in(scan(ann, "Y holding")) == written("Y 3 holding")
+
+    expect put_report(machine, "A").status() == 200
+    again = scan(ann, "Y holding")
+    expect again.status() == 200 and again.text_at("status") == "ready"
+  })
+}
