@@ -405,6 +405,16 @@ pub fn State.report(edit self, report: Report, now: Moment) {
     }
   }
 
+  // The scan of a reel that the report finds gone is a repeat. One of a part that's had no reel
+  // come off is no more a repeat than it was.
+  claim every part: Text {
+    if @count(part) < (old self).count(part) {
+      @shows_take_off(part)
+    } else if @shows_take_off(part) {
+      (old self).shows_take_off(part)
+    }
+  }
+
   claim @report_error() is none
   claim @confirmed.is_empty() and identical(@plan, old @plan)
   claim @loading is some(loading)
@@ -742,6 +752,8 @@ fn State.shows_scan(self, scan: Scan) -> Bool {
   if scan.to != :holding { return layout.part_in(scan.to) == scan.part }
   layout.count(scan.part) == 0 or @confirmed.any((_, row) => scan.names(row.move.value))
 }
+
+spec fn State.shows_take_off(self, part: Text) -> Bool { @shows_scan(Scan { part, to: :holding }) }
 
 // The full confirmation that a scan stands for.
 fn State.in_full(self, scan: Scan) -> Move {

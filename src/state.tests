@@ -379,7 +379,8 @@ fn places_up_to(last_slot: Size) -> List<Place> {
 }
 
 // Works out a scan's answer in the ticket's words, by sending a full confirmation from every place.
-fn check_scan(state: State, scan: Scan) {
+// `before` has every layout that the machine has had since the plan before this one was set.
+fn check_scan(state: State, scan: Scan, before: [Layout]) {
   outcomes = places_up_to(4).filter_map(from => {
     var tried = copy state
     tried.confirm(Move { part: scan.part, from, to: scan.to }) catch _ {}
@@ -387,7 +388,8 @@ fn check_scan(state: State, scan: Scan) {
   })
 
   is_repeat = if scan.to == :holding {
-    state.layout().count(scan.part) == 0 or state.recorded().any(move => scan_of(move) == scan)
+    before.any(layout => state.layout().count(scan.part) < layout.count(scan.part))
+      or state.recorded().any(move => scan_of(move) == scan)
   } else {
     state.layout().part_in(scan.to) == scan.part
   }
@@ -411,18 +413,24 @@ test "whatever has happened, a scan does what the full confirmations that fit it
   seed: u64,
 ) {
   var rng = random.new(seed), state = state_with("AAB", "BA")
+  var last_job = List<Layout>(), this_job: List<Layout> = [state.layout()]
   for _ in 0..30 {
     letters = any_word(edit rng, "A... AA.. AB.. AAB. AAAB")
     layout = as_layout(dealt(edit rng, letters))
     spares: List<Spare> = [:unseen, :empty, :holds("A")]
     match rng.below(3) {
-      0 => state.set_plan(Plan { job: "another", layout: AsText(layout) })
+      0 => {
+        if state.plan?.layout.value != layout { last_job = replace(edit this_job, []) }
+        state.set_plan(Plan { job: "another", layout: AsText(layout) })
+      }
       1 => state.report(Report { slots: layout, spare: spares[rng.below(3)] }, Moment.epoch())
       else => if state.next_move() is some(next) { state.confirm(copy next) }
     }
 
-    for part in ["A", "B"] {
-      for to in places_up_to(4) { check_scan(state, Scan { part, to }) }
+    this_job.push(state.layout())
+    before = last_job + this_job
+    for part in ["A", "B", "Z"] {
+      for to in places_up_to(4) { check_scan(state, Scan { part, to }, before) }
     }
   }
 }
@@ -436,6 +444,8 @@ data Floor {
   to_confirm: List<Move> = [],
   accepted: List<Move> = [],
   has_scanner: Bool = false,
+  // How often the planned slots have changed since a reel was last picked up.
+  new_plans: Int = 0,
   // Something has happened that README.md says the feeders can't show.
   is_spare_a_guess: Bool = false,
 }
@@ -443,6 +453,7 @@ data Floor {
 // `planned` is the plan that the move was listed for.
 fn Floor.pick_up(edit self, planned: Layout) {
   move = @to_make[0]
+  @new_plans = 0
   if move.from == :holding {
     expect @parts.values().count(part => part == move.part) < planned.count(move.part)
   } else {
@@ -481,14 +492,14 @@ fn Floor.confirm_move(edit self, edit state: State) {
     return
   }
 
-  if @has_scanner { scan_or_confirm(edit state, move) } else { state.confirm(move) }
+  if @has_scanner { @scan_or_confirm(edit state, move) } else { state.confirm(move) }
   @accepted.push(move)
 }
 
-// Only a move that's already known can be refused as `not_next`.
-fn scan_or_confirm(edit state: State, move: Move) {
+// A scan of a move that was really made is only told that it isn't next once it's two plans late.
+fn Floor.scan_or_confirm(self, edit state: State, move: Move) {
   state.confirm_scan(scan_of(move)) catch refusal {
-    expect refusal == :from_needed or (move.to == :holding and state.shows(move))
+    expect refusal == :from_needed or (move.to == :holding and state.shows(move) and @new_plans > 1)
     state.confirm(move)
   }
 }
@@ -599,7 +610,9 @@ test "however far the operator gets ahead, reports never lead them astray" (seed
 fn Floor.interrupt(edit self, edit state: State, edit rng: random.Rng, stock: Stock, sight: Int) {
   while rng.below(2) == 0 {
     if rng.below(2) == 0 {
-      state.set_plan(Plan { job: "another", layout: AsText(stock.planned(edit rng)) })
+      planned = stock.planned(edit rng)
+      if state.plan?.layout.value != planned { @new_plans += 1 }
+      state.set_plan(Plan { job: "another", layout: AsText(planned) })
     } else {
       state.report(@report(rng.below(2) < sight or @looks_like_a_fetch(state)), Moment.epoch())
     }
