@@ -37,7 +37,7 @@
 - A full confirmation names a reel by its `from`, so moving another reel of the part isn't the next move.
 - A scan stands for the move with its `part` and `to` that has its turn, and is recorded as that move's full confirmation would be. If two fit that would be recorded differently, it gets 409 `from_needed`.
 - A scan to `holding` that fits a move also gets 409 `from_needed` if a reel of that part has already come off: one was confirmed, or a report found one gone while one was due to come off. That lasts until the machine has as many of the part as before, or a report that follows a recorded move finds no surplus of it and no more taken off.
-- A scan that fits no move is a repeat if its `to` holds the part. For `holding`, it's one if the machine has no reel of the part, or `confirmed` has one going there. As with any repeat, a move that was waiting for that confirmation loses its turn. Any other scan gets 409 `not_next`.
+- A scan that fits no move is a repeat if its `to` holds the part. For `holding`, it's one if the machine has fewer reels of the part than it had before, or `confirmed` has one going there. README.md says how far back that goes. A reel that ran out, or that a report found in the operator's hand, makes it fewer too. As with any repeat, a move that was waiting for that confirmation loses its turn. Any other scan gets 409 `not_next`.
 - A repeat succeeds and records nothing. That covers a retry, a second operator, and a report that arrived first. A confirmation to a feeder or the spare slot is a repeat when that place already holds the part, so a move to the spare slot gets 409 `not_next` once its reel has moved on.
 - A full confirmation to `holding`, unless it's recorded in its turn, is a repeat when its `from` doesn't hold the part, even if another place does. But it gets 409 `not_next` if the next move takes a different part from that same place to `holding`. That goes for a move that kept its turn through a new plan too, unless the service has its reel in the spare slot, and then it's recorded.
 - Confirmed moves are kept only until the next report. After 10,000 with no report, a confirmation gets 409 `report_needed`.

@@ -57,7 +57,8 @@ When a report changes which move is next, as when another reel runs out, and doe
 
 A confirmation without `from` is a scan. It stands for the move with its `part` and `to` that has its turn, and `confirmed` gives that move's `from`.
 - It gets 409 `from_needed` if two such moves would be recorded differently, or if it's to `holding` and another reel of the part has already come off, since it could then be a retry (NOTES.md says for how long). Nothing changes, so check the list and send the move with its `from`.
-- If no move fits, it's a repeat when its `to` holds the part. For `holding`, it's one when the machine has no reel of the part, or `confirmed` has one going there. Anything else gets 409 `not_next`.
+- If no move fits, it's a repeat when its `to` holds the part. For `holding`, it's one when the machine has fewer reels of the part than it had before, or `confirmed` has one going there. Anything else gets 409 `not_next`.
+- "Before" goes back to when the plan before the current one was set, so a part's loss is forgotten at the second change of the planned slots after it. Only the last 1,000 losses are kept, or all that the latest report with any showed, if that's more. A loss is one part's falling to fewer reels in `layout`, by a report or a confirmation. Reports that show none forget nothing.
 
 A plan, a report and a confirmation each reply with the machine, as `GET /machines/:id` does:
 
@@ -81,7 +82,7 @@ A list of `slots` has up to 1,000 reels, with slot numbers from 0 to 999,999,999
 - A report doesn't say when it was read, so one that's overtaken by a confirmation looks like a move that was undone, and it wins. Until the next report, the list can ask for a move that's already made, or one into an occupied slot. It can also lose track of a spare slot that the machine can't see, which later reports don't put right.
 - Where a report leaves `spare` out, a reel that goes missing in its turn for the spare slot is taken to have gone there, and an unneeded reel that was there is taken to have come out first. If the reel only ran out, both guesses are wrong, and the machine can become `ready` with that reel still in the spare slot. A machine that sends `spare` needs no guess.
 - A full confirmation to `holding` whose `from` doesn't hold the part looks like a repeat. So a slip in `from` can get 200, with nothing recorded. The move is then still in the reply's `moves`.
-- A scan doesn't say which of a part's reels was moved, so the service takes it to be the listed one. If it was another, the layout is wrong until the next report. A scan to `holding` of a part that isn't on the machine, as with a misread label, gets 200 and records nothing.
+- A scan doesn't say which of a part's reels was moved, so the service takes it to be the listed one. If it was another, the layout is wrong until the next report. A stray scan to `holding` of a part that has lately lost a reel looks like a repeat, so it gets 200 and records nothing.
 - A scan that's sent again after its move is over counts as new if a later list asks for the same `part` and `to`, even from another place. For `holding`, that takes a report and a new plan in between, or the reel's being put back. A retry under the same `idempotency-key` doesn't count again for a day, whatever came between.
 - A report can't tell a part's reels apart. It's read as if the moves that it shows were made as listed, and a reel is only taken to be in some other feeder if the feeders have more of its part than the other reels account for. So a reel that's loaded off the list is mistaken for one of its part that's in the operator's hand, whose move then gets 409, or for one in an unseen spare slot, which is then taken to be empty. And if one reel runs out as another goes to the wrong feeder, the second is taken to be still in hand, or still in the spare slot.
 - If a move from an unseen spare slot and one from the holding area both have a turn to fill the same slot, as they can after a new plan or when a reel of the part runs out, a report can't show which was made. It's taken to be the fetch. If that's wrong, the list goes on to move a reel from a spare slot that's empty, until a report sends `spare`.
@@ -107,7 +108,7 @@ For each change to a machine (src/state.stet). A move *has its turn* if it's the
 - A full confirmation of the next move leaves the rest of the same list. Any move that's confirmed in full loses the turn that it had kept, and sending it again straight away changes nothing.
 - A full confirmation that's a repeat succeeds, unless it names the wrong part for the next move to the holding area.
 - A scan records just what the full confirmation of each move that fits it would. Below that same limit, it's only refused if two moves would be recorded differently, or it's to `holding` and a reel of its part is known to have come off.
-- A scan that fits no move records nothing, and succeeds exactly when it's a repeat.
+- A scan that fits no move records nothing, and succeeds exactly when it's a repeat, going by the losses that the service remembers. A report that finds fewer reels of a part makes it remember that, and no report makes up a loss. How long one is remembered is only tested.
 - A scan records nothing if it comes straight after the same scan, or straight after its move was recorded in full. A later retry can count again (see "What the service can't know").
 - When a reel is recorded as coming off and others of its part stay, the service remembers that. No plan makes it forget. Nor does a report, while the part has too many reels and fewer than before.
 - A plan with the same slots changes only the job's name. One with other slots keeps the turn of just the next move, those caught halfway and those that were already kept. Any recorded move ends those turns. A report doesn't end one that a plan kept, but the move is refused while its slot is full or its reel is in another feeder.

@@ -97,5 +97,19 @@ pub Migrations is db.Schema {
       "add_loading_displaced",
       "alter table loading add column displaced jsonb not null default '[]'",
     ),
+    // This starts from the reels that are known to have come off, by a report or a confirmation.
+    db.step(
+      "add_loading_losses",
+      """
+        alter table loading add column losses jsonb not null default '[]';
+        update loading set losses = (
+          select coalesce(jsonb_agg(jsonb_build_object('part', part, 'had', had)), '[]') from (
+            select key as part, value::int as had from jsonb_each_text(earlier_counts)
+            union
+            select move->>'part', 1 from confirmed_move
+            where machine_id = loading.machine_id and move->>'to' = 'holding'
+          ) as lost)
+        """,
+    ),
   ]
 }

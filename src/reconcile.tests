@@ -1235,3 +1235,18 @@ test "a scan of a part that hasn't come off is refused, whether or not it's on t
     expect again.status() == 200 and again.text_at("status") == "ready"
   })
 }
+
+test "reels that came off before losses were saved are still known to have" {
+  rows: [Sql] = [
+    "insert into machine (name) values ('One'), ('Two')",
+    `insert into loading (machine_id, layout, reported_at) select id, '{"slots":[{"slot":1,"part":"A"}],"spare":null}', now() from machine`,
+    `update loading set earlier_counts = '{"A":2}' where machine_id = 1`,
+    `insert into confirmed_move (machine_id, move) values (1, '{"part":"X","from":{"slot":3},"to":"holding"}'), (2, '{"part":"Y","from":{"slot":3},"to":"holding"}')`,
+  ]
+  with_old_rows(Migrations.steps[..16], rows, () => {
+    boss = signed_in("boss")
+    expect put_report(new_key(boss, 1), "A").status() == 200
+    expect scan(boss, "A holding").status() == 200 and scan(boss, "X holding").status() == 200
+    expect is_not_next(scan(boss, "Y holding"))
+  })
+}

@@ -4,6 +4,7 @@ import maps
 import sql { Row }
 import ./changeover { Changeover }
 import ./layout { Layout, Move, Place, same_reels_are_equal }
+import ./losses { Loss }
 import ./order { are_in_order }
 import ./progress { Progress }
 import ./rules { are_possible, lead_to }
@@ -27,6 +28,8 @@ pub data Loading is Row {
   reel_places: AsText<Map<Move, Place>>,
   // How many reels a part had before some came off and left others, while a scan could mix them up.
   earlier_counts: AsText<Map<Text, Int>>,
+  // Every part that's lost a reel lately, so that a scan that fits no move may be a repeat.
+  losses: AsText<List<Loss>>,
   // The machine has since sent a report that was refused, so anything may have changed.
   is_outdated: Bool,
 }
@@ -165,6 +168,7 @@ pub fn State.set_plan(edit self, take plan: Plan) {
 
       loading.held_over.value += begun.filter(move => not loading.held_over.value.has(move))
       loading.under_way.value.clear()
+      loading.losses.value = losses.after_new_plan(loading.losses.value)
     }
   }
 
@@ -272,6 +276,8 @@ fn State.displaced(self) -> List<Move> { @loading?.displaced.value else [] }
 pub spec fn State.may_be_making(self, move: Move) -> Bool {
   @next_move() == move or @under_way().has(move) or @held_over().has(move)
 }
+
+fn State.losses(self) -> List<Loss> { @loading?.losses.value else [] }
 
 fn State.count(self, part: Text) -> Int { @loading?.layout.value.count(part) else 0 }
 
@@ -448,6 +454,7 @@ pub fn State.report(edit self, report: Report, now: Moment) {
   })
 
   earlier_counts = @earlier_counts(layout)
+  lost = losses.after_change(@losses(), seen.before, layout)
   @loading = Loading {
     layout: AsText(layout),
     reported_at: now,
@@ -456,6 +463,7 @@ pub fn State.report(edit self, report: Report, now: Moment) {
     displaced: AsText(displaced),
     reel_places: AsText(reel_places),
     earlier_counts: AsText(earlier_counts),
+    losses: AsText(lost),
     is_outdated: false,
   }
 
@@ -565,11 +573,15 @@ spec fn State.must_clear(self, place: Place) -> Bool {
 }
 
 // Confirming `move` ends the turn of `held`. The holding area takes any number of a part's reels,
-// so taking one off says nothing of another that's still on the machine.
+// so taking one off says nothing of another that's still on the machine. But a scan that's a repeat
+// names no reel, so it's also for one that's since been taken to be in another feeder.
 fn State.ends_turn(self, move: Move, held: Move) -> Bool {
   held.part == move.part
     and held.to == move.to
-    and (move.to != :holding or held.from == move.from or @reel_of(held) == :holding)
+    and (move.to != :holding
+      or held.from == move.from
+      or @reel_of(held) == :holding
+      or (move.from == :holding and @reel_of(held) is :slot(_) and @reel_of(held) != held.from))
 }
 
 spec fn State.is_repeat(self, move: Move) -> Bool {
@@ -681,7 +693,9 @@ fn State.record(edit self, made: Move) {
   plan = @plan?.layout.value else Layout()
   earlier_count = @earlier_count(made.part)
   edit loading = @loading else panic("a move only has a turn after a report")
+  before = copy loading.layout.value
   loading.layout.value.make(made)
+  loading.losses.value = losses.after_change(loading.losses.value, before, loading.layout.value)
   if made.to == :holding and loading.layout.value.count(made.part) > 0 {
     loading.earlier_counts.value[made.part] = earlier_count
   }
@@ -742,15 +756,17 @@ fn State.shows_scan(self, scan: Scan) -> Bool {
   claim result
     == (@loading is some(loading)
       and if scan.to == :holding {
-        loading.layout.value.count(scan.part) == 0
-          or any move in @confirmed_moves() { move.part == scan.part and move.to == :holding }
+        (any loss in loading.losses.value {
+          loss.part == scan.part and @count(scan.part) < loss.had
+        }) or any move in @confirmed_moves() { move.part == scan.part and move.to == :holding }
       } else {
         loading.layout.value.part_in(scan.to) == scan.part
       })
 
   layout = (@loading else return false).layout.value
   if scan.to != :holding { return layout.part_in(scan.to) == scan.part }
-  layout.count(scan.part) == 0 or @confirmed.any((_, row) => scan.names(row.move.value))
+  losses.shows_fewer(@losses(), layout, scan.part)
+    or @confirmed.any((_, row) => scan.names(row.move.value))
 }
 
 spec fn State.shows_take_off(self, part: Text) -> Bool { @shows_scan(Scan { part, to: :holding }) }

@@ -1,5 +1,6 @@
 import random
-import ./layout { drawn }
+import ./layout { Reel, drawn }
+import ./losses { max_losses }
 
 fn state_with(loaded: Str, planned: Str) -> State {
   var state = State {}
@@ -341,6 +342,16 @@ test "a scan that a report showed first ends the turn of the move that was held 
   expect state.confirm_scan(scan) fails :not_next
 }
 
+test "a scan that's a repeat ends a kept turn whose reel was taken to be in another feeder" {
+  var state = state_with("AA", "A")
+  replan(edit state, "A.A")
+  for feeders in ["A.A", "..A"] { report_unseen(edit state, feeders) }
+  state.confirm_scan(scan_of(take_a_off(2)))
+
+  report_unseen(edit state, ".A")
+  expect state.confirm(take_a_off(2)) fails :not_next
+}
+
 test "a new plan doesn't let a scan that's sent again take another reel off" {
   var state = state_with("AA", "A")
   state.confirm_scan(scan_of(take_a_off(2)))
@@ -372,6 +383,42 @@ test "a scan takes a reel off for the next job, or again if a report undid the m
   replan(edit state, planned)
   state.confirm_scan(scan_of(take_a_off(slot)))
   expect state.recorded() == [take_a_off(slot)]
+}
+
+test "a scan of a reel that has gone is a repeat through any reports and one new plan, but not two" {
+  var state = state_with("AAB", "AB")
+  if each(false, true) { state.confirm(take_a_off(2)) }
+  for _ in 0..max_losses + 1 { report_unseen(edit state, "A.B") }
+  for planned in ["AB", "A.B", "A.B"] { replan(edit state, planned) }
+  for feeders in ["A", "A.B"] { report_unseen(edit state, feeders) }
+  state.confirm_scan(scan_of(take_a_off(2)))
+
+  replan(edit state, "AB")
+  expect state.confirm_scan(scan_of(take_a_off(2))) fails :not_next
+}
+
+test "a scan isn't a repeat once the machine has as many of its part again" {
+  var state = state_with("AB", "AB")
+  for feeders in [".B", "AB"] { report_unseen(edit state, feeders) }
+  expect state.confirm_scan(scan_of(take_a_off(1))) fails :not_next
+}
+
+fn report_numbered(edit state: State, first: Int, count: Size, spare: Spare = :empty) {
+  reels = List.filled_by(count, at => Reel { slot: at, part: "{first + at}" })
+  state.report(Report { slots: Layout.of(reels), spare }, Moment.epoch())
+}
+
+fn State.has_lost(self, part: Text) -> Bool { @shows_scan(Scan { part, to: :holding }) }
+
+test "the last 1,000 losses are remembered, and all that one report shows" {
+  var state = State {}
+  report_numbered(edit state, 0, 1_000, :holds("S"))
+  for _ in 0..2 { report_numbered(edit state, 1_000, 2) }
+  expect state.has_lost("S") and every n in 0..1_000 { state.has_lost("{n}") }
+
+  report_numbered(edit state, 0, 0)
+  expect state.losses().size == 1_000 and state.has_lost("1000") and state.has_lost("1001")
+  expect not state.has_lost("2") and state.has_lost("3")
 }
 
 fn places_up_to(last_slot: Size) -> List<Place> {
