@@ -69,7 +69,11 @@ pub fn between(start: Layout, plan: Layout) -> Changeover {
 pub fn first_move(start: Layout, plan: Layout) -> Move? {
   require plan.part_in(:spare) is none
   claim result == between(start, plan).moves.first()
+  claim order.is_first(start, plan, result)
   claim if result is some(move) { start.allows(move) and move.from != move.to }
+  claim if result is some(move) and move.from == :holding { move.to is :slot(_) }
+  claim terminates
+  claim never panics
 
   first = Reels(start, plan).next_move()
   proof order.order_fixes_the_first(start, plan, between(start, plan).moves, first)
@@ -92,15 +96,11 @@ pub proof fn planning_again_gives_the_rest(start: Layout, plan: Layout, made: In
   }
 }
 
-pub proof fn equal_plans_give_the_same_moves(start: Layout, plan: Layout, same: Layout) {
+pub proof fn equal_plans_give_the_same_first(start: Layout, plan: Layout, same: Layout) {
   require plan.part_in(:spare) is none, plan == same
-  claim if between(start, plan) returns first and between(start, same) returns again {
-    again.moves == first.moves
-  }
+  claim first_move(start, same) == first_move(start, plan)
 
-  if between(start, plan) returns first and between(start, same) returns again {
-    order.order_fixes_the_rest(start, plan, first.moves, 0, start, same, again.moves)
-  }
+  order.one_move_is_first(start, plan, first_move(start, plan), same, first_move(start, same))
 }
 
 // The moves so far, and the reels as they leave them.

@@ -119,9 +119,29 @@ pub proof fn order_fixes_the_rest(
   }
 }
 
+// No move is first if the layout is already the plan.
+pub spec fn is_first(start: Layout, plan: Layout, first: Move?) -> Bool {
+  if first is some(move) { is_next(start, plan, move) } else { lead_to(start, [], plan) }
+}
+
+pub proof fn one_move_is_first(start: Layout, plan: Layout, a: Move?, same: Layout, b: Move?) {
+  require plan == same, is_first(start, plan, a), is_first(start, same, b)
+  claim a == b
+
+  prove lead_to(start, [], start)
+
+  if a is some(first) and b is some(again) {
+    one_move_is_next(start, plan, first, start, same, again)
+  } else if a is some(first) {
+    none_is_next_at_the_end(start, [], plan, first)
+  } else if b is some(again) {
+    none_is_next_at_the_end(start, [], same, again)
+  }
+}
+
 pub proof fn order_fixes_the_first(start: Layout, plan: Layout, moves: [Move], first: Move?) {
   require are_in_order(start, plan, moves), lead_to(start, moves, plan)
-  require if first is some(move) { is_next(start, plan, move) } else { lead_to(start, [], plan) }
+  require is_first(start, plan, first)
   claim moves.first() == first
 
   if first is some(move) {

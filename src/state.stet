@@ -140,7 +140,7 @@ pub fn State.set_plan(edit self, take plan: Plan) {
     identical(@loading, old @loading)
   } else {
     @under_way().is_empty()
-      and every move: Move { @held_over().has(move) == (old self).may_be_making(move) }
+      and every move: Move { @is_held_over(move) == (old self).may_be_making(move) }
   }
 
   // No plan costs a move its turn, or changes what's recorded for it, unless it's a fetch that the
@@ -152,7 +152,7 @@ pub fn State.set_plan(edit self, take plan: Plan) {
   proof if @loading is some(loading)
       and @plan is some(last)
       and last.layout.value == plan.layout.value {
-    changeover.equal_plans_give_the_same_moves(
+    changeover.equal_plans_give_the_same_first(
       loading.layout.value, last.layout.value, plan.layout.value,
     )
   }
@@ -173,6 +173,19 @@ pub fn State.set_plan(edit self, take plan: Plan) {
   }
 
   @plan = plan
+  prove if (old @plan)?.layout.value == @plan?.layout.value {
+    @next_move() == (old self).next_move()
+  }
+
+  prove every move: Move {
+    if (old self).next_move() == move { @in_turn(move) == move }
+  }
+
+  prove every move: Move {
+    if (old self).in_kept_turn(move) is some(made) and (old self).next_move() != move {
+      @in_kept_turn(move) == made
+    }
+  }
 }
 
 pub spec fn State.fetches_next(self, move: Move) -> Bool {
@@ -187,6 +200,10 @@ pub data Report { slots: Layout, spare: Spare } where slots.part_in(:spare) is n
 // Reads a report against the list, after any moves that kept their turn and have to be read first.
 fn State.progress(self, report: Report) -> Progress {
   claim identical(result.feeders, report.slots)
+  claim if @had_every_reel_in(report) and @next_move() is some(next) and next.from == :holding {
+    result.shown.is_empty()
+  }
+
   claim identical(result.before, @loading?.layout.value else Layout())
   claim if @loading is some(loading) and @plan is some(plan) {
     identical(result.plan, plan.layout.value)
@@ -210,7 +227,12 @@ data Arrivals { moves: List<Move>, layout: Layout }
 // only needed where a part has other reels, which the list would take for the one that moved.
 fn State.arrivals(self, report: Report, before: Layout, plan: Layout) -> Arrivals {
   claim lead_to(before, result.moves, result.layout)
-  claim if result.moves.is_empty() { identical(result.layout, before) }
+  claim if result.moves.first() is some(made) {
+    before.allows(made)
+  } else {
+    identical(result.layout, before)
+  }
+
   claim every made in result.moves {
     report.shows_arrival(made)
       and has_other_reels(before, plan, made)
@@ -269,12 +291,17 @@ pub fn State.under_way(self) -> List<Move> { @loading?.under_way.value else [] }
 // The moves that kept their turn, whether through a new plan or a report.
 pub fn State.held_over(self) -> List<Move> { @held_by_plans() + @displaced() }
 
+pub fn State.is_held_over(self, move: Move) -> Bool {
+  @loading is some(loading)
+    and (loading.held_over.value.has(move) or loading.displaced.value.has(move))
+}
+
 fn State.held_by_plans(self) -> List<Move> { @loading?.held_over.value else [] }
 
 fn State.displaced(self) -> List<Move> { @loading?.displaced.value else [] }
 
 pub spec fn State.may_be_making(self, move: Move) -> Bool {
-  @next_move() == move or @under_way().has(move) or @held_over().has(move)
+  @next_move() == move or @under_way().has(move) or @is_held_over(move)
 }
 
 fn State.losses(self) -> List<Loss> { @loading?.losses.value else [] }
@@ -314,6 +341,15 @@ fn State.earlier_counts(self, reported: Layout) -> Map<Text, Int> {
 // The next move, if the list for the reported layout starts with another, and that layout doesn't
 // show this one made or begun.
 fn State.move_displaced_by(self, reported: Layout) -> Move? {
+  claim every move: Move {
+    (result == move)
+      == (@next_move() == move
+        and @plan is some(plan)
+        and changeover.first_move(reported, plan.layout.value) != move
+        and (move.from == :holding or reported.part_in(move.from) == move.part)
+        and reported.part_in(move.to) != move.part)
+  }
+
   move = try @next_move()
   is_begun = move.from != :holding and reported.part_in(move.from) != move.part
   if is_begun or reported.part_in(move.to) == move.part { return none }
@@ -323,10 +359,16 @@ fn State.move_displaced_by(self, reported: Layout) -> Move? {
 // An operator's move only loses its turn if reports displace this many others while they make it.
 const max_displaced = 100
 
-fn displace(edit displaced: List<Move>, move: Move) {
-  displaced.retain(other => other != move)
-  if displaced.size >= max_displaced { _ = displaced.remove(0) }
-  displaced.push(move)
+// The oldest make room for the latest.
+fn displace(displaced: [Move], latest: [Move]) -> List<Move> {
+  require latest.size <= max_displaced
+  claim result.size <= max_displaced
+  claim every move in latest { result.has(move) }
+  claim every move in result { latest.has(move) or displaced.has(move) }
+  claim result.size == max_displaced or every move in displaced { result.has(move) }
+
+  older = displaced.filter(move => not latest.has(move))
+  older.last_items(max_displaced - latest.size) + latest
 }
 
 spec fn State.has_displaced(self, was: State, move: Move) -> Bool {
@@ -383,8 +425,8 @@ pub fn State.report(edit self, report: Report, now: Moment) {
 
   // Reports can't pile turns up, and only end one to stay within their limit. It's never one that
   // was kept through a plan.
-  claim @displaced().size <= max((old self).displaced().size, max_displaced)
-  claim @displaced().size >= max_displaced
+  claim @displaced().size <= max_displaced
+  claim @displaced().size == max_displaced
     or every move in (old self).displaced() { @displaced().has(move) }
   claim @held_by_plans() == (old self).held_by_plans()
 
@@ -442,12 +484,19 @@ pub fn State.report(edit self, report: Report, now: Moment) {
   earlier = @under_way().filter(move => seen.is_in_the_air(move, @reel_of(move)))
   under_way = earlier + begun.filter(move => not earlier.has(move))
   (held_over, was_next) = (@held_by_plans(), @move_displaced_by(layout))
-  var displaced = @displaced()
-  if report.spare is :unseen and seen.dropped_move() is some(move) {
-    displace(edit displaced, move)
+  proof if was_next is some(move) and move.from == :holding and @had_every_reel_in(report) {
+    prove @next_move() == move and seen.before.allows(move) and report.slots.has_room(move.to)
+    prove seen.shown.is_empty()
+    prove every place: Place { seen.expected.part_in(place) == seen.before.part_in(place) }
+    prove seen.due_at(move.part, :holding) == :holding
+    prove not seen.is_in_a_feeder(move.part, :holding)
+    prove seen.find(move, :holding, in_spare) == :holding
   }
 
-  if was_next is some(move) { displace(edit displaced, move) }
+  var latest = List<Move>()
+  if report.spare is :unseen and seen.dropped_move() is some(move) { latest.push(move) }
+  if was_next is some(move) { latest.push_unique(move) }
+  displaced = displace(@displaced(), latest)
   reel_places = Map.of(under_way + held_over + displaced, move => {
     reel = if begun.has(move) or was_next == move { move.from } else { @reel_of(move) }
     (move, seen.find(move, reel, in_spare))
@@ -469,6 +518,20 @@ pub fn State.report(edit self, report: Report, now: Moment) {
 
   @refused = none
   @confirmed.clear()
+  prove if (old self).next_move() is some(move)
+      and @loading is some(loading)
+      and loading.layout.value.allows(move)
+      and @next_move() != move {
+    was_next == move
+  }
+
+  prove if was_next is some(move) { @is_held_over(move) }
+  prove if was_next is some(move) and move.from != :holding { @reel_of(move) == move.from }
+  prove if was_next is some(move)
+      and move.from == :holding
+      and (old self).had_every_reel_in(report) {
+    @reel_of(move) == :holding
+  }
 }
 
 // The layout is kept, since the next report may need it to tell what's in the spare slot.
@@ -495,6 +558,8 @@ pub fn State.next_move(self) -> Move? {
   claim if result is some(move) {
     @loading is some(loading) and loading.layout.value.allows(move) and move.from != move.to
   }
+
+  claim if result is some(move) and move.from == :holding { move.to is :slot(_) }
 
   changeover.first_move((try @loading).layout.value, (try @plan).layout.value)
 }
@@ -533,7 +598,7 @@ pub fn State.in_turn(self, move: Move) -> Move? {
       and from != move.to
       and loading.layout.value.allows(Move { ..move, from })
       and ((loading.under_way.value.has(move) and from == :holding)
-        or (@held_over().has(move) and not is_another_feeder(from, move))) {
+        or (@is_held_over(move) and not is_another_feeder(from, move))) {
     result == Move { ..move, from }
   } else {
     result is none
@@ -545,7 +610,7 @@ pub fn State.in_turn(self, move: Move) -> Move? {
 fn State.in_kept_turn(self, move: Move) -> Move? {
   from = @reel_of(move)
   has_turn = (@under_way().has(move) and from == :holding)
-    or (@held_over().has(move) and (from == move.from or from is not :slot(_)))
+    or (@is_held_over(move) and (from == move.from or from is not :slot(_)))
   made = Move { ..move, from }
   if has_turn and from != move.to and (try @loading).layout.value.allows(made) {
     made
@@ -587,7 +652,8 @@ fn State.ends_turn(self, move: Move, held: Move) -> Bool {
 spec fn State.is_repeat(self, move: Move) -> Bool {
   @shows(move)
     and (every other in @under_way() { other.part != move.part or other.to != move.to })
-    and every other in @held_over() { not @ends_turn(move, other) }
+    and (every other in @held_by_plans() { not @ends_turn(move, other) })
+    and every other in @displaced() { not @ends_turn(move, other) }
 }
 
 pub fn State.confirm(edit self, move: Move) {
@@ -622,8 +688,8 @@ pub fn State.confirm(edit self, move: Move) {
   // Other moves stay held over only if nothing is recorded.
   claim if succeeds {
     every other: Move {
-      @held_over().has(other)
-        == (was.held_over().has(other) and was.shows(move) and not was.ends_turn(move, other))
+      @is_held_over(other)
+        == (was.is_held_over(other) and was.shows(move) and not was.ends_turn(move, other))
     }
   }
 
@@ -840,7 +906,15 @@ pub fn scan_after_its_move_records_nothing(take state: State, move: Move) -> Boo
 pub fn second_scan_records_nothing(take state: State, scan: Scan) -> Bool {
   claim if succeeds { result }
 
+  spec was = state
   state.confirm_scan(scan)
+  prove if not was.has_fit(scan) { state.next_move() == was.next_move() }
+  prove if not was.has_fit(scan) { not state.has_fit(scan) }
+  prove if was.has_fit(scan) and scan.to != :holding { not state.has_fit(scan) }
+  prove if was.has_fit(scan) and scan.to == :holding {
+    state.count(scan.part) == 0 or state.has_lost_a_reel(scan.part)
+  }
+
   recorded = state.confirmed.size
   state.confirm_scan(scan) catch _ {}
   state.confirmed.size == recorded

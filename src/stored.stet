@@ -79,8 +79,10 @@ fn keep_report(edit state: State, change: pure fn(edit State) fails error.Error)
   // No later move from an old list gets a turn, and an old list's turns end once a move is
   // recorded.
   claim if succeeds {
-    every move in state.held_over() {
-      was.may_be_making(move) and state.confirmed_moves() == was.confirmed_moves()
+    every move: Move {
+      if state.is_held_over(move) {
+        was.may_be_making(move) and state.confirmed_moves() == was.confirmed_moves()
+      }
     }
   }
 
