@@ -145,7 +145,6 @@ pub proof fn order_fixes_the_first(start: Layout, plan: Layout, moves: [Move], f
   claim moves.first() == first
 
   if first is some(move) {
-    prove lead_to(start, [], start)
     lists_keep_step(start, plan, moves, 0, start, plan, [move])
   } else {
     order_fixes_the_rest(start, plan, moves, 0, start, plan, [])
