@@ -97,7 +97,7 @@ For every layout and plan (src/changeover.stet, in the terms of src/rules.stet a
 - No reel that's in place is moved. A part only goes to the holding area if the machine has too many, and only comes from there if it has too few, so no list does both.
 - A part that the plan doesn't need is only ever moved to the holding area.
 - The moves come in the order that NOTES.md gives. A reel is only passed over if moving it would leave others of its part in a cycle. It's only tested that moving it would make the list longer.
-- Planning again after any number of the moves gives just the rest.
+- Planning again after any number of the moves gives just the rest, and finding only the next move gives the list's first.
 - Planning always ends, and never panics.
 
 For each change to a machine (src/state.stet). A move *has its turn* if it's the next one, a report caught it halfway, or it kept its turn through a new plan or a report, as NOTES.md says.
@@ -108,7 +108,7 @@ For each change to a machine (src/state.stet). A move *has its turn* if it's the
 - A full confirmation of the next move leaves the rest of the same list. Any move that's confirmed in full loses the turn that it had kept, and sending it again straight away changes nothing.
 - A full confirmation that's a repeat succeeds, unless it names the wrong part for the next move to the holding area.
 - A scan records just what the full confirmation of each move that fits it would. Below that same limit, it's only refused if two moves would be recorded differently, or it's to `holding` and a reel of its part is known to have come off.
-- A scan that fits no move records nothing, and succeeds exactly when it's a repeat, going by the losses that the service remembers. A report that finds fewer reels of a part makes it remember that, and no report makes up a loss. How long one is remembered is only tested.
+- A scan that fits no move records nothing, and succeeds exactly when it's a repeat, going by the losses that the service remembers. A report that finds fewer reels of a part makes it remember that, and no report makes up a loss. That a confirmed take-off is remembered past the next report, and how long any loss is, are only tested.
 - A scan records nothing if it comes straight after the same scan, or straight after its move was recorded in full. A later retry can count again (see "What the service can't know").
 - When a reel is recorded as coming off and others of its part stay, the service remembers that. No plan makes it forget. Nor does a report, while the part has too many reels and fewer than before.
 - A plan with the same slots changes only the job's name. One with other slots keeps the turn of just the next move, those caught halfway and those that were already kept. Any recorded move ends those turns. A report doesn't end one that a plan kept, but the move is refused while its slot is full or its reel is in another feeder.

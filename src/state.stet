@@ -143,6 +143,14 @@ pub fn State.set_plan(edit self, take plan: Plan) {
       and every move: Move { @is_held_over(move) == (old self).may_be_making(move) }
   }
 
+  // Even if a report had displaced one of the moves that it keeps, reports can't end that now.
+  claim every move: Move {
+    if (old @plan)?.layout.value != plan.layout.value
+        and ((old self).next_move() == move or (old self).under_way().has(move)) {
+      @held_by_plans().has(move)
+    }
+  }
+
   // No plan costs a move its turn, or changes what's recorded for it, unless it's a fetch that the
   // new list starts with. That one is recorded as listed.
   claim every move: Move {
@@ -484,6 +492,8 @@ pub fn State.report(edit self, report: Report, now: Moment) {
   earlier = @under_way().filter(move => seen.is_in_the_air(move, @reel_of(move)))
   under_way = earlier + begun.filter(move => not earlier.has(move))
   (held_over, was_next) = (@held_by_plans(), @move_displaced_by(layout))
+
+  // A report with no new reel shows no move made, so the reel of a fetch is still off the machine.
   proof if was_next is some(move) and move.from == :holding and @had_every_reel_in(report) {
     prove @next_move() == move and seen.before.allows(move) and report.slots.has_room(move.to)
     prove seen.shown.is_empty()
@@ -518,6 +528,8 @@ pub fn State.report(edit self, report: Report, now: Moment) {
 
   @refused = none
   @confirmed.clear()
+
+  // The move that was next is held over, with its reel where it was.
   prove if (old self).next_move() is some(move)
       and @loading is some(loading)
       and loading.layout.value.allows(move)
