@@ -51,7 +51,7 @@ Send a session's token or a machine's key as a bearer token. The admin may do wh
 | `PUT /report` | machine | `slots`, and `spare`: a part, null if it's empty, or left out if the machine can't see it |
 | `GET /machines/:id` | operator | Shows the machine |
 | `POST /machines/:id/confirmations` | operator | The first of the `moves`. Any other gets 409 `not_next`, unless it's a repeat, a report caught it halfway, or it was next when a plan or a report changed that. It's a repeat if its `to` already holds the part, or if it's to `holding` and its `from` doesn't. Naming the wrong reel for the next move to `holding` gets 409 too. `from` may be left out or null, as below |
-| `GET /healthz` | anyone | Says whether the service is up |
+| `GET /healthz` | anyone | Says whether the service is up, without checking the database |
 
 When a report changes which move is next, as when another reel runs out, and doesn't show the old one made or begun, that move keeps its turn until a move is recorded. Reports keep the turns of the last 100 moves that they displaced, and an older one then gets 409 `not_next`. A turn that's kept through a new plan doesn't count toward that, and no number of reports ends it.
 
@@ -83,7 +83,7 @@ A list of `slots` has up to 1,000 reels, with slot numbers from 0 to 999,999,999
 - Where a report leaves `spare` out, a reel that goes missing in its turn for the spare slot is taken to have gone there, and an unneeded reel that was there is taken to have come out first. If the reel only ran out, both guesses are wrong, and the machine can become `ready` with that reel still in the spare slot. A machine that sends `spare` needs no guess.
 - A full confirmation to `holding` whose `from` doesn't hold the part looks like a repeat. So a slip in `from` can get 200, with nothing recorded. The move is then still in the reply's `moves`.
 - A scan doesn't say which of a part's reels was moved, so the service takes it to be the listed one. If it was another, the layout is wrong until the next report. A stray scan to `holding` of a part that has lately lost a reel looks like a repeat, so it gets 200 and records nothing.
-- A scan that's sent again after its move is over counts as new if a later list asks for the same `part` and `to`, even from another place. For `holding`, that takes a report and a new plan in between, or the reel's being put back. A retry under the same `idempotency-key` doesn't count again for a day, whatever came between.
+- A scan that's sent again after its move is over counts as new if a later list asks for the same `part` and `to`, even from another place. For `holding`, that takes a report and a new plan in between, or the reel's being put back. If the first try succeeded, a retry under the same `idempotency-key` doesn't count again for a day, whatever came between.
 - A report can't tell a part's reels apart. It's read as if the moves that it shows were made as listed, and a reel is only taken to be in some other feeder if the feeders have more of its part than the other reels account for. So a reel that's loaded off the list is mistaken for one of its part that's in the operator's hand, whose move then gets 409, or for one in an unseen spare slot, which is then taken to be empty. And if one reel runs out as another goes to the wrong feeder, the second is taken to be still in hand, or still in the spare slot.
 - If a move from an unseen spare slot and one from the holding area both have a turn to fill the same slot, as they can after a new plan or when a reel of the part runs out, a report can't show which was made. It's taken to be the fetch. If that's wrong, the list goes on to move a reel from a spare slot that's empty, until a report sends `spare`.
 
