@@ -1,8 +1,5 @@
 # Notes
 
-## Open questions
-- Should a confirmation be able to overrule a guess about an unseen spare slot? If I'm moving a reel out of it and another of its part runs out, a fetch to the same slot can get a turn too. A report that then shows the slot filled is taken for the fetch, and my confirmation is a repeat, so the spare slot is wrongly taken to be full until a report sends `spare`. That strains rule 8. But a repeat records nothing, so it's left as it is after a new plan.
-
 ## Rules that must always hold
 1. If I make the moves in order, the machine ends up with exactly the planned layout.
 2. I make one move for each misplaced reel and one more for each cycle, and there's no shorter way, whichever reels are used.
@@ -39,7 +36,7 @@ These are settled.
 - A scan to `holding` that fits a move also gets 409 `from_needed` if a reel of that part has already come off: one was confirmed, or a report found one gone while one was due to come off. That lasts until the machine has as many of the part as before, or a report that follows a recorded move finds no surplus of it and no more taken off. So the later reels of a part that come off need `from`.
 - Once its move is over, a scan that a later list asks for again is new, even if it's only a late retry.
 - A scan that fits no move is a repeat if its `to` holds the part. For `holding`, it's one if the machine has fewer reels of the part than it had before, or `confirmed` has one going there. README.md says how far back that goes. A reel that ran out, or that a report found in the operator's hand, makes it fewer too. As with any repeat, a move that was waiting for that confirmation loses its turn. Any other scan gets 409 `not_next`.
-- A repeat succeeds and records nothing. That covers a retry, a second operator, and a report that arrived first. A confirmation to a feeder or the spare slot is a repeat when that place already holds the part, so a move to the spare slot gets 409 `not_next` once its reel has moved on.
+- A repeat succeeds and records nothing, so it doesn't overrule a guess about an unseen spare slot. That covers a retry, a second operator, and a report that arrived first. A confirmation to a feeder or the spare slot is a repeat when that place already holds the part, so a move to the spare slot gets 409 `not_next` once its reel has moved on.
 - A full confirmation to `holding`, unless it's recorded in its turn, is a repeat when its `from` doesn't hold the part, even if another place does. But it gets 409 `not_next` if the next move takes a different part from that same place to `holding`. That goes for a move that kept its turn through a new plan too, unless the service has its reel in the spare slot, and then it's recorded.
 - Confirmed moves are kept only until the next report. After 10,000 with no report, a confirmation gets 409 `report_needed`.
 - A machine has one plan. A new one applies at once, from wherever the reels are.
