@@ -31,9 +31,11 @@ pub fn new_operator(boss: TestClient, name: Str) -> TestClient {
   signed_in(name)
 }
 
-pub fn new_machine(boss: TestClient, name: Str) -> Int {
-  boss.post("/machines", json.object().put("name", name).finish()).int_at("id")
+fn try_machine(boss: TestClient, name: Str) -> Reply {
+  boss.post("/machines", json.object().put("name", name).finish())
 }
+
+pub fn new_machine(boss: TestClient, name: Str) -> Int { try_machine(boss, name).int_at("id") }
 
 pub fn ask_for_key(boss: TestClient, id: Int) -> Reply {
   boss.post("/machines/{id}/key", json.object().put("password", password_of("boss")).finish())
@@ -107,5 +109,34 @@ test "every name that's stored is either taken or refused by its field, whatever
     }
 
     expect not since.was_logged("error")
+  })
+}
+
+test "machines are listed 100 at a time" {
+  with_server(() => {
+    boss = signed_in("boss")
+    for n in 1..=101 { expect new_machine(boss, "Line {n}") == n }
+
+    first = boss.get("/machines")
+    expect first.int_at("items.size") == 100
+    expect every at in 0..100 { first.int_at("items.{at}.id") == at + 1 }
+    rest = boss.get("/machines?after={first.text_at("next")}")
+    expect rest.body == `{"items":[{"id":101,"name":"Line 101"}]}`
+  })
+}
+
+test "a machine's name has 100 characters at most" {
+  with_server(() => {
+    boss = signed_in("boss")
+    expect try_machine(boss, "x".repeat(100)).status() == 201
+    refused = try_machine(boss, "x".repeat(101))
+    expect refused.status() == 400 and refused.text_at("error") == "name: isn't valid"
+  })
+}
+
+test "anyone may ask whether the service is up" {
+  with_server(() => {
+    reply = anonymous().get("/healthz")
+    expect reply.status() == 200 and reply.body == "ok"
   })
 }

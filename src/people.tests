@@ -47,3 +47,12 @@ test "a session lasts 16 hours" {
     expect ann.get("/machines").status() == 401
   })
 }
+
+test "an account has 20 sessions at most, so another login ends the first" {
+  with_server(() => {
+    first = new_operator(signed_in("boss"), "ann")
+    others = List.filled_by(20, _ => signed_in("ann"))
+    expect first.get("/machines").status() == 401
+    for ann in others { expect ann.get("/machines").status() == 200 }
+  })
+}

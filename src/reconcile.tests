@@ -1250,3 +1250,100 @@ test "reels that came off before losses were saved are still known to have" {
     expect is_not_next(scan(boss, "Y holding"))
   })
 }
+
+// ## Names, limits and idempotency keys
+
+test "a part may have a place's name, and be in the first slot or the last" {
+  with_server(() => {
+    Line { boss, machine, .. } = set_up("", "")
+    loaded = [Reel { slot: 0, part: "spare" }, Reel { slot: 999_999_999, part: "holding" }]
+    planned = [Reel { slot: 0, part: "holding" }, Reel { slot: 999_999_999, part: "spare" }]
+    expect machine.put("/report", json.object().put("slots", loaded).finish()).status() == 200
+    body = json.object().put("job", "j".repeat(100)).put("slots", planned).finish()
+    expect moves_in(boss.put("/machines/1/plan", body))
+      == written("holding 999999999 spare, spare 0 999999999, holding spare 0")
+  })
+}
+
+test "a plan past a limit changes nothing, but a report past one stands refused" {
+  with_server(() => {
+    Line { boss, ann, machine, .. } = set_up("AB", "AB")
+    body = json.object().put("job", "j".repeat(101)).put("slots", reels("AB")).finish()
+    long_job = boss.put("/machines/1/plan", body)
+    expect long_job.status() == 400
+    expect long_job.text_at("error") == "job: must have 1 to 100 characters, and no NUL"
+
+    too_high = [Reel { slot: 1_000_000_000, part: "A" }]
+    plan =
+      boss.put("/machines/1/plan", json.object().put("job", "J").put("slots", too_high).finish())
+    expect plan.status() == 400 and plan.text_at("field") == "slots[0].slot"
+    expect ann.get("/machines/1").text_at("status") == "ready"
+
+    report = machine.put("/report", json.object().put("slots", too_high).finish())
+    expect report.status() == 400 and report.header("x-partly-done") != ""
+    expect stands_refused(ann.get("/machines/1"), report)
+  })
+}
+
+test "a scan counts in its turn while a report stands refused" {
+  with_server(() => {
+    Line { ann, machine, .. } = set_up("AB", "BA")
+    refusal = machine.put("/report", Fault.slot_twice.body)
+    expect refusal.status() == 400 and refusal.text_at("error") == "slots[1] repeats a slot."
+
+    reply = scan(ann, "B spare")
+    expect confirmed_in(reply) == written("B 2 spare") and stands_refused(reply, refusal)
+    expect is_not_next(scan(ann, "B 1"))
+    expect moves_in(put_report(machine, "A")) == written("A 1 2, B spare 1")
+  })
+}
+
+test "a report's idempotency key is forgotten when the machine's key is replaced" {
+  with_server(() => {
+    Line { boss, machine, .. } = set_up("", "AB")
+    once = machine.with_header("idempotency-key", "k")
+    expect put_report(once, "AB").status() == 200 and put_report(machine, "BA").status() == 200
+    retry = put_report(once, "AB")
+    expect retry.status() == 200 and retry.text_at("status") == "needs_moves"
+
+    new = put_report(new_key(boss, 1).with_header("idempotency-key", "k"), "AB")
+    expect new.status() == 200 and new.text_at("status") == "ready"
+  })
+}
+
+test "a plan that's refused for its idempotency key leaves the machine ready" {
+  with_server(() => {
+    Line { boss, ann, .. } = set_up("AB", "")
+    once = boss.with_header("idempotency-key", "p")
+    expect put_plan(once, 1, "AB").status() == 200
+    refusal = put_plan(once, 1, "BA")
+    expect refusal.status() == 409 and refusal.text_at("code") == "key_reused"
+
+    now = ann.get("/machines/1")
+    expect now.text_at("status") == "ready" and now.json_at("report_error") == "null"
+  })
+}
+
+test "a scan that's refused doesn't use up its idempotency key" {
+  with_server(() => {
+    Line { ann, .. } = set_up("AB", "BA")
+    once = ann.with_header("idempotency-key", "c")
+    expect is_not_next(scan(once, "A 2"))
+    expect scan(ann, "B spare").status() == 200
+    expect confirmed_in(scan(once, "A 2")) == written("B 2 spare, A 1 2")
+  })
+}
+
+test "a repeat doesn't overrule a guess about an unseen spare slot, but a report of it does" {
+  with_server(() => {
+    Line { boss, ann, machine, .. } = set_up("", "")
+    expect machine.put("/report", json.encode(drawn(".A", spare: "A"))).status() == 200
+    expect moves_in(put_plan(boss, 1, "AA")) == written("A spare 1")
+    expect moves_in(put_report(machine, "")) == written("A holding 1, A spare 2")
+    expect put_report(machine, "A").status() == 200
+
+    reply = send_written(ann, "A spare 1")
+    expect confirmed_in(reply).is_empty() and moves_in(reply) == written("A spare 2")
+    expect moves_in(report_all(machine, "A")) == written("A holding 2")
+  })
+}

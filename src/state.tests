@@ -866,3 +866,16 @@ test "sending the same plan again doesn't refuse the move that's in the operator
   state.confirm(Move { part: "B", from: :slot(2), to: :slot(3) })
   expect state.loading?.layout.value == drawn("A.B")
 }
+
+test "a confirmation from the holding area to itself ends the turns that a repeated scan would" {
+  var state = state_with("AA", "A")
+  replan(edit state, "A.A")
+  nowhere = Move { part: "A", from: :holding, to: :holding }
+  state.confirm(nowhere)
+  expect state.in_turn(take_a_off(2)) == take_a_off(2)
+
+  for feeders in ["A.A", "..A"] { report_unseen(edit state, feeders) }
+  state.confirm(nowhere)
+  report_unseen(edit state, ".A")
+  expect state.confirm(take_a_off(2)) fails :not_next
+}
