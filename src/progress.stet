@@ -2,6 +2,7 @@
 // of any number of confirmations.
 import ./layout { Layout, Move, Place }
 import ./rules { lead_to }
+import ./turns { follow }
 
 // A report is read as if the moves that it shows were made as listed.
 pub type Progress {
@@ -61,31 +62,6 @@ spec fn is_shown(before: Layout, feeders: Layout, earlier: [Move], move: Move) -
     and (move.to is not :slot(_) or feeders.part_in(move.to) == move.part)
     and (move.to != :holding
       or feeders.count(move.part) < rules.count_after(before, earlier, move.part))
-}
-
-// Where a reel is once some moves have led to `now`. One in the holding area is only taken to have
-// been fetched once the machine no longer has too few.
-pub fn follow(part: Text, reel: Place, moves: [Move], now: Layout, plan: Layout) -> Place {
-  claim result
-    == if reel == :holding and now.count(part) < plan.count(part) {
-      reel
-    } else {
-      place_after(part, reel, moves)
-    }
-
-  if reel == :holding and now.count(part) < plan.count(part) { return reel }
-  var place = reel
-  for move in moves {
-    if move.from == place and move.part == part { place = move.to }
-  }
-
-  place
-}
-
-spec fn place_after(part: Text, reel: Place, moves: [Move]) -> Place {
-  last = moves.last() else return reel
-  place = place_after(part, reel, moves[..moves.size - 1])
-  if last.part == part and last.from == place { last.to } else { place }
 }
 
 // Where the reel that was at `reel` before the report should be by now.

@@ -8,6 +8,7 @@ import ./losses { Loss }
 import ./order { are_in_order }
 import ./progress { Progress }
 import ./rules { are_possible, lead_to }
+import ./turns { Done, Turns, is_in_another_feeder }
 
 pub data Machine is Row { name: Text }
 
@@ -18,14 +19,7 @@ pub Plan is Row
 pub data Loading is Row {
   layout: AsText<Layout>,
   reported_at: Moment,
-  // The moves that a report caught halfway, with the reel out of its slot, until they're confirmed.
-  under_way: AsText<List<Move>>,
-  // The moves that were next or under way when the planned slots changed, until one is recorded.
-  held_over: AsText<List<Move>>,
-  // The same for the latest moves that reports took off the top of the list, oldest first.
-  displaced: AsText<List<Move>>,
-  // Where the reel of each of those moves is thought to be, since its part may have others.
-  reel_places: AsText<Map<Move, Place>>,
+  turns: Turns,
   // How many reels a part had before some came off and left others, while a scan could mix them up.
   earlier_counts: AsText<Map<Text, Int>>,
   // Every part that's lost a reel lately, so that a scan that fits no move may be a repeat.
@@ -135,19 +129,21 @@ pub fn State.set_plan(edit self, take plan: Plan) {
   claim @report_error() == (old self).report_error()
   claim identical(@loading?.earlier_counts, (old @loading)?.earlier_counts)
 
-  // A change of slots holds over the moves that an operator may be making, and no later one.
+  // A change of slots keeps the turns of the moves that an operator may be making, and no later
+  // one.
   claim if (old @plan)?.layout.value == plan.layout.value {
     identical(@loading, old @loading)
   } else {
-    @under_way().is_empty()
-      and every move: Move { @is_held_over(move) == (old self).may_be_making(move) }
+    every move: Move {
+      not @turns().is_under_way(move) and @turns().is_kept(move) == (old self).may_be_making(move)
+    }
   }
 
   // Even if a report had displaced one of the moves that it keeps, reports can't end that now.
   claim every move: Move {
     if (old @plan)?.layout.value != plan.layout.value
-        and ((old self).next_move() == move or (old self).under_way().has(move)) {
-      @held_by_plans().has(move)
+        and ((old self).next_move() == move or (old self).turns().is_under_way(move)) {
+      @turns().is_kept_by_a_plan(move)
     }
   }
 
@@ -166,16 +162,9 @@ pub fn State.set_plan(edit self, take plan: Plan) {
   }
 
   if @plan?.layout.value != plan.layout.value {
-    var begun = @under_way()
     next = @next_move()
     if edit @loading is some(loading) {
-      if next is some(move) {
-        begun.push(move)
-        loading.reel_places.value[move] = move.from
-      }
-
-      loading.held_over.value += begun.filter(move => not loading.held_over.value.has(move))
-      loading.under_way.value.clear()
+      loading.turns.keep_through_plan(next)
       loading.losses.value = losses.after_new_plan(loading.losses.value)
     }
   }
@@ -190,8 +179,8 @@ pub fn State.set_plan(edit self, take plan: Plan) {
   }
 
   prove every move: Move {
-    if (old self).in_kept_turn(move) is some(made) and (old self).next_move() != move {
-      @in_kept_turn(move) == made
+    if (old self).in_waiting_turn(move) is some(made) and (old self).next_move() != move {
+      @in_waiting_turn(move) == made
     }
   }
 }
@@ -244,19 +233,20 @@ fn State.arrivals(self, report: Report, before: Layout, plan: Layout) -> Arrival
   claim every made in result.moves {
     report.shows_arrival(made)
       and has_other_reels(before, plan, made)
-      and any move in @under_way() + @held_over() { made == Move { ..move, from: @reel_of(move) } }
+      and any move in @turns().waiting() { made == Move { ..move, from: @reel_of(move) } }
   }
 
   var layout = copy before, moves = List<Move>()
-  for move in @under_way() + @held_over() {
+  turns = @turns()
+  for move in turns.waiting() {
     made = Move { ..move, from: @reel_of(move) }
     if has_other_reels(before, plan, made)
-        and (made.from == move.from or made.from is not :slot(_))
+        and not is_in_another_feeder(made.from, move)
         and layout.allows(made)
         and report.shows_arrival(made)
-        and ((@under_way().has(move) and made.from == :holding)
+        and ((turns.is_under_way(move) and made.from == :holding)
           or report.shows_source(layout, made)
-          or (@displaced().has(move) and report.implies_spare(layout, plan, made))) {
+          or (turns.is_kept_by_a_report(move) and report.implies_spare(layout, plan, made))) {
       layout.make(made)
       moves.push(made)
     }
@@ -273,7 +263,7 @@ fn Report.shows_arrival(self, move: Move) -> Bool {
   if move.to == :spare { @spare == :holds(move.part) } else { @slots.part_in(move.to) == move.part }
 }
 
-// A move that's held over may never have been started, and another reel may have taken its slot.
+// A move that kept its turn may never have been started, and another reel may have taken its slot.
 // One more reel in the feeders is put down to a fetch, since that leaves the spare slot full.
 fn Report.shows_source(self, before: Layout, move: Move) -> Bool {
   in_feeders = before.count(move.part) - Int(before.part_in(:spare) == move.part)
@@ -294,22 +284,10 @@ fn Report.implies_spare(self, before: Layout, plan: Layout, move: Move) -> Bool 
 
 fn State.in_spare(self) -> Text? { @loading?.layout.value.part_in(:spare) }
 
-pub fn State.under_way(self) -> List<Move> { @loading?.under_way.value else [] }
-
-// The moves that kept their turn, whether through a new plan or a report.
-pub fn State.held_over(self) -> List<Move> { @held_by_plans() + @displaced() }
-
-pub fn State.is_held_over(self, move: Move) -> Bool {
-  @loading is some(loading)
-    and (loading.held_over.value.has(move) or loading.displaced.value.has(move))
-}
-
-fn State.held_by_plans(self) -> List<Move> { @loading?.held_over.value else [] }
-
-fn State.displaced(self) -> List<Move> { @loading?.displaced.value else [] }
+pub fn State.turns(self) -> Turns { @loading?.turns else Turns() }
 
 pub spec fn State.may_be_making(self, move: Move) -> Bool {
-  @next_move() == move or @under_way().has(move) or @is_held_over(move)
+  @next_move() == move or @turns().is_under_way(move) or @turns().is_kept(move)
 }
 
 fn State.losses(self) -> List<Loss> { @loading?.losses.value else [] }
@@ -334,7 +312,7 @@ fn State.earlier_counts(self, reported: Layout) -> Map<Text, Int> {
   }
 
   plan = @plan?.layout.value else return Map()
-  held_off = Set.of(@held_over().filter(move => move.to == :holding).map(move => move.part))
+  held_off = @turns().parts_to_come_off()
   parts = reported.loaded_parts().filter(part => {
     left = reported.count(part)
     was_due = @count(part) > plan.count(part) or held_off.has(part)
@@ -362,21 +340,6 @@ fn State.move_displaced_by(self, reported: Layout) -> Move? {
   is_begun = move.from != :holding and reported.part_in(move.from) != move.part
   if is_begun or reported.part_in(move.to) == move.part { return none }
   if changeover.first_move(reported, (try @plan).layout.value) == move { none } else { move }
-}
-
-// An operator's move only loses its turn if reports displace this many others while they make it.
-const max_displaced = 100
-
-// The oldest make room for the latest.
-fn displace(displaced: [Move], latest: [Move]) -> List<Move> {
-  require latest.size <= max_displaced
-  claim result.size <= max_displaced
-  claim every move in latest { result.has(move) }
-  claim every move in result { latest.has(move) or displaced.has(move) }
-  claim result.size == max_displaced or every move in displaced { result.has(move) }
-
-  older = displaced.filter(move => not latest.has(move))
-  older.last_items(max_displaced - latest.size) + latest
 }
 
 spec fn State.has_displaced(self, was: State, move: Move) -> Bool {
@@ -411,8 +374,8 @@ pub fn State.report(edit self, report: Report, now: Moment) {
   // A move is under way once its reel goes missing in its turn, and not once that's in a feeder.
   claim if (old self).progress(report) returns seen {
     every move: Move {
-      @under_way().has(move)
-        == (((old self).under_way().has(move)
+      @turns().is_under_way(move)
+        == (((old self).turns().is_under_way(move)
             and seen.is_in_the_air(move, (old self).reel_of(move)))
           or ((seen.shown.has(move) or seen.next == move) and seen.is_in_the_air(move, move.from)))
     }
@@ -424,19 +387,14 @@ pub fn State.report(edit self, report: Report, now: Moment) {
     every move: Move {
       if @has_displaced(old self, move)
           or (report.spare is :unseen and seen.dropped_move() == move) {
-        @displaced().has(move)
-      } else if @displaced().has(move) {
-        (old self).displaced().has(move)
+        @turns().is_kept_by_a_report(move)
+      } else if @turns().is_kept_by_a_report(move) {
+        (old self).turns().is_kept_by_a_report(move)
       }
     }
   }
 
-  // Reports can't pile turns up, and only end one to stay within their limit. It's never one that
-  // was kept through a plan.
-  claim @displaced().size <= max_displaced
-  claim @displaced().size == max_displaced
-    or every move in (old self).displaced() { @displaced().has(move) }
-  claim @held_by_plans() == (old self).held_by_plans()
+  claim @turns().is_within_limit_after((old self).turns())
 
   // If the next move can still be made, it can still be confirmed, whatever else has run out. A
   // fetch needs no more than that, unless a reel has turned up, which may be its own.
@@ -449,7 +407,7 @@ pub fn State.report(edit self, report: Report, now: Moment) {
 
   // The reel of each of those moves is taken to be where the layout has one, or else off the
   // machine.
-  claim @loading is some(loading) and every move in @under_way() + @held_over() {
+  claim @loading is some(loading) and every move in @turns().waiting() {
     @reel_of(move) == :holding or loading.layout.value.part_in(@reel_of(move)) == move.part
   }
 
@@ -489,9 +447,10 @@ pub fn State.report(edit self, report: Report, now: Moment) {
   if in_spare is some(part) { layout.make(Move { part, from: :holding, to: :spare }) }
 
   begun = seen.under_way()
-  earlier = @under_way().filter(move => seen.is_in_the_air(move, @reel_of(move)))
+  turns = @turns()
+  earlier = turns.moves_under_way().filter(move => seen.is_in_the_air(move, @reel_of(move)))
   under_way = earlier + begun.filter(move => not earlier.has(move))
-  (held_over, was_next) = (@held_by_plans(), @move_displaced_by(layout))
+  was_next = @move_displaced_by(layout)
 
   // A report with no new reel shows no move made, so the reel of a fetch is still off the machine.
   proof if was_next is some(move) and move.from == :holding and @had_every_reel_in(report) {
@@ -506,10 +465,9 @@ pub fn State.report(edit self, report: Report, now: Moment) {
   var latest = List<Move>()
   if report.spare is :unseen and seen.dropped_move() is some(move) { latest.push(move) }
   if was_next is some(move) { latest.push_unique(move) }
-  displaced = displace(@displaced(), latest)
-  reel_places = Map.of(under_way + held_over + displaced, move => {
+  new_turns = turns.after_report(under_way, latest, move => {
     reel = if begun.has(move) or was_next == move { move.from } else { @reel_of(move) }
-    (move, seen.find(move, reel, in_spare))
+    seen.find(move, reel, in_spare)
   })
 
   earlier_counts = @earlier_counts(layout)
@@ -517,10 +475,7 @@ pub fn State.report(edit self, report: Report, now: Moment) {
   @loading = Loading {
     layout: AsText(layout),
     reported_at: now,
-    under_way: AsText(under_way),
-    held_over: AsText(held_over),
-    displaced: AsText(displaced),
-    reel_places: AsText(reel_places),
+    turns: new_turns,
     earlier_counts: AsText(earlier_counts),
     losses: AsText(lost),
     is_outdated: false,
@@ -529,7 +484,7 @@ pub fn State.report(edit self, report: Report, now: Moment) {
   @refused = none
   @confirmed.clear()
 
-  // The move that was next is held over, with its reel where it was.
+  // The move that was next keeps its turn, with its reel where it was.
   prove if (old self).next_move() is some(move)
       and @loading is some(loading)
       and loading.layout.value.allows(move)
@@ -537,7 +492,7 @@ pub fn State.report(edit self, report: Report, now: Moment) {
     was_next == move
   }
 
-  prove if was_next is some(move) { @is_held_over(move) }
+  prove if was_next is some(move) { @turns().is_kept(move) }
   prove if was_next is some(move) and move.from != :holding { @reel_of(move) == move.from }
   prove if was_next is some(move)
       and move.from == :holding
@@ -589,15 +544,12 @@ pub fn State.shows(self, move: Move) -> Bool {
 
   layout = (@loading else return false).layout.value
   if move.to != :holding { return layout.part_in(move.to) == move.part }
-  layout.part_in(move.from) != move.part and @in_kept_turn(move) is none
+  layout.part_in(move.from) != move.part and @in_waiting_turn(move) is none
 }
 
-// Where the reel of a move that's under way or held over is thought to be. An older build didn't
-// record that, but then a part had only one reel.
-fn State.reel_of(self, move: Move) -> Place {
+pub fn State.reel_of(self, move: Move) -> Place {
   loading = @loading else return :holding
-  if loading.layout.value.part_in(move.from) == move.part { return move.from }
-  loading.reel_places.value.get(move) else loading.layout.value.place_of(move.part)
+  loading.turns.reel_of(loading.layout.value, move)
 }
 
 // What to record for this move, or none if it isn't its turn. It comes from wherever its reel is
@@ -609,26 +561,19 @@ pub fn State.in_turn(self, move: Move) -> Move? {
   } else if @loading is some(loading)
       and from != move.to
       and loading.layout.value.allows(Move { ..move, from })
-      and ((loading.under_way.value.has(move) and from == :holding)
-        or (@is_held_over(move) and not is_another_feeder(from, move))) {
+      and ((loading.turns.is_under_way(move) and from == :holding)
+        or (loading.turns.is_kept(move) and not is_another_feeder(from, move))) {
     result == Move { ..move, from }
   } else {
     result is none
   }
 
-  if @next_move() == move { move } else { @in_kept_turn(move) }
+  if @next_move() == move { move } else { @in_waiting_turn(move) }
 }
 
-fn State.in_kept_turn(self, move: Move) -> Move? {
-  from = @reel_of(move)
-  has_turn = (@under_way().has(move) and from == :holding)
-    or (@is_held_over(move) and (from == move.from or from is not :slot(_)))
-  made = Move { ..move, from }
-  if has_turn and from != move.to and (try @loading).layout.value.allows(made) {
-    made
-  } else {
-    none
-  }
+fn State.in_waiting_turn(self, move: Move) -> Move? {
+  loading = try @loading
+  loading.turns.as_made(loading.layout.value, move)
 }
 
 spec fn is_another_feeder(place: Place, move: Move) -> Bool {
@@ -649,23 +594,22 @@ spec fn State.must_clear(self, place: Place) -> Bool {
   @next_move() is some(next) and next.from == place and next.to == :holding
 }
 
-// Confirming `move` ends the turn of `held`. The holding area takes any number of a part's reels,
-// so taking one off says nothing of another that's still on the machine. But a scan that's a repeat
-// names no reel, so it's also for one that's since been taken to be in another feeder.
-fn State.ends_turn(self, move: Move, held: Move) -> Bool {
-  held.part == move.part
-    and held.to == move.to
-    and (move.to != :holding
-      or held.from == move.from
-      or @reel_of(held) == :holding
-      or (move.from == :holding and @reel_of(held) is :slot(_) and @reel_of(held) != held.from))
+spec fn State.ends_turn(self, done: Done, kept: Move) -> Bool {
+  @loading is some(loading) and loading.turns.is_about(loading.layout.value, done, kept)
+}
+
+spec fn State.has_ended_turns(self, was: State, done: Done) -> Bool {
+  every move: Move {
+    @turns().is_kept(move) == (was.turns().is_kept(move) and not was.ends_turn(done, move))
+      and @turns().is_under_way(move)
+        == (was.turns().is_under_way(move) and (move.part != done.part or move.to != done.to))
+  }
 }
 
 spec fn State.is_repeat(self, move: Move) -> Bool {
   @shows(move)
-    and (every other in @under_way() { other.part != move.part or other.to != move.to })
-    and (every other in @held_by_plans() { not @ends_turn(move, other) })
-    and every other in @displaced() { not @ends_turn(move, other) }
+    and @loading is some(loading)
+    and not loading.turns.waits_for(loading.layout.value, Done.of(move))
 }
 
 pub fn State.confirm(edit self, move: Move) {
@@ -692,16 +636,18 @@ pub fn State.confirm(edit self, move: Move) {
   // Its turn is over, even if its reel is picked up again. Other moves stay under way.
   claim if succeeds {
     every other: Move {
-      @under_way().has(other)
-        == (was.under_way().has(other) and (other.part != move.part or other.to != move.to))
+      @turns().is_under_way(other)
+        == (was.turns().is_under_way(other) and (other.part != move.part or other.to != move.to))
     }
   }
 
-  // Other moves stay held over only if nothing is recorded.
+  // Other moves keep their turns only if nothing is recorded.
   claim if succeeds {
     every other: Move {
-      @is_held_over(other)
-        == (was.is_held_over(other) and was.shows(move) and not was.ends_turn(move, other))
+      @turns().is_kept(other)
+        == (was.turns().is_kept(other)
+          and was.shows(move)
+          and not was.ends_turn(Done.of(move), other))
     }
   }
 
@@ -747,14 +693,7 @@ pub fn State.confirm(edit self, move: Move) {
     @record(made)
   }
 
-  still_held = @held_by_plans().filter(other => not @ends_turn(move, other))
-  still_displaced = @displaced().filter(other => not @ends_turn(move, other))
-  if edit @loading is some(loading) {
-    loading.under_way.value.retain(other => other.part != move.part or other.to != move.to)
-    loading.held_over.value = still_held
-    loading.displaced.value = still_displaced
-  }
-
+  @end_turns(Done.of(move))
   proof if was.loading is some(before) and @loading is some(after) and @plan is some(plan) {
     changeover.planning_again_gives_the_rest(
       before.layout.value,
@@ -765,9 +704,11 @@ pub fn State.confirm(edit self, move: Move) {
   }
 }
 
-// This ends the turn of every move that was held over.
+fn State.end_turns(edit self, done: Done) {
+  if edit @loading is some(loading) { loading.turns.end(loading.layout.value, done) }
+}
+
 fn State.record(edit self, made: Move) {
-  var reel_places = Map.of(@under_way(), move => (move, @reel_of(move)))
   plan = @plan?.layout.value else Layout()
   earlier_count = @earlier_count(made.part)
   edit loading = @loading else panic("a move only has a turn after a report")
@@ -778,13 +719,7 @@ fn State.record(edit self, made: Move) {
     loading.earlier_counts.value[made.part] = earlier_count
   }
 
-  for move, edit reel in reel_places {
-    reel = progress.follow(move.part, reel, [made], loading.layout.value, plan)
-  }
-
-  loading.reel_places.value = reel_places
-  loading.held_over.value.clear()
-  loading.displaced.value.clear()
+  loading.turns.note_move(made, before, loading.layout.value, plan)
   maps.add(edit @confirmed, Confirmed { move: AsText(made) })
 }
 
@@ -810,23 +745,23 @@ spec fn State.needs_from(self, scan: Scan) -> Bool {
   }
 }
 
-// A move that has its turn, and what would be recorded for it.
-data Turn { move: Move, made: Move }
+// A move that a scan fits, and what would be recorded for it.
+data Fit { move: Move, made: Move }
 
 // This plans once, where `in_turn` would for each move.
-fn State.turns_for(self, scan: Scan) -> List<Turn> {
-  claim every turn in result { @fits(scan, turn.move) and @in_turn(turn.move) == turn.made }
+fn State.fits_for(self, scan: Scan) -> List<Fit> {
+  claim every fit in result { @fits(scan, fit.move) and @in_turn(fit.move) == fit.made }
   claim every move: Move {
     if @fits(scan, move) {
-      any turn in result { turn.move == move }
+      any fit in result { fit.move == move }
     }
   }
 
   next = @next_move()
-  var moves = @under_way() + @held_over()
+  var moves = @loading?.turns.waiting() else []
   if next is some(move) { moves.push(move) }
   moves.filter(move => scan.names(move)).filter_map(move => {
-    Turn { move, made: if next == move { move } else { try @in_kept_turn(move) } }
+    Fit { move, made: if next == move { move } else { try @in_waiting_turn(move) } }
   })
 }
 
@@ -849,27 +784,19 @@ fn State.shows_scan(self, scan: Scan) -> Bool {
 
 spec fn State.shows_take_off(self, part: Text) -> Bool { @shows_scan(Scan { part, to: :holding }) }
 
-// The full confirmation that a scan stands for.
-fn State.in_full(self, scan: Scan) -> Move {
+// The move that a scan stands for, or none if it fits none.
+fn State.move_for(self, scan: Scan) -> Move? {
   claim if @needs_from(scan) {
     fails Refusal.from_needed
   } else if @has_fit(scan) {
-    succeeds and @fits(scan, result)
-  } else if @shows_scan(scan) {
-    succeeds and result == Move { part: scan.part, from: :holding, to: scan.to }
+    succeeds and result is some(move) and @fits(scan, move)
   } else {
-    fails Refusal.not_next
+    succeeds and result is none
   }
 
-  turns = @turns_for(scan)
-  first = turns.first() else {
-    if not @shows_scan(scan) { fail Refusal.not_next }
-
-    // This names no reel on the machine, so it can only be a repeat.
-    return Move { part: scan.part, from: :holding, to: scan.to }
-  }
-
-  if turns.any(other => other.made != first.made) { fail Refusal.from_needed }
+  fits = @fits_for(scan)
+  first = try fits.first()
+  if fits.any(other => other.made != first.made) { fail Refusal.from_needed }
 
   // It may be about the reel that has come off, and then it mustn't count for another.
   if scan.to == :holding and @has_lost_a_reel(scan.part) { fail Refusal.from_needed }
@@ -885,6 +812,8 @@ pub fn State.confirm_scan(edit self, scan: Scan) {
       was.shows_scan(scan)
     }
 
+  claim if was.needs_from(scan) { fails Refusal.from_needed }
+  claim if not was.has_fit(scan) and not was.shows_scan(scan) { fails Refusal.not_next }
   claim if fails { identical(self, was) }
 
   // It records just what the full confirmation of each move that fits would, and nothing if none
@@ -901,7 +830,14 @@ pub fn State.confirm_scan(edit self, scan: Scan) {
     identical(@confirmed, was.confirmed) and identical(@loading?.layout, was.loading?.layout)
   }
 
-  @confirm(@in_full(scan))
+  // A repeat ends the turns of just the waiting moves that it's about.
+  claim if succeeds and not was.has_fit(scan) {
+    @has_ended_turns(was, Done { part: scan.part, reel: none, to: scan.to })
+  }
+
+  if @move_for(scan) is some(move) { return @confirm(move) }
+  if not @shows_scan(scan) { fail Refusal.not_next }
+  @end_turns(Done { part: scan.part, reel: none, to: scan.to })
 }
 
 // Once a move is recorded, its scan can't straight away count for another reel.

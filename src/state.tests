@@ -673,7 +673,7 @@ fn Floor.interrupt(edit self, edit state: State, edit rng: random.Rng, stock: St
 fn Floor.looks_like_a_fetch(self, state: State) -> Bool {
   move = @to_confirm.first() else return false
   fetch = Move { ..move, from: :holding }
-  with_turns = state.under_way() + state.held_over() + [fetch]
+  with_turns = state.turns().waiting() + [fetch]
   state.reel_of(move) == :spare and with_turns.any(other => state.in_turn(other) == fetch)
 }
 
@@ -693,7 +693,7 @@ fn Floor.check_stale_repeats(edit self, state: State) {
 fn check_wrong_reels(state: State, next: Move) {
   for part in "ABCDEFNXYZ".char_list().map(letter => "{letter}") {
     wrong = Move { ..next, part }
-    if wrong == next or state.under_way().has(wrong) or state.held_over().has(wrong) { continue }
+    if wrong == next or state.turns().waiting().has(wrong) { continue }
 
     var tried = copy state
     expect tried.confirm(wrong) fails :not_next
@@ -820,7 +820,7 @@ test "a report keeps no turn for a move that's still next, or that it shows made
   (loaded, planned, feeders) = each(("AB", "ABC", "AB"), ("AB", "ABC", ".BC"), ("ABX", "AB", ".B"))
   var state = state_with(loaded, planned)
   report_unseen(edit state, feeders)
-  expect state.held_over().is_empty()
+  expect not state.turns().waiting().any(move => state.turns().is_kept(move))
 }
 
 test "a kept move whose reel has gone to another feeder doesn't explain a later arrival" {

@@ -73,14 +73,14 @@ fn keep_report(edit state: State, change: pure fn(edit State) fails error.Error)
 
   // Only a report can put a move under way, which would give it a turn.
   claim if succeeds {
-    every move in state.under_way() { was.under_way().has(move) }
+    every move in state.turns().moves_under_way() { was.turns().is_under_way(move) }
   }
 
   // No later move from an old list gets a turn, and an old list's turns end once a move is
   // recorded.
   claim if succeeds {
     every move: Move {
-      if state.is_held_over(move) {
+      if state.turns().is_kept(move) {
         was.may_be_making(move) and state.confirmed_moves() == was.confirmed_moves()
       }
     }
@@ -88,7 +88,7 @@ fn keep_report(edit state: State, change: pure fn(edit State) fails error.Error)
 
   // So none of that list's moves is left under way, where it would keep its turn for longer.
   claim if succeeds and state.plan?.layout.value != was.plan?.layout.value {
-    state.under_way().is_empty()
+    state.turns().moves_under_way().is_empty()
   }
 
   // A new table won't compile until it's listed here. Decide what its rules are then.
