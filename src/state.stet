@@ -3,8 +3,8 @@ import json { AsText, Json }
 import maps
 import sql { Row }
 import ./changeover { Changeover }
+import ./gone { Activity, Gone }
 import ./layout { Layout, Move, Place, same_reels_are_equal }
-import ./losses { Loss }
 import ./order { are_in_order }
 import ./progress { Progress }
 import ./rules { are_possible, lead_to }
@@ -20,10 +20,7 @@ pub data Loading is Row {
   layout: AsText<Layout>,
   reported_at: Moment,
   turns: Turns,
-  // How many reels a part had before some came off and left others, while a scan could mix them up.
-  earlier_counts: AsText<Map<Text, Int>>,
-  // Every part that's lost a reel lately, so that a scan that fits no move may be a repeat.
-  losses: AsText<List<Loss>>,
+  gone: Gone,
   // The machine has since sent a report that was refused, so anything may have changed.
   is_outdated: Bool,
 }
@@ -127,7 +124,7 @@ pub fn State.set_plan(edit self, take plan: Plan) {
   claim identical(@loading?.layout, (old @loading)?.layout)
   claim @loading?.reported_at == (old @loading)?.reported_at
   claim @report_error() == (old self).report_error()
-  claim identical(@loading?.earlier_counts, (old @loading)?.earlier_counts)
+  claim @gone().has_same_take_offs((old self).gone())
 
   // A change of slots keeps the turns of the moves that an operator may be making, and no later
   // one.
@@ -165,7 +162,7 @@ pub fn State.set_plan(edit self, take plan: Plan) {
     next = @next_move()
     if edit @loading is some(loading) {
       loading.turns.keep_through_plan(next)
-      loading.losses.value = losses.after_new_plan(loading.losses.value)
+      loading.gone.note_new_plan()
     }
   }
 
@@ -286,42 +283,33 @@ fn State.in_spare(self) -> Text? { @loading?.layout.value.part_in(:spare) }
 
 pub fn State.turns(self) -> Turns { @loading?.turns else Turns() }
 
+spec fn State.gone(self) -> Gone { @loading?.gone else Gone() }
+
 pub spec fn State.may_be_making(self, move: Move) -> Bool {
   @next_move() == move or @turns().is_under_way(move) or @turns().is_kept(move)
 }
 
-fn State.losses(self) -> List<Loss> { @loading?.losses.value else [] }
-
 fn State.count(self, part: Text) -> Int { @loading?.layout.value.count(part) else 0 }
 
-fn State.earlier_count(self, part: Text) -> Int {
-  max(@count(part), @loading?.earlier_counts.value.get(part) else 0)
+pub fn State.has_taken_off(self, part: Text) -> Bool {
+  @loading is some(loading) and loading.gone.has_taken_off(loading.layout.value, part)
 }
 
-// One of the part's reels has come off the machine, whether a confirmation or a report said so.
-fn State.has_lost_a_reel(self, part: Text) -> Bool { @count(part) < @earlier_count(part) }
+spec fn State.count_before_take_offs(self, part: Text) -> Int {
+  loading = @loading else return 0
+  loading.gone.count_before_take_offs(loading.layout.value, part)
+}
 
-// A count is kept while a scan may still come for a reel that's gone. That's so if this report is
-// ahead of its confirmation, and then until a move is recorded and the part has no surplus.
-fn State.earlier_counts(self, reported: Layout) -> Map<Text, Int> {
-  claim every part: Text {
-    if @plan is some(plan)
-        and plan.layout.value.count(part) < reported.count(part) < @earlier_count(part) {
-      result.get(part) == @earlier_count(part)
-    }
+fn State.gone_after(self, reported: Layout) -> Gone {
+  last = @loading else return Gone()
+  plan = @plan else return last.gone.after_report(last.layout.value, reported, none)
+  activity = Activity {
+    plan: plan.layout.value,
+    kept_to_come_off: last.turns.parts_to_come_off(),
+    has_recorded: not @confirmed.is_empty(),
   }
 
-  plan = @plan?.layout.value else return Map()
-  held_off = @turns().parts_to_come_off()
-  parts = reported.loaded_parts().filter(part => {
-    left = reported.count(part)
-    was_due = @count(part) > plan.count(part) or held_off.has(part)
-    is_settled = not @confirmed.is_empty() and left <= plan.count(part)
-    (was_due and left < @count(part))
-      or (@has_lost_a_reel(part) and left < @earlier_count(part) and not is_settled)
-  })
-
-  Map.of(parts, part => (part, @earlier_count(part)))
+  last.gone.after_report(last.layout.value, reported, activity)
 }
 
 // The next move, if the list for the reported layout starts with another, and that layout doesn't
@@ -414,8 +402,8 @@ pub fn State.report(edit self, report: Report, now: Moment) {
   // While a part has too many reels, no report hides that one of them has come off.
   claim every part: Text {
     if @plan is some(plan)
-        and plan.layout.value.count(part) < @count(part) < (old self).earlier_count(part) {
-      @has_lost_a_reel(part)
+        and plan.layout.value.count(part) < @count(part) < (old self).count_before_take_offs(part) {
+      @has_taken_off(part)
     }
   }
 
@@ -423,9 +411,9 @@ pub fn State.report(edit self, report: Report, now: Moment) {
   // come off is no more a repeat than it was.
   claim every part: Text {
     if @count(part) < (old self).count(part) {
-      @shows_take_off(part)
-    } else if @shows_take_off(part) {
-      (old self).shows_take_off(part)
+      @shows_gone(part)
+    } else if @shows_gone(part) {
+      (old self).shows_gone(part)
     }
   }
 
@@ -470,14 +458,12 @@ pub fn State.report(edit self, report: Report, now: Moment) {
     seen.find(move, reel, in_spare)
   })
 
-  earlier_counts = @earlier_counts(layout)
-  lost = losses.after_change(@losses(), seen.before, layout)
+  gone = @gone_after(layout)
   @loading = Loading {
     layout: AsText(layout),
     reported_at: now,
     turns: new_turns,
-    earlier_counts: AsText(earlier_counts),
-    losses: AsText(lost),
+    gone,
     is_outdated: false,
   }
 
@@ -668,7 +654,7 @@ pub fn State.confirm(edit self, move: Move) {
   }
 
   claim if succeeds and not was.shows(move) and move.to == :holding {
-    @count(move.part) == 0 or @has_lost_a_reel(move.part)
+    @count(move.part) == 0 or @has_taken_off(move.part)
   }
 
   // What's left is the rest of the same list.
@@ -710,15 +696,10 @@ fn State.end_turns(edit self, done: Done) {
 
 fn State.record(edit self, made: Move) {
   plan = @plan?.layout.value else Layout()
-  earlier_count = @earlier_count(made.part)
   edit loading = @loading else panic("a move only has a turn after a report")
   before = copy loading.layout.value
   loading.layout.value.make(made)
-  loading.losses.value = losses.after_change(loading.losses.value, before, loading.layout.value)
-  if made.to == :holding and loading.layout.value.count(made.part) > 0 {
-    loading.earlier_counts.value[made.part] = earlier_count
-  }
-
+  loading.gone.note_move(made, before, loading.layout.value)
   loading.turns.note_move(made, before, loading.layout.value, plan)
   maps.add(edit @confirmed, Confirmed { move: AsText(made) })
 }
@@ -740,7 +721,7 @@ spec fn State.has_fit(self, scan: Scan) -> Bool {
 spec fn State.needs_from(self, scan: Scan) -> Bool {
   any move: Move {
     @fits(scan, move)
-      and ((scan.to == :holding and @has_lost_a_reel(scan.part))
+      and ((scan.to == :holding and @has_taken_off(scan.part))
         or any other: Move { @fits(scan, other) and @in_turn(other) != @in_turn(move) })
   }
 }
@@ -769,20 +750,20 @@ fn State.shows_scan(self, scan: Scan) -> Bool {
   claim result
     == (@loading is some(loading)
       and if scan.to == :holding {
-        (any loss in loading.losses.value {
+        (any loss in loading.gone.losses.value {
           loss.part == scan.part and @count(scan.part) < loss.had
         }) or any move in @confirmed_moves() { move.part == scan.part and move.to == :holding }
       } else {
         loading.layout.value.part_in(scan.to) == scan.part
       })
 
-  layout = (@loading else return false).layout.value
+  loading = @loading else return false
+  layout = loading.layout.value
   if scan.to != :holding { return layout.part_in(scan.to) == scan.part }
-  losses.shows_fewer(@losses(), layout, scan.part)
-    or @confirmed.any((_, row) => scan.names(row.move.value))
+  loading.gone.has_lost(layout, scan.part) or @confirmed.any((_, row) => scan.names(row.move.value))
 }
 
-spec fn State.shows_take_off(self, part: Text) -> Bool { @shows_scan(Scan { part, to: :holding }) }
+spec fn State.shows_gone(self, part: Text) -> Bool { @shows_scan(Scan { part, to: :holding }) }
 
 // The move that a scan stands for, or none if it fits none.
 fn State.move_for(self, scan: Scan) -> Move? {
@@ -799,7 +780,7 @@ fn State.move_for(self, scan: Scan) -> Move? {
   if fits.any(other => other.made != first.made) { fail Refusal.from_needed }
 
   // It may be about the reel that has come off, and then it mustn't count for another.
-  if scan.to == :holding and @has_lost_a_reel(scan.part) { fail Refusal.from_needed }
+  if scan.to == :holding and @has_taken_off(scan.part) { fail Refusal.from_needed }
   first.move
 }
 
@@ -860,7 +841,7 @@ pub fn second_scan_records_nothing(take state: State, scan: Scan) -> Bool {
   prove if not was.has_fit(scan) { not state.has_fit(scan) }
   prove if was.has_fit(scan) and scan.to != :holding { not state.has_fit(scan) }
   prove if was.has_fit(scan) and scan.to == :holding {
-    state.count(scan.part) == 0 or state.has_lost_a_reel(scan.part)
+    state.count(scan.part) == 0 or state.has_taken_off(scan.part)
   }
 
   recorded = state.confirmed.size

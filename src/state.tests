@@ -1,6 +1,6 @@
 import random
+import ./gone { max_losses }
 import ./layout { Reel, drawn }
-import ./losses { max_losses }
 
 fn state_with(loaded: Str, planned: Str) -> State {
   var state = State {}
@@ -297,28 +297,28 @@ test "a fetch that the new list starts with is recorded as listed, whatever the 
 
 test "a reel is known to have come off until a move is recorded and its part has no surplus" {
   var state = state_with("AAAB", "AB")
-  expect not state.has_lost_a_reel("A")
+  expect not state.has_taken_off("A")
   if each(false, true) { state.confirm(take_a_off(2)) } else { report_unseen(edit state, "A.AB") }
-  expect state.has_lost_a_reel("A") and not state.has_lost_a_reel("B")
+  expect state.has_taken_off("A") and not state.has_taken_off("B")
 
   replan(edit state, "A")
   for _ in 0..2 { report_unseen(edit state, "A.AB") }
-  expect state.has_lost_a_reel("A")
+  expect state.has_taken_off("A")
 
   state.confirm(take_a_off(3))
   report_unseen(edit state, "A..B")
-  expect not state.has_lost_a_reel("A")
+  expect not state.has_taken_off("A")
 }
 
 test "a reel hasn't come off if the machine still has as many, or had no plan" {
   var state = state_with("AAA", "A")
   state.confirm(take_a_off(2))
   report_unseen(edit state, each("AAA", "A.AA", "AAAA"))
-  expect not state.has_lost_a_reel("A")
+  expect not state.has_taken_off("A")
 
   var unplanned = State {}
   for feeders in ["AAA", "AA"] { report_unseen(edit unplanned, feeders) }
-  expect not unplanned.has_lost_a_reel("A")
+  expect not unplanned.has_taken_off("A")
 }
 
 fn scan_of(move: Move) -> Scan { Scan { part: move.part, to: move.to } }
@@ -417,7 +417,9 @@ test "the last 1,000 losses are remembered, and all that one report shows" {
   expect state.has_lost("S") and every n in 0..1_000 { state.has_lost("{n}") }
 
   report_numbered(edit state, 0, 0)
-  expect state.losses().size == 1_000 and state.has_lost("1000") and state.has_lost("1001")
+  expect state.loading?.gone.losses.value.size == 1_000
+    and state.has_lost("1000")
+    and state.has_lost("1001")
   expect not state.has_lost("2") and state.has_lost("3")
 }
 
@@ -448,7 +450,7 @@ fn check_scan(state: State, scan: Scan, before: [Layout]) {
   } else if outcomes.is_empty() {
     expect scanned.confirm_scan(scan) fails :not_next
   } else if outcomes.any(other => other.recorded() != outcomes[0].recorded())
-      or (scan.to == :holding and state.has_lost_a_reel(scan.part)) {
+      or (scan.to == :holding and state.has_taken_off(scan.part)) {
     expect scanned.confirm_scan(scan) fails :from_needed
   } else {
     scanned.confirm_scan(scan)
