@@ -1,8 +1,23 @@
-// What a report's feeders say about how far the operator has got, since a report can get here ahead
-// of any number of confirmations.
+// How a report is read. It can get here ahead of any number of confirmations, so this works out
+// what it says about how far the operator has got.
+import ./changeover
 import ./layout { Layout, Move, Place }
 import ./rules { lead_to }
-import ./turns { follow }
+import ./turns { Turns, follow, is_in_another_feeder }
+
+// What a machine says of the spare slot, which it may not be able to see.
+pub type Spare = unseen | empty | holds(Text)
+
+pub data Report { slots: Layout, spare: Spare } where slots.part_in(:spare) is none
+
+pub spec fn Report.has_no_new_reel(self, before: Layout) -> Bool {
+  (@spare is not :holds(_) or (@spare is :holds(part) and before.part_in(:spare) == part))
+    and every place: Place {
+      @slots.has_room(place) or @slots.part_in(place) == before.part_in(place)
+    }
+}
+
+// ## Which moves a report shows
 
 // A report is read as if the moves that it shows were made as listed.
 pub type Progress {
@@ -17,7 +32,42 @@ pub type Progress {
 }
   claim lead_to(@before, @shown, @expected)
 
-pub fn Progress.new(before: Layout, plan: Layout, feeders: Layout, moves: [Move]) -> Progress {
+// Reads a report against the list, after any waiting moves that have to be read first. There's no
+// list until the machine has both a layout and a plan.
+pub fn of(report: Report, take layout: Layout?, take planned: Layout?, turns: Turns) -> Progress {
+  require planned?.part_in(:spare) is none
+  claim identical(result.feeders, report.slots) and identical(result.before, layout else Layout())
+  claim if layout is some(before) and planned is some(plan) {
+    identical(result.plan, plan)
+      and if arrivals(report, before, plan, turns) returns first
+          and changeover.between(first.layout, plan) returns rest {
+            result.is_reading_of(first.moves + rest.moves)
+          }
+  } else {
+    result.is_reading_of([])
+  }
+
+  claim if layout is some(before)
+      and planned is some(plan)
+      and report.has_no_new_reel(before)
+      and changeover.first_move(before, plan) is some(next)
+      and next.from == :holding {
+    result.shown.is_empty()
+  }
+
+  before = take layout else return Progress(Layout(), Layout(), report.slots, [])
+  plan = take planned else return Progress(before, Layout(), report.slots, [])
+  first = arrivals(report, before, plan, turns)
+  moves = first.moves + changeover.between(first.layout, plan).moves
+  Progress(before, plan, report.slots, moves)
+}
+
+fn Progress.new(
+  take before: Layout,
+  take plan: Layout,
+  feeders: Layout,
+  moves: [Move],
+) -> Progress {
   claim identical(result.before, before) and identical(result.plan, plan)
   claim identical(result.feeders, feeders)
   claim result.is_reading_of(moves)
@@ -63,6 +113,78 @@ spec fn is_shown(before: Layout, feeders: Layout, earlier: [Move], move: Move) -
     and (move.to != :holding
       or feeders.count(move.part) < rules.count_after(before, earlier, move.part))
 }
+
+// ## Waiting moves that have to be read before the list
+
+data Arrivals { moves: List<Move>, layout: Layout }
+
+// The waiting moves that the report shows, and the layout that they leave.
+fn arrivals(report: Report, before: Layout, plan: Layout, turns: Turns) -> Arrivals {
+  claim lead_to(before, result.moves, result.layout)
+  claim if result.moves.first() is some(made) {
+    before.allows(made)
+  } else {
+    identical(result.layout, before)
+  }
+
+  claim every made in result.moves {
+    report.shows_arrival(made)
+      and has_other_reels(before, plan, made)
+      and any move in turns.waiting() { made == Move { ..move, from: turns.reel_of(before, move) } }
+  }
+
+  var layout = copy before, moves = List<Move>()
+  for move in turns.waiting() {
+    made = Move { ..move, from: turns.reel_of(before, move) }
+
+    // This is only needed where the list would take another of the part's reels for this one.
+    if not has_other_reels(before, plan, made) { continue }
+
+    can_be_made = not is_in_another_feeder(made.from, move) and layout.allows(made)
+    if not can_be_made or not report.shows_arrival(made) { continue }
+
+    // A move that kept its turn may never have been started, and another reel may have taken its
+    // slot. So something has to point to this reel.
+    was_in_hand = turns.is_under_way(move) and made.from == :holding
+    if was_in_hand
+        or report.shows_source(layout, made)
+        or (turns.is_kept_by_a_report(move) and report.implies_spare(layout, plan, made)) {
+      layout.make(made)
+      moves.push(made)
+    }
+  }
+
+  Arrivals { moves, layout }
+}
+
+fn has_other_reels(loaded: Layout, plan: Layout, move: Move) -> Bool {
+  loaded.count(move.part) > Int(move.from != :holding) or plan.count(move.part) > 1
+}
+
+fn Report.shows_arrival(self, move: Move) -> Bool {
+  if move.to == :spare { @spare == :holds(move.part) } else { @slots.part_in(move.to) == move.part }
+}
+
+// The reel has left its place. One more reel in the feeders is put down to a fetch, since that
+// leaves the spare slot full.
+fn Report.shows_source(self, before: Layout, move: Move) -> Bool {
+  in_feeders = before.count(move.part) - Int(before.part_in(:spare) == move.part)
+  match move.from {
+    :slot(_) => @slots.part_in(move.from) != move.part
+    :spare => false
+    :holding => move.to == :spare or @slots.count(move.part) > in_feeders
+  }
+}
+
+// The feeders have no more of the part than before. But if the list would fill this slot from the
+// spare slot too, that's where its reel came from, and another has run out.
+fn Report.implies_spare(self, before: Layout, plan: Layout, move: Move) -> Bool {
+  move.from == :spare
+    and @slots.count(move.part) < before.count(move.part)
+    and changeover.between(before, plan).moves.has(move)
+}
+
+// ## Where that leaves each reel
 
 // Where the reel that was at `reel` before the report should be by now.
 pub fn Progress.due_at(self, part: Text, reel: Place) -> Place {

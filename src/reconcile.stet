@@ -7,7 +7,8 @@ import server/idempotency_sql
 import server/verbs { Verbs }
 import ./access
 import ./layout { Layout, Move, Place, Reel }
-import ./state { Plan, Report, Scan, Spare, State, Status }
+import ./progress { Report, Spare }
+import ./state { Plan, Scan, State, Status }
 import ./stored
 
 pub fn add_routes(edit router: http.Router<Text>) {

@@ -6,9 +6,9 @@ import ./changeover { Changeover }
 import ./gone { Activity, Gone }
 import ./layout { Layout, Move, Place, same_reels_are_equal }
 import ./order { are_in_order }
-import ./progress { Progress }
+import ./progress { Progress, Report }
 import ./rules { are_possible, lead_to }
-import ./turns { Done, Turns, is_in_another_feeder }
+import ./turns { Done, Turns }
 
 pub data Machine is Row { name: Text }
 
@@ -186,98 +186,9 @@ pub spec fn State.fetches_next(self, move: Move) -> Bool {
   move.from == :holding and @next_move() == move
 }
 
-// What a machine says of the spare slot, which it may not be able to see.
-pub type Spare = unseen | empty | holds(Text)
+fn State.loaded(self) -> Layout? { @loading?.layout.value }
 
-pub data Report { slots: Layout, spare: Spare } where slots.part_in(:spare) is none
-
-// Reads a report against the list, after any moves that kept their turn and have to be read first.
-fn State.progress(self, report: Report) -> Progress {
-  claim identical(result.feeders, report.slots)
-  claim if @had_every_reel_in(report) and @next_move() is some(next) and next.from == :holding {
-    result.shown.is_empty()
-  }
-
-  claim identical(result.before, @loading?.layout.value else Layout())
-  claim if @loading is some(loading) and @plan is some(plan) {
-    identical(result.plan, plan.layout.value)
-      and if @arrivals(report, loading.layout.value, plan.layout.value) returns first
-          and changeover.between(first.layout, plan.layout.value) returns rest {
-            result.is_reading_of(first.moves + rest.moves)
-          }
-  } else {
-    result.is_reading_of([])
-  }
-
-  before = @loading?.layout.value else return Progress(Layout(), Layout(), report.slots, [])
-  plan = @plan?.layout.value else return Progress(before, Layout(), report.slots, [])
-  first = @arrivals(report, before, plan)
-  Progress(before, plan, report.slots, first.moves + changeover.between(first.layout, plan).moves)
-}
-
-data Arrivals { moves: List<Move>, layout: Layout }
-
-// The moves that kept their turn and that the report shows, and the layout that they leave. They're
-// only needed where a part has other reels, which the list would take for the one that moved.
-fn State.arrivals(self, report: Report, before: Layout, plan: Layout) -> Arrivals {
-  claim lead_to(before, result.moves, result.layout)
-  claim if result.moves.first() is some(made) {
-    before.allows(made)
-  } else {
-    identical(result.layout, before)
-  }
-
-  claim every made in result.moves {
-    report.shows_arrival(made)
-      and has_other_reels(before, plan, made)
-      and any move in @turns().waiting() { made == Move { ..move, from: @reel_of(move) } }
-  }
-
-  var layout = copy before, moves = List<Move>()
-  turns = @turns()
-  for move in turns.waiting() {
-    made = Move { ..move, from: @reel_of(move) }
-    if has_other_reels(before, plan, made)
-        and not is_in_another_feeder(made.from, move)
-        and layout.allows(made)
-        and report.shows_arrival(made)
-        and ((turns.is_under_way(move) and made.from == :holding)
-          or report.shows_source(layout, made)
-          or (turns.is_kept_by_a_report(move) and report.implies_spare(layout, plan, made))) {
-      layout.make(made)
-      moves.push(made)
-    }
-  }
-
-  Arrivals { moves, layout }
-}
-
-fn has_other_reels(loaded: Layout, plan: Layout, move: Move) -> Bool {
-  loaded.count(move.part) > Int(move.from != :holding) or plan.count(move.part) > 1
-}
-
-fn Report.shows_arrival(self, move: Move) -> Bool {
-  if move.to == :spare { @spare == :holds(move.part) } else { @slots.part_in(move.to) == move.part }
-}
-
-// A move that kept its turn may never have been started, and another reel may have taken its slot.
-// One more reel in the feeders is put down to a fetch, since that leaves the spare slot full.
-fn Report.shows_source(self, before: Layout, move: Move) -> Bool {
-  in_feeders = before.count(move.part) - Int(before.part_in(:spare) == move.part)
-  match move.from {
-    :slot(_) => @slots.part_in(move.from) != move.part
-    :spare => false
-    :holding => move.to == :spare or @slots.count(move.part) > in_feeders
-  }
-}
-
-// The feeders have no more of the part than before. But if the list would fill this slot from the
-// spare slot too, that's where its reel came from, and another has run out.
-fn Report.implies_spare(self, before: Layout, plan: Layout, move: Move) -> Bool {
-  move.from == :spare
-    and @slots.count(move.part) < before.count(move.part)
-    and changeover.between(before, plan).moves.has(move)
-}
+fn State.planned(self) -> Layout? { @plan?.layout.value }
 
 fn State.in_spare(self) -> Text? { @loading?.layout.value.part_in(:spare) }
 
@@ -338,16 +249,9 @@ spec fn State.has_displaced(self, was: State, move: Move) -> Bool {
     and loading.layout.value.part_in(move.to) != move.part
 }
 
-spec fn State.had_every_reel_in(self, report: Report) -> Bool {
-  (report.spare is not :holds(_) or (report.spare is :holds(part) and @in_spare() == part))
-    and every place: Place {
-      report.slots.has_room(place)
-        or report.slots.part_in(place) == @loading?.layout.value.part_in(place)
-    }
-}
-
 // A report replaces whatever was believed before.
 pub fn State.report(edit self, report: Report, now: Moment) {
+  spec was = old self
   claim @loading is some(loading) and every slot: Int {
     loading.layout.value.part_in(:slot(slot)) == report.slots.part_in(:slot(slot))
   }
@@ -355,12 +259,13 @@ pub fn State.report(edit self, report: Report, now: Moment) {
   claim if report.spare is :holds(part) { @in_spare() == part }
   claim if report.spare is :empty { @in_spare() is none }
 
-  claim if report.spare is :unseen and (old self).progress(report) returns seen {
+  claim if report.spare is :unseen
+      and progress.of(report, was.loaded(), was.planned(), was.turns()) returns seen {
     @in_spare() == seen.in_spare()
   }
 
   // A move is under way once its reel goes missing in its turn, and not once that's in a feeder.
-  claim if (old self).progress(report) returns seen {
+  claim if progress.of(report, was.loaded(), was.planned(), was.turns()) returns seen {
     every move: Move {
       @turns().is_under_way(move)
         == (((old self).turns().is_under_way(move)
@@ -371,7 +276,7 @@ pub fn State.report(edit self, report: Report, now: Moment) {
 
   // A move gains a turn if it was next and the report neither leaves it so nor shows it made or
   // begun, or if an unseen spare slot hides it. No other move does.
-  claim if (old self).progress(report) returns seen {
+  claim if progress.of(report, was.loaded(), was.planned(), was.turns()) returns seen {
     every move: Move {
       if @has_displaced(old self, move)
           or (report.spare is :unseen and seen.dropped_move() == move) {
@@ -389,7 +294,7 @@ pub fn State.report(edit self, report: Report, now: Moment) {
   claim if (old self).next_move() is some(move)
       and @loading is some(loading)
       and loading.layout.value.allows(move)
-      and (move.from != :holding or (old self).had_every_reel_in(report)) {
+      and (move.from != :holding or report.has_no_new_reel(was.loaded() else Layout())) {
     @in_turn(move) == move
   }
 
@@ -424,7 +329,8 @@ pub fn State.report(edit self, report: Report, now: Moment) {
     and not loading.is_outdated
     and @stems_from(loading.layout.value)
 
-  seen = @progress(report)
+  turns = @turns()
+  seen = progress.of(report, @loaded(), @planned(), turns)
   in_spare: Text? = match report.spare {
     :unseen => seen.in_spare()
     :empty => none
@@ -435,13 +341,14 @@ pub fn State.report(edit self, report: Report, now: Moment) {
   if in_spare is some(part) { layout.make(Move { part, from: :holding, to: :spare }) }
 
   begun = seen.under_way()
-  turns = @turns()
   earlier = turns.moves_under_way().filter(move => seen.is_in_the_air(move, @reel_of(move)))
   under_way = earlier + begun.filter(move => not earlier.has(move))
   was_next = @move_displaced_by(layout)
 
   // A report with no new reel shows no move made, so the reel of a fetch is still off the machine.
-  proof if was_next is some(move) and move.from == :holding and @had_every_reel_in(report) {
+  proof if was_next is some(move)
+      and move.from == :holding
+      and report.has_no_new_reel(seen.before) {
     prove @next_move() == move and seen.before.allows(move) and report.slots.has_room(move.to)
     prove seen.shown.is_empty()
     prove every place: Place { seen.expected.part_in(place) == seen.before.part_in(place) }
@@ -482,7 +389,7 @@ pub fn State.report(edit self, report: Report, now: Moment) {
   prove if was_next is some(move) and move.from != :holding { @reel_of(move) == move.from }
   prove if was_next is some(move)
       and move.from == :holding
-      and (old self).had_every_reel_in(report) {
+      and report.has_no_new_reel(was.loaded() else Layout()) {
     @reel_of(move) == :holding
   }
 }

@@ -1,6 +1,7 @@
 import random
 import ./gone { max_losses }
 import ./layout { Reel, drawn }
+import ./progress { Spare }
 
 fn state_with(loaded: Str, planned: Str) -> State {
   var state = State {}

@@ -7,7 +7,8 @@ import server/http { SignedIn }
 import server/tables
 import ./access
 import ./layout { Layout, Move }
-import ./state { Confirmed, Loading, Machine, Plan, RefusedReport, Report, State }
+import ./progress { Report }
+import ./state { Confirmed, Loading, Machine, Plan, RefusedReport, State }
 
 fn add_tables(edit state: State, edit group: db_group.Tables) {
   group.required_row("machine (id)", edit state.machine)
