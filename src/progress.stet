@@ -231,6 +231,19 @@ pub fn Progress.in_spare(self) -> Text? {
   if @feeder_with(part, @due_at(part, :spare)) is none { part } else { none }
 }
 
+// The report's feeders, with what the spare slot is known or taken to hold.
+pub fn Report.layout(self, seen: Progress) -> Layout {
+  in_spare: Text? = match @spare {
+    :unseen => seen.in_spare()
+    :empty => none
+    :holds(part) => part
+  }
+
+  var layout = @slots
+  if in_spare is some(part) { layout.make(Move { part, from: :holding, to: :spare }) }
+  layout
+}
+
 // Feeders can't show that the spare slot was cleared, so its reel is still taken to be there. If
 // another of its part then goes missing, it's no longer surplus, and the list drops this move.
 pub fn Progress.dropped_move(self) -> Move? {

@@ -4,158 +4,46 @@ part of state
 // A report replaces whatever was believed before.
 pub fn State.report(edit self, report: Report, now: Moment) {
   spec was = old self
-  claim @loading is some(loading) and every slot: Int {
-    loading.layout.value.part_in(:slot(slot)) == report.slots.part_in(:slot(slot))
-  }
-
-  claim if report.spare is :holds(part) { @in_spare() == part }
-  claim if report.spare is :empty { @in_spare() is none }
-
-  claim if report.spare is :unseen
-      and progress.of(report, was.loaded(), was.planned(), was.turns()) returns seen {
-    @in_spare() == seen.in_spare()
-  }
-
-  // A move is under way once its reel goes missing in its turn, and not once that's in a feeder.
+  claim @has_layout_of(report)
   claim if progress.of(report, was.loaded(), was.planned(), was.turns()) returns seen {
-    every move: Move {
-      @turns().is_under_way(move)
-        == (((old self).turns().is_under_way(move)
-            and seen.is_in_the_air(move, (old self).reel_of(move)))
-          or ((seen.shown.has(move) or seen.next == move) and seen.is_in_the_air(move, move.from)))
-    }
+    (report.spare is not :unseen or @in_spare() == seen.in_spare())
+      and @has_right_moves_under_way(was, seen)
+      and @keeps_right_turns(was, report, seen)
   }
 
-  // A move gains a turn if it was next and the report neither leaves it so nor shows it made or
-  // begun, or if an unseen spare slot hides it. No other move does.
-  claim if progress.of(report, was.loaded(), was.planned(), was.turns()) returns seen {
-    every move: Move {
-      if @has_displaced(old self, move)
-          or (report.spare is :unseen and seen.dropped_move() == move) {
-        @turns().is_kept_by_a_report(move)
-      } else if @turns().is_kept_by_a_report(move) {
-        (old self).turns().is_kept_by_a_report(move)
-      }
-    }
-  }
-
-  claim @turns().is_within_limit_after((old self).turns())
-
-  // If the next move can still be made, it can still be confirmed, whatever else has run out. A
-  // fetch needs no more than that, unless a reel has turned up, which may be its own.
-  claim if (old self).next_move() is some(move)
-      and @loading is some(loading)
-      and loading.layout.value.allows(move)
-      and (move.from != :holding or report.has_no_new_reel(was.loaded() else Layout())) {
-    @in_turn(move) == move
-  }
-
-  // The reel of each of those moves is taken to be where the layout has one, or else off the
-  // machine.
-  claim @loading is some(loading) and every move in @turns().waiting() {
-    @reel_of(move) == :holding or loading.layout.value.part_in(@reel_of(move)) == move.part
-  }
-
-  // While a part has too many reels, no report hides that one of them has come off.
-  claim every part: Text {
-    if @plan is some(plan)
-        and plan.layout.value.count(part) < @count(part) < (old self).count_before_take_offs(part) {
-      @has_taken_off(part)
-    }
-  }
-
-  // The scan of a reel that the report finds gone is a repeat. One of a part that's had no reel
-  // come off is no more a repeat than it was.
-  claim every part: Text {
-    if @count(part) < (old self).count(part) {
-      @shows_gone(part)
-    } else if @shows_gone(part) {
-      (old self).shows_gone(part)
-    }
-  }
-
+  claim @turns().is_within_limit_after(was.turns()) and @places_each_waiting_reel()
+  claim @keeps_next_move(was, report)
+  claim @remembers_take_offs(was) and @remembers_losses(was)
   claim @report_error() is none
-  claim @confirmed.is_empty() and identical(@plan, old @plan)
+  claim @confirmed.is_empty() and identical(@plan, was.plan)
   claim @loading is some(loading)
     and loading.reported_at == now
-    and not loading.is_outdated
     and @stems_from(loading.layout.value)
 
-  turns = @turns()
-  seen = progress.of(report, @loaded(), @planned(), turns)
-  in_spare: Text? = match report.spare {
-    :unseen => seen.in_spare()
-    :empty => none
-    :holds(part) => part
-  }
-
-  var layout = report.slots
-  if in_spare is some(part) { layout.make(Move { part, from: :holding, to: :spare }) }
-
-  begun = seen.under_way()
-  earlier = turns.moves_under_way().filter(move => seen.is_in_the_air(move, @reel_of(move)))
-  under_way = earlier + begun.filter(move => not earlier.has(move))
-  was_next = @move_displaced_by(layout)
-
-  // A report with no new reel shows no move made, so the reel of a fetch is still off the machine.
-  proof if was_next is some(move)
-      and move.from == :holding
-      and report.has_no_new_reel(seen.before) {
-    prove @next_move() == move and seen.before.allows(move) and report.slots.has_room(move.to)
-    prove seen.shown.is_empty()
-    prove every place: Place { seen.expected.part_in(place) == seen.before.part_in(place) }
-    prove seen.due_at(move.part, :holding) == :holding
-    prove not seen.is_in_a_feeder(move.part, :holding)
-    prove seen.find(move, :holding, in_spare) == :holding
-  }
-
-  var latest = List<Move>()
-  if report.spare is :unseen and seen.dropped_move() is some(move) { latest.push(move) }
-  if was_next is some(move) { latest.push_unique(move) }
-  new_turns = turns.after_report(under_way, latest, move => {
-    reel = if begun.has(move) or was_next == move { move.from } else { @reel_of(move) }
-    seen.find(move, reel, in_spare)
-  })
-
+  seen = progress.of(report, @loaded(), @planned(), @turns())
+  layout = report.layout(seen)
+  turns = @turns_after(report, seen, layout)
   gone = @gone_after(layout)
-  @loading = Loading {
-    layout: AsText(layout),
-    reported_at: now,
-    turns: new_turns,
-    gone,
-    is_outdated: false,
-  }
-
+  @loading = Loading { layout: AsText(layout), reported_at: now, turns, gone, is_outdated: false }
   @refused = none
   @confirmed.clear()
-
-  // The move that was next keeps its turn, with its reel where it was.
-  prove if (old self).next_move() is some(move)
-      and @loading is some(loading)
-      and loading.layout.value.allows(move)
-      and @next_move() != move {
-    was_next == move
-  }
-
-  prove if was_next is some(move) { @turns().is_kept(move) }
-  prove if was_next is some(move) and move.from != :holding { @reel_of(move) == move.from }
-  prove if was_next is some(move)
-      and move.from == :holding
-      and report.has_no_new_reel(was.loaded() else Layout()) {
-    @reel_of(move) == :holding
-  }
 }
 
-fn State.gone_after(self, reported: Layout) -> Gone {
-  last = @loading else return Gone()
-  plan = @plan else return last.gone.after_report(last.layout.value, reported, none)
-  activity = Activity {
-    plan: plan.layout.value,
-    kept_to_come_off: last.turns.parts_to_come_off(),
-    has_recorded: not @confirmed.is_empty(),
-  }
+// `seen` is the reading of `report`, and `reported` is the layout that it leaves.
+fn State.turns_after(self, report: Report, seen: Progress, reported: Layout) -> Turns {
+  (turns, begun) = (@turns(), seen.under_way())
+  earlier = turns.moves_under_way().filter(move => seen.is_in_the_air(move, @reel_of(move)))
+  under_way = earlier + begun.filter(move => not earlier.has(move))
 
-  last.gone.after_report(last.layout.value, reported, activity)
+  was_next = @move_displaced_by(reported)
+  var displaced = List<Move>()
+  if report.spare is :unseen and seen.dropped_move() is some(move) { displaced.push(move) }
+  if was_next is some(move) { displaced.push_unique(move) }
+
+  turns.after_report(under_way, displaced, move => {
+    reel = if begun.has(move) or was_next == move { move.from } else { @reel_of(move) }
+    seen.find(move, reel, reported.part_in(:spare))
+  })
 }
 
 // The next move, if the list for the reported layout starts with another, and that layout doesn't
@@ -176,10 +64,97 @@ fn State.move_displaced_by(self, reported: Layout) -> Move? {
   if changeover.first_move(reported, (try @plan).layout.value) == move { none } else { move }
 }
 
+fn State.gone_after(self, reported: Layout) -> Gone {
+  last = @loading else return Gone()
+  plan = @plan else return last.gone.after_report(last.layout.value, reported, none)
+  activity = Activity {
+    plan: plan.layout.value,
+    kept_to_come_off: last.turns.parts_to_come_off(),
+    has_recorded: not @confirmed.is_empty(),
+  }
+
+  last.gone.after_report(last.layout.value, reported, activity)
+}
+
+// ## What's claimed of a report, where `was` is the machine before it
+
+spec fn State.has_layout_of(self, report: Report) -> Bool {
+  @loading is some(loading)
+    and (every slot: Int {
+      loading.layout.value.part_in(:slot(slot)) == report.slots.part_in(:slot(slot))
+    })
+    and match report.spare {
+      :holds(part) => @in_spare() == part
+      :empty => @in_spare() is none
+      :unseen => true
+    }
+}
+
+// A move is under way once its reel goes missing in its turn, and not once that's in a feeder.
+spec fn State.has_right_moves_under_way(self, was: State, seen: Progress) -> Bool {
+  every move: Move {
+    @turns().is_under_way(move)
+      == ((was.turns().is_under_way(move) and seen.is_in_the_air(move, was.reel_of(move)))
+        or ((seen.shown.has(move) or seen.next == move) and seen.is_in_the_air(move, move.from)))
+  }
+}
+
+// A move gains a turn if it was next and the report neither leaves it so nor shows it made or
+// begun, or if an unseen spare slot hides it. No other move does.
+spec fn State.keeps_right_turns(self, was: State, report: Report, seen: Progress) -> Bool {
+  every move: Move {
+    if @has_displaced(was, move) or (report.spare is :unseen and seen.dropped_move() == move) {
+      @turns().is_kept_by_a_report(move)
+    } else if @turns().is_kept_by_a_report(move) {
+      was.turns().is_kept_by_a_report(move)
+    }
+  }
+}
+
 spec fn State.has_displaced(self, was: State, move: Move) -> Bool {
   was.next_move() == move
     and @next_move() != move
     and @loading is some(loading)
     and (move.from == :holding or loading.layout.value.part_in(move.from) == move.part)
     and loading.layout.value.part_in(move.to) != move.part
+}
+
+// A waiting move's reel is taken to be where the layout has one, or else off the machine.
+spec fn State.places_each_waiting_reel(self) -> Bool {
+  @loading is some(loading) and every move in @turns().waiting() {
+    @reel_of(move) == :holding or loading.layout.value.part_in(@reel_of(move)) == move.part
+  }
+}
+
+// If the next move can still be made, it can still be confirmed, whatever else has run out. A fetch
+// needs no more than that, unless a reel has turned up, which may be its own.
+spec fn State.keeps_next_move(self, was: State, report: Report) -> Bool {
+  if was.next_move() is some(move)
+      and @loading is some(loading)
+      and loading.layout.value.allows(move)
+      and (move.from != :holding or report.has_no_new_reel(was.loaded() else Layout())) {
+    @in_turn(move) == move
+  }
+}
+
+// While a part has too many reels, no report hides that one of them was taken off.
+spec fn State.remembers_take_offs(self, was: State) -> Bool {
+  every part: Text {
+    if @plan is some(plan)
+        and plan.layout.value.count(part) < @count(part) < was.count_before_take_offs(part) {
+      @has_taken_off(part)
+    }
+  }
+}
+
+// The scan of a reel that the report finds gone is a repeat. One of a part that's had no reel go is
+// no more a repeat than it was.
+spec fn State.remembers_losses(self, was: State) -> Bool {
+  every part: Text {
+    if @count(part) < was.count(part) {
+      @shows_gone(part)
+    } else if @shows_gone(part) {
+      was.shows_gone(part)
+    }
+  }
 }
