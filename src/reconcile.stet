@@ -73,17 +73,18 @@ View is Json { writes_null = true }
 
 fn view(id: Int, state: State) -> View {
   claim result.status == state.status() and result.report_error == state.report_error()
-  claim result.moves == if state.is_outdated() { none } else { state.changeover()?.moves }
+  claim result.moves == if state.report_error() is none { state.changeover()?.moves } else { none }
   claim identical(result.layout, state.loading?.layout.value)
   claim result.confirmed == state.confirmed_moves()
   claim result.reported_at == state.loading?.reported_at
 
-  changeover = if state.is_outdated() { none } else { state.changeover() }
+  report_error = state.report_error()
+  changeover = if report_error is none { state.changeover() } else { none }
   View {
     id,
     name: state.machine.name,
     status: state.status(),
-    report_error: state.report_error(),
+    report_error,
     job: state.plan?.job,
     plan: state.plan.map(plan => plan.layout.value.stand_in().slots),
     layout: state.loading?.layout.value,

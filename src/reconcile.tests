@@ -724,6 +724,18 @@ test "a refusal that was recorded without its message is still shown" {
   })
 }
 
+test "a refusal's message isn't shown if it was left behind by a later good report" {
+  rows: [Sql] = [
+    "insert into machine (name) values ('One')",
+    `insert into loading (machine_id, layout, reported_at) values (1, '{"slots":[],"spare":null}', now())`,
+    "insert into refused_report values (1, 'An old refusal.')",
+  ]
+  with_old_rows(Migrations.steps[..14], rows, () => {
+    planned = put_plan(signed_in("boss"), 1, "")
+    expect planned.text_at("status") == "ready" and planned.json_at("report_error") == "null"
+  })
+}
+
 test "a machine that has never had a good report shows just what its latest was told" {
   with_server(() => {
     boss = signed_in("boss")

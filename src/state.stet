@@ -24,7 +24,7 @@ pub data Loading is Row {
   reported_at: Moment,
   turns: Turns,
   gone: Gone,
-  // The machine has since sent a report that was refused, so anything may have changed.
+  // The machine has since sent a report that was refused. Ask `report_error`, and not this.
   is_outdated: Bool,
 }
 

@@ -50,7 +50,6 @@ fn keep_report(edit state: State, change: pure fn(edit State) fails error.Error)
   claim if succeeds { state.loading?.reported_at == was.loading?.reported_at }
 
   // After a report is refused, only a good one makes the layout current again.
-  claim if succeeds and was.is_outdated() { state.is_outdated() }
   claim if succeeds and was.report_error() is not none { state.report_error() is not none }
 
   // No confirmed move is lost or rewritten.
