@@ -16,10 +16,10 @@ pub fn add_routes(edit router: http.Router<Text>) {
   router.change("DELETE /machines/:id/key", revoke_key)
 }
 
-data Confirmation is Json { password: Password }
+data KeyRequest is Json { password: Password }
 
 // A key outlasts the admin's session, so a stolen session mustn't be enough to make one.
-fn replace_key(admin: AdminSession, request: Request, id: Int, sent: Confirmation) -> Response {
+fn replace_key(admin: AdminSession, request: Request, id: Int, sent: KeyRequest) -> Response {
   members.confirm_password(request, admin.caller, sent.password, accounts)
   idempotency_sql.write(request, admin.caller, tx => {
     revoke_key(admin, edit tx, id)

@@ -8,13 +8,12 @@ import server/owned
 import server/row_ids { Id }
 import server/verbs { Verbs }
 import ./access { Machines }
+import ./names { MachineName }
 
 pub fn add_routes(edit router: http.Router<Text>) {
   router.read("GET /machines", list_machines)
   router.change("POST /machines", add_machine)
 }
-
-type MachineName = Text where not it.is_blank() and it.char_count() <= 100 and not it.bytes.has(0)
 
 data NewMachine is Json { name: MachineName }
 data Listed is Json, Row { id: Id<Machines>, name: Text }

@@ -7,6 +7,7 @@ import server/idempotency_sql
 import server/verbs { Verbs }
 import ./access
 import ./layout { Layout, Move, Place, Reel }
+import ./names { Name }
 import ./progress { Report, Spare }
 import ./state { Plan, Scan, State, Status }
 import ./stored
@@ -26,10 +27,6 @@ pub fn add_routes(edit router: http.Router<Text>) {
 // ## Requests
 
 const max_reels = 1_000
-
-type Name = Text
-  where not it.is_blank() and it.char_count() <= 100 and not it.bytes.has(0),
-    "must have 1 to 100 characters, and no NUL"
 
 type SlotNumber = Int where 0 <= it <= 999_999_999
 
