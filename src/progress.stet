@@ -304,3 +304,16 @@ pub fn Progress.find(self, move: Move, reel: Place, in_spare: Text?) -> Place {
   is_new = @before.part_in(:spare) != move.part and @expected.part_in(:spare) != move.part
   if in_spare == move.part and (is_due or is_new) { :spare } else { :holding }
 }
+
+// If a report shows no move and no new reel, the reel of a fetch is still off the machine.
+pub proof fn fetch_is_not_found(report: Report, seen: Progress, fetch: Move, in_spare: Text?) {
+  require identical(seen.feeders, report.slots) and report.has_no_new_reel(seen.before)
+  require seen.shown.is_empty() and fetch.from == :holding and fetch.to is :slot(_)
+  require seen.before.allows(fetch)
+    and (in_spare is none or in_spare == seen.before.part_in(:spare))
+  claim seen.find(fetch, :holding, in_spare) == :holding
+
+  prove every place: Place { seen.expected.part_in(place) == seen.before.part_in(place) }
+  prove seen.due_at(fetch.part, :holding) == :holding
+  prove not seen.is_in_a_feeder(fetch.part, :holding)
+}

@@ -52,16 +52,13 @@ pub spec fn State.stems_from(self, reported: Layout) -> Bool {
     and lead_to(reported, @confirmed_moves(), loading.layout.value)
 }
 
-fn State.loaded(self) -> Layout? { @loading?.layout.value }
-
-fn State.planned(self) -> Layout? { @plan?.layout.value }
-
 fn State.in_spare(self) -> Text? { @loading?.layout.value.part_in(:spare) }
 
 fn State.count(self, part: Text) -> Int { @loading?.layout.value.count(part) else 0 }
 
 spec fn State.gone(self) -> Gone { @loading?.gone else Gone() }
 
+// A reel of the part was taken off lately, so a scan to the holding area could be about that one.
 pub fn State.has_taken_off(self, part: Text) -> Bool {
   @loading is some(loading) and loading.gone.has_taken_off(loading.layout.value, part)
 }

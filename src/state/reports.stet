@@ -5,13 +5,20 @@ part of state
 pub fn State.report(edit self, report: Report, now: Moment) {
   spec was = old self
   claim @has_layout_of(report)
-  claim if progress.of(report, was.loaded(), was.planned(), was.turns()) returns seen {
+  claim if progress.of(
+    report,
+    was.loading?.layout.value,
+    was.plan?.layout.value,
+    was.turns(),
+  ) returns seen {
     (report.spare is not :unseen or @in_spare() == seen.in_spare())
-      and @has_right_moves_under_way(was, seen)
-      and @keeps_right_turns(was, report, seen)
+      and @loading is some(loading)
+      and has_right_moves_under_way(loading.turns, was, seen)
+      and has_right_moves_kept(loading.turns, was, report, seen, loading.layout.value)
   }
 
-  claim @turns().is_within_limit_after(was.turns()) and @places_each_waiting_reel()
+  claim @turns().is_within_limit_after(was.turns())
+  claim @loading is some(loading) and places_each_reel(loading.turns, loading.layout.value)
   claim @keeps_next_move(was, report)
   claim @remembers_take_offs(was) and @remembers_losses(was)
   claim @report_error() is none
@@ -20,10 +27,16 @@ pub fn State.report(edit self, report: Report, now: Moment) {
     and loading.reported_at == now
     and @stems_from(loading.layout.value)
 
-  seen = progress.of(report, @loaded(), @planned(), @turns())
+  seen = progress.of(report, @loading?.layout.value, @plan?.layout.value, @turns())
   layout = report.layout(seen)
   turns = @turns_after(report, seen, layout)
   gone = @gone_after(layout)
+  proof if @next_move() is some(next)
+      and next.from == :holding
+      and report.has_no_new_reel(seen.before) {
+    progress.fetch_is_not_found(report, seen, next, layout.part_in(:spare))
+  }
+
   @loading = Loading { layout: AsText(layout), reported_at: now, turns, gone, is_outdated: false }
   @refused = none
   @confirmed.clear()
@@ -31,6 +44,14 @@ pub fn State.report(edit self, report: Report, now: Moment) {
 
 // `seen` is the reading of `report`, and `reported` is the layout that it leaves.
 fn State.turns_after(self, report: Report, seen: Progress, reported: Layout) -> Turns {
+  claim has_right_moves_under_way(result, self, seen)
+  claim has_right_moves_kept(result, self, report, seen, reported)
+  claim result.is_within_limit_after(@turns())
+  claim if includes(reported, seen.feeders) { places_each_reel(result, reported) }
+  claim if @move_displaced_by(reported) is some(move) and move.from == :holding {
+    result.reel_of(reported, move) == seen.find(move, :holding, reported.part_in(:spare))
+  }
+
   (turns, begun) = (@turns(), seen.under_way())
   earlier = turns.moves_under_way().filter(move => seen.is_in_the_air(move, @reel_of(move)))
   under_way = earlier + begun.filter(move => not earlier.has(move))
@@ -49,14 +70,7 @@ fn State.turns_after(self, report: Report, seen: Progress, reported: Layout) -> 
 // The next move, if the list for the reported layout starts with another, and that layout doesn't
 // show this one made or begun.
 fn State.move_displaced_by(self, reported: Layout) -> Move? {
-  claim every move: Move {
-    (result == move)
-      == (@next_move() == move
-        and @plan is some(plan)
-        and changeover.first_move(reported, plan.layout.value) != move
-        and (move.from == :holding or reported.part_in(move.from) == move.part)
-        and reported.part_in(move.to) != move.part)
-  }
+  claim every move: Move { (result == move) == is_displaced(move, self, reported) }
 
   move = try @next_move()
   is_begun = move.from != :holding and reported.part_in(move.from) != move.part
@@ -91,38 +105,51 @@ spec fn State.has_layout_of(self, report: Report) -> Bool {
 }
 
 // A move is under way once its reel goes missing in its turn, and not once that's in a feeder.
-spec fn State.has_right_moves_under_way(self, was: State, seen: Progress) -> Bool {
+spec fn has_right_moves_under_way(turns: Turns, was: State, seen: Progress) -> Bool {
   every move: Move {
-    @turns().is_under_way(move)
+    turns.is_under_way(move)
       == ((was.turns().is_under_way(move) and seen.is_in_the_air(move, was.reel_of(move)))
         or ((seen.shown.has(move) or seen.next == move) and seen.is_in_the_air(move, move.from)))
   }
 }
 
-// A move gains a turn if it was next and the report neither leaves it so nor shows it made or
-// begun, or if an unseen spare slot hides it. No other move does.
-spec fn State.keeps_right_turns(self, was: State, report: Report, seen: Progress) -> Bool {
+// A move gains a turn if the report displaces it, or an unseen spare slot hides it. No other does.
+spec fn has_right_moves_kept(
+  turns: Turns,
+  was: State,
+  report: Report,
+  seen: Progress,
+  reported: Layout,
+) -> Bool {
   every move: Move {
-    if @has_displaced(was, move) or (report.spare is :unseen and seen.dropped_move() == move) {
-      @turns().is_kept_by_a_report(move)
-    } else if @turns().is_kept_by_a_report(move) {
+    if is_displaced(move, was, reported)
+        or (report.spare is :unseen and seen.dropped_move() == move) {
+      turns.is_kept_by_a_report(move)
+    } else if turns.is_kept_by_a_report(move) {
       was.turns().is_kept_by_a_report(move)
     }
   }
 }
 
-spec fn State.has_displaced(self, was: State, move: Move) -> Bool {
+// It was next, and the report neither leaves it so nor shows it made or begun.
+spec fn is_displaced(move: Move, was: State, reported: Layout) -> Bool {
   was.next_move() == move
-    and @next_move() != move
-    and @loading is some(loading)
-    and (move.from == :holding or loading.layout.value.part_in(move.from) == move.part)
-    and loading.layout.value.part_in(move.to) != move.part
+    and was.plan is some(plan)
+    and changeover.first_move(reported, plan.layout.value) != move
+    and (move.from == :holding or reported.part_in(move.from) == move.part)
+    and reported.part_in(move.to) != move.part
 }
 
 // A waiting move's reel is taken to be where the layout has one, or else off the machine.
-spec fn State.places_each_waiting_reel(self) -> Bool {
-  @loading is some(loading) and every move in @turns().waiting() {
-    @reel_of(move) == :holding or loading.layout.value.part_in(@reel_of(move)) == move.part
+spec fn places_each_reel(turns: Turns, now: Layout) -> Bool {
+  every move in turns.waiting() {
+    turns.reel_of(now, move) == :holding or now.part_in(turns.reel_of(now, move)) == move.part
+  }
+}
+
+spec fn includes(layout: Layout, feeders: Layout) -> Bool {
+  every place: Place {
+    feeders.has_room(place) or layout.part_in(place) == feeders.part_in(place)
   }
 }
 
@@ -132,7 +159,8 @@ spec fn State.keeps_next_move(self, was: State, report: Report) -> Bool {
   if was.next_move() is some(move)
       and @loading is some(loading)
       and loading.layout.value.allows(move)
-      and (move.from != :holding or report.has_no_new_reel(was.loaded() else Layout())) {
+      and (move.from != :holding
+        or report.has_no_new_reel(was.loading?.layout.value else Layout())) {
     @in_turn(move) == move
   }
 }
