@@ -1,9 +1,7 @@
-import json
 import server/access_test { Customer }
 import server/scenarios
-import ./layout { drawn }
 import ./main { new_key, new_machine, new_operator, signed_in, with_server }
-import ./reconcile { put_plan }
+import ./reconcile { put_plan, put_report }
 
 with scenarios
 
@@ -11,7 +9,7 @@ fn set_up_line(name: Str) -> Customer {
   boss = signed_in("boss")
   (id, operator) = (new_machine(boss, name), new_operator(boss, name))
   machine = new_key(boss, id)
-  _ = machine.put("/report", json.encode(drawn("ABX", spare: "S")))
+  _ = put_report(machine, "ABX", spare: :holds("S"))
 
   // The first four moves use every kind of place, and each can be sent again afterward.
   planned = put_plan(boss, id, "BANS")

@@ -179,7 +179,7 @@ fn steps_from(plan: Picture) -> Map<Picture, Int> {
   distances
 }
 
-// The moves that the ticket's three rules try, in order.
+// The moves that the three rules in NOTES.md try, in order.
 fn steps_to_try(now: Picture, plan: Picture) -> List<Step> {
   var steps = List<Step>(), misplaced = List<Int>()
   for at, part in now {

@@ -4,26 +4,106 @@ import time
 import server/db { Schema }
 import server/scenarios { Reply, TestClient, anonymous, becomes_true, kill, start, wait }
 import ./changeover
-import ./layout { drawn }
 import ./database { Migrations }
+import ./layout { Listing, drawn, move_of, moves_of, place_named }
 import ./main {
   new_key, new_machine, new_operator, signed_in, with_key, with_server, with_old_rows,
 }
 
 with scenarios
 
+// ## Requests
+
+// Machine 1, which has reported `loaded` and needs `planned`.
+data Line { boss: TestClient, ann: TestClient, machine: TestClient, moves: List<Move> }
+
+fn set_up(loaded: Str, planned: Str) -> Line {
+  boss = signed_in("boss")
+  machine = new_key(boss, new_machine(boss, "One"))
+  expect put_report(machine, loaded).status() == 200
+  moves = moves_in(put_plan(boss, 1, planned))
+  Line { ann: new_operator(boss, "ann"), boss, machine, moves }
+}
+
 fn reels(letters: Str) -> List<Reel> { drawn(letters).stand_in().slots }
 
-pub fn put_plan(client: TestClient, id: Int, letters: Str) -> Reply {
-  body = json.object().put("job", "job {letters}").put("slots", reels(letters)).finish()
-  client.put("/machines/{id}/plan", body)
+fn put_job(client: TestClient, id: Int, job: Str, slots: [Reel]) -> Reply {
+  client.put("/machines/{id}/plan", json.object().put("job", job).put("slots", slots).finish())
 }
 
-pub fn put_report(client: TestClient, letters: Str) -> Reply {
-  client.put("/report", json.object().put("slots", reels(letters)).finish())
+pub fn put_plan(client: TestClient, id: Int, letters: Str) -> Reply {
+  put_job(client, id, "job {letters}", reels(letters))
 }
+
+fn put_reels(machine: TestClient, slots: [Reel], spare: Spare = :unseen) -> Reply {
+  machine.put("/report", match spare {
+    :unseen => json.object().put("slots", slots).finish()
+    :empty => json.encode(Listing { slots, spare: none })
+    :holds(part) => json.encode(Listing { slots, spare: part })
+  })
+}
+
+pub fn put_report(machine: TestClient, letters: Str, spare: Spare = :unseen) -> Reply {
+  put_reels(machine, reels(letters), spare)
+}
+
+table Fault        | body: Str {
+  slot_twice       | `{"slots":[{"slot":1,"part":"A"},{"slot":1,"part":"B"}]}`
+  slot_twice_alike | `{"slots":[{"slot":1,"part":"A"},{"slot":1,"part":"A"}]}`
+  unread_spare     | `{"slots":[{"slot":1,"part":"A"}],"spare":""}`
+  unread_label     | `{"slots":[{"slot":1,"part":""}]}`
+  no_such_slot     | `{"slots":[{"slot":-1,"part":"A"}]}`
+  odd_field        | `{"slots":[],"a\u0000b":1}`
+  cut_short        | `{"slots":[`
+}
+
+fn put_bad_report(machine: TestClient, fault: Fault) -> Reply { machine.put("/report", fault.body) }
+
+// The test client leaves out an empty idempotency key, and the server trims this one.
+const empty_key: Str = " "
+
+fn send(client: TestClient, move: Move) -> Reply {
+  client.post("/machines/1/confirmations", json.encode(move))
+}
+
+// Sends a scan such as "B spare".
+fn scan(client: TestClient, words: Str) -> Reply {
+  [part, to] = words.words().list() else panic("a scan has two words")
+  body = json.object().put("part", part).put("to", place_named(to)).finish()
+  client.post("/machines/1/confirmations", body)
+}
+
+// ## Replies
 
 fn moves_in(reply: Reply) -> List<Move> { json.decode<List<Move>>(reply.json_at("moves")) }
+
+fn layout_in(reply: Reply) -> Layout {
+  layout = json.decode<Layout>(reply.json_at("layout"))
+  expect reply.json_at("layout") == json.encode(layout)
+  expect layout.stand_in().slots.map(reel => reel.slot).is_sorted()
+  layout
+}
+
+fn confirmed_in(reply: Reply) -> List<Move> {
+  expect reply.status() == 200
+  json.decode<List<Move>>(reply.json_at("confirmed"))
+}
+
+fn is_not_next(reply: Reply) -> Bool {
+  reply.status() == 409 and reply.text_at("code") == "not_next"
+}
+
+fn needs_from(reply: Reply) -> Bool {
+  reply.status() == 409 and reply.text_at("code") == "from_needed"
+}
+
+fn stands_refused(machine: Reply, refusal: Reply) -> Bool {
+  machine.text_at("status") == "needs_report"
+    and machine.json_at("moves") == "null"
+    and machine.text_at("report_error") == refusal.text_at("error")
+}
+
+// ## Plans and reports
 
 test "the admin sets one machine's plan, and operators see it" {
   with_server(() => {
@@ -67,8 +147,8 @@ test "a report replaces the layout, and the spare slot's part is remembered if i
     machine = new_key(boss, new_machine(boss, "One"))
     full = `{"slots":[{"slot":1,"part":"A"}],"spare":"S"}`
     expect machine.put("/report", full).json_at("layout") == full
-    expect put_report(machine, ".B").json_at("layout") == json.encode(drawn(".B", spare: "S"))
-    expect put_report(machine, "SB").json_at("layout") == json.encode(drawn("SB"))
+    expect layout_in(put_report(machine, ".B")) == drawn(".B", spare: "S")
+    expect layout_in(put_report(machine, "SB")) == drawn("SB")
 
     twice = `{"slots":[{"slot":1,"part":"A"}],"spare":"A"}`
     expect machine.put("/report", twice).json_at("layout") == twice
@@ -93,13 +173,7 @@ test "there are moves once there's a report and a plan, and none once they match
     expect planned.text_at("status") == "needs_moves"
     expect planned.json_at("misplaced") == `["X","N","A","B"]`
     expect planned.json_at("cycles") == `[["B","A"]]`
-    expect moves_in(planned) == [
-      Move { part: "X", from: :slot(3), to: :holding },
-      Move { part: "N", from: :holding, to: :slot(3) },
-      Move { part: "B", from: :slot(2), to: :spare },
-      Move { part: "A", from: :slot(1), to: :slot(2) },
-      Move { part: "B", from: :spare, to: :slot(1) },
-    ]
+    expect moves_in(planned) == moves_of("X 3 holding, N holding 3, B 2 spare, A 1 2, B spare 1")
 
     expect moves_in(put_report(machine, "ABN")) == moves_in(planned)[2..]
     done = put_report(machine, "BAN")
@@ -108,32 +182,17 @@ test "there are moves once there's a report and a plan, and none once they match
   })
 }
 
-// Machine 1, which has reported `loaded` and needs `planned`.
-data Line { boss: TestClient, ann: TestClient, machine: TestClient, moves: List<Move> }
-
-fn set_up(loaded: Str, planned: Str) -> Line {
-  boss = signed_in("boss")
-  machine = new_key(boss, new_machine(boss, "One"))
-  expect put_report(machine, loaded).status() == 200
-  moves = moves_in(put_plan(boss, 1, planned))
-  Line { ann: new_operator(boss, "ann"), boss, machine, moves }
-}
-
-fn send(client: TestClient, move: Move) -> Reply {
-  client.post("/machines/1/confirmations", json.encode(move))
-}
-
 test "moves are confirmed in turn, across a restart, and the machine has the last word" {
   with_server(() => {
     Line { ann, machine, moves, .. } = set_up("ABX", "BAN")
-    expect send(ann, moves[1]).text_at("code") == "not_next"
+    expect is_not_next(send(ann, moves[1]))
     expect send(machine, moves[0]).status() == 401 and send(anonymous(), moves[0]).status() == 401
     expect ann.post("/machines/9/confirmations", json.encode(moves[0])).status() == 404
 
     for made, move in moves {
       reply = send(ann, move)
       expect moves_in(reply) == moves[made + 1..]
-      expect reply.json_at("confirmed") == json.encode(moves[..=made])
+      expect confirmed_in(reply) == moves[..=made]
       kill()
       start([])
     }
@@ -141,7 +200,7 @@ test "moves are confirmed in turn, across a restart, and the machine has the las
     expect ann.get("/machines/1").text_at("status") == "needs_report"
     slip = put_report(machine, "BA.N")
     expect slip.text_at("status") == "needs_moves" and slip.int_at("confirmed.size") == 0
-    expect moves_in(slip) == [Move { part: "N", from: :slot(4), to: :slot(3) }]
+    expect moves_in(slip) == moves_of("N 4 3")
     expect put_report(machine, "BAN").text_at("status") == "ready"
   })
 }
@@ -150,7 +209,7 @@ test "a new list starts from the moves made, and only the last list's next move 
   with_server(() => {
     Line { boss, ann, moves, .. } = set_up("AB", "BA")
     expect send(ann, moves[0]).status() == 200
-    expect moves_in(put_plan(boss, 1, "AB")) == [Move { part: "B", from: :spare, to: :slot(2) }]
+    expect moves_in(put_plan(boss, 1, "AB")) == moves_of("B spare 2")
     expect send(ann, moves[1]).status() == 200
     expect send(ann, moves[2]).status() == 409
   })
@@ -166,7 +225,7 @@ test "a move counts once when several operators confirm it at once" {
       }
     })
 
-    expect ann.get("/machines/1").json_at("confirmed") == json.encode(moves)
+    expect confirmed_in(ann.get("/machines/1")) == moves
   })
 }
 
@@ -193,8 +252,8 @@ test "a retry counts once, whatever went wrong with the first try" {
     expect becomes_true(1m, () => send(ann, moves[0]).end is :status(200))
 
     now = ann.get("/machines/1")
-    expect now.json_at("confirmed") == json.encode(moves[..1])
-    expect now.json_at("layout") == json.encode(drawn("A", spare: "B"))
+    expect confirmed_in(now) == moves[..1]
+    expect layout_in(now) == drawn("A", spare: "B")
   })
 }
 
@@ -221,10 +280,10 @@ test "reported_at is when the last report was taken, whatever has happened since
     wait(1m)
     expect reported_at(send(ann, moves[0])) == first
     expect reported_at(put_plan(boss, 1, "BA")) == first
-    expect machine.put("/report", Fault.slot_twice.body).status() == 400
+    expect put_bad_report(machine, :slot_twice).status() == 400
 
     // A repeat isn't a new report, so it doesn't undo the move either.
-    expect put_report(once, "AB").json_at("confirmed") == json.encode(moves[..1])
+    expect confirmed_in(put_report(once, "AB")) == moves[..1]
     expect reported_at(ann.get("/machines/1")) == first
 
     // A new one counts even if nothing has changed.
@@ -242,7 +301,7 @@ test "a move that a report caught halfway is confirmed, even after a restart" {
     start([])
 
     reply = send(ann, moves[0])
-    expect reply.json_at("layout") == json.encode(drawn("A.B")) and moves_in(reply) == moves[1..]
+    expect layout_in(reply) == drawn("A.B") and moves_in(reply) == moves[1..]
   })
 }
 
@@ -254,7 +313,7 @@ test "a machine that reported before moves under way were saved carries on" {
   with_old_rows(Migrations.steps[..10], rows, () => {
     boss = signed_in("boss")
     moves = moves_in(put_plan(boss, 1, ".A"))
-    expect send(boss, moves[0]).json_at("layout") == json.encode(drawn(".A"))
+    expect layout_in(send(boss, moves[0])) == drawn(".A")
   })
 }
 
@@ -273,19 +332,6 @@ type Choice = Int where 0 <= it <= 3
 type Steps = List<Step> where it.size <= 12
 
 const choices: [Str] = ["ABX", "BA.", ".AB", "A.."]
-
-table Fault    | body: Str {
-  reel_twice   | `{"slots":[{"slot":1,"part":"A"},{"slot":1,"part":"A"}]}`
-  slot_twice   | `{"slots":[{"slot":1,"part":"A"},{"slot":1,"part":"B"}]}`
-  unread_spare | `{"slots":[{"slot":1,"part":"A"}],"spare":""}`
-  unread_label | `{"slots":[{"slot":1,"part":""}]}`
-  no_such_slot | `{"slots":[{"slot":-1,"part":"A"}]}`
-  odd_field    | `{"slots":[],"a\u0000b":1}`
-  cut_short    | `{"slots":[`
-}
-
-// The test client leaves out an empty header, and the server trims this one.
-const empty_key: Str = " "
 
 table Key | header: Str | is_odd: Bool {
   first   | "k"         | false
@@ -320,7 +366,7 @@ fn History.check(self, reply: Reply) {
 
   shown = json.decode<List<Reel>>(reply.json_at("layout.slots"))
   expect Map.of(shown, reel => (reel.slot, reel.part)) == feeders
-  expect reply.json_at("confirmed") == json.encode(@confirmed)
+  expect confirmed_in(reply) == @confirmed
 
   // Operators are only told to start the job, or to move a reel, on the machine's latest word.
   is_ready = @reported == @planned and @confirmed.is_empty() and not @was_refused()
@@ -332,8 +378,6 @@ fn History.check(self, reply: Reply) {
   if @was_refused() { expect reply.text_at("status") == "needs_report" }
   expect json.decode<Text?>(reply.json_at("report_error")) == @refusal
 }
-
-fn layout_in(reply: Reply) -> Layout { json.decode<Layout>(reply.json_at("layout")) }
 
 // Sends a move that was next under an earlier plan, and returns whether it should be recorded.
 fn History.confirm_old(edit self, client: TestClient, move: Move) -> Bool {
@@ -347,12 +391,12 @@ fn History.confirm_old(edit self, client: TestClient, move: Move) -> Bool {
   reply = send(client, move)
   is_repeat = from == move.to or (move.to == :holding and from is :slot(_) and from != move.from)
   if is_repeat and is_wrong_reel {
-    expect reply.text_at("code") == "not_next"
+    expect is_not_next(reply)
   } else if is_repeat {
     @check(reply)
     @old_moves.retain(other => other.part != move.part or other.to != move.to)
   } else if layout.part_in(move.to) is not none or (from is :slot(_) and from != move.from) {
-    expect reply.text_at("code") == "not_next"
+    expect is_not_next(reply)
   } else {
     @record(Move { ..move, from })
     @check(reply)
@@ -383,10 +427,6 @@ fn History.accept(edit self, choice: Choice, before: Layout) {
 fn History.refuse(edit self, reply: Reply, status: Int) {
   expect reply.status() == status
   @refusal = reply.text_at("error")
-}
-
-fn report_all(machine: TestClient, letters: Str) -> Reply {
-  machine.put("/report", json.encode(drawn(letters)))
 }
 
 test "a machine shows its last report, changed by just the moves confirmed since" (steps: Steps) {
@@ -424,11 +464,15 @@ fn check_steps(steps: Steps) {
         :report(choice) => {
           history.accept(choice, layout_in(before))
           last = none
-          history.check(report_all(machine, history.reported))
+          history.check(put_report(machine, history.reported, spare: :empty))
         }
-        :bad_report(fault) => history.refuse(machine.put("/report", fault.body), 400)
+        :bad_report(fault) => history.refuse(put_bad_report(machine, fault), 400)
         :keyed_report(key, choice) => {
-          reply = report_all(machine.with_header("idempotency-key", key.header), choices[choice])
+          reply = put_report(
+            machine.with_header("idempotency-key", key.header),
+            choices[choice],
+            spare: :empty,
+          )
           if key.is_odd {
             history.refuse(reply, 400)
           } else if history.keyed.get(key) is some(earlier) {
@@ -451,7 +495,7 @@ fn check_steps(steps: Steps) {
         :confirm_last => if moves.size > 1 {
           move = moves[moves.size - 1]
           if not history.old_moves.has(move) {
-            expect send(ann, move).text_at("code") == "not_next"
+            expect is_not_next(send(ann, move))
           } else if history.confirm_old(ann, move) {
             last = move
             moves.clear()
@@ -486,10 +530,7 @@ test "a plan that's repeated under the same idempotency key doesn't replace a ne
 
 test "names that differ only in case are different parts" {
   with_server(() => {
-    expect set_up("a", "A").moves == [
-      Move { part: "a", from: :slot(1), to: :holding },
-      Move { part: "A", from: :holding, to: :slot(1) },
-    ]
+    expect set_up("a", "A").moves == moves_of("a 1 holding, A holding 1")
   })
 }
 
@@ -514,24 +555,23 @@ test "after 10,000 confirmations with no report, the next is told that one is ne
 test "a machine that reports one slot twice isn't ready, and gets no moves until it's put right" {
   with_server(() => {
     Line { boss, ann, machine, .. } = set_up("AB", "AB")
-    twice = `{"slots":[{"slot":1,"part":"A"},{"slot":2,"part":"B"},{"slot":2,"part":"A"}]}`
-    expect machine.put("/report", twice).text_at("code") == "duplicate_slot"
+    expect put_reels(machine, reels("AB") + reels(".A")).text_at("code") == "duplicate_slot"
     expect ann.get("/machines/1").text_at("status") == "needs_report"
 
     // The older report has slot 3 empty.
     expect put_plan(boss, 1, "A.B").json_at("moves") == "null"
-    expect moves_in(put_report(machine, "AB")) == [Move { part: "B", from: :slot(2), to: :slot(3) }]
+    expect moves_in(put_report(machine, "AB")) == moves_of("B 2 3")
   })
 }
 
 test "a refusal outlasts a restart, but doesn't lose the spare slot's part or use up its key" {
   with_server(() => {
     Line { ann, machine, moves, .. } = set_up("AB", "BA")
-    expect anonymous().put("/report", Fault.reel_twice.body).status() == 401
+    expect put_bad_report(anonymous(), :slot_twice).status() == 401
     expect moves_in(send(ann, moves[0])) == moves[1..]
 
     once = machine.with_header("idempotency-key", "a report")
-    expect once.put("/report", Fault.reel_twice.body).status() == 400
+    expect put_bad_report(once, :slot_twice).status() == 400
     kill()
     start([])
     expect ann.get("/machines/1").text_at("status") == "needs_report"
@@ -545,13 +585,13 @@ test "a good report and a bad one may come at once, and the good one is kept" {
     simulate(only: [], () => {
       statuses = tasks.map_index(2, i => {
         if i == 0 { return put_report(machine, "BA").status() }
-        machine.put("/report", Fault.reel_twice.body).status()
+        put_bad_report(machine, :slot_twice).status()
       })
 
       expect statuses == [200, 400]
     })
 
-    expect ann.get("/machines/1").json_at("layout") == json.encode(drawn("BA"))
+    expect layout_in(ann.get("/machines/1")) == drawn("BA")
   })
 }
 
@@ -562,21 +602,16 @@ test "a report that's sent again under its key counts once, whatever went wrong 
     _ = simulate(() => put_report(once, "ABX"))
     expect becomes_true(1m, () => put_report(once, "ABX").end is :status(200))
 
-    expect send(ann, Move { part: "X", from: :slot(3), to: :holding }).status() == 200
-    expect put_report(once, "ABX").json_at("layout") == json.encode(drawn("AB"))
+    expect send(ann, move_of("X 3 holding")).status() == 200
+    expect layout_in(put_report(once, "ABX")) == drawn("AB")
   })
 }
 
 // ## A plan that changes between a move and its confirmation
 
-const park_b = Move { part: "B", from: :slot(2), to: :spare }
+const park_b = move_of("B 2 spare")
 
-const after_parking_b: List<Move> = [
-  Move { part: "B", from: :spare, to: :slot(2) },
-  Move { part: "D", from: :slot(4), to: :spare },
-  Move { part: "C", from: :slot(3), to: :slot(4) },
-  Move { part: "D", from: :spare, to: :slot(3) },
-]
+const after_parking_b = moves_of("B spare 2, D 4 spare, C 3 4, D spare 3")
 
 // The plan is corrected while `park_b` is next.
 fn set_up_corrected() -> Line {
@@ -592,7 +627,7 @@ test "the move that was next when the plan changed counts, and only once" {
     for _ in 0..2 {
       reply = send(ann, park_b)
       expect reply.status() == 200 and moves_in(reply) == after_parking_b
-      expect reply.json_at("confirmed") == json.encode([park_b])
+      expect confirmed_in(reply) == [park_b]
     }
   })
 }
@@ -606,7 +641,7 @@ test "a move keeps its turn through a new plan, a report and a restart" {
 
     reply = send(ann, park_b)
     expect reply.status() == 200 and moves_in(reply) == after_parking_b
-    expect reply.json_at("confirmed") == json.encode([Move { ..park_b, from: :holding }])
+    expect confirmed_in(reply) == [Move { ..park_b, from: :holding }]
   })
 }
 
@@ -614,7 +649,7 @@ test "a move keeps its turn even if the new job doesn't need its part, which the
   with_server(() => {
     Line { boss, ann, machine, .. } = set_up_corrected()
     expect put_plan(boss, 1, "A.CD").status() == 200
-    take_off = Move { part: "B", from: :spare, to: :holding }
+    take_off = move_of("B spare holding")
     expect moves_in(send(ann, park_b)) == [take_off]
 
     reported = put_report(machine, "A.CD")
@@ -625,30 +660,27 @@ test "a move keeps its turn even if the new job doesn't need its part, which the
 test "an old list's later moves get no turn, and its next loses it once another is recorded" {
   with_server(() => {
     Line { ann, moves, .. } = set_up_corrected()
-    expect send(ann, Move { part: "A", from: :slot(1), to: :slot(2) }).text_at("code") == "not_next"
+    expect is_not_next(send(ann, move_of("A 1 2")))
     expect moves == after_parking_b[1..]
     for move in moves { expect send(ann, move).status() == 200 }
 
     late = send(ann, park_b)
-    expect late.status() == 409 and late.text_at("code") == "not_next"
+    expect is_not_next(late)
   })
 }
 
 test "a move from the last plan's list counts only if its slot is still free" {
   with_server(() => {
     Line { boss, ann, machine, moves } = set_up("A", "AB")
-    expect moves == [Move { part: "B", from: :holding, to: :slot(2) }]
+    expect moves == moves_of("B holding 2")
     expect put_plan(boss, 1, "AC").status() == 200
     if each(false, true) {
       expect put_report(machine, "AC").status() == 200
       refused = send(ann, moves[0])
-      expect refused.status() == 409 and refused.text_at("code") == "not_next"
+      expect is_not_next(refused)
       expect ann.get("/machines/1").text_at("status") == "ready"
     } else {
-      expect moves_in(send(ann, moves[0])) == [
-        Move { part: "B", from: :slot(2), to: :holding },
-        Move { part: "C", from: :holding, to: :slot(2) },
-      ]
+      expect moves_in(send(ann, moves[0])) == moves_of("B 2 holding, C holding 2")
     }
   })
 }
@@ -665,7 +697,7 @@ test "a new plan and two confirmations of the next move may come at once, and it
     })
 
     now = ann.get("/machines/1")
-    expect moves_in(now) == after_parking_b and now.json_at("confirmed") == json.encode([park_b])
+    expect moves_in(now) == after_parking_b and confirmed_in(now) == [park_b]
   })
 }
 
@@ -674,17 +706,15 @@ test "a new plan and two confirmations of the next move may come at once, and it
 test "confirming the wrong reel to the holding area is refused, and a repeat of the right one isn't" {
   with_server(() => {
     Line { ann, machine, moves, .. } = set_up("ABX", "BA")
-    take_off = Move { part: "X", from: :slot(3), to: :holding }
+    take_off = move_of("X 3 holding")
     expect moves[0] == take_off
 
     before = ann.get("/machines/1").body
     wrong = send(ann, Move { ..take_off, part: "Xx" })
-    expect wrong.status() == 409 and wrong.text_at("code") == "not_next"
+    expect is_not_next(wrong)
     expect ann.get("/machines/1").body == before
 
-    for _ in 0..2 {
-      expect send(ann, take_off).json_at("confirmed") == json.encode([take_off])
-    }
+    for _ in 0..2 { expect confirmed_in(send(ann, take_off)) == [take_off] }
 
     expect put_report(machine, "AB").status() == 200
     expect send(ann, take_off).status() == 200
@@ -697,7 +727,7 @@ test "operators see why a machine's first report was refused, until it sends a g
     (machine, ann) = (new_key(boss, new_machine(boss, "One")), new_operator(boss, "ann"))
     expect ann.get("/machines/1").json_at("report_error") == "null"
 
-    expect machine.put("/report", Fault.slot_twice.body).status() == 400
+    expect put_bad_report(machine, :slot_twice).status() == 400
     (refused, planned) = (ann.get("/machines/1"), put_plan(boss, 1, "AB"))
     kill()
     start([])
@@ -741,7 +771,7 @@ test "a machine that has never had a good report shows just what its latest was 
     boss = signed_in("boss")
     (machine, other) = (new_key(boss, new_machine(boss, "One")), new_machine(boss, "Two"))
     for fault in Fault.all {
-      told = machine.put("/report", fault.body).text_at("error")
+      told = put_bad_report(machine, fault).text_at("error")
       expect boss.get("/machines/1").text_at("report_error") == told
     }
 
@@ -751,33 +781,15 @@ test "a machine that has never had a good report shows just what its latest was 
 
 // ## Several reels of the same part
 
-fn place_named(name: Str) -> Place {
-  if name.to_int() is some(slot) { :slot(slot) } else { json.decode<Place>("\"{name}\"") }
-}
-
-// Reads moves such as "A 1 spare, B holding 1".
-fn written(moves: Str) -> List<Move> {
-  moves.split(',').map(move => {
-    [part, from, to] = move.words().list() else panic("a move has three words")
-    Move { part, from: place_named(from), to: place_named(to) }
-  })
-}
-
-fn send_written(client: TestClient, move: Str) -> Reply { send(client, written(move)[0]) }
-
-fn is_not_next(reply: Reply) -> Bool {
-  reply.status() == 409 and reply.text_at("code") == "not_next"
-}
-
 test "a part may be loaded twice, and a confirmation names which reel moved" {
   with_server(() => {
     Line { boss, ann, machine, .. } = set_up("AAB", "AAB")
     expect ann.get("/machines/1").text_at("status") == "ready"
-    expect moves_in(put_plan(boss, 1, "ABA")) == written("B 3 spare, A 2 3, B spare 2")
-    expect send_written(ann, "B 3 spare").status() == 200
-    expect is_not_next(send_written(ann, "A 1 3"))
+    expect moves_in(put_plan(boss, 1, "ABA")) == moves_of("B 3 spare, A 2 3, B spare 2")
+    expect send(ann, move_of("B 3 spare")).status() == 200
+    expect is_not_next(send(ann, move_of("A 1 3")))
 
-    refused = machine.put("/report", Fault.reel_twice.body)
+    refused = put_bad_report(machine, :slot_twice_alike)
     expect refused.status() == 400 and refused.text_at("code") == "duplicate_slot"
   })
 }
@@ -785,7 +797,7 @@ test "a part may be loaded twice, and a confirmation names which reel moved" {
 test "cycles that share a part are one, and its list lasts across restarts" {
   with_server(() => {
     Line { ann, moves, .. } = set_up("ABAC", "BACA")
-    expect moves == written("B 2 spare, A 3 2, C 4 3, A 1 4, B spare 1")
+    expect moves == moves_of("B 2 spare, A 3 2, C 4 3, A 1 4, B spare 1")
     expect ann.get("/machines/1").json_at("misplaced") == `["A","C","A","B"]`
     expect ann.get("/machines/1").json_at("cycles") == `[["B","A","C","A"]]`
     for made, move in moves {
@@ -800,29 +812,29 @@ test "cycles that share a part are one, and its list lasts across restarts" {
 test "the reel that moves first is one that leaves no cycle" {
   with_server(() => {
     Line { boss, ann, moves, .. } = set_up("AAB", ".BA")
-    expect moves == written("A 2 holding, B 3 2, A 1 3")
+    expect moves == moves_of("A 2 holding, B 3 2, A 1 3")
     expect ann.get("/machines/1").json_at("cycles") == "[]"
-    expect moves_in(put_plan(boss, 1, ".BAA")) == written("A 2 4, B 3 2, A 1 3")
+    expect moves_in(put_plan(boss, 1, ".BAA")) == moves_of("A 2 4, B 3 2, A 1 3")
   })
 }
 
 test "a slot is filled from a feeder, then from the holding area, then from the spare slot" {
   with_server(() => {
     Line { boss, ann, machine, moves } = set_up("AB", "BAA")
-    expect moves == written("A 1 3, B 2 1, A holding 2")
+    expect moves == moves_of("A 1 3, B 2 1, A holding 2")
     expect ann.get("/machines/1").json_at("cycles") == "[]"
 
-    expect machine.put("/report", json.encode(drawn("AB", spare: "A"))).status() == 200
-    expect moves_in(put_plan(boss, 1, "BA")) == written("A 1 holding, B 2 1, A spare 2")
-    expect machine.put("/report", json.encode(drawn("A", spare: "A"))).status() == 200
-    expect moves_in(put_plan(boss, 1, "AAA")) == written("A holding 2, A spare 3")
+    expect put_report(machine, "AB", spare: :holds("A")).status() == 200
+    expect moves_in(put_plan(boss, 1, "BA")) == moves_of("A 1 holding, B 2 1, A spare 2")
+    expect put_report(machine, "A", spare: :holds("A")).status() == 200
+    expect moves_in(put_plan(boss, 1, "AAA")) == moves_of("A holding 2, A spare 3")
   })
 }
 
 test "surplus reels come off in turn, and one at a time however many operators confirm" {
   with_server(() => {
     Line { boss, ann, machine, moves } = set_up("AAA", "A")
-    expect moves == written("A 2 holding, A 3 holding")
+    expect moves == moves_of("A 2 holding, A 3 holding")
     expect is_not_next(send(ann, moves[1]))
     simulate(only: [], () => {
       statuses = tasks.map_index(3, i => send(if i == 0 { boss } else { ann }, moves[0]).status())
@@ -830,7 +842,7 @@ test "surplus reels come off in turn, and one at a time however many operators c
     })
 
     again = send(ann, moves[0])
-    expect again.json_at("confirmed") == json.encode(moves[..1]) and moves_in(again) == moves[1..]
+    expect confirmed_in(again) == moves[..1] and moves_in(again) == moves[1..]
     expect put_report(machine, "A").text_at("status") == "ready"
     expect send(ann, moves[1]).text_at("status") == "ready"
   })
@@ -839,13 +851,13 @@ test "surplus reels come off in turn, and one at a time however many operators c
 test "an unseen spare slot holds one reel of a part while another is in a feeder" {
   with_server(() => {
     Line { ann, machine, moves, .. } = set_up("BAA", "ABA")
-    expect moves == written("A 2 spare, B 1 2, A spare 1")
+    expect moves == moves_of("A 2 spare, B 1 2, A spare 1")
     for _ in 0..2 {
       reply = put_report(machine, "B.A")
       expect layout_in(reply) == drawn("B.A", spare: "A") and moves_in(reply) == moves[1..]
     }
 
-    expect send(ann, moves[0]).json_at("confirmed") == "[]"
+    expect confirmed_in(send(ann, moves[0])).is_empty()
     done = put_report(machine, "ABA")
     expect done.text_at("status") == "ready" and layout_in(done) == drawn("ABA")
   })
@@ -858,8 +870,8 @@ test "a reel in the operator's hand keeps its turn, across a restart, though ano
     kill()
     start([])
 
-    reply = send_written(ann, "A 2 3")
-    expect reply.json_at("confirmed") == json.encode(written("A holding 3"))
+    reply = send(ann, move_of("A 2 3"))
+    expect confirmed_in(reply) == moves_of("A holding 3")
     expect moves_in(reply).is_empty()
   })
 }
@@ -868,7 +880,7 @@ test "fetching a second reel keeps its turn through a new plan" {
   with_server(() => {
     Line { boss, ann, .. } = set_up("A", "AA")
     expect put_plan(boss, 1, "AB").status() == 200
-    expect moves_in(send_written(ann, "A holding 2")) == written("A 2 holding, B holding 2")
+    expect moves_in(send(ann, move_of("A holding 2"))) == moves_of("A 2 holding, B holding 2")
   })
 }
 
@@ -876,14 +888,13 @@ test "1,000 reels of two parts that all trade places are one cycle" {
   with_server(() => {
     Line { boss, machine, .. } = set_up("", "")
     (loaded, planned) = (alternating("A", "B"), alternating("B", "A"))
-    expect machine.put("/report", json.object().put("slots", loaded).finish()).status() == 200
-    body = json.object().put("job", "J").put("slots", planned).finish()
-    reply = boss.put("/machines/1/plan", body)
+    expect put_reels(machine, loaded).status() == 200
+    reply = put_job(boss, 1, "J", planned)
     moves = moves_in(reply)
     expect moves.size == 1_001 and reply.int_at("misplaced.size") == 1_000
     expect reply.int_at("cycles.size") == 1
-    expect moves[..3] == written("B 1 spare, A 0 1, B 3 0")
-    expect moves[999..] == written("A 998 999, B spare 998")
+    expect moves[..3] == moves_of("B 1 spare, A 0 1, B 3 0")
+    expect moves[999..] == moves_of("A 998 999, B spare 998")
   })
 }
 
@@ -903,32 +914,16 @@ test "machines that were saved halfway through a move, with one reel of each par
   with_old_rows(Migrations.steps[..14], rows, () => {
     boss = signed_in("boss")
     replies = [1, 2, 3].map(id => {
-      boss.post("/machines/{id}/confirmations", json.encode(written("A 2 3")[0]))
+      boss.post("/machines/{id}/confirmations", json.encode(move_of("A 2 3")))
     })
 
-    expect replies[0].json_at("confirmed") == json.encode(written("A holding 3"))
-    expect replies[1].json_at("confirmed") == json.encode(written("A spare 3"))
+    expect confirmed_in(replies[0]) == moves_of("A holding 3")
+    expect confirmed_in(replies[1]) == moves_of("A spare 3")
     expect is_not_next(replies[2])
   })
 }
 
 // ## Confirming a move by a scan
-
-// Sends a scan such as "B spare".
-fn scan(client: TestClient, words: Str) -> Reply {
-  [part, to] = words.words().list() else panic("a scan has two words")
-  body = json.object().put("part", part).put("to", place_named(to)).finish()
-  client.post("/machines/1/confirmations", body)
-}
-
-fn confirmed_in(reply: Reply) -> List<Move> {
-  expect reply.status() == 200
-  json.decode<List<Move>>(reply.json_at("confirmed"))
-}
-
-fn needs_from(reply: Reply) -> Bool {
-  reply.status() == 409 and reply.text_at("code") == "from_needed"
-}
 
 test "a whole changeover is confirmed by scans, and each is recorded with its from" {
   with_server(() => {
@@ -936,7 +931,7 @@ test "a whole changeover is confirmed by scans, and each is recorded with its fr
     for words in ["X holding", "B spare", "A 2", "B 1"] { expect scan(ann, words).status() == 200 }
 
     now = ann.get("/machines/1")
-    expect confirmed_in(now) == written("X 3 holding, B 2 spare, A 1 2, B spare 1")
+    expect confirmed_in(now) == moves_of("X 3 holding, B 2 spare, A 1 2, B spare 1")
     expect now.text_at("status") == "needs_report"
     expect put_report(machine, "BA").text_at("status") == "ready"
   })
@@ -948,7 +943,7 @@ test "a scan counts in its turn, and once, whichever way it's sent again" {
     expect is_not_next(scan(ann, "A holding")) and is_not_next(scan(ann, "B spare"))
     for _ in 0..2 { expect confirmed_in(scan(ann, "X holding")) == moves[..1] }
     for _ in 0..2 { expect confirmed_in(scan(ann, "B spare")) == moves[..2] }
-    expect confirmed_in(send_written(ann, "B 2 spare")) == moves[..2]
+    expect confirmed_in(send(ann, move_of("B 2 spare"))) == moves[..2]
   })
 }
 
@@ -957,11 +952,11 @@ test "a null from is a scan, which is a repeat once a report has shown its move"
     Line { ann, machine, .. } = set_up("AAB", "ABA")
     expect scan(ann, "B spare").status() == 200
     reply = ann.post("/machines/1/confirmations", `{"part":"A","from":null,"to":{"slot":3}}`)
-    expect confirmed_in(reply) == written("B 3 spare, A 2 3")
+    expect confirmed_in(reply) == moves_of("B 3 spare, A 2 3")
 
     expect put_report(machine, "A.A").status() == 200
     again = scan(ann, "A 3")
-    expect confirmed_in(again).is_empty() and moves_in(again) == written("B spare 2")
+    expect confirmed_in(again).is_empty() and moves_in(again) == moves_of("B spare 2")
   })
 }
 
@@ -970,7 +965,7 @@ test "a scan confirms a move that a report caught halfway" {
     Line { ann, machine, .. } = set_up("A", ".A")
     expect put_report(machine, "").status() == 200
     reply = scan(ann, "A 2")
-    expect confirmed_in(reply) == written("A holding 2") and moves_in(reply).is_empty()
+    expect confirmed_in(reply) == moves_of("A holding 2") and moves_in(reply).is_empty()
   })
 }
 
@@ -979,7 +974,7 @@ test "a scan confirms a move that kept its turn through a new plan" {
     Line { boss, ann, .. } = set_up("AB", "BA")
     expect put_plan(boss, 1, "AB").status() == 200
     reply = scan(ann, "B spare")
-    expect confirmed_in(reply) == written("B 2 spare") and moves_in(reply) == written("B spare 2")
+    expect confirmed_in(reply) == moves_of("B 2 spare") and moves_in(reply) == moves_of("B spare 2")
   })
 }
 
@@ -990,8 +985,8 @@ test "a scan that fits two reels changes nothing, and has to be sent with its fr
     expect needs_from(scan(ann, "A 3"))
     expect ann.get("/machines/1").body == before
 
-    reply = send_written(ann, "A 2 3")
-    expect confirmed_in(reply) == written("A 2 3") and moves_in(reply) == written("A 1 2")
+    reply = send(ann, move_of("A 2 3"))
+    expect confirmed_in(reply) == moves_of("A 2 3") and moves_in(reply) == moves_of("A 1 2")
   })
 }
 
@@ -1048,17 +1043,11 @@ test "a move counts once when several operators scan it at once" {
       expect scan_at_once(line, "B 2") == [200, 200, 200]
     })
 
-    expect confirmed_in(line.ann.get("/machines/1")) == written("A 2 holding, A 3 holding, B 4 2")
+    expect confirmed_in(line.ann.get("/machines/1")) == moves_of("A 2 holding, A 3 holding, B 4 2")
   })
 }
 
 // ## A report that's refused for its idempotency key
-
-fn stands_refused(machine: Reply, refusal: Reply) -> Bool {
-  machine.text_at("status") == "needs_report"
-    and machine.json_at("moves") == "null"
-    and machine.text_at("report_error") == refusal.text_at("error")
-}
 
 test "a report under another's key stands refused, until a new one is accepted" {
   with_server(() => {
@@ -1128,9 +1117,8 @@ test "a scan is recorded when 500 reels of one part trade places with 500 other 
     Line { boss, ann, machine, .. } = set_up("", "")
     loaded = List.filled_by(1_000, at => long_named(at + 1, max(at - 499, 0)))
     planned = List.filled_by(1_000, at => long_named(at + 1, if at < 500 { at + 1 } else { 0 }))
-    expect machine.put("/report", json.object().put("slots", loaded).finish()).status() == 200
-    body = json.object().put("job", "J").put("slots", planned).finish()
-    moves = moves_in(boss.put("/machines/1/plan", body))
+    expect put_reels(machine, loaded).status() == 200
+    moves = moves_in(put_job(boss, 1, "J", planned))
 
     reply = scan(ann, "{moves[0].part} spare")
     expect confirmed_in(reply) == moves[..1] and moves_in(reply) == moves[1..]
@@ -1142,9 +1130,9 @@ test "a scan is recorded when 500 reels of one part trade places with 500 other 
 // The first move is B from 3 to the holding area, and A runs out while it's being made.
 fn set_up_run_out() -> Line {
   line = set_up("ABB", "B.A")
-  expect line.moves[0] == written("B 3 holding")[0]
+  expect line.moves[0] == move_of("B 3 holding")
   moves = moves_in(put_report(line.machine, ".BB"))
-  expect moves[0] == written("B 2 holding")[0]
+  expect moves[0] == move_of("B 2 holding")
   Line { ..line, moves }
 }
 
@@ -1153,13 +1141,13 @@ test "the move that was next when another reel ran out counts, and only once" {
     Line { ann, .. } = set_up_run_out()
     expect needs_from(scan(ann, "B holding"))
     replies = [
-      send_written(ann, "B 3 holding"),
-      send_written(ann, "B 3 holding"),
+      send(ann, move_of("B 3 holding")),
+      send(ann, move_of("B 3 holding")),
       scan(ann, "B holding"),
     ]
     for reply in replies {
-      expect confirmed_in(reply) == written("B 3 holding")
-      expect moves_in(reply) == written("B 2 1, A holding 3")
+      expect confirmed_in(reply) == moves_of("B 3 holding")
+      expect moves_in(reply) == moves_of("B 2 1, A holding 3")
     }
   })
 }
@@ -1172,8 +1160,8 @@ test "a fetch keeps its turn through reports and a restart" {
     start([])
 
     reply = scan(ann, "C 3")
-    expect confirmed_in(reply) == written("C holding 3")
-    expect moves_in(reply) == written("A holding 1")
+    expect confirmed_in(reply) == moves_of("C holding 3")
+    expect moves_in(reply) == moves_of("A holding 1")
   })
 }
 
@@ -1181,7 +1169,7 @@ test "a move that kept its turn through a report loses it once another is record
   with_server(() => {
     Line { ann, moves, .. } = set_up_run_out()
     expect confirmed_in(send(ann, moves[0])) == moves[..1]
-    expect is_not_next(send_written(ann, "B 3 holding"))
+    expect is_not_next(send(ann, move_of("B 3 holding")))
   })
 }
 
@@ -1189,8 +1177,8 @@ test "a move out of an unseen spare slot keeps its turn when another reel runs o
   with_server(() => {
     Line { ann, machine, moves, .. } = set_up("CAB", "CBA")
     for move in moves[..2] { expect send(ann, move).status() == 200 }
-    expect moves_in(put_report(machine, "..A")) == written("C holding 1, B spare 2")
-    expect confirmed_in(send(ann, moves[2])) == written("B spare 2")
+    expect moves_in(put_report(machine, "..A")) == moves_of("C holding 1, B spare 2")
+    expect confirmed_in(send(ann, moves[2])) == moves_of("B spare 2")
   })
 }
 
@@ -1228,7 +1216,7 @@ test "a scan is a repeat if a report showed its reel gone, even after a new plan
     kill()
     start([])
     again = scan(ann, "A holding")
-    expect confirmed_in(again).is_empty() and moves_in(again) == written("B holding 2")
+    expect confirmed_in(again).is_empty() and moves_in(again) == moves_of("B holding 2")
   })
 }
 
@@ -1240,7 +1228,7 @@ test "a scan of a part that hasn't come off is refused, whether or not it's on t
     expect put_report(machine, "A.Y").status() == 200
     expect confirmed_in(scan(ann, "X holding")).is_empty()
     expect is_not_next(scan(ann, "Z holding")) and is_not_next(scan(ann, "A holding"))
-    expect confirmed_in(scan(ann, "Y holding")) == written("Y 3 holding")
+    expect confirmed_in(scan(ann, "Y holding")) == moves_of("Y 3 holding")
 
     expect put_report(machine, "A").status() == 200
     again = scan(ann, "Y holding")
@@ -1270,28 +1258,25 @@ test "a part may have a place's name, and be in the first slot or the last" {
     Line { boss, machine, .. } = set_up("", "")
     loaded = [Reel { slot: 0, part: "spare" }, Reel { slot: 999_999_999, part: "holding" }]
     planned = [Reel { slot: 0, part: "holding" }, Reel { slot: 999_999_999, part: "spare" }]
-    expect machine.put("/report", json.object().put("slots", loaded).finish()).status() == 200
-    body = json.object().put("job", "j".repeat(100)).put("slots", planned).finish()
-    expect moves_in(boss.put("/machines/1/plan", body))
-      == written("holding 999999999 spare, spare 0 999999999, holding spare 0")
+    expect put_reels(machine, loaded).status() == 200
+    expect moves_in(put_job(boss, 1, "j".repeat(100), planned))
+      == moves_of("holding 999999999 spare, spare 0 999999999, holding spare 0")
   })
 }
 
 test "a plan past a limit changes nothing, but a report past one stands refused" {
   with_server(() => {
     Line { boss, ann, machine, .. } = set_up("AB", "AB")
-    body = json.object().put("job", "j".repeat(101)).put("slots", reels("AB")).finish()
-    long_job = boss.put("/machines/1/plan", body)
+    long_job = put_job(boss, 1, "j".repeat(101), reels("AB"))
     expect long_job.status() == 400
     expect long_job.text_at("error") == "job: must have 1 to 100 characters, and no NUL"
 
     too_high = [Reel { slot: 1_000_000_000, part: "A" }]
-    plan =
-      boss.put("/machines/1/plan", json.object().put("job", "J").put("slots", too_high).finish())
+    plan = put_job(boss, 1, "J", too_high)
     expect plan.status() == 400 and plan.text_at("field") == "slots[0].slot"
     expect ann.get("/machines/1").text_at("status") == "ready"
 
-    report = machine.put("/report", json.object().put("slots", too_high).finish())
+    report = put_reels(machine, too_high)
     expect report.status() == 400 and report.header("x-partly-done") != ""
     expect stands_refused(ann.get("/machines/1"), report)
   })
@@ -1300,13 +1285,13 @@ test "a plan past a limit changes nothing, but a report past one stands refused"
 test "a scan counts in its turn while a report stands refused" {
   with_server(() => {
     Line { ann, machine, .. } = set_up("AB", "BA")
-    refusal = machine.put("/report", Fault.slot_twice.body)
+    refusal = put_bad_report(machine, :slot_twice)
     expect refusal.status() == 400 and refusal.text_at("error") == "slots[1] repeats a slot."
 
     reply = scan(ann, "B spare")
-    expect confirmed_in(reply) == written("B 2 spare") and stands_refused(reply, refusal)
+    expect confirmed_in(reply) == moves_of("B 2 spare") and stands_refused(reply, refusal)
     expect is_not_next(scan(ann, "B 1"))
-    expect moves_in(put_report(machine, "A")) == written("A 1 2, B spare 1")
+    expect moves_in(put_report(machine, "A")) == moves_of("A 1 2, B spare 1")
   })
 }
 
@@ -1342,20 +1327,20 @@ test "a scan that's refused doesn't use up its idempotency key" {
     once = ann.with_header("idempotency-key", "c")
     expect is_not_next(scan(once, "A 2"))
     expect scan(ann, "B spare").status() == 200
-    expect confirmed_in(scan(once, "A 2")) == written("B 2 spare, A 1 2")
+    expect confirmed_in(scan(once, "A 2")) == moves_of("B 2 spare, A 1 2")
   })
 }
 
 test "a repeat doesn't overrule a guess about an unseen spare slot, but a report of it does" {
   with_server(() => {
     Line { boss, ann, machine, .. } = set_up("", "")
-    expect machine.put("/report", json.encode(drawn(".A", spare: "A"))).status() == 200
-    expect moves_in(put_plan(boss, 1, "AA")) == written("A spare 1")
-    expect moves_in(put_report(machine, "")) == written("A holding 1, A spare 2")
+    expect put_report(machine, ".A", spare: :holds("A")).status() == 200
+    expect moves_in(put_plan(boss, 1, "AA")) == moves_of("A spare 1")
+    expect moves_in(put_report(machine, "")) == moves_of("A holding 1, A spare 2")
     expect put_report(machine, "A").status() == 200
 
-    reply = send_written(ann, "A spare 1")
-    expect confirmed_in(reply).is_empty() and moves_in(reply) == written("A spare 2")
-    expect moves_in(report_all(machine, "A")) == written("A holding 2")
+    reply = send(ann, move_of("A spare 1"))
+    expect confirmed_in(reply).is_empty() and moves_in(reply) == moves_of("A spare 2")
+    expect moves_in(put_report(machine, "A", spare: :empty)) == moves_of("A holding 2")
   })
 }

@@ -1,11 +1,11 @@
-import ./layout { drawn }
+import ./layout { drawn, move_of }
 
 test "a reel is misplaced until it moves, unless its slot is planned for its part" {
   var reels = Reels(drawn("AABA", spare: "A"), drawn("BA..A"))
   expect reels.feeders_with("A") == [:slot(1), :slot(4)] and reels.feeders_with("C").is_empty()
   expect reels.surplus("A") == 2 and reels.surplus("B") == 0
 
-  reels.make(Move { part: "A", from: :slot(1), to: :holding })
+  reels.make(move_of("A 1 holding"))
   expect reels.feeders_with("A") == [:slot(4)] and reels.surplus("A") == 1
 }
 

@@ -1,27 +1,58 @@
 import random
 import ./gone { max_losses }
-import ./layout { Reel, drawn }
+import ./layout { Reel, drawn, move_of, moves_of, place_named }
 import ./progress { Spare }
 
+// ## Helpers
+
+// A machine that has the plan, and has reported these feeders and an empty spare slot.
 fn state_with(loaded: Str, planned: Str) -> State {
   var state = State {}
-  state.set_plan(Plan { job: "job", layout: AsText(drawn(planned)) })
-  state.report(Report { slots: drawn(loaded), spare: :empty }, Moment.epoch())
+  state.plan_drawn(planned)
+  state.report_drawn(loaded, spare: :empty)
   state
 }
 
+fn State.plan_for(edit self, layout: Layout) {
+  @set_plan(Plan { job: "job", layout: AsText(layout) })
+}
+
+fn State.plan_drawn(edit self, planned: Str) { @plan_for(drawn(planned)) }
+
+fn State.receive(edit self, report: Report) { @report(report, Moment.epoch()) }
+
+fn State.report_drawn(edit self, feeders: Str, spare: Spare = :unseen) {
+  @receive(Report { slots: drawn(feeders), spare })
+}
+
+fn State.layout(self) -> Layout {
+  @loading?.layout.value else panic("the machine has reported")
+}
+
+fn State.listed(self) -> List<Move> { @changeover()?.moves else [] }
+
+fn State.recorded(self) -> List<Move> { @confirmed.map((_, row) => row.move.value) }
+
+// Reads a part and where it went, as in "B spare".
+fn scan_of(words: Str) -> Scan {
+  [part, to] = words.words().list() else panic("a scan has two words")
+  Scan { part, to: place_named(to) }
+}
+
+fn Move.scan(self) -> Scan { Scan { part: @part, to: @to } }
+
 test "nothing can be confirmed before there's a report" {
   var state = State {}
-  expect state.confirm(Move { part: "A", from: :slot(1), to: :holding }) fails :not_next
+  expect state.confirm(move_of("A 1 holding")) fails :not_next
 }
 
 test "a machine that never reports can't pile up moves without end" {
   var state = state_with("A", ".A")
-  move = Move { part: "A", from: :slot(1), to: :slot(2) }
+  move = move_of("A 1 2")
   for id in 0..max_unreported { state.confirmed[id] = Confirmed { move: AsText(move) } }
   expect state.confirm(move) fails :too_many_unreported
 
-  state.report(Report { slots: drawn("A"), spare: :unseen }, Moment.epoch())
+  state.report_drawn("A")
   state.confirm(move)
 }
 
@@ -41,218 +72,202 @@ test "whenever a machine reports, following the list is safe and ends at the pla
     left -= 1
 
     seen = Report { slots: Layout.of(real.stand_in().slots), spare: :unseen }
-    if rng.below(3) == 0 { state.report(seen, Moment.epoch()) }
+    if rng.below(3) == 0 { state.receive(seen) }
     state.confirm(move)
-    if rng.below(3) == 0 { state.report(seen, Moment.epoch()) }
+    if rng.below(3) == 0 { state.receive(seen) }
   }
 
   expect real == drawn(planned)
 }
 
-fn report_unseen(edit state: State, feeders: Str) {
-  state.report(Report { slots: drawn(feeders), spare: :unseen }, Moment.epoch())
-}
-
 test "a part is taken to be in the spare slot after several moves that aren't confirmed yet" {
   var state = state_with("ABX", "BA")
-  report_unseen(edit state, "A")
-  expect state.loading?.layout.value == drawn("A", spare: "B")
+  state.report_drawn("A")
+  expect state.layout() == drawn("A", spare: "B")
 
-  state.confirm(Move { part: "X", from: :slot(3), to: :holding })
-  state.confirm(Move { part: "B", from: :slot(2), to: :spare })
-  expect state.next_move() == Move { part: "A", from: :slot(1), to: :slot(2) }
+  state.confirm(move_of("X 3 holding"))
+  state.confirm(move_of("B 2 spare"))
+  expect state.next_move() == move_of("A 1 2")
 }
 
 test "a part that goes missing before its turn isn't taken to be in the spare slot" {
   var state = state_with("ABX", "BA")
-  report_unseen(edit state, "A.X")
-  expect state.loading?.layout.value == drawn("A.X")
+  state.report_drawn("A.X")
+  expect state.layout() == drawn("A.X")
 }
 
 test "a part stays in the spare slot until something shows that it has left" {
   var state = state_with("AB", "BA")
-  state.report(Report { slots: drawn("AB"), spare: :holds("X") }, Moment.epoch())
-  report_unseen(edit state, "BA")
-  expect state.loading?.layout.value == drawn("BA", spare: "X") and state.status() == :needs_moves
+  state.report_drawn("AB", spare: :holds("X"))
+  state.report_drawn("BA")
+  expect state.layout() == drawn("BA", spare: "X") and state.status() == :needs_moves
 }
 
 test "a move still counts if a report comes while its reel is in the operator's hand" {
   var state = state_with("AB", ".AB")
-  move = Move { part: "B", from: :slot(2), to: :slot(3) }
+  move = move_of("B 2 3")
   expect state.next_move() == move
 
   // The list is planned again, and starts with another part.
-  for _ in 0..each(1, 2) { report_unseen(edit state, "A") }
-  expect state.next_move() == Move { part: "A", from: :slot(1), to: :slot(2) }
+  for _ in 0..each(1, 2) { state.report_drawn("A") }
+  expect state.next_move() == move_of("A 1 2")
 
   for _ in 0..2 { state.confirm(move) }
-  expect state.loading?.layout.value == drawn("A.B")
-  expect state.confirmed.map((_, row) => row.move.value) == [Move { ..move, from: :holding }]
+  expect state.layout() == drawn("A.B")
+  expect state.recorded() == [Move { ..move, from: :holding }]
 }
 
 test "a missing reel doesn't let a move count out of turn or into a full slot" {
-  move = Move { part: "B", from: :slot(2), to: :slot(3) }
+  move = move_of("B 2 3")
   var early = state_with("AB.X", ".AB")
-  report_unseen(edit early, "A..X")
+  early.report_drawn("A..X")
   expect early.confirm(move) fails :not_next
 
   var blocked = state_with("AB", ".AB")
-  report_unseen(edit blocked, "A.X")
+  blocked.report_drawn("A.X")
   expect blocked.confirm(move) fails :not_next
 }
 
-fn replan(edit state: State, planned: Str) {
-  state.set_plan(Plan { job: "another", layout: AsText(drawn(planned)) })
-}
-
 test "a move that a report caught halfway keeps its turn under a new plan, until another counts" {
-  move = Move { part: "B", from: :slot(2), to: :slot(3) }
+  move = move_of("B 2 3")
   var state = state_with("AB", ".AB")
-  report_unseen(edit state, "A")
-  replan(edit state, "BA")
+  state.report_drawn("A")
+  state.plan_drawn("BA")
 
   var overtaken = copy state
-  overtaken.confirm(Move { part: "A", from: :slot(1), to: :slot(2) })
+  overtaken.confirm(move_of("A 1 2"))
   expect overtaken.confirm(move) fails :not_next
 
   state.confirm(move)
-  expect state.loading?.layout.value == drawn("A.B")
+  expect state.layout() == drawn("A.B")
 }
 
-test "a move that's held over comes from wherever its part is, unless that's another feeder" {
-  move = Move { part: "B", from: :slot(2), to: :slot(3) }
+test "a move that kept its turn comes from wherever its part is, unless that's another feeder" {
+  move = move_of("B 2 3")
   var state = state_with("AB", "A.B")
-  replan(edit state, "AB")
-  report_unseen(edit state, "A..B")
+  state.plan_drawn("AB")
+  state.report_drawn("A..B")
   expect state.confirm(move) fails :not_next
 
-  state.report(Report { slots: drawn("A"), spare: :holds("B") }, Moment.epoch())
+  state.report_drawn("A", spare: :holds("B"))
   state.confirm(move)
-  expect state.confirmed.map((_, row) => row.move.value) == [Move { ..move, from: :spare }]
+  expect state.recorded() == [Move { ..move, from: :spare }]
 }
 
-test "a move that's held over is confirmed once, even if a report showed it first" {
-  move = Move { part: "B", from: :slot(2), to: :slot(3) }
+test "a move that kept its turn is confirmed once, even if a report showed it first" {
+  move = move_of("B 2 3")
   var state = state_with("AB", "A.B")
-  replan(edit state, "AB")
-  report_unseen(edit state, "A.B")
+  state.plan_drawn("AB")
+  state.report_drawn("A.B")
   state.confirm(move)
 
-  report_unseen(edit state, "AB")
+  state.report_drawn("AB")
   expect state.confirm(move) fails :not_next
 }
 
-test "another reel to take off the same slot refuses a move that's held over, unless that loses it" {
-  move = Move { part: "X", from: :slot(3), to: :holding }
+test "another reel to take off the same slot refuses a move that kept its turn, unless that loses it" {
+  move = move_of("X 3 holding")
   var state = state_with("ABX", "AB")
-  replan(edit state, "ABNX")
-  report_unseen(edit state, "ABY")
+  state.plan_drawn("ABNX")
+  state.report_drawn("ABY")
   expect state.confirm(move) fails :not_next
 
-  state.report(Report { slots: drawn("ABY"), spare: :holds("X") }, Moment.epoch())
+  state.report_drawn("ABY", spare: :holds("X"))
   expect state.next_move() == Move { ..move, part: "Y" }
   state.confirm(move)
-  expect state.loading?.layout.value == drawn("ABY")
+  expect state.layout() == drawn("ABY")
 }
-
-fn State.recorded(self) -> List<Move> { @confirmed.map((_, row) => row.move.value) }
-
-fn take_a_off(slot: Int) -> Move { Move { part: "A", from: :slot(slot), to: :holding } }
 
 test "a confirmation to the holding area takes one reel off, however often it's sent" {
   var state = state_with("AAA", "A")
-  expect state.confirm(take_a_off(3)) fails :not_next
-  for _ in 0..3 { state.confirm(take_a_off(2)) }
-  expect state.recorded() == [take_a_off(2)] and state.next_move() == take_a_off(3)
+  expect state.confirm(move_of("A 3 holding")) fails :not_next
+  for _ in 0..3 { state.confirm(move_of("A 2 holding")) }
+  expect state.recorded() == moves_of("A 2 holding") and state.next_move() == move_of("A 3 holding")
 }
 
 test "a slip in where a reel came off is a repeat, but one in the next reel's name is refused" {
   var state = state_with("AB", "A")
   before = copy state
-  state.confirm(Move { part: "B", from: each(:slot(1), :slot(3), :spare), to: :holding })
-  expect state.confirm(take_a_off(2)) fails :not_next
+  state.confirm(move_of(each("B 1 holding", "B 3 holding", "B spare holding")))
+  expect state.confirm(move_of("A 2 holding")) fails :not_next
   expect state == before
 }
 
 test "a repeat for one reel doesn't end the turn of another that's to come off" {
   var state = state_with("AAA", "A")
-  state.confirm(take_a_off(2))
-  replan(edit state, "A.A")
-  state.confirm(take_a_off(2))
-  state.confirm(take_a_off(3))
-  expect state.recorded() == [take_a_off(2), take_a_off(3)]
+  state.confirm(move_of("A 2 holding"))
+  state.plan_drawn("A.A")
+  state.confirm(move_of("A 2 holding"))
+  state.confirm(move_of("A 3 holding"))
+  expect state.recorded() == moves_of("A 2 holding, A 3 holding")
 }
 
 test "a move to a feeder is a repeat once that holds the part, whichever reel it names" {
   var state = state_with("AA", "..AA")
-  first = Move { part: "A", from: :slot(1), to: :slot(3) }
+  first = move_of("A 1 3")
   expect state.confirm(Move { ..first, from: :slot(2) }) fails :not_next
   state.confirm(first)
   state.confirm(Move { ..first, from: :slot(2) })
   expect state.recorded() == [first]
 }
 
-fn State.layout(self) -> Layout {
-  @loading?.layout.value else panic("the machine has reported")
-}
-
 test "a reel that's missing in its turn is in the spare slot, though its part is in a feeder" {
   var state = state_with("BAA", "ABA")
   for _ in 0..2 {
-    report_unseen(edit state, "B.A")
+    state.report_drawn("B.A")
     expect state.layout() == drawn("B.A", spare: "A")
   }
 
   // It leaves when it reaches its slot, goes back or turns up somewhere else.
   feeders = each("ABA", "BAA", "B.AA")
-  report_unseen(edit state, feeders)
+  state.report_drawn(feeders)
   expect state.layout() == drawn(feeders)
 }
 
 test "the spare slot keeps its reel while others of the part move, arrive or come off" {
   (loaded, planned, feeders) = each(("A", "AAA", "AA"), ("AB", "BA", "B"), ("A", "AA", "..A"))
   var state = state_with("", planned)
-  state.report(Report { slots: drawn(loaded), spare: :holds("A") }, Moment.epoch())
-  report_unseen(edit state, feeders)
+  state.report_drawn(loaded, spare: :holds("A"))
+  state.report_drawn(feeders)
   expect state.layout() == drawn(feeders, spare: "A")
 }
 
 test "a reel in the operator's hand keeps its turn while another of its part is fetched" {
   var state = state_with("AB", "BAA")
-  report_unseen(edit state, ".B")
-  state.confirm(Move { part: "B", from: :slot(2), to: :slot(1) })
-  state.confirm(Move { part: "A", from: :holding, to: :slot(2) })
-  if each(false, true) { report_unseen(edit state, "BA") }
+  state.report_drawn(".B")
+  state.confirm(move_of("B 2 1"))
+  state.confirm(move_of("A holding 2"))
+  if each(false, true) { state.report_drawn("BA") }
 
-  state.confirm(Move { part: "A", from: :slot(1), to: :slot(3) })
+  state.confirm(move_of("A 1 3"))
   expect state.layout() == drawn("BAA")
 }
 
 test "a reel that was in the operator's hand loses its turn once it's put in another feeder" {
   var state = state_with("BAA", "ABA")
-  state.report(Report { slots: drawn("B.A"), spare: :empty }, Moment.epoch())
+  state.report_drawn("B.A", spare: :empty)
   while state.next_move() is some(next) { state.confirm(copy next) }
-  expect state.confirm(Move { part: "A", from: :slot(2), to: :spare }) fails :not_next
+  expect state.confirm(move_of("A 2 spare")) fails :not_next
 }
 
-test "a move that's held over is about its own reel, wherever the part's others are" {
-  move = Move { part: "A", from: :slot(2), to: :slot(3) }
+test "a move that kept its turn is about its own reel, wherever the part's others are" {
+  move = move_of("A 2 3")
   var state = state_with("AA", "A.A")
-  replan(edit state, "AA")
-  report_unseen(edit state, "A..A")
+  state.plan_drawn("AA")
+  state.report_drawn("A..A")
   expect state.confirm(move) fails :not_next
 
-  report_unseen(edit state, "A")
+  state.report_drawn("A")
   state.confirm(move)
   expect state.recorded() == [Move { ..move, from: :holding }]
 }
 
 test "clearing an unseen spare slot still counts when another reel of its part is in hand" {
   var state = state_with("", ".A")
-  state.report(Report { slots: drawn("A"), spare: :holds("A") }, Moment.epoch())
-  moves = state.changeover()?.moves else []
-  report_unseen(edit state, "")
-  expect state.next_move() == Move { part: "A", from: :spare, to: :slot(2) }
+  state.report_drawn("A", spare: :holds("A"))
+  moves = state.listed()
+  state.report_drawn("")
+  expect state.next_move() == move_of("A spare 2")
 
   for move in moves { state.confirm(move) }
   expect state.layout() == drawn(".A") and state.recorded().size == 2
@@ -260,38 +275,38 @@ test "clearing an unseen spare slot still counts when another reel of its part i
 
 test "of two reels that went missing, the one that was bound for the spare slot is the one there" {
   var state = state_with("CDBAABC", "CBAACDB")
-  state.report(Report { slots: drawn("CD.AABC"), spare: :empty }, Moment.epoch())
-  report_unseen(edit state, "CDAAC")
-  state.report(Report { slots: drawn("CDAAC"), spare: :holds("B") }, Moment.epoch())
-  report_unseen(edit state, "C.AAC.B")
+  state.report_drawn("CD.AABC", spare: :empty)
+  state.report_drawn("CDAAC")
+  state.report_drawn("CDAAC", spare: :holds("B"))
+  state.report_drawn("C.AAC.B")
   expect state.layout() == drawn("C.AAC.B", spare: "B")
 }
 
-test "a move that's held over isn't taken to be made if another reel has filled its slot" {
+test "a move that kept its turn isn't taken to be made if another reel has filled its slot" {
   var state = state_with("", "AA")
-  state.report(Report { slots: drawn("A"), spare: :holds("A") }, Moment.epoch())
-  if each(false, true) { replan(edit state, "AAA") }
-  replan(edit state, ".AA")
-  expect state.next_move() == Move { part: "A", from: :slot(1), to: :slot(2) }
-  report_unseen(edit state, ".A")
+  state.report_drawn("A", spare: :holds("A"))
+  if each(false, true) { state.plan_drawn("AAA") }
+  state.plan_drawn(".AA")
+  expect state.next_move() == move_of("A 1 2")
+  state.report_drawn(".A")
   expect state.layout() == drawn(".A", spare: "A")
 }
 
 test "a reel that may have come from the spare slot or the holding area is taken to be fetched" {
   (first, second) = each(("AA", "AAA"), ("AAA", "AA"))
   var state = state_with("", first)
-  state.report(Report { slots: drawn("A"), spare: :holds("A") }, Moment.epoch())
-  replan(edit state, second)
-  report_unseen(edit state, "AA")
+  state.report_drawn("A", spare: :holds("A"))
+  state.plan_drawn(second)
+  state.report_drawn("AA")
   expect state.layout() == drawn("AA", spare: "A")
 }
 
 test "a fetch that the new list starts with is recorded as listed, whatever the spare slot has" {
-  fetch = Move { part: "A", from: :holding, to: :slot(1) }
+  fetch = move_of("A holding 1")
   var state = state_with("", "A")
-  replan(edit state, "")
-  state.report(Report { slots: drawn(""), spare: :holds("A") }, Moment.epoch())
-  replan(edit state, "AA")
+  state.plan_drawn("")
+  state.report_drawn("", spare: :holds("A"))
+  state.plan_drawn("AA")
   state.confirm(fetch)
   expect state.layout() == drawn("A", spare: "A")
 }
@@ -299,114 +314,112 @@ test "a fetch that the new list starts with is recorded as listed, whatever the 
 test "a reel is known to have come off until a move is recorded and its part has no surplus" {
   var state = state_with("AAAB", "AB")
   expect not state.has_taken_off("A")
-  if each(false, true) { state.confirm(take_a_off(2)) } else { report_unseen(edit state, "A.AB") }
+  if each(false, true) { state.confirm(move_of("A 2 holding")) } else { state.report_drawn("A.AB") }
   expect state.has_taken_off("A") and not state.has_taken_off("B")
 
-  replan(edit state, "A")
-  for _ in 0..2 { report_unseen(edit state, "A.AB") }
+  state.plan_drawn("A")
+  for _ in 0..2 { state.report_drawn("A.AB") }
   expect state.has_taken_off("A")
 
-  state.confirm(take_a_off(3))
-  report_unseen(edit state, "A..B")
+  state.confirm(move_of("A 3 holding"))
+  state.report_drawn("A..B")
   expect not state.has_taken_off("A")
 }
 
 test "a reel hasn't come off if the machine still has as many, or had no plan" {
   var state = state_with("AAA", "A")
-  state.confirm(take_a_off(2))
-  report_unseen(edit state, each("AAA", "A.AA", "AAAA"))
+  state.confirm(move_of("A 2 holding"))
+  state.report_drawn(each("AAA", "A.AA", "AAAA"))
   expect not state.has_taken_off("A")
 
   var unplanned = State {}
-  for feeders in ["AAA", "AA"] { report_unseen(edit unplanned, feeders) }
+  for feeders in ["AAA", "AA"] { unplanned.report_drawn(feeders) }
   expect not unplanned.has_taken_off("A")
 }
 
-fn scan_of(move: Move) -> Scan { Scan { part: move.part, to: move.to } }
-
 test "a scan is held to the limit on unreported moves" {
   var state = state_with("A", ".A")
-  move = Move { part: "A", from: :slot(1), to: :slot(2) }
+  move = move_of("A 1 2")
   for id in 0..max_unreported { state.confirmed[id] = Confirmed { move: AsText(move) } }
-  expect state.confirm_scan(scan_of(move)) fails :too_many_unreported
+  expect state.confirm_scan(move.scan()) fails :too_many_unreported
 }
 
-test "a scan that a report showed first ends the turn of the move that was held over" {
+test "a scan that a report showed first ends the turn of the move that had kept it" {
   (planned, feeders) = each(("A.B", "A.B"), ("A", "A"))
   var state = state_with("AB", planned)
-  scan = scan_of(state.next_move() else panic("B has to move"))
-  replan(edit state, "AB")
-  report_unseen(edit state, feeders)
+  scan = (state.next_move() else panic("B has to move")).scan()
+  state.plan_drawn("AB")
+  state.report_drawn(feeders)
   state.confirm_scan(scan)
 
-  report_unseen(edit state, "AB")
+  state.report_drawn("AB")
   expect state.confirm_scan(scan) fails :not_next
 }
 
 test "a scan that's a repeat ends a kept turn whose reel was taken to be in another feeder" {
   var state = state_with("AA", "A")
-  replan(edit state, "A.A")
-  for feeders in ["A.A", "..A"] { report_unseen(edit state, feeders) }
-  state.confirm_scan(scan_of(take_a_off(2)))
+  state.plan_drawn("A.A")
+  for feeders in ["A.A", "..A"] { state.report_drawn(feeders) }
+  state.confirm_scan(scan_of("A holding"))
 
-  report_unseen(edit state, ".A")
-  expect state.confirm(take_a_off(2)) fails :not_next
+  state.report_drawn(".A")
+  expect state.confirm(move_of("A 2 holding")) fails :not_next
 }
 
 test "a new plan doesn't let a scan that's sent again take another reel off" {
   var state = state_with("AA", "A")
-  state.confirm_scan(scan_of(take_a_off(2)))
-  replan(edit state, "")
-  expect state.confirm_scan(scan_of(take_a_off(2))) fails :from_needed
+  state.confirm_scan(scan_of("A holding"))
+  state.plan_drawn("")
+  expect state.confirm_scan(scan_of("A holding")) fails :from_needed
 }
 
 test "a scan that's behind a report and a new plan doesn't take another reel off" {
   var state = state_with("AA", "A")
-  if each(false, true) { replan(edit state, "AAB") }
-  for _ in 0..each(1, 2) { report_unseen(edit state, "A") }
-  replan(edit state, "")
-  expect state.confirm_scan(scan_of(take_a_off(2))) fails :from_needed
+  if each(false, true) { state.plan_drawn("AAB") }
+  for _ in 0..each(1, 2) { state.report_drawn("A") }
+  state.plan_drawn("")
+  expect state.confirm_scan(scan_of("A holding")) fails :from_needed
 }
 
 test "a reel that ran out doesn't stop a scan from taking off another of its part" {
   var state = state_with("AA", "AA")
-  report_unseen(edit state, "A")
-  replan(edit state, "")
-  state.confirm_scan(scan_of(take_a_off(1)))
-  expect state.recorded() == [take_a_off(1)]
+  state.report_drawn("A")
+  state.plan_drawn("")
+  state.confirm_scan(scan_of("A holding"))
+  expect state.recorded() == moves_of("A 1 holding")
 }
 
 test "a scan takes a reel off for the next job, or again if a report undid the move" {
   (feeders, planned, slot) = each(("A", "", 1), ("AA", "A", 2))
   var state = state_with("AA", "A")
-  state.confirm_scan(scan_of(take_a_off(2)))
-  report_unseen(edit state, feeders)
-  replan(edit state, planned)
-  state.confirm_scan(scan_of(take_a_off(slot)))
-  expect state.recorded() == [take_a_off(slot)]
+  state.confirm_scan(scan_of("A holding"))
+  state.report_drawn(feeders)
+  state.plan_drawn(planned)
+  state.confirm_scan(scan_of("A holding"))
+  expect state.recorded() == moves_of("A {slot} holding")
 }
 
 test "a scan of a reel that has gone is a repeat through any reports and one new plan, but not two" {
   var state = state_with("AAB", "AB")
-  if each(false, true) { state.confirm(take_a_off(2)) }
-  for _ in 0..max_losses + 1 { report_unseen(edit state, "A.B") }
-  for planned in ["AB", "A.B", "A.B"] { replan(edit state, planned) }
-  for feeders in ["A", "A.B"] { report_unseen(edit state, feeders) }
-  state.confirm_scan(scan_of(take_a_off(2)))
+  if each(false, true) { state.confirm(move_of("A 2 holding")) }
+  for _ in 0..max_losses + 1 { state.report_drawn("A.B") }
+  for planned in ["AB", "A.B", "A.B"] { state.plan_drawn(planned) }
+  for feeders in ["A", "A.B"] { state.report_drawn(feeders) }
+  state.confirm_scan(scan_of("A holding"))
 
-  replan(edit state, "AB")
-  expect state.confirm_scan(scan_of(take_a_off(2))) fails :not_next
+  state.plan_drawn("AB")
+  expect state.confirm_scan(scan_of("A holding")) fails :not_next
 }
 
 test "a scan isn't a repeat once the machine has as many of its part again" {
   var state = state_with("AB", "AB")
-  for feeders in [".B", "AB"] { report_unseen(edit state, feeders) }
-  expect state.confirm_scan(scan_of(take_a_off(1))) fails :not_next
+  for feeders in [".B", "AB"] { state.report_drawn(feeders) }
+  expect state.confirm_scan(scan_of("A holding")) fails :not_next
 }
 
 fn report_numbered(edit state: State, first: Int, count: Size, spare: Spare = :empty) {
   reels = List.filled_by(count, at => Reel { slot: at, part: "{first + at}" })
-  state.report(Report { slots: Layout.of(reels), spare }, Moment.epoch())
+  state.receive(Report { slots: Layout.of(reels), spare })
 }
 
 fn State.has_lost(self, part: Text) -> Bool { @shows_scan(Scan { part, to: :holding }) }
@@ -428,8 +441,8 @@ fn places_up_to(last_slot: Size) -> List<Place> {
   List.filled_by(last_slot, at => Place.slot(at + 1)) + [:spare, :holding]
 }
 
-// Works out a scan's answer in the ticket's words, by sending a full confirmation from every place.
-// `before` has every layout that the machine has had since the plan before this one was set.
+// Works out a scan's answer from README.md's rules, by sending a full confirmation from every
+// place. `before` has every layout that the machine has had since the plan before this one was set.
 fn check_scan(state: State, scan: Scan, before: [Layout]) {
   outcomes = places_up_to(4).filter_map(from => {
     var tried = copy state
@@ -439,7 +452,7 @@ fn check_scan(state: State, scan: Scan, before: [Layout]) {
 
   is_repeat = if scan.to == :holding {
     before.any(layout => state.layout().count(scan.part) < layout.count(scan.part))
-      or state.recorded().any(move => scan_of(move) == scan)
+      or state.recorded().any(move => move.scan() == scan)
   } else {
     state.layout().part_in(scan.to) == scan.part
   }
@@ -471,9 +484,9 @@ test "whatever has happened, a scan does what the full confirmations that fit it
     match rng.below(3) {
       0 => {
         if state.plan?.layout.value != layout { last_job = replace(edit this_job, []) }
-        state.set_plan(Plan { job: "another", layout: AsText(layout) })
+        state.plan_for(layout)
       }
-      1 => state.report(Report { slots: layout, spare: spares[rng.below(3)] }, Moment.epoch())
+      1 => state.receive(Report { slots: layout, spare: spares[rng.below(3)] })
       else => if state.next_move() is some(next) { state.confirm(copy next) }
     }
 
@@ -548,7 +561,7 @@ fn Floor.confirm_move(edit self, edit state: State) {
 
 // A scan of a move that was really made is only told that it isn't next once it's two plans late.
 fn Floor.scan_or_confirm(self, edit state: State, move: Move) {
-  state.confirm_scan(scan_of(move)) catch refusal {
+  state.confirm_scan(move.scan()) catch refusal {
     expect refusal == :from_needed or (move.to == :holding and state.shows(move) and @new_plans > 1)
     state.confirm(move)
   }
@@ -561,7 +574,7 @@ fn Floor.check_repeats(self, state: State) {
     repeated.confirm(move) catch _ {}
     expect repeated == state
     if @has_scanner {
-      repeated.confirm_scan(scan_of(move)) catch _ {}
+      repeated.confirm_scan(move.scan()) catch _ {}
     }
 
     expect repeated == state
@@ -606,8 +619,8 @@ fn run_changeover(edit rng: random.Rng, stock: Stock, has_scanner: Bool) {
   planned = stock.planned(edit rng)
 
   var state = State {}
-  state.set_plan(Plan { job: "job", layout: AsText(planned) })
-  state.report(floor.report(sees_spare: true), Moment.epoch())
+  state.plan_for(planned)
+  state.receive(floor.report(sees_spare: true))
   var left = state.changeover()?.moves.size else panic("there's a report and a plan")
 
   // The operator confirms after about this many moves, and the machine sees the spare slot never,
@@ -616,8 +629,8 @@ fn run_changeover(edit rng: random.Rng, stock: Stock, has_scanner: Bool) {
   loop {
     // Whenever the operator has confirmed all that they did, the service has it right.
     if floor.to_confirm.is_empty() {
-      expect state.loading?.layout.value == as_layout(floor.parts)
-      floor.to_make = state.changeover()?.moves else []
+      expect state.layout() == as_layout(floor.parts)
+      floor.to_make = state.listed()
       expect floor.to_make.size == left
       if left == 0 { break }
     }
@@ -625,7 +638,7 @@ fn run_changeover(edit rng: random.Rng, stock: Stock, has_scanner: Bool) {
     if floor.to_confirm.is_empty() or (not floor.to_make.is_empty() and rng.below(patience) > 0) {
       floor.pick_up(planned)
       while rng.below(3) == 0 {
-        state.report(floor.report(rng.below(2) < sight), Moment.epoch())
+        state.receive(floor.report(rng.below(2) < sight))
         floor.check_repeats(state)
       }
 
@@ -635,16 +648,14 @@ fn run_changeover(edit rng: random.Rng, stock: Stock, has_scanner: Bool) {
       floor.confirm_move(edit state)
     }
 
-    if rng.below(3) == 0 {
-      state.report(floor.report(rng.below(2) < sight), Moment.epoch())
-    }
+    if rng.below(3) == 0 { state.receive(floor.report(rng.below(2) < sight)) }
 
     floor.check_repeats(state)
     if state.status() == :ready { expect as_layout(floor.parts) == planned }
   }
 
   expect as_layout(floor.parts) == planned
-  state.report(floor.report(sees_spare: false), Moment.epoch())
+  state.receive(floor.report(sees_spare: false))
   expect state.status() == :ready
 }
 
@@ -662,9 +673,9 @@ fn Floor.interrupt(edit self, edit state: State, edit rng: random.Rng, stock: St
     if rng.below(2) == 0 {
       planned = stock.planned(edit rng)
       if state.plan?.layout.value != planned { @new_plans += 1 }
-      state.set_plan(Plan { job: "another", layout: AsText(planned) })
+      state.plan_for(planned)
     } else {
-      state.report(@report(rng.below(2) < sight or @looks_like_a_fetch(state)), Moment.epoch())
+      state.receive(@report(rng.below(2) < sight or @looks_like_a_fetch(state)))
     }
 
     @check_stale_repeats(state)
@@ -682,7 +693,7 @@ fn Floor.looks_like_a_fetch(self, state: State) -> Bool {
 
 // An earlier move is a new one if a list asks for it again. Any other mustn't count twice.
 fn Floor.check_stale_repeats(edit self, state: State) {
-  listed = state.changeover()?.moves else []
+  listed = state.listed()
   @accepted.retain(move => not listed.has(move))
   for move in @accepted {
     var repeated = copy state
@@ -708,7 +719,7 @@ test "if I make the next move and confirm it, no plan or report in between loses
   (stock, has_scanner) = (each(Stock.all), each(false, true))
   var rng = random.new(seed), state = state_with("", "ABCDEF")
   var floor = Floor { ..stock.loaded(edit rng), has_scanner }
-  state.report(floor.report(sees_spare: true), Moment.epoch())
+  state.receive(floor.report(sees_spare: true))
   sight = rng.below(3)
   for _ in 0..30 {
     floor.to_make = [state.next_move() else break]
@@ -721,7 +732,7 @@ test "if I make the next move and confirm it, no plan or report in between loses
     floor.interrupt(edit state, edit rng, stock, sight)
     floor.confirm_move(edit state)
 
-    expect state.loading?.layout.value == as_layout(floor.parts)
+    expect state.layout() == as_layout(floor.parts)
     floor.check_stale_repeats(state)
   }
 }
@@ -733,14 +744,14 @@ fn Floor.run_out(edit self, edit state: State, edit rng: random.Rng, move: Move,
       @parts.keys().filter(place => place is :slot(_) and place != move.from and place != move.to)
     if rng.choice(others) is some(place) {
       @parts.swap_remove(place)
-      listed = state.changeover()?.moves else []
+      listed = state.listed()
       if listed.any(later => later.from == place and later.to == :spare) {
         @is_spare_a_guess = true
       }
     }
 
     if @looks_like_a_fetch(state) { @is_spare_a_guess = true }
-    state.report(@report(sees_spare), Moment.epoch())
+    state.receive(@report(sees_spare))
     @check_stale_repeats(state)
   }
 }
@@ -751,8 +762,8 @@ test "if I make the next move and confirm it, no reel that runs out loses it" (s
   var floor = Floor { ..stock.loaded(edit rng), has_scanner }
   if rng.below(2) == 0 { floor.parts[:spare] = any_word(edit rng, stock.spares) }
   planned = stock.planned(edit rng)
-  state.set_plan(Plan { job: "job", layout: AsText(planned) })
-  state.report(floor.report(sees_spare: true), Moment.epoch())
+  state.plan_for(planned)
+  state.receive(floor.report(sees_spare: true))
   for _ in 0..20 {
     move = state.next_move() else break
     floor.to_make = [move]
@@ -765,7 +776,7 @@ test "if I make the next move and confirm it, no reel that runs out loses it" (s
 
     expect Layout.of(state.layout().stand_in().slots) == floor.report(sees_spare).slots
     if replace(edit floor.is_spare_a_guess, false) and not sees_spare {
-      state.report(floor.report(sees_spare: true), Moment.epoch())
+      state.receive(floor.report(sees_spare: true))
     }
 
     expect state.layout() == as_layout(floor.parts)
@@ -773,112 +784,110 @@ test "if I make the next move and confirm it, no reel that runs out loses it" (s
   }
 }
 
-fn fetch_a(slot: Int) -> Move { Move { part: "A", from: :holding, to: :slot(slot) } }
-
 // The reels run out from the top down, so each report's list starts with another fetch.
 fn run_out_down_to(edit state: State, left: Size) {
   while state.count("A") > left {
-    slots = drawn("A".repeat(state.count("A") - 1))
-    for _ in 0..2 {
-      state.report(Report { slots, spare: :unseen }, Moment.epoch())
-    }
+    feeders = "A".repeat(state.count("A") - 1)
+    for _ in 0..2 { state.report_drawn(feeders) }
   }
 }
 
 test "reports keep the turns of the last 100 moves that they displaced" {
   var state = state_with("A".repeat(150), "A".repeat(151))
   run_out_down_to(edit state, 50)
-  expect state.in_turn(fetch_a(151)) == fetch_a(151)
+  expect state.in_turn(move_of("A holding 151")) == move_of("A holding 151")
 
   run_out_down_to(edit state, 49)
-  expect state.confirm(fetch_a(151)) fails :not_next
-  expect every slot in 51..=150 { state.in_turn(fetch_a(slot)) == fetch_a(slot) }
+  expect state.confirm(move_of("A holding 151")) fails :not_next
+  expect every slot in 51..=150 {
+    state.in_turn(move_of("A holding {slot}")) == move_of("A holding {slot}")
+  }
 }
 
 test "no number of reports ends a turn that was kept through a new plan" {
   var state = state_with("A".repeat(150), "A".repeat(151))
   if each(false, true) {
     run_out_down_to(edit state, 149)
-    report_unseen(edit state, "A".repeat(150))
+    state.report_drawn("A".repeat(150))
   }
 
-  replan(edit state, "A".repeat(150))
+  state.plan_drawn("A".repeat(150))
   run_out_down_to(edit state, 0)
-  state.confirm(fetch_a(151))
-  expect state.recorded() == [fetch_a(151)]
+  state.confirm(move_of("A holding 151"))
+  expect state.recorded() == moves_of("A holding 151")
 }
 
 test "a move that reports displace again and again only counts once against the limit" {
   var state = state_with("AAA", "AAAA")
-  report_unseen(edit state, "AA")
+  state.report_drawn("AA")
   for _ in 0..200 {
-    for feeders in [".A", "A"] { report_unseen(edit state, feeders) }
+    for feeders in [".A", "A"] { state.report_drawn(feeders) }
   }
 
-  state.confirm(fetch_a(4))
-  expect state.recorded() == [fetch_a(4)]
+  state.confirm(move_of("A holding 4"))
+  expect state.recorded() == moves_of("A holding 4")
 }
 
 test "a report keeps no turn for a move that's still next, or that it shows made" {
   (loaded, planned, feeders) = each(("AB", "ABC", "AB"), ("AB", "ABC", ".BC"), ("ABX", "AB", ".B"))
   var state = state_with(loaded, planned)
-  report_unseen(edit state, feeders)
+  state.report_drawn(feeders)
   expect not state.turns().waiting().any(move => state.turns().is_kept(move))
 }
 
 test "a kept move whose reel has gone to another feeder doesn't explain a later arrival" {
   var state = state_with("A.A", "AA")
-  for feeders in ["..A", "A"] { report_unseen(edit state, feeders) }
-  state.report(Report { slots: drawn("A"), spare: :holds("A") }, Moment.epoch())
-  report_unseen(edit state, ".A")
+  for feeders in ["..A", "A"] { state.report_drawn(feeders) }
+  state.report_drawn("A", spare: :holds("A"))
+  state.report_drawn(".A")
   expect state.layout() == drawn(".A")
 }
 
 test "a displaced move empties an unseen spare slot, even if another reel of its part runs out" {
   var state = state_with("", "BAB")
-  state.report(Report { slots: drawn("BA"), spare: :holds("B") }, Moment.epoch())
-  for feeders in ["B", "..B"] { report_unseen(edit state, feeders) }
+  state.report_drawn("BA", spare: :holds("B"))
+  for feeders in ["B", "..B"] { state.report_drawn(feeders) }
   expect state.layout() == drawn("..B")
 }
 
 test "a fetch that a report displaced is about the reel that then turns up" {
   var state = state_with("A", "AA")
-  report_unseen(edit state, "A.A")
-  expect state.confirm(fetch_a(2)) fails :not_next
-  state.confirm_scan(scan_of(fetch_a(2)))
+  state.report_drawn("A.A")
+  expect state.confirm(move_of("A holding 2")) fails :not_next
+  state.confirm_scan(scan_of("A 2"))
   expect state.layout() == drawn("AA")
 }
 
 test "a move that a report caught halfway doesn't count again when its reel is next picked up" {
   var state = state_with("AB", "BA")
-  park = Move { part: "B", from: :slot(2), to: :spare }
-  state.report(Report { slots: drawn("A"), spare: :empty }, Moment.epoch())
+  park = move_of("B 2 spare")
+  state.report_drawn("A", spare: :empty)
   state.confirm(park)
-  state.confirm(Move { part: "A", from: :slot(1), to: :slot(2) })
+  state.confirm(move_of("A 1 2"))
 
   // B is on its way out of the spare slot when the first confirmation comes again.
-  state.report(Report { slots: drawn(".A"), spare: :empty }, Moment.epoch())
+  state.report_drawn(".A", spare: :empty)
   expect state.confirm(park) fails :not_next
-  expect state.loading?.layout.value == drawn(".A")
+  expect state.layout() == drawn(".A")
 }
 
 test "sending the same plan again doesn't refuse the move that's in the operator's hand" {
   var state = state_with("AB", ".AB")
-  report_unseen(edit state, "A")
+  state.report_drawn("A")
   state.set_plan(Plan { job: each("job", "the job, renamed"), layout: AsText(drawn(".AB")) })
-  state.confirm(Move { part: "B", from: :slot(2), to: :slot(3) })
-  expect state.loading?.layout.value == drawn("A.B")
+  state.confirm(move_of("B 2 3"))
+  expect state.layout() == drawn("A.B")
 }
 
 test "a confirmation from the holding area to itself ends the turns that a repeated scan would" {
   var state = state_with("AA", "A")
-  replan(edit state, "A.A")
-  nowhere = Move { part: "A", from: :holding, to: :holding }
+  state.plan_drawn("A.A")
+  nowhere = move_of("A holding holding")
   state.confirm(nowhere)
-  expect state.in_turn(take_a_off(2)) == take_a_off(2)
+  expect state.in_turn(move_of("A 2 holding")) == move_of("A 2 holding")
 
-  for feeders in ["A.A", "..A"] { report_unseen(edit state, feeders) }
+  for feeders in ["A.A", "..A"] { state.report_drawn(feeders) }
   state.confirm(nowhere)
-  report_unseen(edit state, ".A")
-  expect state.confirm(take_a_off(2)) fails :not_next
+  state.report_drawn(".A")
+  expect state.confirm(move_of("A 2 holding")) fails :not_next
 }
