@@ -8,6 +8,7 @@ import time
 import urllib.error
 import urllib.request
 from concurrent.futures import ThreadPoolExecutor
+from contextlib import contextmanager
 
 PORTS = [int(os.environ["PORT"]), int(os.environ["PORT"]) + 1]
 PASSWORD = "a password for the test"
@@ -30,9 +31,15 @@ def call(method, path, token=None, body=None, copy=0):
         return refusal.code, refusal.read()
 
 
-def ok(*args, **named):
-    status, body = call(*args, **named)
+def ok(reply):
+    status, body = reply
     assert status in (200, 201), (status, body[:300])
+    return json.loads(body)
+
+
+def refused(reply, expected):
+    status, body = reply
+    assert status == expected, (status, body[:300])
     return json.loads(body)
 
 
@@ -45,8 +52,50 @@ def wait_until_up(copy):
     raise AssertionError("the server didn't start")
 
 
+class Machine:
+    """Adds a machine, and sends its requests to either copy of the server."""
+
+    def __init__(self, admin, name):
+        self.admin = admin
+        self.path = f"/machines/{ok(call('POST', '/machines', admin, {'name': name}))['id']}"
+        self.key = ok(call("POST", f"{self.path}/key", admin, {"password": PASSWORD}))["key"]
+
+    def get(self):
+        return call("GET", self.path, self.admin)
+
+    def plan(self, slots):
+        return call("PUT", f"{self.path}/plan", self.admin, {"job": "J", "slots": slots})
+
+    def report(self, slots, sees_spare=True, copy=0):
+        body = {"slots": slots, "spare": None} if sees_spare else {"slots": slots}
+        return call("PUT", "/report", self.key, body, copy)
+
+    def confirm(self, move, copy=0):
+        return call("POST", f"{self.path}/confirmations", self.admin, move, copy)
+
+    def scan(self, move, copy=0):
+        return self.confirm({"part": move["part"], "to": move["to"]}, copy)
+
+
+def long_names(numbers):
+    """Names of 100 characters, most of which take 12 bytes as escaped JSON."""
+    return ["\U0001f529" * 96 + f"{n:04}" for n in numbers]
+
+
 def reels(parts):
     return [{"slot": 999_999_999 - n, "part": part} for n, part in enumerate(parts)]
+
+
+@contextmanager
+def timing(title):
+    began = time.monotonic()
+    yield
+    print(f"{title}: {time.monotonic() - began:.2f} s")
+
+
+def at_once(work, items):
+    with ThreadPoolExecutor(len(items)) as pool:
+        list(pool.map(work, items))
 
 
 def apply_moves(loaded, moves):
@@ -62,9 +111,29 @@ def apply_moves(loaded, moves):
     return now
 
 
-def check_largest_layouts(admin, key):
-    # Names of 100 characters, most of which take 12 bytes as escaped JSON.
-    parts = ["\U0001f529" * 96 + f"{n:04}" for n in range(2 * MAX_REELS)]
+def change_over(machine, loaded, planned, count):
+    """Checks the list, against `count` too if that's known, and returns the longest wait."""
+    waits = []
+
+    def timed(send, *args, **named):
+        began = time.monotonic()
+        reply = ok(send(*args, **named))
+        waits.append(time.monotonic() - began)
+        return reply
+
+    timed(machine.plan, reels(planned))
+    listed = timed(machine.report, reels(loaded), copy=1)
+    moves = listed["moves"]
+    assert len(moves) == len(listed["misplaced"]) + len(listed["cycles"])
+    assert count in (None, len(moves)), len(moves)
+    assert apply_moves(reels(loaded), moves) == apply_moves(reels(planned), [])
+    assert timed(machine.confirm, moves[0])["moves"] == moves[1:]
+    assert timed(machine.report, reels(planned), sees_spare=False)["status"] == "ready"
+    return max(waits)
+
+
+def check_largest_layouts(machine):
+    parts = long_names(range(2 * MAX_REELS))
     old, new = parts[:MAX_REELS], parts[MAX_REELS:]
     cases = [
         ("500 swaps", [old[n ^ 1] for n in range(MAX_REELS)], 1500),
@@ -73,48 +142,20 @@ def check_largest_layouts(admin, key):
         ("all new", new, 2000),
     ]
     for title, planned, count in cases:
-        began = time.monotonic()
-        ok("PUT", "/machines/1/plan", admin, {"job": title, "slots": reels(planned)})
-        moves = ok("PUT", "/report", key, {"slots": reels(old), "spare": None}, copy=1)["moves"]
-        assert len(moves) == count, (title, len(moves))
-        assert apply_moves(reels(old), moves) == apply_moves(reels(planned), []), title
-        assert ok("POST", "/machines/1/confirmations", admin, moves[0])["moves"] == moves[1:]
-        assert ok("PUT", "/report", key, {"slots": reels(planned)})["status"] == "ready"
-        print(f"{title}: {time.monotonic() - began:.2f} s")
+        with timing(title):
+            change_over(machine, old, planned, count)
 
-    assert call("PUT", "/report", key, {"slots": reels(parts[: MAX_REELS + 1])})[0] == 400
+    refused(machine.report(reels(parts[: MAX_REELS + 1]), sees_spare=False), 400)
 
 
-def slowest_answer(admin, key, loaded, planned, count):
-    """Takes the machine through a changeover, and checks the list against `count` if that's known."""
-    waits = []
-
-    def timed(*args):
-        began = time.monotonic()
-        reply = ok(*args)
-        waits.append(time.monotonic() - began)
-        return reply
-
-    timed("PUT", "/machines/1/plan", admin, {"job": "J", "slots": reels(planned)})
-    machine = timed("PUT", "/report", key, {"slots": reels(loaded), "spare": None})
-    moves = machine["moves"]
-    assert len(moves) == len(machine["misplaced"]) + len(machine["cycles"])
-    assert count in (None, len(moves)), len(moves)
-    assert apply_moves(reels(loaded), moves) == apply_moves(reels(planned), [])
-    assert timed("POST", "/machines/1/confirmations", admin, moves[0])["moves"] == moves[1:]
-    assert timed("PUT", "/report", key, {"slots": reels(planned)})["status"] == "ready"
-    return max(waits)
-
-
-def check_most_repeats(admin, key):
-    name = lambda n: "\U0001f529" * 96 + f"{n:04}"
+def check_most_repeats(machine):
     shuffled = lambda parts: random.Random(1).sample(parts, len(parts))
-    in_turn = lambda kinds: [name(n % kinds) for n in range(MAX_REELS)]
+    in_turn = lambda kinds: long_names(n % kinds for n in range(MAX_REELS))
     two, thirty, pairs = in_turn(2), in_turn(30), in_turn(MAX_REELS // 2)
     ring = sorted(pairs)
     cases = [
         ("two parts", two, two[::-1], 1001),
-        ("one part for another", [name(0)] * MAX_REELS, [name(1)] * MAX_REELS, 2000),
+        ("one part for another", two[:1] * MAX_REELS, two[1:2] * MAX_REELS, 2000),
         ("two parts, half of them surplus", two, two[1:501], 1000),
         ("thirty parts", thirty, shuffled(thirty), None),
         ("two reels of each", pairs, shuffled(pairs), None),
@@ -122,78 +163,50 @@ def check_most_repeats(admin, key):
     ]
     for title, *case in cases:
         # Other tests run beside this one, and can hold up any one try.
-        wait = min(slowest_answer(admin, key, *case) for _ in range(3))
+        wait = min(change_over(machine, *case) for _ in range(3))
         print(f"{title}: the slowest answer took {wait:.2f} s")
         assert wait < 1, title
 
 
-def check_largest_replanning(admin, key):
-    old = ["\U0001f529" * 96 + f"{n:04}" for n in range(MAX_REELS)]
-    put_plan = lambda parts: ok("PUT", "/machines/1/plan", admin, {"job": "J", "slots": reels(parts)})
-    confirm = lambda move: call("POST", "/machines/1/confirmations", admin, move, copy=1)
-    began = time.monotonic()
-    ok("PUT", "/report", key, {"slots": reels(old), "spare": None})
-    park = put_plan([old[n ^ 1] for n in range(MAX_REELS)])["moves"][0]
-    take_off = put_plan(old[1:])["moves"][0]
+@timing("a new plan during a move")
+def check_largest_replanning(machine):
+    old = long_names(range(MAX_REELS))
+    ok(machine.report(reels(old)))
+    park = ok(machine.plan(reels(old[n ^ 1] for n in range(MAX_REELS))))["moves"][0]
+    take_off = ok(machine.plan(reels(old[1:])))["moves"][0]
     assert park["to"] == "spare" and take_off["to"] == "holding"
-    assert confirm(dict(take_off, part="another reel"))[0] == 409
+    refused(machine.confirm(dict(take_off, part="another reel"), copy=1), 409)
 
-    status, refusal = call("PUT", "/report", key, {"slots": reels(old[1:]) + reels(old[:1])})
-    assert status == 400
-    machine = json.loads(confirm(park)[1])
-    assert machine["confirmed"] == [park] and machine["report_error"] == json.loads(refusal)["error"]
-    print(f"a new plan during a move: {time.monotonic() - began:.2f} s")
+    refusal = refused(machine.report(reels(old[1:]) + reels(old[:1]), sees_spare=False), 400)
+    now = ok(machine.confirm(park, copy=1))
+    assert now["confirmed"] == [park] and now["report_error"] == refusal["error"]
 
 
-def check_largest_scans(admin, key):
-    pairs = ["\U0001f529" * 96 + f"{n // 2:04}" for n in range(MAX_REELS)]
-    confirm = lambda move: call("POST", "/machines/1/confirmations", admin, move, copy=1)
-    scan = lambda move: confirm({"part": move["part"], "to": move["to"]})
-    began = time.monotonic()
-    ok("PUT", "/report", key, {"slots": reels(pairs), "spare": None})
-    moves = ok("PUT", "/machines/1/plan", admin, {"job": "J", "slots": []})["moves"]
-    assert json.loads(scan(moves[0])[1])["confirmed"] == moves[:1]
-    assert json.loads(scan(moves[0])[1])["code"] == "from_needed"
+@timing("scans")
+def check_largest_scans(machine):
+    pairs = long_names(n // 2 for n in range(MAX_REELS))
+    ok(machine.report(reels(pairs)))
+    moves = ok(machine.plan([]))["moves"]
+    assert ok(machine.scan(moves[0], copy=1))["confirmed"] == moves[:1]
+    assert refused(machine.scan(moves[0], copy=1), 409)["code"] == "from_needed"
 
     # One reel of every part has come off.
-    moves = ok("PUT", "/report", key, {"slots": reels(pairs)[::2], "spare": None})["moves"]
-    assert json.loads(scan(moves[0])[1])["code"] == "from_needed"
-    assert json.loads(confirm(moves[0])[1])["moves"] == moves[1:]
-    assert json.loads(scan(moves[0])[1])["confirmed"] == moves[:1]
-    print(f"scans: {time.monotonic() - began:.2f} s")
+    moves = ok(machine.report(reels(pairs)[::2]))["moves"]
+    assert refused(machine.scan(moves[0], copy=1), 409)["code"] == "from_needed"
+    assert ok(machine.confirm(moves[0], copy=1))["moves"] == moves[1:]
+    assert ok(machine.scan(moves[0], copy=1))["confirmed"] == moves[:1]
 
 
-def long_name(n):
-    return "\U0001f529" * 96 + f"{n:04}"
+def check_racing_copies(machine):
+    loaded = [f"part {n}" for n in range(40)]
+    planned = random.Random(1).sample(loaded[5:] + ["new 1", "new 2"], 37)
+    ok(machine.plan(reels(planned)))
+    moves = ok(machine.report(reels(loaded)))["moves"]
+    for move in moves:
+        at_once(lambda copy: ok(machine.confirm(move, copy)), [0, 1, 0, 1])
 
-
-def add_machine(admin, name):
-    """Returns its path and its key."""
-    path = f"/machines/{ok('POST', '/machines', admin, {'name': name})['id']}"
-    return path, ok("POST", f"{path}/key", admin, {"password": PASSWORD})["key"]
-
-
-def at_once(machines, work):
-    with ThreadPoolExecutor(len(machines)) as pool:
-        list(pool.map(lambda machine: work(*machine), machines))
-
-
-def check_swapped_halves(admin, machines):
-    loaded = [long_name(0)] * 500 + [long_name(n) for n in range(1, 501)]
-    from_one = lambda parts: [{"slot": n + 1, "part": part} for n, part in enumerate(parts)]
-    for path, key in machines:
-        ok("PUT", "/report", key, {"slots": from_one(loaded)})
-        ok("PUT", f"{path}/plan", admin, {"job": "J", "slots": from_one(loaded[500:] + loaded[:500])})
-
-    def scan_ten(path, _):
-        for _ in range(10):
-            move = ok("GET", path, admin)["moves"][0]
-            ok("POST", f"{path}/confirmations", admin, {"part": move["part"], "to": move["to"]})
-        assert len(ok("GET", path, admin)["confirmed"]) == 10
-
-    began = time.monotonic()
-    at_once(machines, scan_ten)
-    print(f"ten scans on each of four machines: {time.monotonic() - began:.2f} s")
+    now = ok(machine.get())
+    assert now["confirmed"] == moves and now["status"] == "needs_report"
 
 
 def slow_changeovers():
@@ -204,44 +217,42 @@ def slow_changeovers():
         parts = [n % common if common and n < 500 else 20 + n // 2 for n in range(MAX_REELS)]
         turn = rng.randrange(1, MAX_REELS)
         for planned in [rng.sample(parts, MAX_REELS), parts[turn:] + parts[:turn], parts[::-1]]:
-            yield [long_name(n) for n in parts], [long_name(n) for n in planned]
+            yield long_names(parts), long_names(planned)
 
 
-def check_every_request_at_once(admin, machines):
+@timing("every request on four machines")
+def check_every_request_at_once(machines):
     cases = list(slow_changeovers())
-    shares = {path: cases[n :: len(machines)] for n, (path, _) in enumerate(machines)}
 
-    def change_over(path, key):
-        for loaded, planned in shares[path]:
-            put_plan = lambda job: ok("PUT", f"{path}/plan", admin, {"job": "J", "slots": reels(job)})
-            report = lambda parts: ok("PUT", "/report", key, {"slots": reels(parts), "spare": None})
-            confirm = lambda move: ok("POST", f"{path}/confirmations", admin, move)
-            put_plan(planned)
-            moves = report(loaded)["moves"]
-            assert ok("GET", path, admin)["moves"] == moves
-            assert confirm(moves[0])["moves"] == moves[1:]
-            assert confirm(moves[0])["confirmed"] == moves[:1]
-            assert confirm({"part": moves[1]["part"], "to": moves[1]["to"]})["moves"] == moves[2:]
-            put_plan(planned[1:] + planned[:1])
-            report(loaded[::-1])
+    def send_every_request(n):
+        machine = machines[n]
+        for loaded, planned in cases[n :: len(machines)]:
+            ok(machine.plan(reels(planned)))
+            moves = ok(machine.report(reels(loaded)))["moves"]
+            assert ok(machine.get())["moves"] == moves
+            assert ok(machine.confirm(moves[0]))["moves"] == moves[1:]
+            assert ok(machine.confirm(moves[0]))["confirmed"] == moves[:1]
+            assert ok(machine.scan(moves[1]))["moves"] == moves[2:]
+            ok(machine.plan(reels(planned[1:] + planned[:1])))
+            ok(machine.report(reels(loaded[::-1])))
 
-    began = time.monotonic()
-    at_once(machines, change_over)
-    print(f"every request on four machines: {time.monotonic() - began:.2f} s")
+    at_once(send_every_request, range(len(machines)))
 
 
-def check_racing_copies(admin, key):
-    loaded = [f"part {n}" for n in range(40)]
-    planned = random.Random(1).sample(loaded[5:] + ["new 1", "new 2"], 37)
-    ok("PUT", "/machines/1/plan", admin, {"job": "race", "slots": reels(planned)})
-    moves = ok("PUT", "/report", key, {"slots": reels(loaded), "spare": None})["moves"]
-    with ThreadPoolExecutor(4) as pool:
-        for move in moves:
-            confirm = lambda n: ok("POST", "/machines/1/confirmations", admin, move, copy=n % 2)
-            list(pool.map(confirm, range(4)))
+@timing("ten scans on each of four machines")
+def check_swapped_halves(machines):
+    loaded = long_names([0] * 500 + list(range(1, 501)))
+    from_one = lambda parts: [{"slot": n + 1, "part": part} for n, part in enumerate(parts)]
+    for machine in machines:
+        ok(machine.report(from_one(loaded), sees_spare=False))
+        ok(machine.plan(from_one(loaded[500:] + loaded[:500])))
 
-    machine = ok("GET", "/machines/1", admin)
-    assert machine["confirmed"] == moves and machine["status"] == "needs_report"
+    def scan_ten(machine):
+        for _ in range(10):
+            ok(machine.scan(ok(machine.get())["moves"][0]))
+        assert len(ok(machine.get())["confirmed"]) == 10
+
+    at_once(scan_ten, machines)
 
 
 settings = dict(os.environ, ADMIN_NAME="boss", ADMIN_PASSWORD=PASSWORD)
@@ -251,17 +262,15 @@ servers = [
 try:
     wait_until_up(0)
     wait_until_up(1)
-    admin = ok("POST", "/login", body={"name": "boss", "password": PASSWORD})["token"]
-    ok("POST", "/machines", admin, {"name": "Line 1"})
-    key = ok("POST", "/machines/1/key", admin, {"password": PASSWORD})["key"]
-    check_largest_layouts(admin, key)
-    check_most_repeats(admin, key)
-    check_largest_replanning(admin, key)
-    check_largest_scans(admin, key)
-    check_racing_copies(admin, key)
-    machines = [add_machine(admin, f"Line {n}") for n in range(2, 6)]
-    check_every_request_at_once(admin, machines)
-    check_swapped_halves(admin, machines)
+    admin = ok(call("POST", "/login", body={"name": "boss", "password": PASSWORD}))["token"]
+    first, *others = [Machine(admin, f"Line {n}") for n in range(1, 6)]
+    check_largest_layouts(first)
+    check_most_repeats(first)
+    check_largest_replanning(first)
+    check_largest_scans(first)
+    check_racing_copies(first)
+    check_every_request_at_once(others)
+    check_swapped_halves(others)
 finally:
     for server in servers:
         server.terminate()
