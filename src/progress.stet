@@ -314,6 +314,4 @@ pub proof fn fetch_is_not_found(report: Report, seen: Progress, fetch: Move, in_
   claim seen.find(fetch, :holding, in_spare) == :holding
 
   prove every place: Place { seen.expected.part_in(place) == seen.before.part_in(place) }
-  prove seen.due_at(fetch.part, :holding) == :holding
-  prove not seen.is_in_a_feeder(fetch.part, :holding)
 }
